@@ -1,0 +1,89 @@
+// The plant's tanks, and the duty that each one has.
+import json { Json }
+
+// Every arrangement of the tanks is tried, and each further tank triples their number.
+pub const max_tanks = 10
+
+pub table Duty | label: Str       | job: Str {
+  rougher      | "Rougher"        | "Makes the first separation"
+  scavenger    | "Scavenger"      | "Reworks the rougher's waste"
+  cleaner      | "Cleaner"        | "Purifies the rougher's froth"
+  out          | "Out of service" | "Drained for maintenance"
+}
+
+pub type Name = Text where 1 <= it.size <= 60
+
+// In cubic metres.
+pub type Volume = Int where 1 <= it <= 1000
+
+pub data Tank { key name: Name, volume: Volume, duty: Duty }
+
+pub type Refusal = name_taken | no_room | no_such_tank
+
+pub type Plant { pub readonly tanks: List<Tank> }
+  claim @tanks.size <= max_tanks
+  // A tank holds one duty and is listed once, so it can't have two.
+  // allow(slow-guard): there are only a few tanks.
+  claim every later in 0..@tanks.size {
+    every earlier in 0..later { @tanks[earlier].name != @tanks[later].name }
+  }
+
+pub Plant is Json
+
+pub fn Plant.new() -> Plant { Plant { tanks: [] } }
+
+// The tanks in one of the board's columns, from the top.
+pub fn Plant.column(self, duty: Duty) -> List<Tank> { @tanks.filter(tank => tank.duty == duty) }
+
+// A tank is in its own duty's column, and nothing of that name is in any other.
+pub proof fn has_one_duty(plant: Plant, tank: Tank, duty: Duty) {
+  require plant.tanks.has(tank)
+  claim plant.column(duty).any(other => other.name == tank.name) == (duty == tank.duty)
+}
+
+pub fn Plant.has(self, name: Str) -> Bool { @tanks.any(tank => tank.name == name) }
+
+pub fn Plant.add(edit self, tank: Tank) {
+  claim succeeds == (old @tanks.size < max_tanks and not old @has(tank.name))
+  claim @tanks == if succeeds { old @tanks + [tank] } else { old @tanks }
+
+  if @has(tank.name) { fail Refusal.name_taken }
+  if @tanks.size == max_tanks { fail Refusal.no_room }
+  @tanks.push(tank)
+}
+
+pub fn Plant.remove(edit self, name: Str) {
+  claim @tanks == (old @tanks).filter(tank => tank.name != name)
+
+  @tanks.retain(tank => tank.name != name)
+}
+
+// Puts `tank` in the place of the one that has this name.
+pub fn Plant.replace(edit self, name: Str, tank: Tank) {
+  claim succeeds == (old @has(name) and (tank.name == name or not old @has(tank.name)))
+  claim if fails { @tanks == old @tanks }
+  claim if succeeds {
+    @tanks == (old @tanks).map(was => if was.name == name { tank } else { was })
+  }
+
+  at = @tanks.find_where(other => other.name == name) else fail Refusal.no_such_tank
+  if tank.name != name and @has(tank.name) { fail Refusal.name_taken }
+  @tanks[at] = tank
+}
+
+pub fn Plant.assign(edit self, name: Str, duty: Duty) {
+  claim @tanks == (old @tanks).map(was => if was.name == name { Tank { ..was, duty } } else { was })
+
+  at = @tanks.find_where(tank => tank.name == name) else return
+  @tanks[at].duty = duty
+}
+
+// Puts a tank just ahead of the one called `next`, or last if there's no such tank.
+pub fn Plant.put_before(edit self, name: Str, next: Text?) {
+  claim is_permutation(@tanks, old @tanks)
+
+  from = @tanks.find_where(tank => tank.name == name) else return
+  tank = @tanks.remove(from)
+  to = @tanks.find_where(other => next == other.name) else @tanks.size
+  @tanks.insert(to, tank)
+}

@@ -1,0 +1,56 @@
+import json
+
+fn three_tanks() -> Plant {
+  var plant = Plant()
+  plant.add(Tank { name: "A", volume: 100, duty: :rougher })
+  plant.add(Tank { name: "B", volume: 50, duty: :rougher })
+  plant.add(Tank { name: "C", volume: 20, duty: :cleaner })
+  plant
+}
+
+fn names_by_column(plant: Plant) -> List<Text> {
+  Duty.all.map(duty => plant.column(duty).map(tank => "{tank.name}").join(""))
+}
+
+test "a tank that's given a new duty leaves its old one" {
+  var plant = three_tanks()
+  plant.assign("A", :out)
+  plant.assign("C", :scavenger)
+  expect names_by_column(plant) == ["B", "C", "", "A"]
+}
+
+test "a tank goes ahead of the one that's named, or last" {
+  var plant = three_tanks()
+  plant.put_before("B", "A")
+  expect names_by_column(plant) == ["BA", "", "C", ""]
+  plant.put_before("B", none)
+  expect names_by_column(plant) == ["AB", "", "C", ""]
+}
+
+test "two tanks can't share a name" {
+  var plant = three_tanks()
+  twin = Tank { name: "A", volume: 5, duty: :cleaner }
+  expect plant.add(twin) fails Refusal.name_taken
+  expect plant.replace("B", twin) fails Refusal.name_taken
+  plant.replace("A", twin)
+  expect names_by_column(plant) == ["B", "", "AC", ""]
+}
+
+test "a tank that has been removed can't be changed" {
+  var plant = three_tanks()
+  plant.remove("B")
+  expect plant.replace("B", Tank { name: "B", volume: 5, duty: :out }) fails Refusal.no_such_tank
+  expect names_by_column(plant) == ["A", "", "C", ""]
+}
+
+test "the eleventh tank is refused" {
+  var plant = Plant()
+  for number in 1..=10 { plant.add(Tank { name: "T{number}", volume: 5, duty: :out }) }
+  expect plant.add(Tank { name: "T11", volume: 5, duty: :out }) fails Refusal.no_room
+}
+
+test "saved text that gives a tank two duties isn't read" {
+  saved = json.encode(three_tanks())
+  expect json.try_decode<Plant>(saved) == three_tanks()
+  expect json.try_decode<Plant>(saved.replace(`"C"`, `"A"`)) is none
+}
