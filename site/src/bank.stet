@@ -1,0 +1,67 @@
+// A bank is the tanks that share a duty. The pulp passes through them one after another, and each
+// is well mixed, so a tank that holds it for t minutes lifts kt / (1 + kt) of what floats at rate
+// k.
+import ./ore { Conditions, FrothLoad }
+import ./plant { Volume }
+import ./stream { Split, Stream, tonnes }
+
+// Air and the rotor take up the rest of a tank.
+const pulp_share = 0.85
+
+// In tonnes a cubic metre. Water's is 1.
+const solids_density = 2.8
+
+// `froth_limit` is the most that the whole bank can lift, in tonnes an hour.
+pub data Bank { volumes: List<Volume>, conditions: Conditions, froth_limit: F64 = F64.infinity() }
+
+// A tank is taken to be as tall as it's wide, which gives the area of its froth.
+pub fn froth_limit(volumes: [Volume], load: FrothLoad) -> F64 {
+  load * volumes.sum(volume => F64(volume).cbrt().powi(2))
+}
+
+// How long a cubic metre of tank holds this feed. The more that comes, the sooner it leaves.
+fn Bank.minutes_per_volume(self, feed: Stream) -> F64 {
+  water_per_tonne = (100.0 - @conditions.solids) / @conditions.solids
+  pulp_an_hour = tonnes(feed.solids()) * (1.0 / solids_density + water_per_tonne)
+  60.0 * pulp_share / pulp_an_hour
+}
+
+// How long the pulp stays in the whole bank, or none if there's no pulp.
+pub fn Bank.minutes(self, feed: Stream) -> F64? {
+  if feed.solids() == 0 { return none }
+  F64(@volumes.sum(volume => Int(volume))) * @minutes_per_volume(feed)
+}
+
+// The share that these tanks would lift, if their froth could carry any amount.
+fn share_lifted(volumes: [Volume], rate_per_volume: F64) -> F64 {
+  var slowing = 1.0
+  for volume in volumes { slowing *= 1.0 + rate_per_volume * F64(volume) }
+  1.0 - 1.0 / slowing
+}
+
+// The shares of the mineral and of the rock that reach the lip.
+data Shares { mineral: F64 = 0.0, rock: F64 = 0.0, is_froth_full: Bool = false }
+
+fn Bank.shares(self, feed: Stream) -> Shares {
+  if feed.solids() == 0 { return Shares {} }
+
+  minutes = @minutes_per_volume(feed)
+  mineral = share_lifted(@volumes, @conditions.mineral_rate * minutes)
+  rock = share_lifted(@volumes, @conditions.rock_rate * minutes)
+  floating = tonnes(feed.mineral) * mineral + tonnes(feed.rock) * rock
+  if floating <= @froth_limit { return Shares { mineral, rock } }
+
+  // A full froth drops mineral and rock alike.
+  carried = @froth_limit / floating
+  Shares { mineral: mineral * carried, rock: rock * carried, is_froth_full: true }
+}
+
+pub fn Bank.split(self, feed: Stream) -> Split {
+  claim result.froth.mineral + result.tail.mineral == feed.mineral
+  claim result.froth.rock + result.tail.rock == feed.rock
+
+  shares = @shares(feed)
+  feed.split(shares.mineral, shares.rock)
+}
+
+pub fn Bank.is_froth_full(self, feed: Stream) -> Bool { @shares(feed).is_froth_full }
