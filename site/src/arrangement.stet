@@ -1,0 +1,22 @@
+// All that the balance needs to know of a plant: the volumes that are on each duty. Two tanks of a
+// size can change places, or a column can be put in another order, and the arrangement is the same.
+import ./plant { Duty, Plant, Volume }
+
+// Each list goes from the smallest to the largest.
+pub data Arrangement {
+  rougher: List<Volume> = [],
+  scavenger: List<Volume> = [],
+  cleaner: List<Volume> = [],
+}
+
+pub fn Arrangement.of(plant: Plant) -> Arrangement {
+  Arrangement {
+    rougher: volumes_on(plant, :rougher),
+    scavenger: volumes_on(plant, :scavenger),
+    cleaner: volumes_on(plant, :cleaner),
+  }
+}
+
+fn volumes_on(plant: Plant, duty: Duty) -> List<Volume> {
+  plant.column(duty).map(tank => tank.volume).sorted()
+}
