@@ -1,0 +1,50 @@
+// What the tests of the rules share.
+import ./ore { Ore }
+import ./plant { Duty, Plant, Tank, Volume }
+import ./survey { Subject, Survey }
+
+// The tanks are called T1, T2 and so on.
+pub fn plant_of(tanks: [(Volume, Duty)]) -> Plant {
+  var plant = Plant()
+  for i, (volume, duty) in tanks { plant.add(Tank { name: "T{i + 1}", volume, duty }) }
+  plant
+}
+
+// Few sizes and few tanks, so that sizes repeat and a plain search is quick.
+pub table TankSize | volume: Volume {
+  small            | 20
+  medium           | 50
+  large            | 300
+}
+
+pub type FewTanks = List<(TankSize, Duty)> where it.size <= 5
+
+pub fn small_plant(tanks: FewTanks) -> Plant {
+  plant_of(tanks.map(((size, duty)) => (size.volume, duty)))
+}
+
+// The plain search: each tank that's in service, in each duty, whatever its size.
+pub fn every_reassignment(plant: Plant) -> List<Plant> {
+  var plants: List<Plant> = [plant]
+  for tank in plant.tanks {
+    if tank.duty == :out { continue }
+    var longer = List<Plant>()
+    for partial in plants {
+      for duty in [Duty.rougher, Duty.scavenger, Duty.cleaner] {
+        var changed = copy partial
+        changed.assign(tank.name, duty)
+        longer.push(changed)
+      }
+    }
+
+    plants = longer
+  }
+
+  plants
+}
+
+pub fn surveyed(ore: Ore, plant: Plant) -> Survey {
+  var survey = Survey(Subject.of(ore, plant))
+  while not survey.is_done() { survey.advance(7) }
+  survey
+}

@@ -1,0 +1,38 @@
+import ./helpers { FewTanks, every_reassignment, plant_of, small_plant, surveyed }
+import ./sample { sample_ore }
+
+test "a survey of nine tanks finds what the Python reference did" {
+  volumes: List<Volume> = [130, 130, 130, 70, 70, 50, 30, 20, 20]
+  survey = surveyed(sample_ore, plant_of(volumes.map(volume => (volume, :rougher))))
+  expect (survey.total, survey.unsettled) == (3240, 163)
+  expect survey.frontier().size == 44
+  expect survey.frontier()[20] == Score { purity: 28.4, recovery: 93.9 }
+}
+
+test "a survey tries each arrangement that a plain search does, once" (tanks: FewTanks) {
+  plant = small_plant(tanks)
+  survey = surveyed(sample_ore, plant)
+  arrangements = Set.of(every_reassignment(plant).map(other => Arrangement.of(other)))
+  expect survey.total == arrangements.size
+
+  var unsettled = 0
+  for arrangement in arrangements {
+    outcome = balance(sample_ore, arrangement)
+    if not outcome.is_settled { unsettled += 1 }
+    found = survey.trials.first_where(trial => trial.arrangement == arrangement)
+    expect found?.score == Score.of(outcome)
+  }
+
+  expect survey.unsettled == unsettled
+}
+
+test "the frontier is the scores that nothing improves on" (tanks: FewTanks) {
+  survey = surveyed(sample_ore, small_plant(tanks))
+  scores = survey.trials.map(trial => trial.score)
+  for score in scores {
+    is_bettered = scores.any(
+      other => other != score and other.purity >= score.purity and other.recovery >= score.recovery
+    )
+    expect survey.frontier().has(score) == not is_bettered
+  }
+}
