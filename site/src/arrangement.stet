@@ -20,3 +20,52 @@ pub fn Arrangement.of(plant: Plant) -> Arrangement {
 fn volumes_on(plant: Plant, duty: Duty) -> List<Volume> {
   plant.column(duty).map(tank => tank.volume).sorted()
 }
+
+// The fewest tanks that have to change duty to get from this arrangement to another of the same
+// tanks.
+pub fn Arrangement.moves_to(self, other: Arrangement) -> Int {
+  leaving(@rougher, other.rougher)
+    + leaving(@scavenger, other.scavenger)
+    + leaving(@cleaner, other.cleaner)
+}
+
+// How many of the volumes in `from` have no partner in `to`. Both are sorted.
+fn leaving(from: [Volume], to: [Volume]) -> Int {
+  var partners = 0, at = 0
+  for volume in from {
+    while at < to.size and to[at] < volume { at += 1 }
+    if at < to.size and to[at] == volume { (partners, at) = (partners + 1, at + 1) }
+  }
+
+  from.size - partners
+}
+
+// A place for a tank of this volume, on this duty.
+data Opening { volume: Volume, duty: Duty }
+
+fn Arrangement.openings(self) -> List<Opening> {
+  @rougher.map(volume => Opening { volume, duty: :rougher })
+    + @scavenger.map(volume => Opening { volume, duty: :scavenger })
+    + @cleaner.map(volume => Opening { volume, duty: :cleaner })
+}
+
+// The duty that each of the plant's tanks takes in this arrangement. As many as can keep their own.
+pub fn Arrangement.duties_for(self, plant: Plant) -> List<Duty> {
+  var openings = @openings(), movers = List<Size>()
+  for i, tank in plant.tanks {
+    if openings.find(Opening { volume: tank.volume, duty: tank.duty }) is some(own) {
+      _ = openings.remove(own)
+    } else if tank.duty != :out {
+      movers.push(i)
+    }
+  }
+
+  var duties = plant.tanks.map(tank => tank.duty)
+  for i in movers {
+    free = openings.find_where(opening => opening.volume == plant.tanks[i].volume)
+      else panic("the arrangement is of other tanks")
+    duties[i] = openings.remove(free).duty
+  }
+
+  duties
+}

@@ -87,3 +87,24 @@ pub fn Plant.put_before(edit self, name: Str, next: Text?) {
   to = @tanks.find_where(other => next == other.name) else @tanks.size
   @tanks.insert(to, tank)
 }
+
+// The same tanks in the same order, of which the same ones are out of service.
+pub spec fn is_reassignment(before: Plant, after: Plant) -> Bool {
+  after.tanks.size == before.tanks.size and every i in 0..before.tanks.size {
+    (was, now) = (before.tanks[i], after.tanks[i])
+    now.name == was.name and now.volume == was.volume and (now.duty == :out) == (was.duty == :out)
+  }
+}
+
+// Gives the tanks these duties, in order. This never takes a tank out of service or brings one
+// back.
+pub fn Plant.reassigned(self, duties: [Duty]) -> Plant {
+  require duties.size == @tanks.size
+  claim is_reassignment(self, result)
+
+  Plant { tanks: List.filled_by(@tanks.size, i => @tanks[i].reassigned(duties[i])) }
+}
+
+fn Tank.reassigned(self, duty: Duty) -> Tank {
+  if @duty == :out or duty == :out { self } else { Tank { ..self, duty } }
+}

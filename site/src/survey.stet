@@ -4,7 +4,7 @@ import ./arrangement { Arrangement }
 import ./circuit { balance }
 import ./ore { Ore }
 import ./plant { Plant, Volume }
-import ./score { Score }
+import ./score { Percent, Score }
 
 // What a survey is of. It doesn't depend on the duties, so one survey lasts while they're changed.
 pub data Subject { ore: Ore, volumes: List<Volume> }
@@ -78,6 +78,10 @@ pub fn Survey.advance(edit self, count: Int) {
     if Score.of(outcome) is some(score) { @trials.push(Trial { arrangement, score }) }
     @tried += 1
   }
+}
+
+pub fn Survey.reaches(self, target: Percent) -> Bool {
+  @trials.any(trial => trial.score.meets(target))
 }
 
 // The scores that no other matches on one count and beats on the other, from the purest down.

@@ -1,0 +1,91 @@
+// Suggests reassignments. The survey only proposes them. Each is balanced again, as the very plant
+// that would result, before it can become a Suggestion.
+import ./arrangement { Arrangement }
+import ./circuit { balance }
+import ./ore { Ore }
+import ./plant { Duty, Plant, Tank, is_reassignment }
+import ./score { Percent, Score }
+import ./survey { Survey, Trial }
+
+pub type Suggestion {
+  pub readonly ore: Ore,
+  pub readonly from: Plant,
+  pub readonly to: Plant,
+  pub readonly score: Score,
+  // In tonnes a day.
+  pub readonly copper_lost: F64,
+}
+  // An arrangement whose returning streams don't settle is never suggested.
+  claim balance(@ore, Arrangement.of(@to)).is_settled
+  // What's promised is what the board will show.
+  claim Score.of(balance(@ore, Arrangement.of(@to))) == @score
+  // No tank is added, lost or resized, and one that's out for maintenance is never put to work.
+  claim is_reassignment(@from, @to)
+
+fn Suggestion.of(ore: Ore, from: Plant, proposal: Arrangement) -> Suggestion? {
+  to = from.reassigned(proposal.duties_for(from))
+  outcome = balance(ore, Arrangement.of(to))
+  Suggestion { ore, from, to, score: try Score.of(outcome), copper_lost: outcome.copper_lost() }
+}
+
+pub data Move { tank: Tank, to: Duty }
+
+pub fn Suggestion.moves(self) -> List<Move> {
+  var moves = List<Move>()
+  for i, tank in @from.tanks {
+    to = @to.tanks[i].duty
+    if to != tank.duty { moves.push(Move { tank, to }) }
+  }
+
+  moves
+}
+
+// Each suggestion takes more moves than the one before it, and does better. The last is the best
+// there is. If any arrangement meets the target, they all do.
+pub fn advise(survey: Survey, plant: Plant, target: Percent) -> List<Suggestion> {
+  claim every suggestion in result {
+    suggestion.from == plant and identical(suggestion.ore, survey.subject.ore)
+  }
+
+  // Nobody is told to move tanks for a result that's no better than the one they have.
+  claim every suggestion in result {
+    suggestion.score.beats(Score.of(balance(survey.subject.ore, Arrangement.of(plant))), target)
+  }
+
+  ore = survey.subject.ore
+  current = Arrangement.of(plant)
+  present = Score.of(balance(ore, current))
+  var suggestions = List<Suggestion>()
+  for trial in best_for_each_effort(survey, current, target) {
+    invariant every it in suggestions { it.score.beats(present, target) }
+
+    suggestion = Suggestion.of(ore, plant, trial.arrangement) else continue
+    to_beat = if suggestions.last() is some(easier) { some(easier.score) } else { present }
+    if suggestion.score.beats(to_beat, target) { suggestions.push(suggestion) }
+  }
+
+  suggestions
+}
+
+// The best trial that takes no moves, then the best that takes one, and so on.
+fn best_for_each_effort(survey: Survey, current: Arrangement, target: Percent) -> List<Trial> {
+  is_reachable = survey.reaches(target)
+  var best = List<Trial?>.filled(survey.subject.volumes.size + 1, none)
+  for trial in survey.trials {
+    if is_reachable and not trial.score.meets(target) { continue }
+    moves = current.moves_to(trial.arrangement)
+    if best[moves] is some(held) and rank(held.score, target) >= rank(trial.score, target) {
+      continue
+    }
+
+    best[moves] = trial
+  }
+
+  best.filter_map(trial => trial)
+}
+
+// The second figure breaks ties.
+fn rank(score: Score, target: Percent) -> (Int, Int) {
+  (purity, recovery) = (score.purity.units, score.recovery.units)
+  if score.meets(target) { (recovery, purity) } else { (purity, recovery) }
+}
