@@ -79,13 +79,19 @@ pub fn Plant.assign(edit self, name: Str, duty: Duty) {
 }
 
 // Puts a tank just ahead of the one called `next`, or last if there's no such tank.
-pub fn Plant.put_before(edit self, name: Str, next: Text?) {
+fn Plant.put_before(edit self, name: Str, next: Text?) {
   claim is_permutation(@tanks, old @tanks)
 
   from = @tanks.find_where(tank => tank.name == name) else return
   tank = @tanks.remove(from)
   to = @tanks.find_where(other => next == other.name) else @tanks.size
   @tanks.insert(to, tank)
+}
+
+// Drops a tank in a column, just above the tank called `next`.
+pub fn Plant.move(edit self, name: Str, duty: Duty, next: Text?) {
+  @assign(name, duty)
+  @put_before(name, next)
 }
 
 // The same tanks in the same order, of which the same ones are out of service.

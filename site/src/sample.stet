@@ -1,5 +1,6 @@
 // The plant that the page opens with. Its figures are made up, but are of a usual size.
 import ./ore { Conditions, Ore }
+import ./plant { Plant, Tank }
 
 // The mineral is chalcopyrite. The scavenger is pulled hard, so it lifts more of everything.
 pub const sample_ore = Ore {
@@ -10,4 +11,21 @@ pub const sample_ore = Ore {
   scavenger: Conditions { mineral_rate: 0.26, rock_rate: 0.012, solids: 33.0 },
   cleaner: Conditions { mineral_rate: 0.16, rock_rate: 0.012, solids: 20.0 },
   froth_load: 1.4,
+}
+
+// One of the large roughers is out, so that there's something to decide.
+pub const sample_plant: Plant = build_plant() catch _ { panic("the sample's names differ") }
+
+fn build_plant() -> Plant {
+  var plant = Plant()
+  plant.add(Tank { name: "Tank 1", volume: 130, duty: :rougher })
+  plant.add(Tank { name: "Tank 2", volume: 130, duty: :rougher })
+  plant.add(Tank { name: "Tank 3", volume: 130, duty: :out })
+  plant.add(Tank { name: "Tank 4", volume: 70, duty: :scavenger })
+  plant.add(Tank { name: "Tank 5", volume: 70, duty: :scavenger })
+  plant.add(Tank { name: "Tank 6", volume: 50, duty: :scavenger })
+  plant.add(Tank { name: "Tank 7", volume: 30, duty: :cleaner })
+  plant.add(Tank { name: "Tank 8", volume: 20, duty: :cleaner })
+  plant.add(Tank { name: "Tank 9", volume: 20, duty: :cleaner })
+  plant
 }

@@ -1,0 +1,29 @@
+.board {
+  display: grid;
+  grid-template-columns: repeat(4, minmax(0, 1fr));
+  gap: 10px;
+}
+
+.duty {
+  display: flex;
+  flex-direction: column;
+  border-top: 3px solid var(--duty);
+  border-radius: 4px 4px 10px 10px;
+  background: color-mix(in oklab, var(--duty) 8%, var(--card));
+}
+
+.duty-out {
+  background: repeating-linear-gradient(135deg, var(--muted) 0 8px, transparent 8px 16px);
+  box-shadow: inset 0 0 0 1px var(--border);
+}
+
+header { padding: 10px 12px 4px }
+h3 { margin: 0; color: var(--duty); font-size: 1rem }
+header p { margin: 0; color: var(--muted-foreground); font-size: 0.8rem }
+
+/* The list fills its column, so that a tank can be dropped anywhere in it. */
+.tanks { flex: 1; min-height: 5rem; margin: 0; padding: 8px }
+
+@media (max-width: 760px) {
+  .board { grid-template-columns: repeat(2, minmax(0, 1fr)) }
+}

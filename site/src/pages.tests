@@ -1,0 +1,16 @@
+// What the page tests share.
+import test_tabs { BrowserTab, css }
+
+// Each column's tanks by their numbers, as in "12|456|789|3".
+pub fn board_of(tab: BrowserTab) -> Text {
+  ["rougher", "scavenger", "cleaner", "out"]
+    .map(duty => {
+      tab.texts(css(".duty-{duty} .tank strong")).map(name => name.replace("Tank ", "")).join("")
+    })
+    .join("|")
+}
+
+pub fn choose(tab: BrowserTab, tank: Str, option: Str) {
+  tab.click("Options for {tank}")
+  tab.click(option)
+}

@@ -1,0 +1,40 @@
+// One tank on the board.
+import icons { Icon }
+import widgets/menus
+import ./plant { Duty, Tank }
+import ./session
+
+pub view TankCard(tank: Tank) {
+  <div class="tank">
+    <TankPicture tank={tank}/>
+    <div class="facts">
+      <strong>{tank.name}</strong>
+      <small>"{tank.volume} m³"</small>
+    </div>
+    <menus.Menu aria-label="Options for {tank.name}" class="ghost icon small">
+      view label() { <Icon name={icons.ellipsis_vertical}/> }
+      for duty in Duty.all {
+        if duty == tank.duty { continue }
+        <menus.MenuItem on.click={session.move_tank(tank.name, duty)}>
+          if duty == :out { "Take out of service" } else { "Move to {duty.name}" }
+        </menus.MenuItem>
+      }
+    </menus.Menu>
+  </div>
+}
+
+// A larger tank is drawn larger, by the cube root, as it would look.
+view TankPicture(tank: Tank) {
+  live size = (14.0 + 5.2 * F64(tank.volume).cbrt()).clamp(22.0, 44.0)
+
+  <span class="picture">
+    <svg viewBox="0 0 40 40" width={@size} aria-hidden="true">
+      if tank.duty != :out {
+        <path class="pulp" d="M4 13h32v19q0 6-6 6H10q-6 0-6-6z"/>
+        for x in [11, 17, 24, 30] { <circle class="bubble" cx={x} cy="33" r="1.6"/> }
+        for x in [8, 14, 20, 26, 32] { <circle class="froth" cx={x} cy="12" r="4"/> }
+      }
+      <path class="wall" d="M4 9v23q0 6 6 6h20q6 0 6-6V9M20 2v28M15 30h10M16 2h8"/>
+    </svg>
+  </span>
+}
