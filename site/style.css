@@ -11,7 +11,7 @@
   --cleaner: light-dark(#6a4bb8, #b7a2f5);
 }
 
-body { background: light-dark(#f5f1ec, #141210) }
+:root, body { background: light-dark(#f5f1ec, #141210) }
 
 main { display: grid; grid-template-columns: minmax(0, 1fr); gap: 14px; max-width: 1480px; margin: 0 auto; padding: 16px 20px 40px }
 

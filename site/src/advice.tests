@@ -4,7 +4,7 @@ import ./sample { sample_ore }
 // Five tanks are enough for this much ore.
 const light_ore = Ore { ..sample_ore, feed_rate: 500.0 }
 
-type Target = Percent where 5.0 <= it <= 36.0
+type UsualTarget = Percent where 5.0 <= it <= 36.0
 
 fn advice_for(ore: Ore, plant: Plant, target: Percent) -> List<Suggestion> {
   advise(surveyed(ore, plant), plant, target)
@@ -44,7 +44,7 @@ fn worth(score: Score?, target: Percent) -> Int {
   if known.purity >= target { 10_000 + known.recovery.units } else { known.purity.units }
 }
 
-test "the advice is what a plain search gives" (tanks: FewTanks, target: Target) {
+test "the advice is what a plain search gives" (tanks: FewTanks, target: UsualTarget) {
   plant = small_plant(tanks)
   var best_in = List.filled(6, -1)
   for other in every_reassignment(plant) {

@@ -1,5 +1,6 @@
 // A board on which a copper plant's flotation tanks are moved between duties.
 import ./board { Board }
+import ./scoreboard { Scoreboard }
 
 view Page() {
   <main>
@@ -9,6 +10,7 @@ view Page() {
         <p>"Drag tanks between duties, and see what a purer concentrate costs in lost copper."</p>
       </hgroup>
     </header>
+    <Scoreboard/>
     <section class="panel" aria-label="Duty board"><Board/></section>
   </main>
 }

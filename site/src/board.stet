@@ -1,17 +1,8 @@
-// The four columns, and the dragging of tanks among them.
+// The four columns, among which tanks are dragged.
 import extra/sortable
 import ./plant { Duty }
-import ./session
+import ./preview
 import ./tank_card { TankCard }
-
-live columns = Duty.all.map(duty => session.plant.column(duty))
-
-live board = sortable.board(
-  @columns,
-  tank => "{tank.name}",
-  tank => "{tank.name}",
-  on.move: session.move_tank(value.id, Duty.all[value.to.list], next: value.before),
-)
 
 pub view Board() {
   <div class="board">
@@ -21,7 +12,7 @@ pub view Board() {
           <h3>{duty.label}</h3>
           <p>{duty.job}</p>
         </header>
-        <sortable.Column board={@board} index={index} label={duty.label} class="tanks">
+        <sortable.Column board={preview.board} index={index} label={duty.label} class="tanks">
           view row(tank) { <TankCard tank={tank}/> }
         </sortable.Column>
       </section>

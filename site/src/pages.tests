@@ -10,6 +10,9 @@ pub fn board_of(tab: BrowserTab) -> Text {
     .join("|")
 }
 
+// The purity, the recovery, the copper lost and the verdict.
+pub fn headline(tab: BrowserTab) -> Text { tab.texts(css(".scoreboard b")).join(" | ") }
+
 pub fn choose(tab: BrowserTab, tank: Str, option: Str) {
   tab.click("Options for {tank}")
   tab.click(option)

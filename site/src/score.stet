@@ -4,6 +4,9 @@ import ./circuit { Balance }
 
 pub type Percent = Decimal(1)
 
+// The least purity that the concentrate should have.
+pub type Target = Percent where 0.0 <= it <= 100.0
+
 pub fn percent(exact: F64) -> Percent { Percent.units((exact * 10.0).round().to_int_clamped()) }
 
 pub fn exact(rounded: Percent) -> F64 { F64(rounded.units) / 10.0 }

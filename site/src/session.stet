@@ -6,6 +6,7 @@ import ./circuit { balance }
 import ./ore { Ore }
 import ./plant { Duty, Plant }
 import ./sample { sample_ore, sample_plant }
+import ./score { Target }
 
 data Setup { plant: Plant, ore: Ore }
 Setup is Json
@@ -14,6 +15,10 @@ const first_setup = Setup { plant: sample_plant, ore: sample_ore }
 
 live saved = storage.slot("setup", first_setup)
 
+// The target is a question that's asked of the plant and not a part of it, so it's kept apart.
+live saved_target = storage.slot<Target>("target", 27.0)
+
+pub live target = @saved_target.value
 pub live plant = @saved.value.plant
 pub live ore = @saved.value.ore
 pub live outcome = balance(@ore, Arrangement.of(@plant))

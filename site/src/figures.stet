@@ -1,0 +1,23 @@
+// How numbers are written on the page.
+import ./circuit { tolerance_parts }
+
+// Stands in for a figure that there isn't.
+pub const blank = "–"
+
+pub const tolerance = "{(100.0 / F64(tolerance_parts)).to_fixed(2)}%"
+
+// A flow, to three or more digits whatever the size of the plant.
+pub fn amount(value: F64) -> Text {
+  size = value.abs()
+  value.to_fixed(if size >= 9.995 { 1 } else if size >= 0.995 or size == 0.0 { 2 } else { 3 })
+}
+
+// A difference, with its sign.
+pub fn change(difference: F64) -> Text {
+  size = difference.abs().to_fixed(1)
+  sign = if size == "0.0" { "±" } else if difference > 0.0 { "+" } else { "−" }
+  "{sign}{size}"
+}
+
+expect [0.0, 0.0314, 5.4, 9.999, 584.39].map(amount) == ["0.00", "0.031", "5.40", "10.0", "584.4"]
+expect [1.26, -0.3, -0.04].map(change) == ["+1.3", "−0.3", "±0.0"]

@@ -1,0 +1,25 @@
+// While a tank is held over a column, the figures show what dropping it there would do.
+import extra/sortable
+import ./arrangement { Arrangement }
+import ./circuit { balance }
+import ./plant { Duty }
+import ./session
+
+live columns = Duty.all.map(duty => session.plant.column(duty))
+
+pub live board = sortable.board(
+  @columns,
+  tank => "{tank.name}",
+  tank => "{tank.name}",
+  on.move: session.move_tank(value.id, Duty.all[value.to.list], next: value.before),
+)
+
+// The plant as it would be after the drop, or as it is if nothing is held.
+pub live plant = {
+  var moved = copy session.plant
+  if @board.planned is some(move) { moved.move(move.id, Duty.all[move.to.list], move.before) }
+  moved
+}
+
+pub live is_active = Arrangement.of(@plant) != Arrangement.of(session.plant)
+pub live outcome = balance(session.ore, Arrangement.of(@plant))

@@ -1,0 +1,35 @@
+.scoreboard {
+  display: grid;
+  grid-template-columns: repeat(4, minmax(0, 1fr));
+  gap: 10px;
+  margin: 0;
+}
+
+.tile {
+  padding: 10px 14px;
+  border: 1px solid var(--border);
+  border-radius: 14px;
+  background: var(--card);
+}
+
+.previewing .tile { border: 1px dashed var(--copper) }
+.tile.flagged { border-color: var(--destructive); background: var(--destructive-soft) }
+
+dt { color: var(--muted-foreground); font-size: 0.85rem; font-weight: 600 }
+dd { margin: 0; white-space: nowrap }
+
+.figure { display: flex; align-items: baseline; gap: 4px; height: 2.6rem; line-height: 2.6rem }
+.figure b { font-size: 2.1rem; font-variant-numeric: tabular-nums; letter-spacing: -0.02em }
+.figure small { color: var(--muted-foreground); font-size: 0.95rem }
+.figure .badge { align-self: center; margin-inline-start: auto }
+.verdict { align-items: center; gap: 8px; font-size: 1.3rem }
+.verdict b { font-size: inherit }
+.note { overflow: hidden; color: var(--muted-foreground); font-size: 0.82rem; text-overflow: ellipsis }
+
+@media (max-width: 760px) {
+  .scoreboard { grid-template-columns: repeat(2, minmax(0, 1fr)); gap: 8px }
+  .tile { padding: 8px 10px }
+  .figure b { font-size: 1.6rem }
+  .verdict b { font-size: 1.1rem }
+  .note { font-size: 0.74rem }
+}
