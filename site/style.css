@@ -5,6 +5,7 @@
 :root {
   --font-size: 15px;
   --copper: light-dark(#c4642a, #ec9257);
+  --rock: light-dark(#a5abb5, #565d69);
   --steel: light-dark(#6b7280, #9aa3b2);
   --rougher: light-dark(#a84e17, #f0a06a);
   --scavenger: light-dark(#0f7275, #5cc8c6);
@@ -25,6 +26,9 @@ main { display: grid; grid-template-columns: minmax(0, 1fr); gap: 14px; max-widt
 .masthead p { margin: 0; color: var(--muted-foreground) }
 
 .panel { padding: 14px 16px; border: 1px solid var(--border); border-radius: 14px; background: var(--card) }
+.panel h2 { margin: 0; font-size: 1.05rem }
+.caption { margin: 0; font-size: 0.85rem }
+.caption:not(.danger) { color: var(--muted-foreground) }
 
 @media (max-width: 760px) {
   main { padding: 12px 10px 32px }

@@ -1,5 +1,6 @@
 // A board on which a copper plant's flotation tanks are moved between duties.
 import ./board { Board }
+import ./flowsheet { Flowsheet }
 import ./scoreboard { Scoreboard }
 
 view Page() {
@@ -11,6 +12,6 @@ view Page() {
       </hgroup>
     </header>
     <Scoreboard/>
-    <section class="panel" aria-label="Duty board"><Board/></section>
+    <section class="panel" aria-label="Duty board"><Flowsheet/><Board/></section>
   </main>
 }

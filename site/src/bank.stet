@@ -19,6 +19,8 @@ pub fn froth_limit(volumes: [Volume], load: FrothLoad) -> F64 {
   load * volumes.sum(volume => F64(volume).cbrt().powi(2))
 }
 
+pub fn Bank.volume(self) -> Int { @volumes.sum(volume => Int(volume)) }
+
 // How long a cubic metre of tank holds this feed. The more that comes, the sooner it leaves.
 fn Bank.minutes_per_volume(self, feed: Stream) -> F64 {
   water_per_tonne = (100.0 - @conditions.solids) / @conditions.solids
@@ -29,7 +31,7 @@ fn Bank.minutes_per_volume(self, feed: Stream) -> F64 {
 // How long the pulp stays in the whole bank, or none if there's no pulp.
 pub fn Bank.minutes(self, feed: Stream) -> F64? {
   if feed.solids() == 0 { return none }
-  F64(@volumes.sum(volume => Int(volume))) * @minutes_per_volume(feed)
+  F64(@volume()) * @minutes_per_volume(feed)
 }
 
 // The share that these tanks would lift, if their froth could carry any amount.

@@ -6,6 +6,7 @@
 import ./arrangement { Arrangement }
 import ./bank { Bank, froth_limit }
 import ./ore { Ore }
+import ./plant { Duty }
 import ./stream { Split, Stream }
 
 // A pass takes a real plant about half an hour, so this is some two days of running.
@@ -110,6 +111,16 @@ pub fn balance(ore: Ore, arrangement: Arrangement) -> Balance {
     }
 
     before = now
+  }
+}
+
+// A duty's bank, and what it was fed in the last pass.
+pub fn Balance.bank_at_work(self, duty: Duty) -> (Bank, Stream)? {
+  match duty {
+    :rougher => (@banks.rougher, @last.rougher_feed)
+    :scavenger => (@banks.scavenger, @last.rougher.tail)
+    :cleaner => (@banks.cleaner, @last.rougher.froth)
+    :out => none
   }
 }
 

@@ -6,10 +6,12 @@ pub const blank = "–"
 
 pub const tolerance = "{(100.0 / F64(tolerance_parts)).to_fixed(2)}%"
 
-// A flow, to three or more digits whatever the size of the plant.
+// A flow, with more decimal places the smaller it is.
 pub fn amount(value: F64) -> Text {
   size = value.abs()
-  value.to_fixed(if size >= 9.995 { 1 } else if size >= 0.995 or size == 0.0 { 2 } else { 3 })
+  if size >= 999.95 { return value.to_fixed(0) }
+  if size >= 9.995 { return value.to_fixed(1) }
+  value.to_fixed(if size >= 0.9995 or size == 0.0 { 2 } else { 3 })
 }
 
 // A difference, with its sign.
@@ -20,4 +22,5 @@ pub fn change(difference: F64) -> Text {
 }
 
 expect [0.0, 0.0314, 5.4, 9.999, 584.39].map(amount) == ["0.00", "0.031", "5.40", "10.0", "584.4"]
+expect amount(12_345.6) == "12346"
 expect [1.26, -0.3, -0.04].map(change) == ["+1.3", "−0.3", "±0.0"]

@@ -1,0 +1,47 @@
+// The figures here come from the Python reference.
+import test_tabs { css, open_tab }
+import ./pages { choose }
+
+with test_tabs
+
+test "each pipe is labelled with the copper that it carries, or the rock" {
+  tab = open_tab("/")
+  expect tab.texts(css(".pipe text")) == [
+    "Cleaner tail 0.401",
+    "Scavenger froth 1.67",
+    "Rougher tail 2.28",
+    "Rougher froth 5.19",
+    "Feed 5.40",
+  ]
+  expect tab.texts(css(".outlet text"))
+    == ["Concentrate 4.79", "26.4% copper", "Tailings 0.607", "0.104% copper"]
+  tab.click("Rock")
+  expect tab.texts(css(".flowsheet tspan"))
+    == ["12.7", "45.8", "625.9", "17.0", "584.4", "4.31", "580.1"]
+}
+
+test "a pipe is as wide as its share of the feed" {
+  tab = open_tab("/")
+  widths = ["feed", "concentrate", "scavenger_froth"].map(
+    name => tab.attribute(css(".pipe-{name} .stream"), "stroke-width") else ""
+  )
+  expect widths == ["14", "12.4", "4.3"]
+}
+
+test "each bank gives its volume and how long it holds the pulp" {
+  tab = open_tab("/")
+  expect tab.texts(css(".vessel text:not(.name)"))
+    == ["260 m³ · 9 min", "190 m³ · 6 min", "70 m³ · 26 min"]
+}
+
+test "the drawing shows a cleaner that's overloaded, and one that's bypassed" {
+  tab = open_tab("/")
+  choose(tab, "Tank 3", "Move to rougher")
+  choose(tab, "Tank 7", "Take out of service")
+  choose(tab, "Tank 8", "Take out of service")
+  expect tab.texts(css(".vessel.duty-cleaner .full")) == ["Froth is full"]
+  expect tab.is_visible("Not a result: this is pass 100, and the red streams are still changing.")
+  choose(tab, "Tank 9", "Take out of service")
+  expect tab.texts(css(".vessel.duty-cleaner text")) == ["Cleaner", "Bypassed"]
+  expect tab.count(css(".pipe-cleaner_tail.dry")) == 1
+}
