@@ -34,3 +34,6 @@ main { display: grid; grid-template-columns: minmax(0, 1fr); gap: 14px; max-widt
   main { padding: 12px 10px 32px }
   .panel { padding: 12px 10px }
 }
+
+/* These are the parts that extra/sortable draws round a tank's card. */
+.tanks .sortable-row { gap: 0; padding: 6px 0; border-radius: 9px }

@@ -67,3 +67,15 @@ pub fn Bank.split(self, feed: Stream) -> Split {
 }
 
 pub fn Bank.is_froth_full(self, feed: Stream) -> Bool { @shares(feed).is_froth_full }
+
+// The share of the bank's floated mineral that each tank lifts, when they stand in this order. The
+// order makes no difference to the bank's total, but a tank near the head gets the richer pulp.
+pub fn Bank.contributions(self, feed: Stream, in_order: [Volume]) -> List<F64> {
+  rate = if feed.solids() == 0 { 0.0 } else { @conditions.mineral_rate * @minutes_per_volume(feed) }
+  whole = share_lifted(in_order, rate)
+  if whole == 0.0 { return List.filled(in_order.size, 0.0) }
+  List.filled_by(
+    in_order.size,
+    i => (share_lifted(in_order[..i + 1], rate) - share_lifted(in_order[..i], rate)) / whole,
+  )
+}

@@ -39,3 +39,9 @@ test "one more tank never lifts less" (volumes: List<Volume>, extra: Volume, pul
   more = Bank { volumes: volumes + [extra], conditions: pulp }.split(feed).froth
   expect more.mineral >= fewer.mineral and more.rock >= fewer.rock
 }
+
+test "the first of two tanks does most of the work" {
+  bank = Bank { volumes: [94, 94], conditions }
+  expect bank.contributions(feed, [94, 94]).map(it => it.to_fixed(6)) == ["0.800000", "0.200000"]
+  expect bank.contributions(Stream {}, [94, 94]) == [0.0, 0.0]
+}

@@ -1,5 +1,5 @@
 import test_tabs { css, open_tab }
-import ./pages { board_of, choose }
+import ./pages { board_of, choose, headline }
 
 with test_tabs
 
@@ -18,4 +18,18 @@ test "a tank's menu moves it to the foot of another column" {
   choose(tab, "Tank 3", "Move to cleaner")
   choose(tab, "Tank 1", "Take out of service")
   expect board_of(tab) == "2|456|7893|1"
+}
+
+// These figures come from the Python reference.
+test "each card says what its tank lifts, which depends on its place in the column" {
+  tab = open_tab("/")
+  lifted = tab.texts(css(".lift")).map(text => text.replace("Lifts ", "").replace(" t/h Cu", ""))
+  expect lifted == ["3.35", "1.85", "0.867", "0.537", "0.267", "3.31", "1.02", "0.469", "–"]
+
+  tab.press_in("Move Tank 8", "space")
+  tab.press("up")
+  tab.press("space")
+  expect board_of(tab) == "12|456|879|3" and headline(tab) == "26.4 | 88.7 | 14.6 | Settled"
+  expect tab.texts(css(".duty-cleaner .lift"))
+    == ["Lifts 2.80 t/h Cu", "Lifts 1.52 t/h Cu", "Lifts 0.469 t/h Cu"]
 }

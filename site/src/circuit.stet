@@ -6,7 +6,7 @@
 import ./arrangement { Arrangement }
 import ./bank { Bank, froth_limit }
 import ./ore { Ore }
-import ./plant { Duty }
+import ./plant { Duty, Plant }
 import ./stream { Split, Stream }
 
 // A pass takes a real plant about half an hour, so this is some two days of running.
@@ -122,6 +122,21 @@ pub fn Balance.bank_at_work(self, duty: Duty) -> (Bank, Stream)? {
     :cleaner => (@banks.cleaner, @last.rougher.froth)
     :out => none
   }
+}
+
+// The copper that each of the plant's working tanks lifts, in tonnes an hour, by its name.
+pub fn Balance.lifted_by_tank(self, plant: Plant) -> Map<Text, F64> {
+  var lifted = Map<Text, F64>()
+  for duty in Duty.all {
+    (bank, feed) = @bank_at_work(duty) else continue
+    tanks = plant.column(duty)
+    whole = @ore.copper(bank.split(feed).froth.mineral)
+    for i, share in bank.contributions(feed, tanks.map(tank => tank.volume)) {
+      lifted[tanks[i].name] = whole * share
+    }
+  }
+
+  lifted
 }
 
 // The share of the copper fed that reaches the concentrate, as a percentage.

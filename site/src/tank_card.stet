@@ -1,15 +1,17 @@
 // One tank on the board.
 import icons { Icon }
 import widgets/menus
+import ./figures
 import ./plant { Duty, Tank }
+import ./preview
 import ./session
 
 pub view TankCard(tank: Tank) {
   <div class="tank">
     <TankPicture tank={tank}/>
     <div class="facts">
-      <strong>{tank.name}</strong>
-      <small>"{tank.volume} m³"</small>
+      <div class="title"><strong>{tank.name}</strong> <small>"{tank.volume} m³"</small></div>
+      <Lift copper={preview.lifted.get(tank.name)}/>
     </div>
     <menus.Menu aria-label="Options for {tank.name}" class="ghost icon small">
       view label() { <Icon name={icons.ellipsis_vertical}/> }
@@ -23,9 +25,21 @@ pub view TankCard(tank: Tank) {
   </div>
 }
 
+// The bar is the tank's share of the copper in the plant's feed.
+view Lift(copper: F64?) {
+  live fed = session.ore.copper(session.outcome.feed.mineral)
+
+  <small class="lift">
+    if copper is some(known) { "Lifts {figures.amount(known)} t/h Cu" } else { {figures.blank} }
+  </small>
+  <span class="bar">
+    <span style.width="{min(100.0 * (copper else 0.0) / @fed, 100.0).round()}%"></span>
+  </span>
+}
+
 // A larger tank is drawn larger, by the cube root, as it would look.
 view TankPicture(tank: Tank) {
-  live size = (14.0 + 5.2 * F64(tank.volume).cbrt()).clamp(22.0, 44.0)
+  live size = (12.0 + 4.8 * F64(tank.volume).cbrt()).clamp(20.0, 38.0)
 
   <span class="picture">
     <svg viewBox="0 0 40 40" width={@size} aria-hidden="true">
