@@ -26,9 +26,18 @@ main { display: grid; grid-template-columns: minmax(0, 1fr); gap: 14px; max-widt
 .masthead p { margin: 0; color: var(--muted-foreground) }
 
 .panel { padding: 14px 16px; border: 1px solid var(--border); border-radius: 14px; background: var(--card) }
+.workbench { display: grid; grid-template-columns: minmax(0, 1fr) 430px; gap: 14px }
+.pile { display: flex; flex-direction: column; gap: 14px; min-width: 0 }
+.pile > :last-child { flex: 1 }
+.board-panel { display: flex; flex-direction: column }
+
 .panel h2 { margin: 0; font-size: 1.05rem }
 .caption { margin: 0; font-size: 0.85rem }
 .caption:not(.danger) { color: var(--muted-foreground) }
+
+@media (max-width: 1300px) {
+  .workbench { grid-template-columns: minmax(0, 1fr) }
+}
 
 @media (max-width: 760px) {
   main { padding: 12px 10px 32px }

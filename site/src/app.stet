@@ -2,6 +2,7 @@
 import ./board { Board }
 import ./flowsheet { Flowsheet }
 import ./scoreboard { Scoreboard }
+import ./suggestions { Suggestions }
 
 view Page() {
   <main>
@@ -11,7 +12,12 @@ view Page() {
         <p>"Drag tanks between duties, and see what a purer concentrate costs in lost copper."</p>
       </hgroup>
     </header>
-    <Scoreboard/>
-    <section class="panel" aria-label="Duty board"><Flowsheet/><Board/></section>
+    <div class="workbench">
+      <div class="pile">
+        <Scoreboard/>
+        <section class="panel board-panel" aria-label="Duty board"><Flowsheet/><Board/></section>
+      </div>
+      <div class="pile"><Suggestions/></div>
+    </div>
   </main>
 }

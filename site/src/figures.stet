@@ -14,6 +14,12 @@ pub fn amount(value: F64) -> Text {
   value.to_fixed(if size >= 0.9995 or size == 0.0 { 2 } else { 3 })
 }
 
+// A figure as it's shown, so that a difference that's shown is that of the figures beside it.
+pub fn tenths(value: F64) -> F64 { (value * 10.0).round() / 10.0 }
+
+// Names a suggestion. There's at most one for each number of tanks that could be moved.
+pub fn letter(index: Size) -> Text { "{Char('A' + u8(index))}" }
+
 // A difference, with its sign.
 pub fn change(difference: F64) -> Text {
   size = difference.abs().to_fixed(1)

@@ -1,5 +1,16 @@
 // What the page tests share.
-import test_tabs { BrowserTab, css }
+import test_tabs { BrowserTab, css, open_blank_tab, wait }
+
+// Gives the surveys time to finish.
+pub fn settle() { wait(1s) }
+
+pub fn open_with_target(target: Str) -> BrowserTab {
+  tab = open_blank_tab()
+  tab.store(:local, "target", "{target}")
+  tab.visit("/")
+  settle()
+  tab
+}
 
 // Each column's tanks by their numbers, as in "12|456|789|3".
 pub fn board_of(tab: BrowserTab) -> Text {

@@ -3,7 +3,7 @@ import icons { Icon }
 import ./circuit { Balance, max_passes }
 import ./figures
 import ./preview
-import ./score { exact, percent }
+import ./score { percent }
 import ./session
 
 // A balance that hasn't settled has no figures, since they'd depend on when it was stopped.
@@ -12,13 +12,11 @@ data Headline { purity: F64? = none, recovery: F64? = none, copper_lost: F64? = 
 fn Headline.of(outcome: Balance) -> Headline {
   if not outcome.is_settled { return Headline {} }
   Headline {
-    purity: outcome.purity().map(rounded),
-    recovery: rounded(outcome.recovery()),
-    copper_lost: rounded(outcome.copper_lost()),
+    purity: outcome.purity().map(figures.tenths),
+    recovery: figures.tenths(outcome.recovery()),
+    copper_lost: figures.tenths(outcome.copper_lost()),
   }
 }
-
-fn rounded(figure: F64) -> F64 { exact(percent(figure)) }
 
 pub view Scoreboard() {
   live shown = Headline.of(preview.outcome)

@@ -1,6 +1,7 @@
 // What the person has set up. It's kept in the browser, and every change goes through here.
 import json { Json }
 import storage
+import ./advice { Suggestion }
 import ./arrangement { Arrangement }
 import ./circuit { balance }
 import ./ore { Ore }
@@ -26,3 +27,12 @@ pub live outcome = balance(@ore, Arrangement.of(@plant))
 pub fn move_tank(name: Str, duty: Duty, next: Text? = none) {
   @saved.change(it => it.plant.move(name, duty, next))
 }
+
+// Another tab may have changed the plant since this was suggested, and then it no longer holds.
+pub fn follow(suggestion: Suggestion) {
+  @saved.change(it => {
+    if it.plant == suggestion.from and it.ore == suggestion.ore { it.plant = suggestion.to }
+  })
+}
+
+pub fn set_target(purity: Target) { @saved_target.set(purity) }

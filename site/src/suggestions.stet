@@ -1,0 +1,112 @@
+// The reassignments that would do better than the board as it stands.
+import ./advice { Suggestion }
+import ./circuit { Balance }
+import ./figures
+import ./session
+import ./study
+import ./survey { Survey }
+
+pub view Suggestions() {
+  live out = session.plant.column(:out)
+
+  <section id="advice" class="panel" tabindex="-1">
+    <h2>
+      match @out[..] {
+        [] => "Suggestions"
+        [tank] => "Suggestions while {tank.name} is out"
+        else => "Suggestions while {@out.size} tanks are out"
+      }
+    </h2>
+    if not session.outcome.is_settled {
+      <p class="alert danger" role="alert">{why_unsettled(session.outcome)}</p>
+    }
+    if study.current is some(done) {
+      <p class="caption" role="status">{summary(done)}</p>
+      <ol>
+        for index, suggestion in study.suggestions key index {
+          <SuggestionCard suggestion={suggestion} letter={figures.letter(index)}/>
+        }
+      </ol>
+    } else {
+      <p class="caption" role="status">"Trying every arrangement…"</p>
+    }
+  </section>
+}
+
+fn why_unsettled(outcome: Balance) -> Str {
+  if outcome.banks.cleaner.is_froth_full(outcome.last.rougher.froth) {
+    "This arrangement doesn't settle. The cleaner's froth is full, so the copper that it can't lift keeps coming back and piling up."
+  } else {
+    "This arrangement doesn't settle. So little of what floats can leave as concentrate that it keeps going round."
+  }
+}
+
+fn summary(done: Survey) -> Text {
+  if done.subject.volumes.is_empty() {
+    return "No tank is in service, so there's nothing to arrange."
+  }
+
+  if done.trials.is_empty() {
+    return "No arrangement of these tanks settles and makes a concentrate."
+  }
+
+  (target, has_better) = (session.target, not study.suggestions.is_empty())
+  match (done.reaches(target), has_better) {
+    (true, true) =>
+      "These meet the {target}% target with the least copper lost for the tanks moved."
+    (true, false) => "Leave it as it is. Nothing that meets the {target}% target recovers more."
+    (false, true) => "No arrangement that settles reaches {target}%. These come closer, at a cost."
+    (false, false) => "No arrangement that settles reaches {target}%, and this one is the purest."
+  }
+}
+
+// The list changes as soon as one is applied, so the second half of a double click would apply
+// whichever had taken its place.
+action apply(suggestion: Suggestion) {
+  skip if running
+
+  session.follow(suggestion)
+  Window.focus("advice")
+  await sleep(400ms)
+}
+
+view SuggestionCard(suggestion: Suggestion, letter: Str) {
+  live score = suggestion.score
+
+  <li>
+    <span class="letter" aria-hidden="true">{letter}</span>
+    <div class="body">
+      <ul class="moves">
+        for move in suggestion.moves() key move.tank.name {
+          <li>
+            <b>{move.tank.name}</b>
+            " from "
+            <span class="duty-{move.tank.duty.name}">{move.tank.duty.name}</span>
+            " to "
+            <span class="duty-{move.to.name}">{move.to.name}</span>
+          </li>
+        }
+      </ul>
+      <p class="result">
+        <span><b>"{@score.purity}%"</b> " pure"</span>
+        <span><b>"{@score.recovery}%"</b> " recovered"</span>
+        <span>{loss(suggestion, session.outcome)}</span>
+      </p>
+    </div>
+    <button class="small" aria-label="Apply suggestion {letter}" on.click={apply(suggestion)}>
+      "Apply"
+    </button>
+  </li>
+}
+
+fn loss(suggestion: Suggestion, present: Balance) -> Text {
+  lost = figures.tenths(suggestion.copper_lost)
+  if not present.is_settled { return "loses {lost.to_fixed(1)} t/day" }
+  more = lost - figures.tenths(present.copper_lost())
+  if more == 0.0 { return "loses the same" }
+  if more > 0.0 {
+    "loses {more.to_fixed(1)} t/day more"
+  } else {
+    "saves {(-more).to_fixed(1)} t/day"
+  }
+}

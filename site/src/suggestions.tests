@@ -1,0 +1,66 @@
+// The figures here come from the Python reference.
+import test_tabs { BrowserTab, css, open_tab, role }
+import ./pages { board_of, choose, headline, open_with_target, settle }
+
+with test_tabs
+
+fn offered(tab: BrowserTab) -> List<Text> { tab.texts(css("#advice .moves")) }
+fn summary_of(tab: BrowserTab) -> Text { tab.texts(css("#advice [role=status]")).join("") }
+
+test "with a tank out, each suggestion says what to move and what comes of it" {
+  tab = open_tab("/")
+  expect summary_of(tab) == "Trying every arrangement…"
+  settle()
+  expect tab.texts(css("#advice h2")) == ["Suggestions while Tank 3 is out"]
+  expect offered(tab) == [
+    "Tank 9 from cleaner to rougher",
+    "Tank 5 from scavenger to rougher Tank 9 from cleaner to scavenger",
+  ]
+  expect tab.texts(css("#advice .result > span")) == [
+    "28.2% pure", "89.0% recovered", "saves 0.4 t/day",
+    "27.8% pure", "89.2% recovered", "saves 0.6 t/day",
+  ]
+}
+
+test "applying the best suggestion gives what it promised, and leaves nothing to suggest" {
+  tab = open_with_target("27.0")
+  tab.click("Apply suggestion B")
+  expect board_of(tab) == "125|469|78|3" and headline(tab) == "27.8 | 89.2 | 14.0 | Settled"
+  expect offered(tab) == []
+  expect summary_of(tab) == "Leave it as it is. Nothing that meets the 27.0% target recovers more."
+}
+
+test "a double click applies one suggestion" {
+  tab = open_with_target("27.0")
+  tab.double_click("Apply suggestion A")
+  settle()
+  expect board_of(tab) == "129|456|78|3" and not offered(tab).is_empty()
+}
+
+test "a board that doesn't settle is explained, and offered a way out" {
+  tab = open_with_target("27.0")
+  choose(tab, "Tank 3", "Move to rougher")
+  choose(tab, "Tank 7", "Take out of service")
+  choose(tab, "Tank 8", "Take out of service")
+  settle()
+  expect tab.has_text(role(:alert), "The cleaner's froth is full")
+  expect offered(tab) == ["Tank 6 from scavenger to cleaner Tank 9 from cleaner to scavenger"]
+  tab.click("Apply suggestion A")
+  expect headline(tab).starts_with("28.1 | 91.0 |") and tab.count(css("#advice .alert")) == 0
+}
+
+test "a target that can't be reached says so" {
+  tab = open_with_target("34.0")
+  expect summary_of(tab)
+    == "No arrangement that settles reaches 34.0%. These come closer, at a cost."
+  expect tab.texts(css("#advice li:last-child .result b")) == ["33.8%", "64.5%"]
+  expect tab.has_text(css("#advice li:last-child .result"), "t/day more")
+}
+
+test "with every tank out there's nothing to arrange" {
+  tab = open_tab("/")
+  for number in [1, 2, 4, 5, 6, 7, 8, 9] { choose(tab, "Tank {number}", "Take out of service") }
+  settle()
+  expect tab.texts(css("#advice h2")) == ["Suggestions while 9 tanks are out"]
+  expect summary_of(tab) == "No tank is in service, so there's nothing to arrange."
+}
