@@ -5,6 +5,7 @@
 :root {
   --font-size: 15px;
   --copper: light-dark(#c4642a, #ec9257);
+  --advice: light-dark(#2160c4, #86b4fa);
   --rock: light-dark(#a5abb5, #565d69);
   --steel: light-dark(#6b7280, #9aa3b2);
   --rougher: light-dark(#a84e17, #f0a06a);
@@ -37,6 +38,7 @@ main { display: grid; grid-template-columns: minmax(0, 1fr); gap: 14px; max-widt
 
 @media (max-width: 1300px) {
   .workbench { grid-template-columns: minmax(0, 1fr) }
+  .aside { display: grid; grid-template-columns: repeat(auto-fit, minmax(min(22rem, 100%), 1fr)) }
 }
 
 @media (max-width: 760px) {

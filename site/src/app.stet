@@ -3,6 +3,7 @@ import ./board { Board }
 import ./flowsheet { Flowsheet }
 import ./scoreboard { Scoreboard }
 import ./suggestions { Suggestions }
+import ./tradeoff { Tradeoff }
 
 view Page() {
   <main>
@@ -17,7 +18,7 @@ view Page() {
         <Scoreboard/>
         <section class="panel board-panel" aria-label="Duty board"><Flowsheet/><Board/></section>
       </div>
-      <div class="pile"><Suggestions/></div>
+      <div class="pile aside"><Tradeoff/><Suggestions/></div>
     </div>
   </main>
 }

@@ -13,7 +13,7 @@ ol > li:last-child { padding-bottom: 0 }
   width: 24px;
   height: 24px;
   border-radius: 50%;
-  background: var(--scavenger);
+  background: var(--advice);
   color: var(--card);
   font-size: 0.8rem;
   font-weight: 700;

@@ -52,8 +52,7 @@ fn summary(done: Survey) -> Text {
 
   (target, has_better) = (session.target, not study.suggestions.is_empty())
   match (done.reaches(target), has_better) {
-    (true, true) =>
-      "These meet the {target}% target with the least copper lost for the tanks moved."
+    (true, true) => "Each meets {target}%, and is the best for its number of moves."
     (true, false) => "Leave it as it is. Nothing that meets the {target}% target recovers more."
     (false, true) => "No arrangement that settles reaches {target}%. These come closer, at a cost."
     (false, false) => "No arrangement that settles reaches {target}%, and this one is the purest."

@@ -1,0 +1,188 @@
+// A map of every arrangement that settles: purity across, and recovery up.
+import ./axis { Axis }
+import ./figures
+import ./preview
+import ./score { Score, Target, exact, percent }
+import ./session
+import ./study
+import ./survey { Survey, Trial }
+
+const width = 400.0
+const height = 290.0
+const left = 34.0
+const right = 362.0
+const top = 24.0
+const bottom = 254.0
+
+live frontier = study.current?.frontier() else []
+live present = Score.of(session.outcome)
+
+// The chart holds these and no more. Poor arrangements go down to no recovery at all, and would
+// squeeze the good ones into a corner.
+live landmarks = @frontier + [@present].filter_map(it => it)
+
+// No concentrate is purer than the mineral itself. This axis doesn't follow the suggestions, since
+// it would then move under the pointer that's setting the target.
+live across =
+  axis_for(@landmarks.map(it => exact(it.purity)) + [session.ore.mineral_grade], left, right)
+
+live up = {
+  scores = @landmarks + study.suggestions.map(it => it.score)
+  axis_for(scores.map(it => exact(it.recovery)), bottom, top)
+}
+
+// It spans at least ten points, so that its ticks are whole numbers.
+fn axis_for(percentages: [F64], from: F64, to: F64) -> Axis {
+  most = max(percentages.max() else 100.0, 10.0)
+  Axis.around(min(percentages.min() else 0.0, most - 10.0), most, 7, from, to)
+}
+
+// A score that's off the chart is shown at its edge.
+fn x_of(score: Score) -> F64 { @across.place(exact(score.purity)).clamp(left, right) }
+fn y_of(score: Score) -> F64 { @up.place(exact(score.recovery)).clamp(top, bottom) }
+
+pub view Tradeoff() {
+  <section id="tradeoff" class="panel">
+    <h2>"Purity against copper lost"</h2>
+    <p class="caption">"Each dot is an arrangement. The line follows the best of them."</p>
+    <Chart/>
+    <label class="target">
+      <span>"Purity target"</span>
+      <input
+        type="range"
+        min="0"
+        max={@across.high}
+        step="0.1"
+        aria-label="Purity target"
+        value={session.target}
+        on.input={session.set_target(value)}
+      />
+      <b>"{session.target}%"</b>
+    </label>
+    <p class="caption census">
+      if study.current is some(done) { {census(done)} } else { "Trying…" }
+    </p>
+  </section>
+}
+
+fn census(done: Survey) -> Text {
+  tried = "Tried {done.total.with_noun("arrangement", "arrangements")}"
+  if done.unsettled == 0 { return "{tried}." }
+  "{tried}, and left out {done.unsettled.with_commas()} that didn't settle."
+}
+
+view Chart() {
+  var is_dragging = false
+
+  fn aim(x: F64) {
+    if Target.of(percent(@across.figure_at(x))) is some(purity) { session.set_target(purity) }
+  }
+
+  <svg
+    viewBox="0 0 {width} {height}"
+    role="img"
+    aria-label="Purity and recovery of every arrangement that settles"
+    on.pointerdown={@is_dragging = event.button == 0}
+    on.pointermove={if @is_dragging { aim(event.x * width / event.width) }}
+    on.pointerup={
+      if @is_dragging { aim(event.x * width / event.width) }
+      @is_dragging = false
+    }
+    on.pointercancel={@is_dragging = false}
+  >
+    <TargetZone/>
+    <Grid/>
+    if study.current is some(done) { <path class="dots" d={dots(done.trials, @across, @up)}/> }
+    <path class="frontier" d={steps(@frontier, @across, @up)}/>
+    for index, suggestion in study.suggestions key index {
+      <Flag x={x_of(suggestion.score)} y={y_of(suggestion.score)} index={index}/>
+    }
+    <Markers/>
+  </svg>
+}
+
+// One path draws them all, and dots that would fall on the same spot are drawn once.
+fn dots(trials: [Trial], across: Axis, up: Axis) -> Text {
+  var spots = Set<(Int, Int)>(), path = ""
+  for trial in trials {
+    (purity, recovery) = (exact(trial.score.purity), exact(trial.score.recovery))
+    if not (across.has(purity) and up.has(recovery)) { continue }
+    (x, y) = (across.place(purity), up.place(recovery))
+    if spots.add((x.to_int_clamped(), y.to_int_clamped())) { path.add("M{x} {y}h0") }
+  }
+
+  path
+}
+
+// At each purity, the line is as high as the best recovery that's at least that pure.
+fn steps(frontier: [Score], across: Axis, up: Axis) -> Text {
+  var path = ""
+  for score in frontier {
+    (x, y) = (across.place(exact(score.purity)), up.place(exact(score.recovery)))
+    path.add(if path.is_empty() { "M{x} {y}" } else { "H{x}V{y}" })
+  }
+
+  path
+}
+
+view Grid() {
+  live fed_a_day = 24.0 * session.ore.copper(session.outcome.feed.mineral)
+
+  for i, recovery in @up.ticks() key i {
+    y = @up.place(recovery)
+    <line class="rule" x1={left} x2={right} y1={y} y2={y}/>
+    <text class="recovery end" x={left - 6.0} y={y + 4.0}>"{recovery.to_fixed(0)}"</text>
+    <text class="lost" x={right + 6.0} y={y + 4.0}>
+      {figures.amount(@fed_a_day * (100.0 - recovery) / 100.0)}
+    </text>
+  }
+  for i, purity in @across.ticks() key i {
+    <text class="purity middle" x={@across.place(purity)} y={bottom + 15.0}>
+      "{purity.to_fixed(0)}"
+    </text>
+  }
+  <text class="title" x="0" y="11">"Recovery, %"</text>
+  <text class="title end" x={width} y="11">"Copper lost, t/day"</text>
+  <text class="title middle" x={(left + right) / 2.0} y={height - 4.0}>"Purity, % Cu"</text>
+}
+
+view TargetZone() {
+  live x = @across.place(exact(session.target)).clamp(left, right)
+
+  <rect class="zone" x={@x} y={top} width={right - @x} height={bottom - top}/>
+  <line class="target-line" x1={@x} x2={@x} y1={top} y2={bottom}/>
+  <text
+    class="target-name"
+    class.end={@x > right - 50.0}
+    x={@x}
+    dx={if @x > right - 50.0 { -5 } else { 5 }}
+    y={bottom - 6.0}
+  >
+    "Target"
+  </text>
+}
+
+// Suggestions are often close together, so their letters stand in a row, each on a stalk.
+view Flag(x: F64, y: F64, index: Size) {
+  live flag_x = min(x + 4.0, right - 20.0 * F64(study.suggestions.size - 1)) + 20.0 * F64(index)
+  live flag_y = max(y - 24.0, top)
+
+  <g class="flag">
+    <line x1={x} y1={y} x2={@flag_x} y2={@flag_y}/>
+    <circle class="spot" cx={x} cy={y} r="3"/>
+    <circle cx={@flag_x} cy={@flag_y} r="8.5"/>
+    <text class="middle" x={@flag_x} y={@flag_y + 4.0}>{figures.letter(index)}</text>
+  </g>
+}
+
+view Markers() {
+  if @present is some(score) {
+    <circle class="now" cx={x_of(score)} cy={y_of(score)} r="6"/>
+    <text class="now-name end" x={x_of(score) - 9.0} y={min(y_of(score) + 15.0, bottom - 4.0)}>
+      "Now"
+    </text>
+  }
+  if preview.is_active and Score.of(preview.outcome) is some(score) {
+    <circle class="ghost" cx={x_of(score)} cy={y_of(score)} r="7"/>
+  }
+}

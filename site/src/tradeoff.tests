@@ -1,0 +1,75 @@
+// The figures here come from the Python reference.
+import test_tabs { BrowserTab, css }
+import ./pages { choose, open_with_target, settle }
+
+with test_tabs
+
+// The sample's chart spans purities of 10 to 35 and recoveries of 60 to 95.
+fn spot(purity: F64, recovery: F64) -> (F64, F64) {
+  (
+    (34.0 + (purity - 10.0) / 25.0 * 328.0).round_to(1),
+    (254.0 - (recovery - 60.0) / 35.0 * 230.0).round_to(1),
+  )
+}
+
+fn centre(tab: BrowserTab, selector: Str) -> (F64, F64) {
+  [x, y] = ["cx", "cy"].map(name => tab.attribute(css(selector), name)?.to_float() else -1.0)[..]
+    else panic("there are two")
+  (x, y)
+}
+
+test "the axes give recovery, the copper that's lost at that recovery, and purity" {
+  tab = open_with_target("27.0")
+  expect tab.texts(css("#tradeoff .recovery")).join(" ") == "60 65 70 75 80 85 90 95"
+  expect tab.texts(css("#tradeoff .lost")).join(" ") == "51.8 45.4 38.9 32.4 25.9 19.4 13.0 6.48"
+  expect tab.texts(css("#tradeoff .purity")).join(" ") == "10 15 20 25 30 35"
+  expect tab.texts(css(".census"))
+    == ["Tried 1,944 arrangements, and left out 8 that didn't settle."]
+}
+
+test "the board, the suggestions and the best trades are drawn where their figures say" {
+  tab = open_with_target("27.0")
+  expect centre(tab, ".now") == spot(26.4, 88.7)
+  expect centre(tab, ".flag:nth-of-type(1) .spot") == spot(28.2, 89.0)
+  expect centre(tab, ".flag:nth-of-type(2) .spot") == spot(27.8, 89.2)
+  expect tab.attribute(css(".target-line"), "x1") == "{spot(27.0, 0.0).0}"
+
+  (purest, next, richest) = (spot(33.8, 64.5), spot(33.0, 69.0), spot(12.5, 94.4))
+  line = tab.attribute(css(".frontier"), "d") else ""
+  expect line.starts_with("M{purest.0} {purest.1}H{next.0}V{next.1}")
+  expect line.ends_with("H{richest.0}V{richest.1}")
+
+  (x, y) = spot(25.7, 89.2)
+  expect (tab.attribute(css(".dots"), "d") else "").contains("M{x} {y}h0")
+}
+
+test "a board that doesn't settle isn't on the chart" {
+  tab = open_with_target("27.0")
+  expect tab.count(css(".now")) == 1
+  choose(tab, "Tank 3", "Move to rougher")
+  choose(tab, "Tank 7", "Take out of service")
+  choose(tab, "Tank 8", "Take out of service")
+  settle()
+  expect tab.count(css(".now")) == 0 and tab.count(css(".flag")) == 1
+}
+
+test "the slider sets the target, which changes the suggestions and is remembered" {
+  tab = open_with_target("27.0")
+  tab.type("Purity target", "20")
+  expect tab.texts(css("#advice .result b")) == ["25.7%", "89.2%", "20.0%", "91.6%"]
+  tab.reload()
+  expect tab.texts(css(".target b")) == ["20.0%"]
+}
+
+test "dragging on the chart sets the target, until the button is let go" {
+  tab = open_with_target("27.0")
+  tab.resize(1440, 1000)
+  chart = css("#tradeoff svg")
+  tab.point_at(chart, spot(15.0, 0.0).0, 100.0)
+  tab.pointer_down()
+  tab.point_at(chart, spot(30.0, 0.0).0, 100.0)
+  expect tab.texts(css(".target b")) == ["30.0%"]
+  tab.pointer_up()
+  tab.point_at(chart, spot(20.0, 0.0).0, 100.0)
+  expect tab.texts(css(".target b")) == ["30.0%"]
+}
