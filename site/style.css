@@ -25,6 +25,7 @@ main { display: grid; grid-template-columns: minmax(0, 1fr); gap: 14px; max-widt
 .masthead { display: flex; flex-wrap: wrap; align-items: center; justify-content: space-between; gap: 8px 20px }
 .masthead h1 { margin: 0; font-size: 1.45rem }
 .masthead p { margin: 0; color: var(--muted-foreground) }
+.toolbar { display: flex; flex-wrap: wrap; align-items: center; gap: 6px }
 
 .panel { padding: 14px 16px; border: 1px solid var(--border); border-radius: 14px; background: var(--card) }
 .workbench { display: grid; grid-template-columns: minmax(0, 1fr) 430px; gap: 14px }

@@ -1,17 +1,39 @@
 // A board on which a copper plant's flotation tanks are moved between duties.
+import widgets/shortcuts
+import widgets/toasts
+import widgets/tooltips
 import ./board { Board }
 import ./flowsheet { Flowsheet }
 import ./scoreboard { Scoreboard }
+import ./session
 import ./suggestions { Suggestions }
+import ./toolbar { Toolbar }
 import ./tradeoff { Tradeoff }
 
+type Command = undo | redo
+
+const commands: List<shortcuts.Command<Command>> = [
+  shortcuts.Command { id: Command.undo, label: "Undo", keys: "mod+z" },
+  shortcuts.Command { id: Command.redo, label: "Redo", keys: "mod+shift+z" },
+]
+
+fn run(command: Command) {
+  match command {
+    :undo => session.go_back()
+    :redo => session.go_forward()
+  }
+}
+
 view Page() {
-  <main>
+  var listener = shortcuts.Listener()
+
+  <main on.keydown={if @listener.press(event, commands) is some(command) { run(command) }}>
     <header class="masthead">
       <hgroup>
         <h1>"Flotation Cell Duty Board"</h1>
         <p>"Drag tanks between duties, and see what a purer concentrate costs in lost copper."</p>
       </hgroup>
+      <Toolbar/>
     </header>
     <div class="workbench">
       <div class="pile">
@@ -20,5 +42,7 @@ view Page() {
       </div>
       <div class="pile aside"><Tradeoff/><Suggestions/></div>
     </div>
+    <toasts.ToastList/>
+    <tooltips.Tooltips/>
   </main>
 }

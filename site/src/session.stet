@@ -1,6 +1,7 @@
 // What the person has set up. It's kept in the browser, and every change goes through here.
 import json { Json }
 import storage
+import extra/undo
 import ./advice { Suggestion }
 import ./arrangement { Arrangement }
 import ./circuit { balance }
@@ -14,7 +15,10 @@ Setup is Json
 
 const first_setup = Setup { plant: sample_plant, ore: sample_ore }
 
-live saved = storage.slot("setup", first_setup)
+var history = undo.History<Setup>.new()
+
+// Undo would erase another tab's work, so the history ends when one makes a change.
+live saved = storage.slot("setup", first_setup, on.outside_change: @history.clear())
 
 // The target is a question that's asked of the plant and not a part of it, so it's kept apart.
 live saved_target = storage.slot<Target>("target", 27.0)
@@ -24,15 +28,42 @@ pub live plant = @saved.value.plant
 pub live ore = @saved.value.ore
 pub live outcome = balance(@ore, Arrangement.of(@plant))
 
+pub live can_undo = @history.can_undo()
+pub live can_redo = @history.can_redo()
+pub live is_sample = @saved.value == first_setup
+
+// Makes a change as one step for Undo. A change that comes to nothing isn't a step.
+fn change<E>(make_change: pure fn(edit Setup) fails E) {
+  before = @saved.change(it => {
+    was = copy it
+    make_change(edit it)
+    was
+  })
+
+  if @saved.value != before { @history.record(before) }
+}
+
 pub fn move_tank(name: Str, duty: Duty, next: Text? = none) {
-  @saved.change(it => it.plant.move(name, duty, next))
+  change(it => it.plant.move(name, duty, next))
 }
 
 // Another tab may have changed the plant since this was suggested, and then it no longer holds.
 pub fn follow(suggestion: Suggestion) {
-  @saved.change(it => {
+  change(it => {
     if it.plant == suggestion.from and it.ore == suggestion.ore { it.plant = suggestion.to }
   })
+}
+
+pub fn restore_sample() { change(it => it = first_setup) }
+
+pub fn go_back() {
+  var setup = copy @saved.value
+  if @history.undo(edit setup) { @saved.set(setup) }
+}
+
+pub fn go_forward() {
+  var setup = copy @saved.value
+  if @history.redo(edit setup) { @saved.set(setup) }
 }
 
 pub fn set_target(purity: Target) { @saved_target.set(purity) }

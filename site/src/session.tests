@@ -1,0 +1,55 @@
+import test_tabs { open_blank_tab, open_tab }
+import ./pages { board_of, choose, open_with_target, settle }
+
+with test_tabs
+
+const at_first = "12|456|789|3"
+
+test "a suggestion of several moves is undone and redone as one step" {
+  tab = open_with_target("27.0")
+  expect tab.is_disabled("Undo") and tab.is_disabled("Redo")
+  tab.click("Apply suggestion B")
+  tab.click("Undo")
+  expect board_of(tab) == at_first and tab.is_disabled("Undo")
+  tab.press("ctrl+shift+z")
+  expect board_of(tab) == "125|469|78|3"
+  tab.press("ctrl+z")
+  tab.reload()
+  expect board_of(tab) == at_first
+}
+
+test "going back to the sample can be undone" {
+  tab = open_tab("/")
+  choose(tab, "Tank 3", "Move to cleaner")
+  tab.click("More")
+  tab.click("Go back to the sample plant")
+  expect board_of(tab) == at_first
+  tab.click("Undo")
+  expect board_of(tab) == "12|456|7893|"
+}
+
+test "two tabs keep each other's moves, and neither can undo the other's" {
+  first = open_tab("/")
+  second = open_tab("/")
+  choose(first, "Tank 3", "Move to cleaner")
+  choose(second, "Tank 1", "Take out of service")
+  settle()
+  expect board_of(first) == "2|456|7893|1" and board_of(second) == board_of(first)
+  expect first.is_disabled("Undo") and not second.is_disabled("Undo")
+}
+
+test "a suggestion isn't applied over a change that this tab hasn't yet heard of" {
+  tab = open_with_target("27.0")
+  var elsewhere = copy first_setup
+  elsewhere.plant.assign("Tank 9", :out)
+  tab.store(:local, "setup", json.encode(elsewhere), is_heard: false)
+  tab.click("Apply suggestion A")
+  expect board_of(tab) == "12|456|78|39"
+}
+
+test "a saved plant that can't be read gives way to the sample" {
+  tab = open_blank_tab()
+  tab.store(:local, "setup", json.encode(first_setup).replace("Tank 2", "Tank 1"))
+  tab.visit("/")
+  expect board_of(tab) == at_first
+}
