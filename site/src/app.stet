@@ -7,6 +7,7 @@ import ./flowsheet { Flowsheet }
 import ./scoreboard { Scoreboard }
 import ./session
 import ./suggestions { Suggestions }
+import ./tank_form { TankDialog }
 import ./toolbar { Toolbar }
 import ./tradeoff { Tradeoff }
 
@@ -42,6 +43,7 @@ view Page() {
       </div>
       <div class="pile aside"><Tradeoff/><Suggestions/></div>
     </div>
+    <TankDialog/>
     <toasts.ToastList/>
     <tooltips.Tooltips/>
   </main>

@@ -11,10 +11,10 @@ pub table Duty | label: Str       | job: Str {
   out          | "Out of service" | "Drained for maintenance"
 }
 
-pub type Name = Text where 1 <= it.size <= 60
+pub type Name = Text where 1 <= it.size <= 60, "Enter a name, and keep it short."
 
 // In cubic metres.
-pub type Volume = Int where 1 <= it <= 1000
+pub type Volume = Int where 1 <= it <= 1000, "Enter from 1 to 1,000."
 
 pub data Tank { key name: Name, volume: Volume, duty: Duty }
 

@@ -6,7 +6,7 @@ import ./advice { Suggestion }
 import ./arrangement { Arrangement }
 import ./circuit { balance }
 import ./ore { Ore }
-import ./plant { Duty, Plant }
+import ./plant { Duty, Plant, Tank }
 import ./sample { sample_ore, sample_plant }
 import ./score { Target }
 
@@ -46,6 +46,16 @@ fn change<E>(make_change: pure fn(edit Setup) fails E) {
 pub fn move_tank(name: Str, duty: Duty, next: Text? = none) {
   change(it => it.plant.move(name, duty, next))
 }
+
+pub fn save_tank(tank: Tank, replacing: Text?) {
+  change(it => if replacing is some(name) {
+    it.plant.replace(name, tank)
+  } else {
+    it.plant.add(tank)
+  })
+}
+
+pub fn remove_tank(name: Str) { change(it => it.plant.remove(name)) }
 
 // Another tab may have changed the plant since this was suggested, and then it no longer holds.
 pub fn follow(suggestion: Suggestion) {

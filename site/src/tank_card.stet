@@ -1,10 +1,12 @@
 // One tank on the board.
 import icons { Icon }
 import widgets/menus
+import widgets/toasts
 import ./figures
 import ./plant { Duty, Tank }
 import ./preview
 import ./session
+import ./tank_form
 
 pub view TankCard(tank: Tank) {
   <div class="tank">
@@ -21,8 +23,16 @@ pub view TankCard(tank: Tank) {
           if duty == :out { "Take out of service" } else { "Move to {duty.name}" }
         </menus.MenuItem>
       }
+      <hr/>
+      <menus.MenuItem on.click={tank_form.open(tank)}>"Edit…"</menus.MenuItem>
+      <menus.MenuItem on.click={remove(tank.name)}>"Remove"</menus.MenuItem>
     </menus.Menu>
   </div>
+}
+
+fn remove(name: Str) {
+  toasts.show("{name} is removed. Undo brings it back.")
+  session.remove_tank(name)
 }
 
 // The bar is the tank's share of the copper in the plant's feed.

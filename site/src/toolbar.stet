@@ -2,9 +2,13 @@
 import icons { Icon }
 import widgets/menus
 import widgets/toasts
+import ./plant { max_tanks }
 import ./session
+import ./tank_form
 
 pub view Toolbar() {
+  live is_full = session.plant.tanks.size == max_tanks
+
   <div class="toolbar">
     <button
       class="ghost icon"
@@ -23,6 +27,9 @@ pub view Toolbar() {
       on.click={session.go_forward()}
     >
       <Icon name={icons.redo_2}/>
+    </button>
+    <button disabled={@is_full} on.click={tank_form.open_new()}>
+      if @is_full { "Full at {max_tanks} tanks" } else { <Icon name={icons.plus}/> "Add a tank" }
     </button>
     <menus.Menu aria-label="More" class="ghost icon">
       view label() { <Icon name={icons.ellipsis}/> }

@@ -1,0 +1,82 @@
+// The dialog in which a tank is added or changed.
+import editing { Draft }
+import unicode
+import widgets/dialog
+import ./plant { Duty, Name, Plant, Refusal, Tank, max_tanks }
+import ./session
+
+// `replacing` is the name that the tank has now, or none if it's a new one.
+data Job { start: Tank, replacing: Text? }
+
+var job: Job? = none
+
+pub fn open_new() {
+  @job = Job {
+    start: Tank { name: unused_name(session.plant), volume: 50, duty: :out },
+    replacing: none,
+  }
+}
+
+pub fn open(tank: Tank) { @job = Job { start: tank, replacing: tank.name } }
+
+fn unused_name(plant: Plant) -> Name {
+  var number = plant.tanks.size + 1
+  while plant.has("Tank {number}") { number += 1 }
+  "Tank {number}"
+}
+
+pub view TankDialog() {
+  if @job is some(job) {
+    <dialog.Dialog aria-labelledby="tank-title" on.close={close()}>
+      <TankForm job={job}/>
+    </dialog.Dialog>
+  }
+}
+
+view TankForm(job: Job) {
+  var draft = Draft.of(job.start)
+  var problem: Text? = none
+
+  fn save(entered: Tank) {
+    name = Name.of(unicode.trim(entered.name)) else {
+      @problem = "Give the tank a name."
+      return
+    }
+
+    session.save_tank(Tank { ..entered, name }, job.replacing) catch refusal {
+      @problem = explain(refusal, name)
+      return
+    }
+
+    close()
+  }
+
+  <form edits={edit @draft} key={job.start.name} on.submit={save(form)} on.input={@problem = none}>
+    <h2 id="tank-title">
+      if job.replacing is some(name) { "Edit {name}" } else { "Add a tank" }
+    </h2>
+    <label>"Name" <input value={edit @draft.name} autocomplete="off" autofocus/></label>
+    <label>"Volume, m³" <input inputmode="numeric" value={edit @draft.volume}/></label>
+    <label>
+      "Duty"
+      <select value={edit @draft.duty}>
+        for duty in Duty.all { <option value={duty.name}>{duty.label}</option> }
+      </select>
+    </label>
+    if @problem is some(message) { <p class="alert danger" role="alert">{message}</p> }
+    <footer>
+      <button type="button" on.click={close()}>"Cancel"</button>
+      <button class="primary">"Save"</button>
+    </footer>
+  </form>
+}
+
+fn close() { @job = none }
+
+fn explain(refusal: Refusal, name: Str) -> Text {
+  match refusal {
+    :name_taken => "Another tank is already called {name}."
+    :no_room => "The board holds {max_tanks} tanks at most."
+    :no_such_tank => "This tank has been renamed or removed in another tab."
+  }
+}

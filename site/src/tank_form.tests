@@ -1,0 +1,75 @@
+import test_tabs { css, open_tab, role }
+import ./pages { board_of, choose, headline, settle }
+
+with test_tabs
+
+const at_first = "12|456|789|3"
+
+test "a tank is added on the duty that's chosen, until the board is full" {
+  tab = open_tab("/")
+  tab.click("Add a tank")
+  expect tab.value("Name") == "Tank 10"
+  tab.type("Name", "  X ")
+  tab.type("Volume, m³", "130")
+  tab.type("Duty", "rougher")
+  tab.click("Save")
+  expect board_of(tab) == "12X|456|789|3" and headline(tab) == "25.7 | 94.2 | 7.6 | Settled"
+  expect tab.count(role(:dialog)) == 0 and tab.is_disabled("Full at 10 tanks")
+}
+
+test "a tank is renamed and resized where it stands" {
+  tab = open_tab("/")
+  choose(tab, "Tank 4", "Edit…")
+  tab.type("Name", "Z")
+  tab.type("Volume, m³", "75")
+  tab.click("Save")
+  expect board_of(tab) == "12|Z56|789|3"
+  expect tab.texts(css(".duty-scavenger .title small")) == ["75 m³", "70 m³", "50 m³"]
+}
+
+test "a name that's taken or blank is refused, and so is a volume that's out of range" {
+  tab = open_tab("/")
+  choose(tab, "Tank 4", "Edit…")
+  tab.type("Name", "Tank 5 ")
+  tab.click("Save")
+  expect tab.is_visible("Another tank is already called Tank 5.")
+  tab.type("Name", "  ")
+  tab.click("Save")
+  expect tab.is_visible("Give the tank a name.")
+  tab.type("Name", "Z")
+  tab.type("Volume, m³", "0")
+  tab.click("Save")
+  expect tab.is_visible("Enter from 1 to 1,000.")
+  tab.click("Cancel")
+  expect board_of(tab) == at_first and tab.is_disabled("Undo")
+}
+
+test "a form that's left half filled is forgotten" {
+  tab = open_tab("/")
+  choose(tab, "Tank 4", "Edit…")
+  tab.type("Volume, m³", "999")
+  tab.press("escape")
+  choose(tab, "Tank 4", "Edit…")
+  expect tab.value("Volume, m³") == "70"
+  tab.click("Save")
+  expect tab.is_disabled("Undo")
+}
+
+test "a removed tank comes back with Undo" {
+  tab = open_tab("/")
+  choose(tab, "Tank 5", "Remove")
+  expect board_of(tab) == "12|46|789|3"
+  tab.click("Undo")
+  expect board_of(tab) == at_first
+}
+
+test "a tank that another tab has removed isn't brought back by saving its form" {
+  first = open_tab("/")
+  second = open_tab("/")
+  choose(first, "Tank 4", "Edit…")
+  choose(second, "Tank 4", "Remove")
+  settle()
+  first.click("Save")
+  expect first.is_visible("This tank has been renamed or removed in another tab.")
+  expect board_of(second) == "12|56|789|3"
+}
