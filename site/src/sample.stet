@@ -13,6 +13,40 @@ pub const sample_ore = Ore {
   froth_load: 1.4,
 }
 
+pub table Example | label: Str {
+  usual           | "Usual ore"
+  rich            | "Rich"
+  weathered       | "Weathered"
+  talc            | "Full of talc"
+}
+
+// Weathering slows the mineral, and talc is a rock that floats by itself.
+pub fn Example.ore(self) -> Ore {
+  match self {
+    :usual => sample_ore
+    :rich => Ore { ..sample_ore, feed_grade: 1.5 }
+    :weathered => with_rates_scaled(mineral: 0.6, rock: 1.0)
+    :talc => with_rates_scaled(mineral: 1.0, rock: 2.0)
+  }
+}
+
+fn with_rates_scaled(mineral: F64, rock: F64) -> Ore {
+  Ore {
+    ..sample_ore,
+    rougher: scaled(sample_ore.rougher, mineral, rock),
+    scavenger: scaled(sample_ore.scavenger, mineral, rock),
+    cleaner: scaled(sample_ore.cleaner, mineral, rock),
+  }
+}
+
+fn scaled(pulp: Conditions, mineral: F64, rock: F64) -> Conditions {
+  Conditions {
+    ..pulp,
+    mineral_rate: (pulp.mineral_rate * mineral).round_to(4),
+    rock_rate: (pulp.rock_rate * rock).round_to(4),
+  }
+}
+
 // One of the large roughers is out, so that there's something to decide.
 pub const sample_plant: Plant = build_plant() catch _ { panic("the sample's names differ") }
 

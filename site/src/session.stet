@@ -57,6 +57,8 @@ pub fn save_tank(tank: Tank, replacing: Text?) {
 
 pub fn remove_tank(name: Str) { change(it => it.plant.remove(name)) }
 
+pub fn set_ore(entered: Ore) { change(it => it.ore = entered) }
+
 // Another tab may have changed the plant since this was suggested, and then it no longer holds.
 pub fn follow(suggestion: Suggestion) {
   change(it => {

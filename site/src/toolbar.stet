@@ -2,11 +2,13 @@
 import icons { Icon }
 import widgets/menus
 import widgets/toasts
+import ./ore_form { OreDialog }
 import ./plant { max_tanks }
 import ./session
 import ./tank_form
 
 pub view Toolbar() {
+  var is_editing_ore = false
   live is_full = session.plant.tanks.size == max_tanks
 
   <div class="toolbar">
@@ -28,6 +30,9 @@ pub view Toolbar() {
     >
       <Icon name={icons.redo_2}/>
     </button>
+    <button on.click={@is_editing_ore = true}>
+      <Icon name={icons.sliders_horizontal}/> "Ore and rates"
+    </button>
     <button disabled={@is_full} on.click={tank_form.open_new()}>
       if @is_full { "Full at {max_tanks} tanks" } else { <Icon name={icons.plus}/> "Add a tank" }
     </button>
@@ -38,6 +43,7 @@ pub view Toolbar() {
       </menus.MenuItem>
     </menus.Menu>
   </div>
+  if @is_editing_ore { <OreDialog on.close={@is_editing_ore = false}/> }
 }
 
 fn restore_sample() {
