@@ -6,6 +6,8 @@ import ./board { Board }
 import ./flowsheet { Flowsheet }
 import ./scoreboard { Scoreboard }
 import ./session
+import ./settling { Settling }
+import ./streams_table { StreamsTable }
 import ./suggestions { Suggestions }
 import ./tank_form { TankDialog }
 import ./toolbar { Toolbar }
@@ -43,6 +45,7 @@ view Page() {
       </div>
       <div class="pile aside"><Tradeoff/><Suggestions/></div>
     </div>
+    <div class="workbench"><StreamsTable/><Settling/></div>
     <TankDialog/>
     <toasts.ToastList/>
     <tooltips.Tooltips/>

@@ -149,8 +149,3 @@ pub fn Balance.purity(self) -> F64? { @ore.purity(@last.concentrate()) }
 
 // The copper that goes to the tailings, in tonnes a day.
 pub fn Balance.copper_lost(self) -> F64 { 24.0 * @ore.copper(@last.tailings().mineral) }
-
-// The solids that are sent back, as a percentage of those fed.
-pub fn Balance.load_of(self, returned: Stream) -> F64 {
-  100.0 * F64(returned.solids()) / F64(@feed.solids())
-}

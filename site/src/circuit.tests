@@ -17,7 +17,7 @@ fn figures(result: Balance) -> Text {
 test "the sample plant settles where the reference does" {
   result = balance(sample_ore, usual)
   expect result.is_settled and figures(result) == "25.668% Cu, 94.169% in 8 passes"
-  expect result.load_of(result.last.returning()).to_fixed(1) == "11.8"
+  expect (tonnes(result.last.returning().solids()) / 600.0).to_fixed(3) == "0.118"
 }
 
 test "less cleaning gives a purer concentrate, and loses more copper" {

@@ -1,6 +1,6 @@
 // The figures here come from the Python reference.
 import test_tabs { css, open_tab }
-import ./pages { choose }
+import ./pages { choose, overload_the_cleaner }
 
 with test_tabs
 
@@ -36,9 +36,7 @@ test "each bank gives its volume and how long it holds the pulp" {
 
 test "the drawing shows a cleaner that's overloaded, and one that's bypassed" {
   tab = open_tab("/")
-  choose(tab, "Tank 3", "Move to rougher")
-  choose(tab, "Tank 7", "Take out of service")
-  choose(tab, "Tank 8", "Take out of service")
+  overload_the_cleaner(tab)
   expect tab.texts(css(".vessel.duty-cleaner .full")) == ["Froth is full"]
   expect tab.is_visible("Not a result: this is pass 100, and the red streams are still changing.")
   choose(tab, "Tank 9", "Take out of service")

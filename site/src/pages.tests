@@ -28,3 +28,10 @@ pub fn choose(tab: BrowserTab, tank: Str, option: Str) {
   tab.click("Options for {tank}")
   tab.click(option)
 }
+
+// Leaves one small cleaner behind three roughers, which doesn't settle.
+pub fn overload_the_cleaner(tab: BrowserTab) {
+  choose(tab, "Tank 3", "Move to rougher")
+  choose(tab, "Tank 7", "Take out of service")
+  choose(tab, "Tank 8", "Take out of service")
+}

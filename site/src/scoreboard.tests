@@ -1,6 +1,6 @@
 // The figures here come from the Python reference.
 import test_tabs { BrowserTab, css, open_tab, wait }
-import ./pages { board_of, choose, headline }
+import ./pages { board_of, choose, headline, overload_the_cleaner }
 
 with test_tabs
 
@@ -20,9 +20,7 @@ test "the headline follows the board" {
 
 test "an arrangement that doesn't settle is flagged, and has no figures" {
   tab = open_tab("/")
-  choose(tab, "Tank 3", "Move to rougher")
-  choose(tab, "Tank 7", "Take out of service")
-  choose(tab, "Tank 8", "Take out of service")
+  overload_the_cleaner(tab)
   expect headline(tab) == "– | – | – | Doesn't settle"
 }
 

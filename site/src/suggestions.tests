@@ -1,6 +1,6 @@
 // The figures here come from the Python reference.
 import test_tabs { BrowserTab, css, open_tab, role }
-import ./pages { board_of, choose, headline, open_with_target, settle }
+import ./pages { board_of, choose, headline, open_with_target, overload_the_cleaner, settle }
 
 with test_tabs
 
@@ -39,9 +39,7 @@ test "a double click applies one suggestion" {
 
 test "a board that doesn't settle is explained, and offered a way out" {
   tab = open_with_target("27.0")
-  choose(tab, "Tank 3", "Move to rougher")
-  choose(tab, "Tank 7", "Take out of service")
-  choose(tab, "Tank 8", "Take out of service")
+  overload_the_cleaner(tab)
   settle()
   expect tab.has_text(role(:alert), "The cleaner's froth is full")
   expect offered(tab) == ["Tank 6 from scavenger to cleaner Tank 9 from cleaner to scavenger"]

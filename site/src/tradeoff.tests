@@ -1,6 +1,6 @@
 // The figures here come from the Python reference.
 import test_tabs { BrowserTab, css }
-import ./pages { choose, open_with_target, settle }
+import ./pages { open_with_target, overload_the_cleaner, settle }
 
 with test_tabs
 
@@ -46,9 +46,7 @@ test "the board, the suggestions and the best trades are drawn where their figur
 test "a board that doesn't settle isn't on the chart" {
   tab = open_with_target("27.0")
   expect tab.count(css(".now")) == 1
-  choose(tab, "Tank 3", "Move to rougher")
-  choose(tab, "Tank 7", "Take out of service")
-  choose(tab, "Tank 8", "Take out of service")
+  overload_the_cleaner(tab)
   settle()
   expect tab.count(css(".now")) == 0 and tab.count(css(".flag")) == 1
 }

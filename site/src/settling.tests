@@ -1,0 +1,32 @@
+// The figures here come from the Python reference.
+import test_tabs { css, open_tab }
+import ./pages { overload_the_cleaner }
+
+with test_tabs
+
+test "a settled balance shows what entered and left, and the tolerance that they're within" {
+  tab = open_tab("/")
+  expect tab.texts(css("#settling .caption"))
+    == ["Settled in 8 passes. The tolerance is 0.01% of the feed."]
+  expect tab.texts(css("#settling dd")) == [
+    "5.4000 in, 5.3995 out, t/h", "0.0097% apart",
+    "584.3931 in, 584.3929 out, t/h", "0.0000% apart",
+  ]
+  expect tab.count(css("#settling .badge.success")) == 2
+}
+
+test "the line rises from an empty plant to the 2.07 t/h that's sent back" {
+  tab = open_tab("/")
+  expect tab.texts(css("#settling .up")) == ["0", "1", "2", "3"]
+  points = tab.attribute(css("#settling polyline"), "points") else ""
+  expect points.starts_with("38,122 ")
+    and points.ends_with(" 392,52.9")
+    and points.words().list().size == 9
+}
+
+test "a balance that doesn't settle shows the copper that's missing" {
+  tab = open_tab("/")
+  overload_the_cleaner(tab)
+  expect tab.has_text(css("#settling .caption"), "Not settled after 100 passes.")
+  expect tab.texts(css("#settling div:first-child > .badge.danger")) == ["0.0345% apart"]
+}
