@@ -34,6 +34,9 @@ main { display: grid; grid-template-columns: minmax(0, 1fr); gap: 14px; max-widt
 .board-panel { display: flex; flex-direction: column }
 
 .panel-head { display: flex; flex-wrap: wrap; align-items: start; justify-content: space-between; gap: 4px 12px; margin-bottom: 10px }
+/* A table takes the colour of the panel that it's in. */
+.panel table { --background: var(--card); font-size: 0.92rem }
+.panel td { height: auto; padding-block: 7px }
 .panel h2 { margin: 0; font-size: 1.05rem }
 .caption { margin: 0; font-size: 0.85rem }
 .caption:not(.danger) { color: var(--muted-foreground) }

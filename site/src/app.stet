@@ -4,6 +4,7 @@ import widgets/toasts
 import widgets/tooltips
 import ./board { Board }
 import ./flowsheet { Flowsheet }
+import ./outlook { Outlook }
 import ./scoreboard { Scoreboard }
 import ./session
 import ./settling { Settling }
@@ -45,6 +46,7 @@ view Page() {
       </div>
       <div class="pile aside"><Tradeoff/><Suggestions/></div>
     </div>
+    <Outlook/>
     <div class="workbench"><StreamsTable/><Settling/></div>
     <TankDialog/>
     <toasts.ToastList/>

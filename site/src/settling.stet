@@ -9,7 +9,7 @@ import ./stream { tonnes }
 const left = 38.0
 const right = 392.0
 const top = 22.0
-const bottom = 122.0
+const bottom = 142.0
 
 pub view Settling() {
   live outcome = session.outcome
@@ -67,7 +67,7 @@ view History(outcome: Balance) {
     List.filled_by(@copper.size, i => "{@across.place(F64(i))},{@up.place(@copper[i])}").join(" ")
 
   <svg
-    viewBox="0 0 400 142"
+    viewBox="0 0 400 162"
     role="img"
     aria-label="Copper sent back at each pass"
     class.unsettled={not outcome.is_settled}

@@ -19,8 +19,8 @@ test "the line rises from an empty plant to the 2.07 t/h that's sent back" {
   tab = open_tab("/")
   expect tab.texts(css("#settling .up")) == ["0", "1", "2", "3"]
   points = tab.attribute(css("#settling polyline"), "points") else ""
-  expect points.starts_with("38,122 ")
-    and points.ends_with(" 392,52.9")
+  expect points.starts_with("38,142 ")
+    and points.ends_with(" 392,59.1")
     and points.words().list().size == 9
 }
 

@@ -1,5 +1,7 @@
 // Surveys the plant in the background, and derives the advice from what it finds.
 import ./advice { Suggestion, advise }
+import ./outage { Outage, without }
+import ./plant { Plant, Tank }
 import ./session
 import ./survey { Subject, Survey }
 
@@ -9,10 +11,39 @@ const arrangements_at_a_time = 250
 // Only finished surveys are kept here.
 var surveys: List<Frozen<Survey>> = []
 
-live subject = Subject.of(session.ore, session.plant)
+pub live in_service = session.plant.tanks.filter(tank => tank.duty != :out)
+
+// The plant as it is comes first, and then the plant less a tank of each size. So when a tank does
+// go out, its survey is ready.
+live wanted: List<Subject> = {
+  reduced = @in_service.sorted_by(tank => tank.volume).map(tank => without(session.plant, tank))
+  ([session.plant] + reduced).map(plant => Subject.of(session.ore, plant))
+}
+
+task keep_surveyed {
+  restart on @wanted
+
+  subjects = copy @wanted
+  @surveys.retain(done => subjects.has(done.subject))
+  for subject in subjects {
+    if @surveys.any(done => done.subject == subject) { continue }
+    var work = Survey(subject)
+    while not work.is_done() {
+      await sleep(1ms)
+      work.advance(arrangements_at_a_time)
+    }
+
+    @surveys.push(Frozen.of(work))
+  }
+}
 
 // This is none until the survey has finished, so nothing is ever suggested from an outdated one.
-pub live current = @surveys.first_where(it => it.subject == @subject)
+fn survey_of(plant: Plant) -> Frozen<Survey>? {
+  subject = Subject.of(session.ore, plant)
+  @surveys.first_where(done => done.subject == subject)
+}
+
+pub live current = survey_of(session.plant)
 
 pub live suggestions: List<Suggestion> = if @current is some(done) {
   advise(done, session.plant, session.target)
@@ -20,14 +51,7 @@ pub live suggestions: List<Suggestion> = if @current is some(done) {
   []
 }
 
-task keep_surveyed {
-  restart on @subject
-
-  var work = Survey(@subject)
-  while not work.is_done() {
-    await sleep(1ms)
-    work.advance(arrangements_at_a_time)
-  }
-
-  @surveys = [Frozen.of(work)]
+pub fn outage_of(tank: Tank) -> Outage? {
+  reduced = without(session.plant, tank)
+  Outage.of(reduced, try survey_of(reduced), session.target)
 }

@@ -1,0 +1,3 @@
+.loss { display: inline-flex; align-items: center; gap: 8px }
+.loss b { min-width: 3em }
+.bar { height: 8px; border-radius: 4px; background: var(--copper) }

@@ -1,0 +1,92 @@
+// A table for planning maintenance: what each tank's absence would cost, and how best to cover it.
+import fields
+import extra/data_table
+import ./circuit { Balance }
+import ./figures
+import ./outage { Outage }
+import ./plant { Tank }
+import ./score { Score }
+import ./session
+import ./study
+
+const unsettled = "Doesn't settle"
+
+// `extra_loss` is in tonnes a day, on top of what's lost now.
+data Row { name: Text, untouched: Text, moves: Text, result: Text, extra_loss: F64? }
+Row is fields.Fields
+
+fn row_for(tank: Tank) -> Row {
+  outage = study.outage_of(tank)
+    else return Row { name: tank.name, untouched: "…", moves: "…", result: "…", extra_loss: none }
+
+  untouched = describe(outage.untouched)
+  Row {
+    name: tank.name,
+    untouched,
+    moves: outage.best?.moves().map(move => "{move.tank.name} to {move.to.name}").join(", ")
+      else "None does better",
+    result: if outage.best is some(best) { describe_score(best.score) } else { untouched },
+    extra_loss: extra_loss(outage, session.outcome),
+  }
+}
+
+fn describe(outcome: Balance) -> Text {
+  if not outcome.is_settled { return unsettled }
+  describe_score(Score.of(outcome) else return "No concentrate")
+}
+
+fn describe_score(score: Score) -> Text {
+  shortfall = if score.meets(session.target) { "" } else { ", below target" }
+  "{score.purity}% pure, {score.recovery}% recovered{shortfall}"
+}
+
+fn extra_loss(outage: Outage, present: Balance) -> F64? {
+  if not present.is_settled { return none }
+  figures.tenths(try outage.copper_lost()) - figures.tenths(present.copper_lost())
+}
+
+pub view Outlook() {
+  live rows = study.in_service.map(row_for)
+  live worst = @rows.filter_map(row => row.extra_loss).max() else 0.0
+  live columns = [
+    data_table.column("name", "If this is out"),
+    data_table.column("untouched", "With no other move", sortable: false),
+    data_table.column("moves", "Best reassignment", sortable: false, cell_class: "wrap"),
+    data_table.column("result", "After that", sortable: false),
+    data_table.column("extra_loss", "Extra copper lost, t/day"),
+  ]
+  live table = data_table.table(@rows, row => row.name, @columns, default_sort: "name")
+
+  <section id="outlook" class="panel">
+    <header class="panel-head">
+      <hgroup>
+        <h2>"Planning the next outage"</h2>
+        <p class="caption">
+          "What it would cost to take each working tank out, and how best to cover for it at the {session.target}% target."
+        </p>
+      </hgroup>
+    </header>
+    <data_table.Table table={@table} label="Outages" empty="No tank is in service.">
+      view cell(row, field) {
+        match field {
+          "name" => <b>{row.name}</b>
+          "extra_loss" => <Loss extra={row.extra_loss} worst={@worst}/>
+          else => {
+            text = @table.cell_text(row, field)
+            <span class.danger={text == unsettled}>{text}</span>
+          }
+        }
+      }
+    </data_table.Table>
+  </section>
+}
+
+// The bars compare the outages with the worst of them.
+view Loss(extra: F64?, worst: F64) {
+  <span class="loss">
+    if extra is some(tonnes) and tonnes > 0.0 {
+      <span class="bar" style.width="{(80.0 * tonnes / worst).round()}px"></span>
+    }
+    <b>{extra.map(figures.change) else figures.blank}</b>
+  </span>
+}

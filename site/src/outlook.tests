@@ -1,0 +1,40 @@
+// The figures here come from the Python reference.
+import test_tabs { BrowserTab, css }
+import ./pages { choose, headline, open_with_target, settle }
+
+with test_tabs
+
+fn rows(tab: BrowserTab) -> List<Text> {
+  tab.texts(css("#outlook tbody td")).chunks(5).map(row => row.join(" | "))
+}
+
+test "each working tank's outage is costed, with the best way to cover it" {
+  found = rows(open_with_target("27.0"))
+  expect found.size == 8
+  expect found[0]
+    == "Tank 1 | 27.4% pure, 74.4% recovered | Tank 4 to rougher, Tank 5 to rougher, "
+      + "Tank 7 to scavenger | 28.7% pure, 80.6% recovered | +10.6"
+  expect found[4]
+    == "Tank 6 | 26.0% pure, 85.1% recovered, below target | Tank 5 to rougher, "
+      + "Tank 9 to scavenger | 27.5% pure, 85.7% recovered | +4.0"
+}
+
+test "taking the tank out gives what was foreseen, with its suggestions ready" {
+  tab = open_with_target("27.0")
+  choose(tab, "Tank 1", "Take out of service")
+  expect headline(tab).starts_with("27.4 | 74.4 |")
+  tab.click("Apply suggestion C")
+  expect headline(tab) == "28.7 | 80.6 | 25.2 | Settled"
+}
+
+test "an outage that wouldn't settle is flagged, and one that needs no move says so" {
+  tab = open_with_target("25.0")
+  choose(tab, "Tank 3", "Move to rougher")
+  settle()
+  expect rows(tab)[3].starts_with(
+    "Tank 4 | 25.4% pure, 91.4% recovered | None does better | 25.4% pure, 91.4% recovered"
+  )
+  choose(tab, "Tank 7", "Take out of service")
+  settle()
+  expect rows(tab)[6].starts_with("Tank 8 | Doesn't settle | Tank 6 to cleaner")
+}
