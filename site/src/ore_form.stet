@@ -1,5 +1,7 @@
 // The dialog in which the feed and the floating rates are supplied.
+import calls
 import editing { Draft }
+import form_state
 import widgets/dialog
 import ./ore { Conditions, Ore }
 import ./plant { Duty }
@@ -15,8 +17,8 @@ pub view OreDialog(on.close) {
 view OreForm(on.close) {
   var draft = Draft.of(session.ore)
 
-  fn save(entered: Ore) {
-    session.set_ore(entered)
+  fn save(change: calls.Edit<Ore>) {
+    session.set_ore(form_state.typed(change))
     on.close()
   }
 

@@ -1,5 +1,7 @@
 // The dialog in which a tank is added or changed.
+import calls
 import editing { Draft }
+import form_state
 import unicode
 import widgets/dialog
 import ./plant { Duty, Name, Plant, Refusal, Tank, max_tanks }
@@ -34,10 +36,13 @@ pub view TankDialog() {
 }
 
 view TankForm(job: Job) {
-  var draft = Draft.of(job.start)
+  // The form follows the saved tank, so that it doesn't undo what another tab does meanwhile.
+  live saved = session.plant.tanks.first_where(tank => job.replacing == tank.name) else job.start
+  var draft = Draft.of(@saved)
   var problem: Text? = none
 
-  fn save(entered: Tank) {
+  fn save(change: calls.Edit<Tank>) {
+    entered = form_state.typed(change)
     name = Name.of(unicode.trim(entered.name)) else {
       @problem = "Give the tank a name."
       return

@@ -73,3 +73,17 @@ test "a tank that another tab has removed isn't brought back by saving its form"
   expect first.is_visible("This tank has been renamed or removed in another tab.")
   expect board_of(second) == "12|56|789|3"
 }
+
+test "saving the form keeps a move that another tab has made meanwhile" {
+  first = open_tab("/")
+  second = open_tab("/")
+  choose(first, "Tank 4", "Edit…")
+  first.type("Volume, m³", "75")
+  choose(second, "Tank 4", "Take out of service")
+  settle()
+
+  // The first press is stopped, to point out the other tab's change.
+  first.click("Save")
+  first.click("Save")
+  expect first.texts(css(".duty-out .title small")) == ["130 m³", "75 m³"]
+}
