@@ -2,6 +2,7 @@
 import icons { Icon }
 import widgets/menus
 import widgets/toasts
+import ./help { HelpDialog }
 import ./ore_form { OreDialog }
 import ./plant { max_tanks }
 import ./session
@@ -9,6 +10,7 @@ import ./tank_form
 
 pub view Toolbar() {
   var is_editing_ore = false
+  var is_helping = false
   live is_full = session.plant.tanks.size == max_tanks
 
   <div class="toolbar">
@@ -36,6 +38,14 @@ pub view Toolbar() {
     <button disabled={@is_full} on.click={tank_form.open_new()}>
       if @is_full { "Full at {max_tanks} tanks" } else { <Icon name={icons.plus}/> "Add a tank" }
     </button>
+    <button
+      class="ghost icon"
+      aria-label="How it works"
+      data-tip="How it works"
+      on.click={@is_helping = true}
+    >
+      <Icon name={icons.circle_question_mark}/>
+    </button>
     <menus.Menu aria-label="More" class="ghost icon">
       view label() { <Icon name={icons.ellipsis}/> }
       <menus.MenuItem disabled={session.is_sample} on.click={restore_sample()}>
@@ -43,6 +53,7 @@ pub view Toolbar() {
       </menus.MenuItem>
     </menus.Menu>
   </div>
+  if @is_helping { <HelpDialog on.close={@is_helping = false}/> }
   if @is_editing_ore { <OreDialog on.close={@is_editing_ore = false}/> }
 }
 

@@ -1,0 +1,44 @@
+// Explains flotation and the page's model, for someone who's new to either.
+import widgets/dialog
+import ./circuit { max_passes }
+import ./figures
+
+pub view HelpDialog(on.close) {
+  <dialog.Dialog class="help" aria-labelledby="help-title" on.close={on.close()}>
+    <h2 id="help-title" tabindex="-1" autofocus>"How it works"</h2>
+    <p>
+      "Crushed ore is stirred with water and air. Copper mineral clings to the bubbles and leaves as "
+      "froth, and most of the rock stays behind as tail. Floating for longer recovers more copper, "
+      "but lifts more rock with it."
+    </p>
+    <h3>"Moving tanks"</h3>
+    <p>
+      "Drag a card, or use its menu. From the keyboard, press Space on its handle, then the arrows, "
+      "then Space again. The figures change while you hold it, and Escape puts it back."
+    </p>
+    <h3>"The model"</h3>
+    <ul>
+      <li>
+        "A tank that holds the pulp for t minutes lifts kt ÷ (1 + kt) of what floats at rate k."
+      </li>
+      <li>
+        "That time is 85% of the tank's volume, divided by the pulp that its bank is fed. So what's "
+        "sent back shortens it. Solids weigh 2.8 t/m³."
+      </li>
+      <li>
+        "A cleaner's froth can only carry so much for its area, which is its volume to the power ⅔. "
+        "With no cleaner, the rougher's froth is the concentrate."
+      </li>
+      <li>
+        "The plant starts empty, and is run a pass at a time. It has settled once the returning "
+        "streams change by no more than {figures.tolerance} of the feed, in both copper and rock. If "
+        "that hasn't happened in {max_passes} passes, it's flagged and never suggested."
+      </li>
+    </ul>
+    <p class="muted">
+      "The sample's figures are made up, and the model has one mineral and one particle size. Use it "
+      "to compare arrangements, and not to predict a real plant's output."
+    </p>
+    <footer><button class="primary" on.click={on.close()}>"Close"</button></footer>
+  </dialog.Dialog>
+}
