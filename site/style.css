@@ -28,26 +28,29 @@ main { display: grid; grid-template-columns: minmax(0, 1fr); gap: 14px; max-widt
 .toolbar { display: flex; flex-wrap: wrap; align-items: center; gap: 6px }
 
 .panel { padding: 14px 16px; border: 1px solid var(--border); border-radius: 14px; background: var(--card) }
-.workbench { display: grid; grid-template-columns: minmax(0, 1fr) 430px; gap: 14px }
+.workbench { display: grid; grid-template-columns: minmax(0, 1fr) minmax(400px, 30.5%); gap: 14px }
 .pile { display: flex; flex-direction: column; gap: 14px; min-width: 0 }
 .pile > :last-child { flex: 1 }
 .board-panel { display: flex; flex-direction: column }
 
 .panel-head { display: flex; flex-wrap: wrap; align-items: start; justify-content: space-between; gap: 4px 12px; margin-bottom: 10px }
 /* A table takes the colour of the panel that it's in. */
-.panel table { --background: var(--card); font-size: 0.92rem }
+.panel tr { --row-background: var(--card) }
+.panel th { background: var(--card) }
+.panel table { font-size: 0.92rem }
 .panel td { height: auto; padding-block: 7px }
 .panel h2 { margin: 0; font-size: 1.05rem }
 .caption { margin: 0; font-size: 0.85rem }
 .caption:not(.danger) { color: var(--muted-foreground) }
 
-@media (max-width: 1300px) {
+@media (max-width: 1260px) {
   .workbench { grid-template-columns: minmax(0, 1fr) }
   .aside { display: grid; grid-template-columns: repeat(auto-fit, minmax(min(22rem, 100%), 1fr)) }
 }
 
 @media (max-width: 760px) {
   main { padding: 12px 10px 32px }
+  .toolbar { flex: 1; justify-content: space-between; gap: 2px }
   .panel { padding: 12px 10px }
 }
 

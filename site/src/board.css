@@ -26,5 +26,6 @@ header p { margin: 0; color: var(--muted-foreground); font-size: 0.8rem }
 .tanks { flex: 1; min-height: 5rem; margin: 0; padding: 8px }
 
 @media (max-width: 760px) {
-  .board { grid-template-columns: repeat(2, minmax(0, 1fr)) }
+  .board { grid-template-columns: repeat(2, minmax(0, 1fr)); gap: 6px }
+  .tanks { padding: 4px }
 }

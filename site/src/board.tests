@@ -23,8 +23,9 @@ test "a tank's menu moves it to the foot of another column" {
 // These figures come from the Python reference.
 test "each card says what its tank lifts, which depends on its place in the column" {
   tab = open_tab("/")
+  tab.resize(1440, 1000)
   lifted = tab.texts(css(".lift")).map(text => text.replace("Lifts ", "").replace(" t/h Cu", ""))
-  expect lifted == ["3.35", "1.85", "0.867", "0.537", "0.267", "3.31", "1.02", "0.469", "–"]
+  expect lifted == ["3.35", "1.85", "0.867", "0.537", "0.267", "3.31", "1.02", "0.469", "Drained"]
 
   tab.press_in("Move Tank 8", "space")
   tab.press("up")

@@ -18,9 +18,9 @@ data Route { path: Literal, arrow: Literal, label: (Int, Int)? = none }
 table route(pipe: Pipe) -> Route {
   :feed            => Route { path: "M2 125H100", arrow: "translate(24 125)", label: (2, 105) }
   :rougher_froth   => Route { path: "M175 88V42q0-14 14-14H561q14 0 14 14V88", arrow: "translate(575 62) rotate(90)", label: (470, 12) }
-  :rougher_tail    => Route { path: "M200 135H320", arrow: "translate(262 135)", label: (261, 175) }
-  :scavenger_froth => Route { path: "M370 88V80q0-12-12-12H86q-12 0-12 12V125", arrow: "translate(118 68) rotate(180)", label: (282, 56) }
-  :cleaner_tail    => Route { path: "M595 155V178q0 12-12 12H86q-12 0-12-12V125", arrow: "translate(118 190) rotate(180)", label: (282, 211) }
+  :rougher_tail    => Route { path: "M200 135H320", arrow: "translate(262 135)", label: (261, 172) }
+  :scavenger_froth => Route { path: "M370 88V80q0-12-12-12H86q-12 0-12 12V125", arrow: "translate(118 68) rotate(180)", label: (282, 54) }
+  :cleaner_tail    => Route { path: "M595 155V178q0 12-12 12H86q-12 0-12-12V125", arrow: "translate(118 190) rotate(180)", label: (282, 216) }
   :concentrate     => Route { path: "M645 108H752", arrow: "translate(704 108)" }
   :tailings        => Route { path: "M420 135H464q14 0 14 14V200q0 14 14 14H752", arrow: "translate(704 214)" }
 }
@@ -32,7 +32,7 @@ fn measured(outcome: Balance, pipe: Pipe, measure: Measure) -> F64 {
 }
 
 // A runaway stream stops widening before it covers its neighbours.
-fn pipe_width(share_of_feed: F64) -> F64 { (14.0 * share_of_feed).clamp(1.5, 24.0) }
+fn pipe_width(share_of_feed: F64) -> F64 { (14.0 * share_of_feed).clamp(1.5, 21.0) }
 
 // From 0 for bare rock to 100 for pure mineral. The root spreads out the lean streams.
 fn richness(stream: Stream) -> F64 {

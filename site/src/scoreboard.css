@@ -6,7 +6,7 @@
 }
 
 .tile {
-  padding: 10px 14px;
+  padding: 10px 12px;
   border: 1px solid var(--border);
   border-radius: 14px;
   background: var(--card);
@@ -24,7 +24,7 @@ dd { margin: 0; white-space: nowrap }
 .figure .badge { align-self: center; margin-inline-start: auto }
 .verdict { align-items: center; gap: 8px; font-size: 1.3rem }
 .verdict b { font-size: inherit }
-.note { overflow: hidden; color: var(--muted-foreground); font-size: 0.82rem; text-overflow: ellipsis }
+.note { overflow: hidden; color: var(--muted-foreground); font-size: 0.8rem; text-overflow: ellipsis }
 
 @media (max-width: 760px) {
   .scoreboard { grid-template-columns: repeat(2, minmax(0, 1fr)); gap: 8px }

@@ -86,7 +86,7 @@ pub view StreamsTable() {
         <Icon name={icons.download}/> "Download CSV"
       </button>
     </header>
-    <data_table.Table table={@table} label="Streams">
+    <data_table.Table table={@table} label="Streams" cards={false} class="pin-first">
       view cell(row, field) { {cell_text(row, field)} }
     </data_table.Table>
   </section>

@@ -1,13 +1,32 @@
-.tank { display: flex; flex: 1; align-items: center; gap: 6px; min-width: 0 }
-.facts { display: grid; flex: 1; min-width: 0; line-height: 1.3 }
-.facts strong { overflow-wrap: anywhere }
-.facts small { color: var(--muted-foreground); font-size: 0.78rem }
-.title { display: flex; flex-wrap: wrap; align-items: baseline; gap: 0 6px }
-.lift { white-space: nowrap }
+.tank {
+  display: grid;
+  flex: 1;
+  grid-template: "picture name options" auto "volume work work" auto / 42px minmax(0, 1fr) auto;
+  align-items: center;
+  column-gap: 6px;
+  min-width: 0;
+  line-height: 1.2;
+}
+
+strong { grid-area: name; overflow-wrap: anywhere }
+small { color: var(--muted-foreground); font-size: 0.78rem; white-space: nowrap }
+.options { grid-area: options; margin-inline-end: 2px }
+.volume { grid-area: volume; justify-self: center }
+.work { display: grid; grid-area: work; padding-inline-end: 10px }
 .bar { height: 3px; margin-top: 2px; border-radius: 2px; background: var(--secondary) }
 .bar span { display: block; height: 100%; border-radius: inherit; background: var(--duty); transition: width 0.3s }
 
-.picture { display: grid; flex: none; place-items: center; width: 38px; height: 44px }
+/* These are the widths at which the columns are narrowest. */
+@media (max-width: 900px), (1260px < width <= 1330px) {
+  .verb { display: none }
+}
+
+@media (max-width: 420px) {
+  .tank { column-gap: 2px }
+  small { font-size: 0.7rem }
+}
+
+.picture { display: grid; grid-area: picture; place-items: end center; height: 34px }
 .wall { fill: none; stroke: var(--steel); stroke-width: 2; stroke-linecap: round }
 .pulp { fill: color-mix(in oklab, var(--duty) 35%, var(--card)) }
 .froth { fill: var(--duty); stroke: var(--card); stroke-width: 0.8 }

@@ -11,11 +11,10 @@ import ./tank_form
 pub view TankCard(tank: Tank) {
   <div class="tank">
     <TankPicture tank={tank}/>
-    <div class="facts">
-      <div class="title"><strong>{tank.name}</strong> <small>"{tank.volume} m³"</small></div>
-      <Lift copper={preview.lifted.get(tank.name)}/>
-    </div>
-    <menus.Menu aria-label="Options for {tank.name}" class="ghost icon small">
+    <small class="volume">"{tank.volume} m³"</small>
+    <strong>{tank.name}</strong>
+    <Lift tank={tank}/>
+    <menus.Menu aria-label="Options for {tank.name}" class="ghost icon small options">
       view label() { <Icon name={icons.ellipsis_vertical}/> }
       for duty in Duty.all {
         if duty == tank.duty { continue }
@@ -36,20 +35,29 @@ fn remove(name: Str) {
 }
 
 // The bar is the tank's share of the copper in the plant's feed.
-view Lift(copper: F64?) {
+view Lift(tank: Tank) {
+  live copper = preview.lifted.get(tank.name)
   live fed = session.ore.copper(session.outcome.feed.mineral)
 
-  <small class="lift">
-    if copper is some(known) { "Lifts {figures.amount(known)} t/h Cu" } else { {figures.blank} }
-  </small>
-  <span class="bar">
-    <span style.width="{min(100.0 * (copper else 0.0) / @fed, 100.0).round()}%"></span>
-  </span>
+  <div class="work">
+    <small class="lift">
+      if @copper is some(known) {
+        <span class="verb">"Lifts "</span> "{figures.amount(known)} t/h Cu"
+      } else if tank.duty == :out {
+        "Drained"
+      } else {
+        {figures.blank}
+      }
+    </small>
+    <span class="bar">
+      <span style.width="{min(100.0 * (@copper else 0.0) / @fed, 100.0).round()}%"></span>
+    </span>
+  </div>
 }
 
 // A larger tank is drawn larger, by the cube root, as it would look.
 view TankPicture(tank: Tank) {
-  live size = (12.0 + 4.8 * F64(tank.volume).cbrt()).clamp(20.0, 38.0)
+  live size = (11.0 + 4.2 * F64(tank.volume).cbrt()).clamp(18.0, 34.0)
 
   <span class="picture">
     <svg viewBox="0 0 40 40" width={@size} aria-hidden="true">

@@ -24,7 +24,7 @@ test "a tank is renamed and resized where it stands" {
   tab.type("Volume, m³", "75")
   tab.click("Save")
   expect board_of(tab) == "12|Z56|789|3"
-  expect tab.texts(css(".duty-scavenger .title small")) == ["75 m³", "70 m³", "50 m³"]
+  expect tab.texts(css(".duty-scavenger .volume")) == ["75 m³", "70 m³", "50 m³"]
 }
 
 test "a name that's taken or blank is refused, and so is a volume that's out of range" {
@@ -85,5 +85,5 @@ test "saving the form keeps a move that another tab has made meanwhile" {
   // The first press is stopped, to point out the other tab's change.
   first.click("Save")
   first.click("Save")
-  expect first.texts(css(".duty-out .title small")) == ["130 m³", "75 m³"]
+  expect first.texts(css(".duty-out .volume")) == ["130 m³", "75 m³"]
 }

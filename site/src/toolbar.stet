@@ -12,6 +12,7 @@ pub view Toolbar() {
   var is_editing_ore = false
   var is_helping = false
   live is_full = session.plant.tanks.size == max_tanks
+  live add_label = if @is_full { "Full at {max_tanks} tanks" } else { "Add a tank" }
 
   <div class="toolbar">
     <button
@@ -35,8 +36,9 @@ pub view Toolbar() {
     <button on.click={@is_editing_ore = true}>
       <Icon name={icons.sliders_horizontal}/> "Ore and rates"
     </button>
-    <button disabled={@is_full} on.click={tank_form.open_new()}>
-      if @is_full { "Full at {max_tanks} tanks" } else { <Icon name={icons.plus}/> "Add a tank" }
+    <button aria-label={@add_label} disabled={@is_full} on.click={tank_form.open_new()}>
+      <Icon name={icons.plus}/>
+      <span class="wide-only">{@add_label}</span>
     </button>
     <button
       class="ghost icon"

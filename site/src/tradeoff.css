@@ -9,7 +9,7 @@ text.middle { text-anchor: middle }
 .target-line { stroke: var(--success-mark); stroke-width: 1.5; stroke-dasharray: 4 3 }
 .target-name { fill: var(--success); stroke: var(--card); stroke-width: 3; paint-order: stroke; font-weight: 600 }
 
-.dots { stroke: var(--steel); stroke-width: 2.6; stroke-linecap: round; opacity: 0.4 }
+.dots { stroke: var(--steel); stroke-width: 2.6; stroke-linecap: round; opacity: 0.5 }
 .frontier { fill: none; stroke: var(--copper); stroke-width: 2; stroke-linejoin: round }
 
 .flag line { stroke: var(--advice) }

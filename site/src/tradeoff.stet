@@ -44,7 +44,7 @@ fn y_of(score: Score) -> F64 { @up.place(exact(score.recovery)).clamp(top, botto
 pub view Tradeoff() {
   <section id="tradeoff" class="panel">
     <h2>"Purity against copper lost"</h2>
-    <p class="caption">"Each dot is an arrangement. The line follows the best of them."</p>
+    <p class="caption">"Each dot is an arrangement. The line is the best trade."</p>
     <Chart/>
     <label class="target">
       <span>"Purity target"</span>
@@ -164,7 +164,10 @@ view TargetZone() {
 
 // Suggestions are often close together, so their letters stand in a row, each on a stalk.
 view Flag(x: F64, y: F64, index: Size) {
-  live flag_x = min(x + 4.0, right - 20.0 * F64(study.suggestions.size - 1)) + 20.0 * F64(index)
+  live spots = study.suggestions.map(it => x_of(it.score))
+  live place_in_row =
+    @spots.count(other => other < x) + @spots[..min(index, @spots.size)].count(other => other == x)
+  live flag_x = min(x + 4.0, right - 20.0 * F64(@spots.size - 1)) + 20.0 * F64(@place_in_row)
   live flag_y = max(y - 24.0, top)
 
   <g class="flag">
