@@ -52,6 +52,14 @@ pub fn advise(survey: Survey, plant: Plant, target: Percent) -> List<Suggestion>
     suggestion.score.beats(Score.of(balance(survey.subject.ore, Arrangement.of(plant))), target)
   }
 
+  // Nobody who meets the target is told to give it up, or to recover less.
+  claim if Score.of(balance(survey.subject.ore, Arrangement.of(plant))) is some(now)
+      and now.purity >= target {
+    every it in result {
+      it.score.purity >= target and it.score.recovery > now.recovery
+    }
+  }
+
   ore = survey.subject.ore
   current = Arrangement.of(plant)
   present = Score.of(balance(ore, current))

@@ -1,6 +1,6 @@
 // All that the balance needs to know of a plant: the volumes that are on each duty. Two tanks of a
 // size can change places, or a column can be put in another order, and the arrangement is the same.
-import ./plant { Duty, Plant, Volume }
+import ./plant { Duty, Plant, Tank, Volume }
 
 // Each list goes from the smallest to the largest.
 pub data Arrangement {
@@ -10,11 +10,20 @@ pub data Arrangement {
 }
 
 pub fn Arrangement.of(plant: Plant) -> Arrangement {
+  // Each tank's volume counts once, towards its own duty. One that's out counts nowhere.
+  claim is_permutation(result.rougher, volumes_with(plant.tanks, :rougher))
+  claim is_permutation(result.scavenger, volumes_with(plant.tanks, :scavenger))
+  claim is_permutation(result.cleaner, volumes_with(plant.tanks, :cleaner))
+
   Arrangement {
     rougher: volumes_on(plant, :rougher),
     scavenger: volumes_on(plant, :scavenger),
     cleaner: volumes_on(plant, :cleaner),
   }
+}
+
+spec fn volumes_with(tanks: [Tank], duty: Duty) -> [Volume] {
+  tanks.filter(tank => tank.duty == duty).map(tank => tank.volume)
 }
 
 fn volumes_on(plant: Plant, duty: Duty) -> List<Volume> {

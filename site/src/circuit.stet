@@ -77,10 +77,17 @@ spec fn is_within_tolerance(entered: Int, left: Int) -> Bool {
   (entered - left).abs() * 10_000 <= entered
 }
 
+spec fn is_steady(feed: Stream, a: Pass, b: Pass) -> Bool {
+  pairs = [(a.scavenger.froth, b.scavenger.froth), (a.cleaner.tail, b.cleaner.tail)]
+  pairs.sum(((was, now)) => (now.mineral - was.mineral).abs()) * 10_000 <= feed.mineral
+    and pairs.sum(((was, now)) => (now.rock - was.rock).abs()) * 10_000 <= feed.rock
+}
+
 pub type Balance {
   pub readonly ore: Ore,
   pub readonly banks: Banks,
   pub readonly feed: Stream,
+  previous: Pass,
   pub readonly last: Pass,
   // What was sent back by each pass.
   pub readonly returns: List<Stream>,
@@ -92,6 +99,10 @@ pub type Balance {
     is_within_tolerance(@feed.mineral, @last.concentrate().mineral + @last.tailings().mineral)
       and is_within_tolerance(@feed.rock, @last.concentrate().rock + @last.tailings().rock)
   }
+  // The rougher is fed the fresh feed, and all that the pass before sent back.
+  claim @last.rougher_feed == @feed.plus(@previous.returning())
+  // A result is called settled exactly when its returning streams have stopped changing.
+  claim @is_settled == is_steady(@feed, @previous, @last)
   // An arrangement isn't flagged until it has had all of its passes.
   claim @is_settled or @returns.size == max_passes
 
@@ -107,7 +118,7 @@ pub fn balance(ore: Ore, arrangement: Arrangement) -> Balance {
     returns.push(now.returning())
     is_settled = has_settled(feed, before, now)
     if is_settled or returns.size == max_passes {
-      return Balance { ore, banks, feed, last: now, returns, is_settled }
+      return Balance { ore, banks, feed, previous: before, last: now, returns, is_settled }
     }
 
     before = now

@@ -90,6 +90,13 @@ fn Plant.put_before(edit self, name: Str, next: Text?) {
 
 // Drops a tank in a column, just above the tank called `next`.
 pub fn Plant.move(edit self, name: Str, duty: Duty, next: Text?) {
+  // No tank is lost or copied, and no other tank's duty changes.
+  claim is_permutation(@tanks, (old @tanks).map(was => if was.name == name {
+    Tank { ..was, duty }
+  } else {
+    was
+  }))
+
   @assign(name, duty)
   @put_before(name, next)
 }

@@ -1,5 +1,6 @@
 import test_tabs { open_blank_tab, open_tab }
-import ./pages { board_of, choose, open_with_target, settle }
+import ./helpers { FewTanks, small_plant }
+import ./pages { board_of, choose, headline, open_with_target, settle }
 
 with test_tabs
 
@@ -52,4 +53,16 @@ test "a saved plant that can't be read gives way to the sample" {
   tab.store(:local, "setup", json.encode(first_setup).replace("Tank 2", "Tank 1"))
   tab.visit("/")
   expect board_of(tab) == at_first
+}
+
+test "the whole page is drawn for any ore and any tanks" (feed: Ore, tanks: FewTanks) {
+  set_time_limit(120s)
+  setup = Setup { plant: small_plant(tanks), ore: feed }
+  tab = open_blank_tab()
+  tab.store(:local, "setup", json.encode(setup))
+  tab.visit("/")
+  settle()
+  is_settled = balance(feed, Arrangement.of(setup.plant)).is_settled
+  expect headline(tab).ends_with(if is_settled { "Settled" } else { "Doesn't settle" })
+  expect ["NaN", "inf", "Trying", "…"].all(word => not tab.screen().contains(word))
 }
