@@ -3,20 +3,24 @@ import fields
 import extra/data_table
 import ./circuit { Balance }
 import ./figures
-import ./outage { Outage }
 import ./plant { Tank }
+import ./prospect { Prospect }
 import ./score { Score }
 import ./session
 import ./study
 
 const unsettled = "Doesn't settle"
 
-// `extra_loss` is in tonnes a day, on top of what's lost now.
+// `extra_loss` is in tonnes a day.
 data Row { name: Text, untouched: Text, moves: Text, result: Text, extra_loss: F64? }
 Row is fields.Fields
 
+// An outage is compared with the best that today's tanks can do. Against a board that's poorly
+// arranged, losing a tank would seem to save copper.
+live best_loss_today = study.prospect_of(session.plant)?.copper_lost()
+
 fn row_for(tank: Tank) -> Row {
-  outage = study.outage_of(tank)
+  outage = study.prospect_of(session.plant.with_out(tank.name))
     else return Row { name: tank.name, untouched: "…", moves: "…", result: "…", extra_loss: none }
 
   untouched = describe(outage.untouched)
@@ -26,7 +30,7 @@ fn row_for(tank: Tank) -> Row {
     moves: outage.best?.moves().map(move => "{move.tank.name} to {move.to.name}").join(", ")
       else "None does better",
     result: if outage.best is some(best) { describe_score(best.score) } else { untouched },
-    extra_loss: extra_loss(outage, session.outcome),
+    extra_loss: extra_loss(outage),
   }
 }
 
@@ -40,9 +44,8 @@ fn describe_score(score: Score) -> Text {
   "{score.purity}% pure, {score.recovery}% recovered{shortfall}"
 }
 
-fn extra_loss(outage: Outage, present: Balance) -> F64? {
-  if not present.is_settled { return none }
-  figures.tenths(try outage.copper_lost()) - figures.tenths(present.copper_lost())
+fn extra_loss(outage: Prospect) -> F64? {
+  figures.tenths(try outage.copper_lost()) - figures.tenths(try @best_loss_today)
 }
 
 pub view Outlook() {
@@ -62,7 +65,7 @@ pub view Outlook() {
       <hgroup>
         <h2>"Planning the next outage"</h2>
         <p class="caption">
-          "What it would cost to take each working tank out, and how best to cover for it at the {session.target}% target."
+          "How to cover for each working tank at the {session.target}% target, and the cost against today's best arrangement."
         </p>
       </hgroup>
     </header>

@@ -13,10 +13,10 @@ test "each working tank's outage is costed, with the best way to cover it" {
   expect found.size == 8
   expect found[0]
     == "Tank 1 | 27.4% pure, 74.4% recovered | Tank 4 to rougher, Tank 5 to rougher, "
-      + "Tank 7 to scavenger | 28.7% pure, 80.6% recovered | +10.6"
+      + "Tank 7 to scavenger | 28.7% pure, 80.6% recovered | +11.2"
   expect found[4]
     == "Tank 6 | 26.0% pure, 85.1% recovered, below target | Tank 5 to rougher, "
-      + "Tank 9 to scavenger | 27.5% pure, 85.7% recovered | +4.0"
+      + "Tank 9 to scavenger | 27.5% pure, 85.7% recovered | +4.6"
 }
 
 test "taking the tank out gives what was foreseen, with its suggestions ready" {

@@ -78,6 +78,13 @@ pub fn Plant.assign(edit self, name: Str, duty: Duty) {
   @tanks[at].duty = duty
 }
 
+// The plant as it would be with this tank out of service.
+pub fn Plant.with_out(self, name: Str) -> Plant {
+  var reduced = copy self
+  reduced.assign(name, :out)
+  reduced
+}
+
 // Puts a tank just ahead of the one called `next`, or last if there's no such tank.
 fn Plant.put_before(edit self, name: Str, next: Text?) {
   claim is_permutation(@tanks, old @tanks)

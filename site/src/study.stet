@@ -1,7 +1,7 @@
 // Surveys the plant in the background, and derives the advice from what it finds.
 import ./advice { Suggestion, advise }
-import ./outage { Outage, without }
-import ./plant { Plant, Tank }
+import ./plant { Plant }
+import ./prospect { Prospect }
 import ./session
 import ./survey { Subject, Survey }
 
@@ -16,7 +16,8 @@ pub live in_service = session.plant.tanks.filter(tank => tank.duty != :out)
 // The plant as it is comes first, and then the plant less a tank of each size. So when a tank does
 // go out, its survey is ready.
 live wanted: List<Subject> = {
-  reduced = @in_service.sorted_by(tank => tank.volume).map(tank => without(session.plant, tank))
+  reduced =
+    @in_service.sorted_by(tank => tank.volume).map(tank => session.plant.with_out(tank.name))
   ([session.plant] + reduced).map(plant => Subject.of(session.ore, plant))
 }
 
@@ -51,7 +52,6 @@ pub live suggestions: List<Suggestion> = if @current is some(done) {
   []
 }
 
-pub fn outage_of(tank: Tank) -> Outage? {
-  reduced = without(session.plant, tank)
-  Outage.of(reduced, try survey_of(reduced), session.target)
+pub fn prospect_of(plant: Plant) -> Prospect? {
+  Prospect.of(plant, try survey_of(plant), session.target)
 }
