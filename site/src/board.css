@@ -24,6 +24,15 @@ header p { margin: 0; color: var(--muted-foreground); font-size: 0.8rem }
 
 /* The list fills its column, so that a tank can be dropped anywhere in it. */
 .tanks { flex: 1; min-height: 5rem; margin: 0; padding: 8px }
+.tanks:not(:has(:global(li)))::before {
+  content: "Drop a tank here";
+  padding: 18px 8px;
+  border: 1px dashed var(--input);
+  border-radius: 9px;
+  color: var(--muted-foreground);
+  font-size: 0.85rem;
+  text-align: center;
+}
 
 @media (max-width: 760px) {
   .board { grid-template-columns: repeat(2, minmax(0, 1fr)); gap: 6px }

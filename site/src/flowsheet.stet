@@ -133,7 +133,7 @@ fn describe(bank: Bank, feed: Stream, duty: Duty) -> Text {
   }
 
   minutes = bank.minutes(feed) else return "{bank.volume()} m³ · unfed"
-  "{bank.volume()} m³ · {minutes.to_fixed(0)} min"
+  "{bank.volume()} m³ · {minutes.to_fixed(if minutes < 9.95 { 1 } else { 0 })} min"
 }
 
 view Outlet(outcome: Balance, pipe: Pipe, measure: Measure, y: Int) {

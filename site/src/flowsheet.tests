@@ -31,7 +31,7 @@ test "a pipe is as wide as its share of the feed" {
 test "each bank gives its volume and how long it holds the pulp" {
   tab = open_tab("/")
   expect tab.texts(css(".vessel text:not(.name)"))
-    == ["260 m³ · 9 min", "190 m³ · 6 min", "70 m³ · 26 min"]
+    == ["260 m³ · 9.0 min", "190 m³ · 6.4 min", "70 m³ · 26 min"]
 }
 
 test "the drawing shows a cleaner that's overloaded, and one that's bypassed" {

@@ -31,6 +31,8 @@ live up = {
   axis_for(scores.map(it => exact(it.recovery)), bottom, top)
 }
 
+live target_x = @across.place(exact(session.target)).clamp(left, right)
+
 // It spans at least ten points, so that its ticks are whole numbers.
 fn axis_for(percentages: [F64], from: F64, to: F64) -> Axis {
   most = max(percentages.max() else 100.0, 10.0)
@@ -90,10 +92,11 @@ view Chart() {
     }
     on.pointercancel={@is_dragging = false}
   >
-    <TargetZone/>
+    <rect class="zone" x={@target_x} y={top} width={right - @target_x} height={bottom - top}/>
     <Grid/>
     if study.current is some(done) { <path class="dots" d={dots(done.trials, @across, @up)}/> }
     <path class="frontier" d={steps(@frontier, @across, @up)}/>
+    <TargetLine/>
     for index, suggestion in study.suggestions key index {
       <Flag x={x_of(suggestion.score)} y={y_of(suggestion.score)} index={index}/>
     }
@@ -146,16 +149,15 @@ view Grid() {
   <text class="title middle" x={(left + right) / 2.0} y={height - 4.0}>"Purity, % Cu"</text>
 }
 
-view TargetZone() {
-  live x = @across.place(exact(session.target)).clamp(left, right)
+view TargetLine() {
+  live is_near_edge = @target_x > right - 50.0
 
-  <rect class="zone" x={@x} y={top} width={right - @x} height={bottom - top}/>
-  <line class="target-line" x1={@x} x2={@x} y1={top} y2={bottom}/>
+  <line class="target-line" x1={@target_x} x2={@target_x} y1={top} y2={bottom}/>
   <text
     class="target-name"
-    class.end={@x > right - 50.0}
-    x={@x}
-    dx={if @x > right - 50.0 { -5 } else { 5 }}
+    class.end={@is_near_edge}
+    x={@target_x}
+    dx={if @is_near_edge { -5 } else { 5 }}
     y={bottom - 6.0}
   >
     "Target"
