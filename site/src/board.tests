@@ -34,3 +34,8 @@ test "each card says what its tank lifts, which depends on its place in the colu
   expect tab.texts(css(".duty-cleaner .lift"))
     == ["Lifts 2.80 t/h Cu", "Lifts 1.52 t/h Cu", "Lifts 0.469 t/h Cu"]
 }
+
+test "a card's bar is its tank's share of the 5.4 t/h of copper that's fed" {
+  tab = open_tab("/")
+  expect tab.attribute(css(".duty-rougher li:first-child .bar span"), "style") == "width: 62%;"
+}

@@ -38,3 +38,9 @@ test "an outage that wouldn't settle is flagged, and one that needs no move says
   settle()
   expect rows(tab)[6].starts_with("Tank 8 | Doesn't settle | Tank 6 to cleaner")
 }
+
+test "the bars compare each outage with the worst" {
+  tab = open_with_target("27.0")
+  widths = tab.bounding_boxes(css("#outlook .bar")).map(box => box.width)
+  expect widths[0] == 80.0 and widths[4] == 33.0
+}

@@ -53,6 +53,10 @@ test "a target that can't be reached says so" {
     == "No arrangement that settles reaches 34.0%. These come closer, at a cost."
   expect tab.texts(css("#advice li:last-child .result b")) == ["33.8%", "64.5%"]
   expect tab.has_text(css("#advice li:last-child .result"), "t/day more")
+
+  last = ["A", "B", "C", "D", "E"][offered(tab).size - 1]
+  tab.click("Apply suggestion {last}")
+  expect summary_of(tab) == "No arrangement that settles reaches 34.0%, and this one is the purest."
 }
 
 test "with every tank out there's nothing to arrange" {

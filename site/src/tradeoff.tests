@@ -71,3 +71,13 @@ test "dragging on the chart sets the target, until the button is let go" {
   tab.point_at(chart, spot(20.0, 0.0).0, 100.0)
   expect tab.texts(css(".target b")) == ["30.0%"]
 }
+
+test "a tank that's held by the keys marks where it would put the board" {
+  tab = open_with_target("27.0")
+  tab.press_in("Move Tank 4", "space")
+  tab.press("left")
+  expect centre(tab, "#tradeoff .ghost") == spot(25.7, 89.2)
+    and centre(tab, ".now") == spot(26.4, 88.7)
+  tab.press("escape")
+  expect tab.count(css("#tradeoff .ghost")) == 0
+}
