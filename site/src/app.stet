@@ -39,6 +39,9 @@ view Page() {
       </hgroup>
       <Toolbar/>
     </header>
+    if session.is_unreadable {
+      <p class="alert warning">"Your saved plant couldn't be read, so this is the sample."</p>
+    }
     <div class="workbench">
       <div class="pile">
         <Scoreboard/>

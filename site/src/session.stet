@@ -30,6 +30,7 @@ pub live outcome = balance(@ore, Arrangement.of(@plant))
 
 pub live can_undo = @history.can_undo()
 pub live can_redo = @history.can_redo()
+pub live is_unreadable = @saved.is_unreadable
 pub live is_sample = @saved.value == first_setup
 
 // Makes a change as one step for Undo. A change that comes to nothing isn't a step.

@@ -53,6 +53,7 @@ test "a saved plant that can't be read gives way to the sample" {
   tab.store(:local, "setup", json.encode(first_setup).replace("Tank 2", "Tank 1"))
   tab.visit("/")
   expect board_of(tab) == at_first
+  expect tab.is_visible("Your saved plant couldn't be read, so this is the sample.")
 }
 
 test "the whole page is drawn for any ore and any tanks" (feed: Ore, tanks: FewTanks) {
