@@ -5,8 +5,8 @@
 // started empty and run a pass at a time, until the returning streams stop changing.
 import ./arrangement { Arrangement }
 import ./bank { Bank, froth_limit }
-import ./ore { Ore }
-import ./plant { Duty, Plant }
+import ./ore { Conditions, Ore }
+import ./plant { Duty, Plant, Volume }
 import ./stream { Split, Stream }
 
 // A pass takes a real plant about half an hour, so this is some two days of running.
@@ -37,7 +37,7 @@ pub fn Pass.tailings(self) -> Stream { @scavenger.tail }
 pub fn Pass.returning(self) -> Stream { @scavenger.froth.plus(@cleaner.tail) }
 
 fn Banks.run(self, rougher_feed: Stream) -> Pass {
-  claim result.rougher_feed == rougher_feed
+  claim result.rougher_feed == rougher_feed and is_made_by(self, result)
   claim rougher_feed.mineral
     == result.cleaner.froth.mineral
       + result.cleaner.tail.mineral
@@ -83,11 +83,47 @@ spec fn is_steady(feed: Stream, a: Pass, b: Pass) -> Bool {
     and pairs.sum(((was, now)) => (now.rock - was.rock).abs()) * 10_000 <= feed.rock
 }
 
+// Each bank works on the stream that's piped to it.
+spec fn is_made_by(banks: Banks, pass: Pass) -> Bool {
+  pass.rougher == banks.rougher.split(pass.rougher_feed)
+    and pass.scavenger == banks.scavenger.split(pass.rougher.tail)
+    and if banks.cleaner.volumes.is_empty() {
+      pass.cleaner.froth == pass.rougher.froth and is_dry(pass.cleaner.tail)
+    } else {
+      pass.cleaner == banks.cleaner.split(pass.rougher.froth)
+    }
+}
+
+spec fn is_dry(stream: Stream) -> Bool { stream.mineral == 0 and stream.rock == 0 }
+
+// The rougher is fed the fresh feed, and all that the pass before sent back.
+spec fn follows(feed: Stream, before: Pass, now: Pass) -> Bool {
+  (scavenged, dropped) = (before.scavenger.froth, before.cleaner.tail)
+  now.rougher_feed.mineral == feed.mineral + scavenged.mineral + dropped.mineral
+    and now.rougher_feed.rock == feed.rock + scavenged.rock + dropped.rock
+}
+
+// These banks were started empty, at pass 0, and then run on this feed.
+spec fn is_run(banks: Banks, feed: Stream, passes: [Pass]) -> Bool {
+  passes.size > 0
+    and is_dry(passes[0].rougher_feed)
+    and (every pass in passes { is_made_by(banks, pass) })
+    and every i in 1..passes.size { follows(feed, passes[i - 1], passes[i]) }
+}
+
+// The bank has just these tanks, and floats as the metallurgist said that this duty does.
+spec fn is_bank_of(tanks: Bank, volumes: [Volume], conditions: Conditions, limit: F64) -> Bool {
+  tanks.volumes == volumes
+    and identical(tanks.conditions, conditions)
+    and identical(tanks.froth_limit, limit)
+}
+
 pub type Balance {
   pub readonly ore: Ore,
   pub readonly banks: Banks,
   pub readonly feed: Stream,
-  previous: Pass,
+  // Every pass that was made, after the empty one that the plant starts from.
+  passes: ProofOnly<List<Pass>>,
   pub readonly last: Pass,
   // What was sent back by each pass.
   pub readonly returns: List<Stream>,
@@ -99,26 +135,56 @@ pub type Balance {
     is_within_tolerance(@feed.mineral, @last.concentrate().mineral + @last.tailings().mineral)
       and is_within_tolerance(@feed.rock, @last.concentrate().rock + @last.tailings().rock)
   }
-  // The rougher is fed the fresh feed, and all that the pass before sent back.
-  claim @last.rougher_feed == @feed.plus(@previous.returning())
-  // A result is called settled exactly when its returning streams have stopped changing.
-  claim @is_settled == is_steady(@feed, @previous, @last)
-  // An arrangement isn't flagged until it has had all of its passes.
-  claim @is_settled or @returns.size == max_passes
+  // The result is the last of a run of passes that its own banks made, from its own ore.
+  claim @feed == @ore.feed() and is_run(@banks, @feed, @passes)
+  claim @passes.size == @returns.size + 1 and @last == @passes[@returns.size]
+  claim every i, sent in @returns { sent == @passes[i + 1].returning() }
+  // No result takes more than 100 passes, and an arrangement isn't flagged until it has had them
+  // all.
+  claim 1 <= @returns.size <= 100
+  claim @is_settled or @returns.size == 100
+  // A result is called settled exactly when its returning streams have stopped changing, and they
+  // hadn't at any earlier pass.
+  claim @is_settled == is_steady(@feed, @passes[@returns.size - 1], @last)
+  claim every i in 1..@returns.size { not is_steady(@feed, @passes[i - 1], @passes[i]) }
 
 pub fn balance(ore: Ore, arrangement: Arrangement) -> Balance {
-  claim result.feed == ore.feed()
+  // It's a balance of the ore and the tanks that were asked for. Only the cleaner's froth can fill.
+  claim identical(result.ore, ore) and result.feed == ore.feed()
+  claim is_bank_of(result.banks.rougher, arrangement.rougher, ore.rougher, F64.infinity())
+  claim is_bank_of(result.banks.scavenger, arrangement.scavenger, ore.scavenger, F64.infinity())
+  claim is_bank_of(
+    result.banks.cleaner,
+    arrangement.cleaner,
+    ore.cleaner,
+    froth_limit(arrangement.cleaner, ore.froth_load),
+  )
 
   banks = Banks.of(ore, arrangement)
   feed = ore.feed()
   var before = banks.run(Stream {})
   var returns = List<Stream>()
+  spec var passes: List<Pass> = [before]
   loop {
+    invariant returns.size < 100 and passes.size == returns.size + 1
+    invariant before == passes[returns.size] and is_run(banks, feed, passes)
+    invariant every i in 0..returns.size { returns[i] == passes[i + 1].returning() }
+    invariant every i in 1..passes.size { not is_steady(feed, passes[i - 1], passes[i]) }
+
     now = banks.run(feed.plus(before.returning()))
+    spec passes = passes + [now]
     returns.push(now.returning())
     is_settled = has_settled(feed, before, now)
     if is_settled or returns.size == max_passes {
-      return Balance { ore, banks, feed, previous: before, last: now, returns, is_settled }
+      return Balance {
+        ore,
+        banks,
+        feed,
+        passes: proof_only(passes),
+        last: now,
+        returns,
+        is_settled,
+      }
     }
 
     before = now
