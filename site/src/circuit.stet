@@ -159,6 +159,8 @@ pub fn balance(ore: Ore, arrangement: Arrangement) -> Balance {
     ore.cleaner,
     froth_limit(arrangement.cleaner, ore.froth_load),
   )
+  claim never panics
+  claim terminates
 
   banks = Banks.of(ore, arrangement)
   feed = ore.feed()
@@ -170,6 +172,11 @@ pub fn balance(ore: Ore, arrangement: Arrangement) -> Balance {
     invariant before == passes[returns.size] and is_run(banks, feed, passes)
     invariant every i in 0..returns.size { returns[i] == passes[i + 1].returning() }
     invariant every i in 1..passes.size { not is_steady(feed, passes[i - 1], passes[i]) }
+
+    // No more can be going round than has been fed, so the sums can't overflow.
+    invariant before.rougher_feed.mineral <= returns.size * 20_000_000_000_000
+    invariant before.rougher_feed.rock <= returns.size * 20_000_000_000_000
+    decreases 100 - returns.size
 
     now = banks.run(feed.plus(before.returning()))
     spec passes = passes + [now]

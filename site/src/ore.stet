@@ -25,6 +25,11 @@ pub data Ore {
 }
 
 pub fn Ore.feed(self) -> Stream {
+  // To a milligram an hour, the mineral holds all the copper that's fed, and the rest is rock.
+  claim (F64(result.mineral) - @feed_rate * @feed_grade / @mineral_grade * 1e9).abs() <= 1.0
+  claim (F64(result.mineral + result.rock) - @feed_rate * 1e9).abs() <= 2.0
+  claim 1 <= result.mineral <= 20_000_000_000_000 and 1 <= result.rock <= 20_000_000_000_000
+
   mineral = @feed_rate * @feed_grade / @mineral_grade
   Stream { mineral: flow_of(mineral), rock: flow_of(@feed_rate - mineral) }
 }
