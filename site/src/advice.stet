@@ -1,10 +1,10 @@
 // Suggests reassignments. The survey only proposes them. Each is balanced again, as the very plant
 // that would result, before it can become a Suggestion.
 import ./arrangement { Arrangement }
-import ./circuit { balance }
+import ./circuit { balance, is_loss_of }
 import ./ore { Ore }
 import ./plant { Duty, Plant, Tank, is_reassignment }
-import ./score { Percent, Score }
+import ./score { Percent, Score, is_score_of }
 import ./survey { Survey, Trial }
 
 pub type Suggestion {
@@ -19,6 +19,8 @@ pub type Suggestion {
   claim balance(@ore, Arrangement.of(@to)).is_settled
   // What's promised is what the board will show.
   claim Score.of(balance(@ore, Arrangement.of(@to))) == @score
+  claim is_score_of(@score, balance(@ore, Arrangement.of(@to)))
+  claim is_loss_of(@copper_lost, balance(@ore, Arrangement.of(@to)))
   // No tank is added, lost or resized, and one that's out for maintenance is never put to work.
   claim is_reassignment(@from, @to)
 

@@ -135,6 +135,7 @@ pub type Balance {
     is_within_tolerance(@feed.mineral, @last.concentrate().mineral + @last.tailings().mineral)
       and is_within_tolerance(@feed.rock, @last.concentrate().rock + @last.tailings().rock)
   }
+  claim 1 <= @feed.mineral <= 20_000_000_000_000 and 1 <= @feed.rock <= 20_000_000_000_000
   // The result is the last of a run of passes that its own banks made, from its own ore.
   claim @feed == @ore.feed() and is_run(@banks, @feed, @passes)
   claim @passes.size == @returns.size + 1 and @last == @passes[@returns.size]
@@ -225,6 +226,9 @@ pub fn Balance.lifted_by_tank(self, plant: Plant) -> Map<Text, F64> {
 
 // The share of the copper fed that reaches the concentrate, as a percentage.
 pub fn Balance.recovery(self) -> F64 {
+  spec share = F64(@last.cleaner.froth.mineral) / F64(@feed.mineral)
+  claim if @is_settled { 0.0 <= result <= 100.02 and (result - share * 100.0).abs() <= 1e-9 }
+
   100.0 * F64(@last.concentrate().mineral) / F64(@feed.mineral)
 }
 
@@ -232,4 +236,14 @@ pub fn Balance.recovery(self) -> F64 {
 pub fn Balance.purity(self) -> F64? { @ore.purity(@last.concentrate()) }
 
 // The copper that goes to the tailings, in tonnes a day.
-pub fn Balance.copper_lost(self) -> F64 { 24.0 * @ore.copper(@last.tailings().mineral) }
+pub fn Balance.copper_lost(self) -> F64 {
+  claim if @is_settled { is_loss_of(result, self) }
+
+  24.0 * @ore.copper(@last.tailings().mineral)
+}
+
+// To a gram, this is the copper in a day of the scavenger's tail.
+pub spec fn is_loss_of(tonnes_a_day: F64, outcome: Balance) -> Bool {
+  mineral_a_day = F64(outcome.last.scavenger.tail.mineral) * 24.0 / 1e9
+  (tonnes_a_day - mineral_a_day * (outcome.ore.mineral_grade / 100.0)).abs() <= 1e-6
+}

@@ -39,6 +39,12 @@ pub fn Ore.copper(self, mineral: Int) -> F64 { tonnes(mineral) * @mineral_grade 
 
 // The percentage of a stream that's copper, or none if nothing flows.
 pub fn Ore.purity(self, stream: Stream) -> F64? {
+  spec share = F64(stream.mineral) / F64(stream.mineral + stream.rock)
+  claim (result is none) == (stream.mineral + stream.rock == 0)
+  claim if result is some(purity) {
+    0.0 <= purity <= @mineral_grade + 1e-9 and (purity - share * @mineral_grade).abs() <= 1e-9
+  }
+
   if stream.solids() == 0 { return none }
   @mineral_grade * F64(stream.mineral) / F64(stream.solids())
 }

@@ -7,18 +7,65 @@ pub type Percent = Decimal(1)
 // The least purity that the concentrate should have.
 pub type Target = Percent where 0.0 <= it <= 100.0
 
-pub fn percent(exact: F64) -> Percent { Percent.units((exact * 10.0).round().to_int_clamped()) }
+pub fn percent(exact: F64) -> Percent {
+  claim if 0.0 <= exact <= 101.0 {
+    0.0 <= result <= 101.0 and (F64(result.units) / 10.0 - exact).abs() <= 0.050_000_1
+  }
+
+  claim if 0.0 <= exact <= 100.04 { result <= 100.0 }
+
+  Percent.units((exact * 10.0).round().to_int_clamped())
+}
 
 pub fn exact(rounded: Percent) -> F64 { F64(rounded.units) / 10.0 }
 
 pub data Score { purity: Percent, recovery: Percent }
 
+// Purity is the share of the cleaner's froth that's copper, and recovery the share of the mineral
+// fed that's in that froth.
+pub spec fn is_score_of(score: Score, balance: Balance) -> Bool {
+  sold = balance.last.cleaner.froth
+  mineral_share = F64(sold.mineral) / F64(sold.mineral + sold.rock)
+  is_nearest_tenth(score.purity, mineral_share * balance.ore.mineral_grade)
+    and is_nearest_tenth(score.recovery, F64(sold.mineral) / F64(balance.feed.mineral) * 100.0)
+}
+
+// The last digit leaves room for the floats' own rounding.
+spec fn is_nearest_tenth(shown: Percent, figure: F64) -> Bool {
+  (F64(shown.units) / 10.0 - figure).abs() <= 0.050_001
+}
+
+spec fn is_at_most(shown: Percent, figure: F64) -> Bool {
+  F64(shown.units) / 10.0 <= figure + 0.050_001
+}
+
 // A balance has no score if it doesn't settle, or if it makes no concentrate.
 pub fn Score.of(balance: Balance) -> Score? {
-  claim (result is not none) == (balance.is_settled and balance.purity() is not none)
+  spec sold = balance.last.cleaner.froth
+  claim (result is not none) == (balance.is_settled and sold.mineral + sold.rock > 0)
+  claim if result is some(score) { is_score_of(score, balance) }
+
+  // Nobody is promised more copper than they feed, or a concentrate that's purer than the mineral.
+  claim if result is some(score) {
+    0.0 <= score.recovery <= 100.0
+      and score.purity >= 0.0
+      and is_at_most(score.purity, balance.ore.mineral_grade)
+  }
+
+  claim never panics
 
   if not balance.is_settled { return none }
-  Score { purity: percent(try balance.purity()), recovery: percent(balance.recovery()) }
+  (purity, recovery) = (try balance.purity(), balance.recovery())
+  score = Score { purity: percent(purity), recovery: percent(recovery) }
+  spec purity_figure = F64(sold.mineral) / F64(sold.mineral + sold.rock) * balance.ore.mineral_grade
+  spec recovery_figure = F64(sold.mineral) / F64(balance.feed.mineral) * 100.0
+  prove 0.0 <= purity <= 101.0
+  prove (purity - purity_figure).abs() <= 1e-9
+  prove (recovery - recovery_figure).abs() <= 1e-9
+  proof rounds_alike(score.purity, purity, purity_figure)
+  proof rounds_alike(score.recovery, recovery, recovery_figure)
+  proof rounds_below(score.purity, purity, balance.ore.mineral_grade)
+  score
 }
 
 pub fn Score.meets(self, target: Percent) -> Bool { @purity >= target }
@@ -31,4 +78,18 @@ pub fn Score.beats(self, other: Score?, target: Percent) -> Bool {
   } else {
     @purity > rival.purity
   }
+}
+
+proof fn rounds_alike(shown: Percent, worked_out: F64, figure: F64) {
+  require 0.0 <= worked_out <= 101.0, 0.0 <= shown <= 101.0
+  require (F64(shown.units) / 10.0 - worked_out).abs() <= 0.050_000_1
+  require (worked_out - figure).abs() <= 1e-9
+  claim is_nearest_tenth(shown, figure)
+}
+
+proof fn rounds_below(shown: Percent, worked_out: F64, figure: F64) {
+  require 0.0 <= worked_out <= 101.0, 0.0 <= shown <= 101.0, 20.0 <= figure <= 100.0
+  require (F64(shown.units) / 10.0 - worked_out).abs() <= 0.050_000_1
+  require worked_out <= figure + 1e-9
+  claim is_at_most(shown, figure)
 }
