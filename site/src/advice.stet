@@ -3,7 +3,7 @@
 import ./arrangement { Arrangement }
 import ./circuit { balance, is_loss_of }
 import ./ore { Ore }
-import ./plant { Duty, Plant, Tank, is_reassignment }
+import ./plant { Duty, Plant, Tank, is_reassignment, moves_between }
 import ./score { Percent, Score, is_score_of }
 import ./survey { Survey, Trial }
 
@@ -32,13 +32,49 @@ fn Suggestion.of(ore: Ore, from: Plant, proposal: Arrangement) -> Suggestion? {
 
 pub data Move { tank: Tank, to: Duty }
 
+// The tanks once an operator has found each one that's named, and given it its new duty.
+spec fn after_moves(tanks: [Tank], moves: [Move]) -> [Tank] {
+  tanks.map(tank => if moves.first_where(move => move.tank.name == tank.name) is some(move) {
+    Tank { ..tank, duty: move.to }
+  } else {
+    tank
+  })
+}
+
 pub fn Suggestion.moves(self) -> List<Move> {
+  // Making just these moves gives the plant that was found to settle.
+  claim after_moves(@from.tanks, result) == @to.tanks
+
+  // No tank is named twice, so they can be made in any order.
+  claim result.all_distinct(move => move.tank.name)
+
+  // Each takes a tank from the duty that it has to another, and none is into or out of service.
+  claim every move in result {
+    @from.tanks.has(move.tank)
+      and move.to != move.tank.duty
+      and move.to != :out
+      and move.tank.duty != :out
+  }
+
+  claim result.size == moves_between(@from, @to)
+  claim never panics
+
   var moves = List<Move>()
   for i, tank in @from.tanks {
+    invariant every move in moves {
+      any j in 0..i { move.tank == @from.tanks[j] and move.to == @to.tanks[j].duty }
+    }
+
+    invariant every j in 0..i {
+      @from.tanks[j].duty == @to.tanks[j].duty
+        or moves.any(move => move.tank.name == @from.tanks[j].name)
+    }
+
     to = @to.tanks[i].duty
     if to != tank.duty { moves.push(Move { tank, to }) }
   }
 
+  prove every j in 0..@from.tanks.size { after_moves(@from.tanks, moves)[j] == @to.tanks[j] }
   moves
 }
 

@@ -227,7 +227,9 @@ pub fn Balance.lifted_by_tank(self, plant: Plant) -> Map<Text, F64> {
 // The share of the copper fed that reaches the concentrate, as a percentage.
 pub fn Balance.recovery(self) -> F64 {
   spec share = F64(@last.cleaner.froth.mineral) / F64(@feed.mineral)
-  claim if @is_settled { 0.0 <= result <= 100.02 and (result - share * 100.0).abs() <= 1e-9 }
+  claim if @is_settled {
+    0.0 <= result <= 100.02 and (result - share * 100.0).abs() <= 1e-9
+  }
 
   100.0 * F64(@last.concentrate().mineral) / F64(@feed.mineral)
 }

@@ -44,3 +44,16 @@ test "the bars compare each outage with the worst" {
   widths = tab.bounding_boxes(css("#outlook .bar")).map(box => box.width)
   expect widths[0] == 80.0 and widths[4] == 33.0
 }
+
+test "making a row's listed moves by hand gives the figures that it promised" {
+  set_time_limit(120s)
+  tab = open_with_target("27.0")
+  row = tab.texts(css("#outlook tbody td")).chunks(5).list()[each(0..8)]
+  choose(tab, row[0], "Take out of service")
+  for move in row[2].split_text(", ") {
+    if move.cut_text(" to ") is (name, some(duty)) { choose(tab, name, "Move to {duty}") }
+  }
+
+  shown = tab.texts(css(".scoreboard b"))
+  expect row[3] == "{shown[0]}% pure, {shown[1]}% recovered" and shown[3] == "Settled"
+}

@@ -116,6 +116,12 @@ pub spec fn is_reassignment(before: Plant, after: Plant) -> Bool {
   }
 }
 
+// How many tanks have another duty after a reassignment.
+pub spec fn moves_between(before: Plant, after: Plant) -> Int {
+  range_list(0, min(before.tanks.size, after.tanks.size))
+    .count(i => before.tanks[i].duty != after.tanks[i].duty)
+}
+
 // Gives the tanks these duties, in order. This never takes a tank out of service or brings one
 // back.
 pub fn Plant.reassigned(self, duties: [Duty]) -> Plant {

@@ -48,6 +48,14 @@ test "a suggestion isn't applied over a change that this tab hasn't yet heard of
   expect board_of(tab) == "12|456|78|39"
 }
 
+test "nor is one applied to an ore that it wasn't worked out for" {
+  tab = open_with_target("27.0")
+  elsewhere = Setup { ..first_setup, ore: Ore { ..sample_ore, feed_grade: 3.0 } }
+  tab.store(:local, "setup", json.encode(elsewhere), is_heard: false)
+  tab.click("Apply suggestion A")
+  expect board_of(tab) == at_first
+}
+
 test "a saved plant that can't be read gives way to the sample" {
   tab = open_blank_tab()
   tab.store(:local, "setup", json.encode(first_setup).replace("Tank 2", "Tank 1"))

@@ -66,3 +66,14 @@ test "with every tank out there's nothing to arrange" {
   expect tab.texts(css("#advice h2")) == ["Suggestions while 9 tanks are out"]
   expect summary_of(tab) == "No tank is in service, so there's nothing to arrange."
 }
+
+test "making a suggestion's listed moves by hand gives the figures that it promised" {
+  tab = open_with_target(each("27.0", "32.0"))
+  card = "#advice ol > li:nth-child({each(1, 2)})"
+  promised = tab.texts(css("{card} .result b")).map(figure => figure.replace("%", ""))
+  names = tab.texts(css("{card} .moves b"))
+  duties = tab.texts(css("{card} .moves span:last-child"))
+  for i, name in names { choose(tab, name, "Move to {duties[i]}") }
+  expect headline(tab).starts_with("{promised[0]} | {promised[1]} |")
+  expect headline(tab).ends_with("Settled")
+}
