@@ -1,5 +1,8 @@
-import ./helpers { FewTanks, every_reassignment, plant_of, small_plant, surveyed }
-import ./sample { sample_ore }
+import random
+import ./helpers { FewTanks, every_reassignment, plant_of, small_plant, surveyed, ten_sizes }
+import ./plant { Volume }
+import ./score { Target }
+import ./sample { Example, sample_ore }
 
 // Five tanks are enough for this much ore.
 const light_ore = Ore { ..sample_ore, feed_rate: 500.0 }
@@ -44,12 +47,12 @@ fn worth(score: Score?, target: Percent) -> Int {
   if known.purity >= target { 10_000 + known.recovery.units } else { known.purity.units }
 }
 
-test "the advice is what a plain search gives" (tanks: FewTanks, target: UsualTarget) {
-  plant = small_plant(tanks)
-  var best_in = List.filled(6, -1)
+// How many moves each suggestion should take, and what it should be worth.
+fn plain_advice(ore: Ore, plant: Plant, target: Percent) -> List<(Int, Int)> {
+  var best_in = List.filled(plant.tanks.size + 1, -1)
   for other in every_reassignment(plant) {
     moves = other.tanks.count(tank => not plant.tanks.has(tank))
-    score = Score.of(balance(light_ore, Arrangement.of(other)))
+    score = Score.of(balance(ore, Arrangement.of(other)))
     best_in[moves] = max(best_in[moves], worth(score, target))
   }
 
@@ -61,6 +64,57 @@ test "the advice is what a plain search gives" (tanks: FewTanks, target: UsualTa
     to_beat = best
   }
 
-  advice = advice_for(light_ore, plant, target)
-  expect advice.map(it => (Int(it.moves().size), worth(it.score, target))) == expected
+  expected
+}
+
+fn advice_in_short(ore: Ore, plant: Plant, target: Percent) -> List<(Int, Int)> {
+  advice_for(ore, plant, target).map(it => (Int(it.moves().size), worth(it.score, target)))
+}
+
+test "the advice is what a plain search gives" (tanks: FewTanks, target: UsualTarget) {
+  plant = small_plant(tanks)
+  expect advice_in_short(light_ore, plant, target) == plain_advice(light_ore, plant, target)
+}
+
+type AnySizes = List<(Volume, Duty)> where it.size <= 6
+
+test "it is for any ore, sizes and target too" (ore: Ore, tanks: AnySizes, target: Target) {
+  plant = plant_of(tanks)
+  expect advice_in_short(ore, plant, target) == plain_advice(ore, plant, target)
+}
+
+// Generated ores are mostly extreme, and then few arrangements differ. These plants have choices.
+test "and for working plants of seven tanks" (seed: Int, example: Example, target: UsualTarget) {
+  var rng = random.new(seed)
+  plant = plant_of(List.filled_by(7, _ => (10 + 10 * rng.below(20), Duty.all[rng.below(4)])))
+  ore = example.ore()
+  expect advice_in_short(ore, plant, target) == plain_advice(ore, plant, target)
+}
+
+fn effort_and_figures(suggestion: Suggestion) -> Text {
+  (score, lost) = (suggestion.score, suggestion.copper_lost.to_fixed(1))
+  "{suggestion.moves().size}: {score.purity}, {score.recovery}, {lost}"
+}
+
+// These come from `reference/advise.py TARGET 15,25,160 130,100,35 70,55,45,20`.
+test "for ten tanks of different sizes, the suggestions are those of the Python search" {
+  set_time_limit(120s)
+  plant = ten_sizes()
+  survey = surveyed(sample_ore, plant)
+  expect survey.total == 59_049
+  advice = advise(survey, plant, 27.0).map(effort_and_figures)
+  expect advice.size == 6
+    and advice[..5] == [
+      "1: 29.2, 70.4, 38.3", "2: 27.4, 93.9, 7.9", "3: 27.1, 94.1, 7.7",
+      "4: 27.1, 94.2, 7.6", "5: 27.1, 94.3, 7.4",
+    ]
+
+  // Two arrangements tie for the last place, since scores are compared as they're shown.
+  expect advice[5] is "6: 27.0, 94.5, 7.1" | "6: 27.0, 94.5, 7.2"
+
+  // Nothing reaches this target.
+  expect advise(survey, plant, 34.5).map(effort_and_figures) == [
+    "1: 29.2, 70.4, 38.3", "2: 31.1, 46.2, 69.7", "3: 32.1, 80.7, 25.0",
+    "4: 33.0, 58.3, 54.0", "5: 34.0, 54.6, 58.8",
+  ]
 }

@@ -10,6 +10,14 @@ pub fn plant_of(tanks: [(Volume, Duty)]) -> Plant {
   plant
 }
 
+// The plant that has the most arrangements, and a poor one to start from.
+pub fn ten_sizes() -> Plant {
+  plant_of([
+    (15, :rougher), (130, :scavenger), (70, :cleaner), (25, :rougher), (55, :cleaner),
+    (100, :scavenger), (160, :rougher), (45, :cleaner), (35, :scavenger), (20, :cleaner),
+  ])
+}
+
 // Few sizes and few tanks, so that sizes repeat and a plain search is quick.
 pub table TankSize | volume: Volume {
   small            | 20

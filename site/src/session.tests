@@ -1,5 +1,5 @@
-import test_tabs { open_blank_tab, open_tab }
-import ./helpers { FewTanks, small_plant }
+import test_tabs { css, open_blank_tab, open_tab, wait }
+import ./helpers { FewTanks, small_plant, ten_sizes }
 import ./pages { board_of, choose, headline, open_with_target, settle }
 
 with test_tabs
@@ -74,4 +74,19 @@ test "the whole page is drawn for any ore and any tanks" (feed: Ore, tanks: FewT
   is_settled = balance(feed, Arrangement.of(setup.plant)).is_settled
   expect headline(tab).ends_with(if is_settled { "Settled" } else { "Doesn't settle" })
   expect ["NaN", "inf", "Trying", "…"].all(word => not tab.screen().contains(word))
+}
+
+// The figures come from reference/advise.py.
+test "a full board of different sizes is advised, and each of its outages is costed" {
+  set_time_limit(120s)
+  tab = open_blank_tab()
+  tab.store(:local, "setup", json.encode(Setup { ..first_setup, plant: ten_sizes() }))
+  tab.visit("/")
+  wait(5s)
+  expect tab.texts(css("#advice .result b")).join(" ")
+    == "29.2% 70.4% 27.4% 93.9% 27.1% 94.1% 27.1% 94.2% 27.1% 94.3% 27.0% 94.5%"
+  outages = tab.texts(css("#outlook tbody td")).chunks(5).map(row => "{row[0]}: {row[3]}")
+  expect outages.size == 10 and not tab.screen().contains("…")
+  expect outages[0] == "T1: 27.3% pure, 93.8% recovered"
+  expect outages[6] == "T7: 27.0% pure, 88.9% recovered"
 }
