@@ -6,6 +6,7 @@ import ./ore { Ore }
 import ./plant { Duty, Plant, Tank, is_reassignment, moves_between }
 import ./score { Percent, Score, is_score_of }
 import ./survey { Survey, Trial }
+import ./surveyed { Surveyed }
 
 pub type Suggestion {
   pub readonly ore: Ore,
@@ -80,29 +81,27 @@ pub fn Suggestion.moves(self) -> List<Move> {
 
 // Each suggestion takes more moves than the one before it, and does better. The last is the best
 // there is. If any arrangement meets the target, they all do.
-pub fn advise(survey: Survey, plant: Plant, target: Percent) -> List<Suggestion> {
+pub fn advise(known: Surveyed, target: Percent) -> List<Suggestion> {
+  spec now = Score.of(balance(known.ore(), Arrangement.of(known.plant)))
   claim every suggestion in result {
-    suggestion.from == plant and identical(suggestion.ore, survey.subject.ore)
+    suggestion.from == known.plant and identical(suggestion.ore, known.ore())
   }
 
   // Nobody is told to move tanks for a result that's no better than the one they have.
-  claim every suggestion in result {
-    suggestion.score.beats(Score.of(balance(survey.subject.ore, Arrangement.of(plant))), target)
-  }
+  claim every suggestion in result { suggestion.score.beats(now, target) }
 
   // Nobody who meets the target is told to give it up, or to recover less.
-  claim if Score.of(balance(survey.subject.ore, Arrangement.of(plant))) is some(now)
-      and now.purity >= target {
+  claim if now is some(was) and was.purity >= target {
     every it in result {
-      it.score.purity >= target and it.score.recovery > now.recovery
+      it.score.purity >= target and it.score.recovery > was.recovery
     }
   }
 
-  ore = survey.subject.ore
+  (ore, plant) = (known.ore(), known.plant)
   current = Arrangement.of(plant)
   present = Score.of(balance(ore, current))
   var suggestions = List<Suggestion>()
-  for trial in best_for_each_effort(survey, current, target) {
+  for trial in best_for_each_effort(known.survey.value, current, target) {
     invariant every it in suggestions { it.score.beats(present, target) }
 
     suggestion = Suggestion.of(ore, plant, trial.arrangement) else continue

@@ -1,5 +1,5 @@
 import random
-import ./helpers { FewTanks, every_reassignment, plant_of, small_plant, surveyed, ten_sizes }
+import ./helpers { FewTanks, every_reassignment, plant_of, small_plant, ten_sizes, with_survey }
 import ./plant { Volume }
 import ./score { Target }
 import ./sample { Example, sample_ore }
@@ -10,7 +10,7 @@ const light_ore = Ore { ..sample_ore, feed_rate: 500.0 }
 type UsualTarget = Percent where 5.0 <= it <= 36.0
 
 fn advice_for(ore: Ore, plant: Plant, target: Percent) -> List<Suggestion> {
-  advise(surveyed(ore, plant), plant, target)
+  advise(with_survey(ore, plant), target)
 }
 
 fn describe(suggestion: Suggestion) -> Text {
@@ -99,10 +99,9 @@ fn effort_and_figures(suggestion: Suggestion) -> Text {
 // These come from `reference/advise.py TARGET 15,25,160 130,100,35 70,55,45,20`.
 test "for ten tanks of different sizes, the suggestions are those of the Python search" {
   set_time_limit(120s)
-  plant = ten_sizes()
-  survey = surveyed(sample_ore, plant)
-  expect survey.total == 59_049
-  advice = advise(survey, plant, 27.0).map(effort_and_figures)
+  known = with_survey(sample_ore, ten_sizes())
+  expect known.survey.total == 59_049
+  advice = advise(known, 27.0).map(effort_and_figures)
   expect advice.size == 6
     and advice[..5] == [
       "1: 29.2, 70.4, 38.3", "2: 27.4, 93.9, 7.9", "3: 27.1, 94.1, 7.7",
@@ -113,7 +112,7 @@ test "for ten tanks of different sizes, the suggestions are those of the Python 
   expect advice[5] is "6: 27.0, 94.5, 7.1" | "6: 27.0, 94.5, 7.2"
 
   // Nothing reaches this target.
-  expect advise(survey, plant, 34.5).map(effort_and_figures) == [
+  expect advise(known, 34.5).map(effort_and_figures) == [
     "1: 29.2, 70.4, 38.3", "2: 31.1, 46.2, 69.7", "3: 32.1, 80.7, 25.0",
     "4: 33.0, 58.3, 54.0", "5: 34.0, 54.6, 58.8",
   ]

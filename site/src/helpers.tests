@@ -2,6 +2,7 @@
 import ./ore { Ore }
 import ./plant { Duty, Plant, Tank, Volume }
 import ./survey { Subject, Survey }
+import ./surveyed { Surveyed }
 
 // The tanks are called T1, T2 and so on.
 pub fn plant_of(tanks: [(Volume, Duty)]) -> Plant {
@@ -51,8 +52,12 @@ pub fn every_reassignment(plant: Plant) -> List<Plant> {
   plants
 }
 
-pub fn surveyed(ore: Ore, plant: Plant) -> Survey {
+pub fn survey_of(ore: Ore, plant: Plant) -> Survey {
   var survey = Survey(Subject.of(ore, plant))
   while not survey.is_done() { survey.advance(7) }
   survey
+}
+
+pub fn with_survey(ore: Ore, plant: Plant) -> Surveyed {
+  Surveyed.find([Frozen.of(survey_of(ore, plant))], ore, plant) else panic("its own survey fits")
 }

@@ -41,6 +41,10 @@ pub proof fn has_one_duty(plant: Plant, tank: Tank, duty: Duty) {
   claim plant.column(duty).any(other => other.name == tank.name) == (duty == tank.duty)
 }
 
+pub spec fn volumes_in_service(tanks: [Tank]) -> [Volume] {
+  tanks.filter(tank => tank.duty != :out).map(tank => tank.volume)
+}
+
 pub fn Plant.has(self, name: Str) -> Bool { @tanks.any(tank => tank.name == name) }
 
 pub fn Plant.add(edit self, tank: Tank) {
@@ -80,6 +84,9 @@ pub fn Plant.assign(edit self, name: Str, duty: Duty) {
 
 // The plant as it would be with this tank out of service.
 pub fn Plant.with_out(self, name: Str) -> Plant {
+  claim result.tanks
+    == @tanks.map(was => if was.name == name { Tank { ..was, duty: :out } } else { was })
+
   var reduced = copy self
   reduced.assign(name, :out)
   reduced

@@ -2,18 +2,16 @@
 import ./advice { Suggestion, advise }
 import ./arrangement { Arrangement }
 import ./circuit { Balance, balance }
-import ./plant { Plant }
 import ./score { Percent }
-import ./survey { Survey }
+import ./surveyed { Surveyed }
 
 // `best` is none if no reassignment does better than leaving the tanks where they are.
 pub data Prospect { untouched: Balance, best: Suggestion? }
 
-// The survey has to be of this plant's tanks.
-pub fn Prospect.of(plant: Plant, survey: Survey, target: Percent) -> Prospect {
+pub fn Prospect.of(known: Surveyed, target: Percent) -> Prospect {
   Prospect {
-    untouched: balance(survey.subject.ore, Arrangement.of(plant)),
-    best: advise(survey, plant, target).last(),
+    untouched: balance(known.ore(), Arrangement.of(known.plant)),
+    best: advise(known, target).last(),
   }
 }
 

@@ -4,6 +4,7 @@ import ./plant { Plant }
 import ./prospect { Prospect }
 import ./session
 import ./survey { Subject, Survey }
+import ./surveyed { Surveyed }
 
 // Few enough that a drag stays smooth meanwhile.
 const arrangements_at_a_time = 250
@@ -38,20 +39,16 @@ task keep_surveyed {
   }
 }
 
-// This is none until the survey has finished, so nothing is ever suggested from an outdated one.
-fn survey_of(plant: Plant) -> Frozen<Survey>? {
-  subject = Subject.of(session.ore, plant)
-  @surveys.first_where(done => done.subject == subject)
-}
+live known = Surveyed.find(@surveys, session.ore, session.plant)
 
-pub live current = survey_of(session.plant)
+pub live current = @known?.survey
 
-pub live suggestions: List<Suggestion> = if @current is some(done) {
-  advise(done, session.plant, session.target)
+pub live suggestions: List<Suggestion> = if @known is some(found) {
+  advise(found, session.target)
 } else {
   []
 }
 
 pub fn prospect_of(plant: Plant) -> Prospect? {
-  Prospect.of(plant, try survey_of(plant), session.target)
+  Prospect.of(try Surveyed.find(@surveys, session.ore, plant), session.target)
 }

@@ -3,13 +3,16 @@
 import ./arrangement { Arrangement }
 import ./circuit { balance }
 import ./ore { Ore }
-import ./plant { Plant, Volume }
+import ./plant { Plant, Volume, volumes_in_service }
 import ./score { Percent, Score }
 
 // What a survey is of. It doesn't depend on the duties, so one survey lasts while they're changed.
 pub data Subject { ore: Ore, volumes: List<Volume> }
 
 pub fn Subject.of(ore: Ore, plant: Plant) -> Subject {
+  claim identical(result.ore, ore)
+  claim is_permutation(result.volumes, volumes_in_service(plant.tanks))
+
   in_service = plant.tanks.filter(tank => tank.duty != :out)
   Subject { ore, volumes: in_service.map(tank => tank.volume).sorted() }
 }

@@ -1,9 +1,9 @@
-import ./helpers { FewTanks, every_reassignment, plant_of, small_plant, surveyed }
+import ./helpers { FewTanks, every_reassignment, plant_of, small_plant, survey_of }
 import ./sample { sample_ore }
 
 test "a survey of nine tanks finds what the Python reference did" {
   volumes: List<Volume> = [130, 130, 130, 70, 70, 50, 30, 20, 20]
-  survey = surveyed(sample_ore, plant_of(volumes.map(volume => (volume, :rougher))))
+  survey = survey_of(sample_ore, plant_of(volumes.map(volume => (volume, :rougher))))
   expect (survey.total, survey.unsettled) == (3240, 163)
   expect survey.frontier().size == 44
   expect survey.frontier()[20] == Score { purity: 28.4, recovery: 93.9 }
@@ -11,7 +11,7 @@ test "a survey of nine tanks finds what the Python reference did" {
 
 test "a survey tries each arrangement that a plain search does, once" (tanks: FewTanks) {
   plant = small_plant(tanks)
-  survey = surveyed(sample_ore, plant)
+  survey = survey_of(sample_ore, plant)
   arrangements = Set.of(every_reassignment(plant).map(other => Arrangement.of(other)))
   expect survey.total == arrangements.size
 
@@ -27,7 +27,7 @@ test "a survey tries each arrangement that a plain search does, once" (tanks: Fe
 }
 
 test "the frontier is the scores that nothing improves on" (tanks: FewTanks) {
-  survey = surveyed(sample_ore, small_plant(tanks))
+  survey = survey_of(sample_ore, small_plant(tanks))
   scores = survey.trials.map(trial => trial.score)
   for score in scores {
     is_bettered = scores.any(
