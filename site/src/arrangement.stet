@@ -9,6 +9,26 @@ pub data Arrangement {
   cleaner: List<Volume> = [],
 }
 
+pub spec fn is_ascending(volumes: [Volume]) -> Bool {
+  every later in 0..volumes.size {
+    every earlier in 0..later { volumes[earlier] <= volumes[later] }
+  }
+}
+
+// How many tanks of this volume are at work.
+pub spec fn Arrangement.count_of(self, volume: Volume) -> Int {
+  @rougher.count_of(volume) + @scavenger.count_of(volume) + @cleaner.count_of(volume)
+}
+
+pub spec fn Arrangement.is_in_order(self) -> Bool {
+  is_ascending(@rougher) and is_ascending(@scavenger) and is_ascending(@cleaner)
+}
+
+// Each of these volumes has one duty, and no other volume has any.
+pub spec fn Arrangement.is_of(self, volumes: [Volume]) -> Bool {
+  @is_in_order() and every volume: Volume { @count_of(volume) == volumes.count_of(volume) }
+}
+
 pub fn Arrangement.of(plant: Plant) -> Arrangement {
   // Each tank's volume counts once, towards its own duty. One that's out counts nowhere.
   claim is_permutation(result.rougher, volumes_with(plant.tanks, :rougher))

@@ -1,13 +1,16 @@
 // Tries every arrangement of the tanks that are in service. There may be 59,049 of them, so the
 // work is done a little at a time.
-import ./arrangement { Arrangement }
+import ./arrangement { Arrangement, is_ascending }
 import ./circuit { balance }
 import ./ore { Ore }
-import ./plant { Plant, Volume, volumes_in_service }
+import ./plant { Plant, Volume, max_tanks, volumes_in_service }
 import ./score { Percent, Score }
 
+part proofs/survey
+
 // What a survey is of. It doesn't depend on the duties, so one survey lasts while they're changed.
-pub data Subject { ore: Ore, volumes: List<Volume> }
+pub type Subject { pub readonly ore: Ore, pub readonly volumes: List<Volume> }
+  claim @volumes.size <= max_tanks and is_ascending(@volumes)
 
 pub fn Subject.of(ore: Ore, plant: Plant) -> Subject {
   claim identical(result.ore, ore)
@@ -19,29 +22,51 @@ pub fn Subject.of(ore: Ore, plant: Plant) -> Subject {
 
 pub data Trial { arrangement: Arrangement, score: Score }
 
+// The ways to share the tanks of one size among the duties.
+data Sharing { volume: Volume, ways: List<Arrangement> }
+
 pub type Survey {
   pub readonly subject: Subject,
-  // For each size of tank, the ways to share those tanks among the duties.
-  sharings: List<List<Arrangement>>,
+  sharings: List<Sharing>,
   pub readonly total: Int,
   pub readonly tried: Int = 0,
   pub readonly unsettled: Int = 0,
   // The arrangements that settle and make a concentrate.
   pub readonly trials: List<Trial> = [],
 }
+  claim are_sharings_of(@sharings, @subject.volumes) and 0 <= @tried <= @total
+  // Each trial is of the subject's tanks and ore, and has the score that it was found to have.
+  claim every trial in @trials {
+    trial.arrangement.is_of(@subject.volumes)
+      and Score.of(balance(@subject.ore, trial.arrangement)) == trial.score
+  }
 
 pub fn Survey.new(subject: Subject) -> Survey {
-  var sharings = List<List<Arrangement>>(), total = 1
-  for volume in Set.of(subject.volumes) {
+  claim identical(result.subject, subject) and result.tried == 0
+
+  var sharings = List<Sharing>(), total = 1
+  for i, volume in subject.volumes {
+    invariant total >= 1 and are_in_order(sharings)
+    invariant every sharing in sharings {
+      sharing.is_of(subject.volumes) and i > 0 and sharing.volume <= subject.volumes[i - 1]
+    }
+
+    invariant every j in 0..i {
+      sharings.any(sharing => sharing.volume == subject.volumes[j])
+    }
+
+    if i > 0 and subject.volumes[i - 1] == volume { continue }
     ways = ways_to_share(volume, subject.volumes.count(other => other == volume))
     total *= ways.size
-    sharings.push(ways)
+    sharings.push(Sharing { volume, ways })
   }
 
   Survey { subject, sharings, total }
 }
 
 fn ways_to_share(volume: Volume, count: Size) -> List<Arrangement> {
+  claim result.size >= 1 and every way in result { is_way(way, volume, count) }
+
   var ways = List<Arrangement>()
   for roughers in 0..=count {
     for scavengers in 0..=count - roughers {
@@ -58,8 +83,21 @@ fn ways_to_share(volume: Volume, count: Size) -> List<Arrangement> {
 
 // The number is read as digits, one for each size of tank, and each digit picks a sharing.
 fn Survey.arrangement(self, number: Int) -> Arrangement {
+  require number >= 0
+  claim result.is_of(@subject.volumes)
+
   var whole = Arrangement {}, digits = number
-  for ways in @sharings {
+  for i, sharing in @sharings {
+    invariant digits >= 0 and whole.is_in_order()
+    invariant every j in 0..i {
+      whole.count_of(@sharings[j].volume) == @subject.volumes.count_of(@sharings[j].volume)
+    }
+
+    invariant every volume: Volume {
+      whole.count_of(volume) == 0 or any j in 0..i { @sharings[j].volume == volume }
+    }
+
+    ways = sharing.ways
     part = ways[digits % ways.size]
     whole.rougher.extend(part.rougher)
     whole.scavenger.extend(part.scavenger)
@@ -74,6 +112,9 @@ pub fn Survey.is_done(self) -> Bool { @tried == @total }
 
 // Tries up to `count` more arrangements.
 pub fn Survey.advance(edit self, count: Int) {
+  claim identical(@subject, old @subject) and @total == old @total
+  claim if count > 0 { @tried == min(old @tried + count, @total) }
+
   for _ in 0..min(count, @total - @tried) {
     arrangement = @arrangement(@tried)
     outcome = balance(@subject.ore, arrangement)
