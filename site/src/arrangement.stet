@@ -29,6 +29,27 @@ pub spec fn Arrangement.is_of(self, volumes: [Volume]) -> Bool {
   @is_in_order() and every volume: Volume { @count_of(volume) == volumes.count_of(volume) }
 }
 
+// Two arrangements are the same if they have as many tanks of each size on each duty.
+pub proof fn same_counts(a: Arrangement, b: Arrangement) {
+  require a.is_in_order(), b.is_in_order()
+  require every volume: Volume { a.has_as_many(b, volume) }
+  claim a == b
+
+  prove is_permutation(a.rougher, b.rougher)
+  prove is_permutation(a.scavenger, b.scavenger)
+  prove is_permutation(a.cleaner, b.cleaner)
+
+  permutation_sorted(a.rougher, b.rougher, (x, y) => x < y)
+  permutation_sorted(a.scavenger, b.scavenger, (x, y) => x < y)
+  permutation_sorted(a.cleaner, b.cleaner, (x, y) => x < y)
+}
+
+pub spec fn Arrangement.has_as_many(self, other: Arrangement, volume: Volume) -> Bool {
+  @rougher.count_of(volume) == other.rougher.count_of(volume)
+    and @scavenger.count_of(volume) == other.scavenger.count_of(volume)
+    and @cleaner.count_of(volume) == other.cleaner.count_of(volume)
+}
+
 pub fn Arrangement.of(plant: Plant) -> Arrangement {
   // Each tank's volume counts once, towards its own duty. One that's out counts nowhere.
   claim is_permutation(result.rougher, volumes_with(plant.tanks, :rougher))

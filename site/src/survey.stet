@@ -1,6 +1,6 @@
 // Tries every arrangement of the tanks that are in service. There may be 59,049 of them, so the
 // work is done a little at a time.
-import ./arrangement { Arrangement, is_ascending }
+import ./arrangement { Arrangement, is_ascending, same_counts }
 import ./circuit { balance }
 import ./ore { Ore }
 import ./plant { Plant, Volume, max_tanks, volumes_in_service }
@@ -40,13 +40,34 @@ pub type Survey {
     trial.arrangement.is_of(@subject.volumes)
       and Score.of(balance(@subject.ore, trial.arrangement)) == trial.score
   }
+  claim @total == combinations(@sharings)
+  claim every it: Arrangement {
+    if it.is_of(@subject.volumes) and number_of(@sharings, it) < @tried {
+      is_recorded(@trials, @subject.ore, it)
+    }
+  }
+
+// If this arrangement settles and makes a concentrate, it's one of the trials.
+pub spec fn is_recorded(trials: [Trial], ore: Ore, arrangement: Arrangement) -> Bool {
+  if Score.of(balance(ore, arrangement)) is some(score) {
+    trials.has(Trial { arrangement, score })
+  } else {
+    true
+  }
+}
+
+// A finished survey has left out no arrangement of its tanks.
+pub proof fn misses_nothing(survey: Survey, arrangement: Arrangement) {
+  require survey.tried == survey.total, arrangement.is_of(survey.subject.volumes)
+  claim is_recorded(survey.trials, survey.subject.ore, arrangement)
+}
 
 pub fn Survey.new(subject: Subject) -> Survey {
   claim identical(result.subject, subject) and result.tried == 0
 
   var sharings = List<Sharing>(), total = 1
   for i, volume in subject.volumes {
-    invariant total >= 1 and are_in_order(sharings)
+    invariant total == combinations(sharings) and are_in_order(sharings)
     invariant every sharing in sharings {
       sharing.is_of(subject.volumes) and i > 0 and sharing.volume <= subject.volumes[i - 1]
     }
@@ -58,6 +79,7 @@ pub fn Survey.new(subject: Subject) -> Survey {
     if i > 0 and subject.volumes[i - 1] == volume { continue }
     ways = ways_to_share(volume, subject.volumes.count(other => other == volume))
     total *= ways.size
+    proof one_more_digit(sharings, Sharing { volume, ways })
     sharings.push(Sharing { volume, ways })
   }
 
@@ -66,10 +88,23 @@ pub fn Survey.new(subject: Subject) -> Survey {
 
 fn ways_to_share(volume: Volume, count: Size) -> List<Arrangement> {
   claim result.size >= 1 and every way in result { is_way(way, volume, count) }
+  claim every roughers in 0..=count {
+    every scavengers in 0..=count - roughers { has_way(result, roughers, scavengers) }
+  }
 
   var ways = List<Arrangement>()
-  for roughers in 0..=count {
-    for scavengers in 0..=count - roughers {
+  for roughers in 0..count + 1 {
+    invariant every r in 0..roughers {
+      every s in 0..=count - r { has_way(ways, r, s) }
+    }
+
+    for scavengers in 0..count - roughers + 1 {
+      invariant every r in 0..roughers {
+        every s in 0..=count - r { has_way(ways, r, s) }
+      }
+
+      invariant every s in 0..scavengers { has_way(ways, roughers, s) }
+
       ways.push(Arrangement {
         rougher: List.filled(roughers, volume),
         scavenger: List.filled(scavengers, volume),
@@ -85,6 +120,9 @@ fn ways_to_share(volume: Volume, count: Size) -> List<Arrangement> {
 fn Survey.arrangement(self, number: Int) -> Arrangement {
   require number >= 0
   claim result.is_of(@subject.volumes)
+  claim every it: Arrangement {
+    if it.is_of(@subject.volumes) and number_of(@sharings, it) == number { it == result }
+  }
 
   var whole = Arrangement {}, digits = number
   for i, sharing in @sharings {
@@ -97,12 +135,24 @@ fn Survey.arrangement(self, number: Int) -> Arrangement {
       whole.count_of(volume) == 0 or any j in 0..i { @sharings[j].volume == volume }
     }
 
+    invariant digits == digits_from(@sharings, number, i)
+    invariant every j in 0..i {
+      whole.has_as_many(picked(@sharings, number, j), @sharings[j].volume)
+    }
+
     ways = sharing.ways
     part = ways[digits % ways.size]
     whole.rougher.extend(part.rougher)
     whole.scavenger.extend(part.scavenger)
     whole.cleaner.extend(part.cleaner)
     digits /= ways.size
+  }
+
+  prove whole.is_of(@subject.volumes)
+  prove every it: Arrangement {
+    if it.is_of(@subject.volumes) and number_of(@sharings, it) == number { it == whole }
+  } by {
+    is_the_one_numbered(@sharings, @subject.volumes, it, whole)
   }
 
   whole

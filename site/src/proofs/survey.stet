@@ -1,4 +1,4 @@
-// Why a survey's trials are arrangements of its tanks.
+// Why a survey's trials are arrangements of its tanks, and why it misses none.
 part of survey
 
 spec fn is_way(way: Arrangement, volume: Volume, count: Int) -> Bool {
@@ -13,7 +13,12 @@ spec fn are_all(volumes: [Volume], volume: Volume) -> Bool {
 }
 
 spec fn Sharing.is_of(self, volumes: [Volume]) -> Bool {
-  @ways.size >= 1 and every way in @ways { is_way(way, @volume, volumes.count_of(@volume)) }
+  count = volumes.count_of(@volume)
+  @ways.size >= 1
+    and (every way in @ways { is_way(way, @volume, count) })
+    and every roughers in 0..=count {
+      every scavengers in 0..=count - roughers { has_way(@ways, roughers, scavengers) }
+    }
 }
 
 spec fn are_in_order(sharings: [Sharing]) -> Bool {
@@ -27,4 +32,117 @@ spec fn are_sharings_of(sharings: [Sharing], volumes: [Volume]) -> Bool {
   are_in_order(sharings)
     and (every sharing in sharings { sharing.is_of(volumes) })
     and every volume in volumes { sharings.any(sharing => sharing.volume == volume) }
+}
+
+spec fn has_way(ways: [Arrangement], roughers: Int, scavengers: Int) -> Bool {
+  any way in ways {
+    way.rougher.size == roughers and way.scavenger.size == scavengers
+  }
+}
+
+spec fn combinations(sharings: [Sharing]) -> Int {
+  claim result >= 1
+
+  first = sharings.first() else return 1
+  max(first.ways.size, 1) * combinations(sharings[1..])
+}
+
+proof fn one_more_digit(sharings: [Sharing], last: Sharing) {
+  require last.ways.size >= 1
+  claim combinations(sharings + [last]) == combinations(sharings) * last.ways.size
+
+  if sharings.size > 0 {
+    one_more_digit(sharings[1..], last)
+    prove identical((sharings + [last])[1..], sharings[1..] + [last])
+  }
+}
+
+// Which of the ways this arrangement shares out the tanks of that size in.
+spec fn digit_of(sharing: Sharing, it: Arrangement) -> Int {
+  claim 0 <= result < max(sharing.ways.size, 1)
+
+  sharing.ways.find_where(way => it.has_as_many(way, sharing.volume)) else 0
+}
+
+// When the survey comes to this arrangement.
+spec fn number_of(sharings: [Sharing], it: Arrangement) -> Int {
+  claim 0 <= result < combinations(sharings)
+
+  first = sharings.first() else return 0
+  digit_of(first, it) + max(first.ways.size, 1) * number_of(sharings[1..], it)
+}
+
+// What's left of a number once so many digits have been read.
+spec fn digits_from(sharings: [Sharing], number: Int, read_so_far: Int) -> Int {
+  require 0 <= read_so_far <= sharings.size
+
+  if read_so_far == 0 { return number }
+  digits_from(sharings, number, read_so_far - 1) / max(sharings[read_so_far - 1].ways.size, 1)
+}
+
+spec fn picked(sharings: [Sharing], number: Int, at: Int) -> Arrangement {
+  require 0 <= at < sharings.size
+
+  sharings[at].ways.get(digits_from(sharings, number, at) % max(sharings[at].ways.size, 1))
+    else Arrangement {}
+}
+
+proof fn digits_read_back(sharings: [Sharing], it: Arrangement, at: Int) {
+  require 0 <= at <= sharings.size
+  claim digits_from(sharings, number_of(sharings, it), at) == number_of(sharings[at..], it)
+
+  if at > 0 {
+    digits_read_back(sharings, it, at - 1)
+    first_digit(sharings, it, at - 1)
+  }
+}
+
+proof fn first_digit(sharings: [Sharing], it: Arrangement, at: Int) {
+  require 0 <= at < sharings.size
+
+  spec base = max(sharings[at].ways.size, 1)
+  claim number_of(sharings[at..], it) / base == number_of(sharings[at + 1..], it)
+  claim number_of(sharings[at..], it) % base == digit_of(sharings[at], it)
+
+  prove identical(sharings[at..][1..], sharings[at + 1..])
+  prove number_of(sharings[at..], it)
+    == digit_of(sharings[at], it) + base * number_of(sharings[at + 1..], it)
+}
+
+proof fn has_a_digit(sharing: Sharing, volumes: [Volume], it: Arrangement) {
+  require sharing.is_of(volumes), it.is_of(volumes)
+  claim it.has_as_many(sharing.ways[digit_of(sharing, it)], sharing.volume)
+
+  (roughers, scavengers) =
+    (it.rougher.count_of(sharing.volume), it.scavenger.count_of(sharing.volume))
+  prove has_way(sharing.ways, roughers, scavengers)
+  prove every way in sharing.ways {
+    if way.rougher.size == roughers and way.scavenger.size == scavengers {
+      it.has_as_many(way, sharing.volume)
+    }
+  }
+}
+
+proof fn is_the_one_numbered(
+  sharings: [Sharing],
+  volumes: [Volume],
+  it: Arrangement,
+  built: Arrangement,
+) {
+  require are_sharings_of(sharings, volumes), it.is_of(volumes), built.is_of(volumes)
+  require every at in 0..sharings.size {
+    built.has_as_many(picked(sharings, number_of(sharings, it), at), sharings[at].volume)
+  }
+
+  claim it == built
+
+  prove every at in 0..sharings.size { it.has_as_many(built, sharings[at].volume) } by {
+    digits_read_back(sharings, it, at)
+    first_digit(sharings, it, at)
+    has_a_digit(sharings[at], volumes, it)
+  }
+
+  prove every volume: Volume { it.has_as_many(built, volume) } by { cases volumes.has(volume) }
+
+  same_counts(it, built)
 }
