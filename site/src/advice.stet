@@ -3,7 +3,7 @@
 import ./arrangement { Arrangement }
 import ./circuit { balance, is_loss_of }
 import ./ore { Ore }
-import ./plant { Duty, Plant, Tank, is_reassignment, moves_between }
+import ./plant { Duty, Plant, Tank, is_reassignment, moves_between, volumes_in_service }
 import ./score { Percent, Score, is_score_of }
 import ./survey { Survey, Trial }
 import ./surveyed { Surveyed }
@@ -26,7 +26,11 @@ pub type Suggestion {
   claim is_reassignment(@from, @to)
 
 fn Suggestion.of(ore: Ore, from: Plant, proposal: Arrangement) -> Suggestion? {
-  to = from.reassigned(proposal.duties_for(from))
+  proved require proposal.is_of(volumes_in_service(from.tanks))
+  claim result?.score == Score.of(balance(ore, proposal))
+  claim never panics
+
+  to = proposal.given_to(from)
   outcome = balance(ore, Arrangement.of(to))
   Suggestion { ore, from, to, score: try Score.of(outcome), copper_lost: outcome.copper_lost() }
 }
@@ -114,6 +118,8 @@ pub fn advise(known: Surveyed, target: Percent) -> List<Suggestion> {
 
 // The best trial that takes no moves, then the best that takes one, and so on.
 fn best_for_each_effort(survey: Survey, current: Arrangement, target: Percent) -> List<Trial> {
+  claim every trial in result { survey.trials.has(trial) }
+
   is_reachable = survey.reaches(target)
   var best = List<Trial?>.filled(survey.subject.volumes.size + 1, none)
   for trial in survey.trials {

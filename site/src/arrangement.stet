@@ -1,6 +1,8 @@
 // All that the balance needs to know of a plant: the volumes that are on each duty. Two tanks of a
 // size can change places, or a column can be put in another order, and the arrangement is the same.
-import ./plant { Duty, Plant, Tank, Volume }
+import ./plant { Duty, Plant, Tank, Volume, is_reassignment, volumes_in_service }
+
+part proofs/arrangement
 
 // Each list goes from the smallest to the largest.
 pub data Arrangement {
@@ -55,7 +57,9 @@ pub fn Arrangement.of(plant: Plant) -> Arrangement {
   claim is_permutation(result.rougher, volumes_with(plant.tanks, :rougher))
   claim is_permutation(result.scavenger, volumes_with(plant.tanks, :scavenger))
   claim is_permutation(result.cleaner, volumes_with(plant.tanks, :cleaner))
+  claim result.is_of(volumes_in_service(plant.tanks))
 
+  proof splits_by_duty(plant.tanks)
   Arrangement {
     rougher: volumes_on(plant, :rougher),
     scavenger: volumes_on(plant, :scavenger),
@@ -94,15 +98,32 @@ fn leaving(from: [Volume], to: [Volume]) -> Int {
 data Opening { volume: Volume, duty: Duty }
 
 fn Arrangement.openings(self) -> List<Opening> {
+  claim every place: Opening { result.count_of(place) == @room_for(place) }
+
   @rougher.map(volume => Opening { volume, duty: :rougher })
     + @scavenger.map(volume => Opening { volume, duty: :scavenger })
     + @cleaner.map(volume => Opening { volume, duty: :cleaner })
 }
 
-// The duty that each of the plant's tanks takes in this arrangement. As many as can keep their own.
-pub fn Arrangement.duties_for(self, plant: Plant) -> List<Duty> {
+// The plant with its tanks in this arrangement. As many as can keep their own duty.
+pub fn Arrangement.given_to(self, plant: Plant) -> Plant {
+  proved require @is_of(volumes_in_service(plant.tanks))
+  claim is_reassignment(plant, result) and Arrangement.of(result) == self
+  claim never panics
+
+  spec tanks = plant.tanks
   var openings = @openings(), movers = List<Size>()
   for i, tank in plant.tanks {
+    invariant are_movers(movers, tanks, i)
+    invariant every opening in openings { opening.duty != :out }
+    invariant every place: Opening {
+      openings.count_of(place)
+            + places(tanks[..i]).count_of(place)
+            - leavers(tanks, movers).count_of(place)
+          == @room_for(place)
+        or place.duty == :out
+    }
+
     if openings.find(Opening { volume: tank.volume, duty: tank.duty }) is some(own) {
       _ = openings.remove(own)
     } else if tank.duty != :out {
@@ -111,11 +132,42 @@ pub fn Arrangement.duties_for(self, plant: Plant) -> List<Duty> {
   }
 
   var duties = plant.tanks.map(tank => tank.duty)
-  for i in movers {
+  spec var taken: List<Opening> = places(tanks)
+  prove every volume: Volume { at_work(taken, volume) == @count_of(volume) } by {
+    counts_in_service(tanks, volume)
+  }
+
+  for done, i in movers {
+    invariant duties.size == tanks.size and taken.size == tanks.size
+    invariant every j in 0..tanks.size {
+      taken[j] == Opening { volume: tanks[j].volume, duty: duties[j] }
+        and (duties[j] == :out) == (tanks[j].duty == :out)
+    }
+
+    invariant every j in 0..tanks.size {
+      duties[j] == tanks[j].duty or any k in 0..done { movers[k] == j }
+    }
+
+    invariant every opening in openings { opening.duty != :out }
+    invariant every place: Opening {
+      openings.count_of(place)
+            + taken.count_of(place)
+            - leavers(tanks, movers[done..]).count_of(place)
+          == @room_for(place)
+        or place.duty == :out
+    }
+
+    invariant every volume: Volume { at_work(taken, volume) == @count_of(volume) }
+
+    proof has_an_opening(self, openings, taken, leavers(tanks, movers[done..]))
     free = openings.find_where(opening => opening.volume == plant.tanks[i].volume)
       else panic("the arrangement is of other tanks")
+    spec taken = taken.with_item_at(i, openings[free])
     duties[i] = openings.remove(free).duty
   }
 
-  duties
+  moved = plant.reassigned(duties)
+  prove identical(places(moved.tanks), taken)
+  proof is_filled(self, openings, moved)
+  moved
 }

@@ -134,6 +134,9 @@ pub spec fn moves_between(before: Plant, after: Plant) -> Int {
 pub fn Plant.reassigned(self, duties: [Duty]) -> Plant {
   require duties.size == @tanks.size
   claim is_reassignment(self, result)
+  claim every i, tank in @tanks {
+    tank.duty == :out or duties[i] == :out or result.tanks[i].duty == duties[i]
+  }
 
   Plant { tanks: List.filled_by(@tanks.size, i => @tanks[i].reassigned(duties[i])) }
 }

@@ -1,0 +1,101 @@
+// Why an arrangement can always be given to the plant whose tanks it's of.
+part of arrangement
+
+spec fn places(tanks: [Tank]) -> [Opening] {
+  tanks.map(tank => Opening { volume: tank.volume, duty: tank.duty })
+}
+
+// The places that these tanks give up.
+spec fn leavers(tanks: [Tank], movers: [Size]) -> [Opening] {
+  movers.map(i => places(tanks).get(i) else Opening { volume: 1, duty: :out })
+}
+
+spec fn Arrangement.room_for(self, place: Opening) -> Int {
+  match place.duty {
+    :rougher => @rougher.count_of(place.volume)
+    :scavenger => @scavenger.count_of(place.volume)
+    :cleaner => @cleaner.count_of(place.volume)
+    :out => 0
+  }
+}
+
+spec fn at_work(places: [Opening], volume: Volume) -> Int {
+  places.count_of(Opening { volume, duty: :rougher })
+    + places.count_of(Opening { volume, duty: :scavenger })
+    + places.count_of(Opening { volume, duty: :cleaner })
+}
+
+// They're positions of working tanks, in order, and all before `end`.
+spec fn are_movers(movers: [Size], tanks: [Tank], end: Int) -> Bool {
+  end <= tanks.size
+    and (every i in movers { i < end and tanks[i].duty != :out })
+    and every later in 0..movers.size {
+      every earlier in 0..later { movers[earlier] < movers[later] }
+    }
+}
+
+proof fn counts_places(tanks: [Tank], volume: Volume, duty: Duty) {
+  claim volumes_with(tanks, duty).count_of(volume)
+    == places(tanks).count_of(Opening { volume, duty })
+}
+
+proof fn counts_in_service(tanks: [Tank], volume: Volume) {
+  claim volumes_in_service(tanks).count_of(volume) == at_work(places(tanks), volume)
+}
+
+proof fn splits_by_duty(tanks: [Tank]) {
+  claim every volume: Volume {
+    volumes_in_service(tanks).count_of(volume)
+      == volumes_with(tanks, :rougher).count_of(volume)
+        + volumes_with(tanks, :scavenger).count_of(volume)
+        + volumes_with(tanks, :cleaner).count_of(volume)
+  } by {
+    counts_in_service(tanks, volume)
+    counts_places(tanks, volume, :rougher)
+    counts_places(tanks, volume, :scavenger)
+    counts_places(tanks, volume, :cleaner)
+  }
+}
+
+// There are as many openings of each size as there are tanks of that size still to move.
+proof fn has_an_opening(
+  goal: Arrangement,
+  openings: [Opening],
+  taken: [Opening],
+  waiting: [Opening],
+) {
+  require waiting.size > 0 and waiting[0].duty != :out
+  require every place: Opening {
+    openings.count_of(place) + taken.count_of(place) - waiting.count_of(place)
+        == goal.room_for(place)
+      or place.duty == :out
+  }
+
+  require every volume: Volume { at_work(taken, volume) == goal.count_of(volume) }
+  claim openings.any(opening => opening.volume == waiting[0].volume)
+
+  prove at_work(openings, waiting[0].volume) == at_work(waiting, waiting[0].volume)
+}
+
+proof fn is_filled(goal: Arrangement, openings: [Opening], plant: Plant) {
+  require goal.is_in_order()
+  require every place: Opening {
+    openings.count_of(place) + places(plant.tanks).count_of(place) == goal.room_for(place)
+      or place.duty == :out
+  }
+
+  require every volume: Volume {
+    at_work(places(plant.tanks), volume) == goal.count_of(volume)
+  }
+
+  claim Arrangement.of(plant) == goal
+
+  prove every volume: Volume { Arrangement.of(plant).has_as_many(goal, volume) } by {
+    prove at_work(openings, volume) == 0
+    counts_places(plant.tanks, volume, :rougher)
+    counts_places(plant.tanks, volume, :scavenger)
+    counts_places(plant.tanks, volume, :cleaner)
+  }
+
+  same_counts(Arrangement.of(plant), goal)
+}
