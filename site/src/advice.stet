@@ -118,6 +118,7 @@ pub fn advise(known: Surveyed, target: Percent) -> List<Suggestion> {
 
 // The best trial that takes no moves, then the best that takes one, and so on.
 fn best_for_each_effort(survey: Survey, current: Arrangement, target: Percent) -> List<Trial> {
+  proved require current.is_of(survey.subject.volumes)
   claim every trial in result { survey.trials.has(trial) }
 
   is_reachable = survey.reaches(target)

@@ -1,8 +1,9 @@
 // All that the balance needs to know of a plant: the volumes that are on each duty. Two tanks of a
 // size can change places, or a column can be put in another order, and the arrangement is the same.
-import ./plant { Duty, Plant, Tank, Volume, is_reassignment, volumes_in_service }
+import ./plant { Duty, Plant, Tank, Volume, is_reassignment, moves_between, volumes_in_service }
 
 part proofs/arrangement
+part proofs/moves
 
 // Each list goes from the smallest to the largest.
 pub data Arrangement {
@@ -75,9 +76,53 @@ fn volumes_on(plant: Plant, duty: Duty) -> List<Volume> {
   plant.column(duty).map(tank => tank.volume).sorted()
 }
 
+// How many tanks this has on a duty, beyond those of their size that the other has there.
+pub spec fn Arrangement.distance_to(self, other: Arrangement) -> Int {
+  surplus(@rougher, other.rougher)
+    + surplus(@scavenger, other.scavenger)
+    + surplus(@cleaner, other.cleaner)
+}
+
+// There's no shorter way from one arrangement to another than the distance between them.
+pub proof fn no_short_cut(before: Plant, after: Plant) {
+  require is_reassignment(before, after)
+  claim Arrangement.of(before).distance_to(Arrangement.of(after)) <= moves_between(before, after)
+  claim Arrangement.of(after).is_of(volumes_in_service(before.tanks))
+
+  prove identical(volumes_in_service(before.tanks), volumes_in_service(after.tanks)) by {
+    keeps_in_service(before.tanks, after.tanks)
+  }
+
+  one_move_at_a_time(before.tanks, after.tanks)
+  (from, to) = (Arrangement.of(before), Arrangement.of(after))
+  order_is_ignored(
+    from.rougher,
+    to.rougher,
+    volumes_with(before.tanks, :rougher),
+    volumes_with(after.tanks, :rougher),
+  )
+  order_is_ignored(
+    from.scavenger,
+    to.scavenger,
+    volumes_with(before.tanks, :scavenger),
+    volumes_with(after.tanks, :scavenger),
+  )
+  order_is_ignored(
+    from.cleaner,
+    to.cleaner,
+    volumes_with(before.tanks, :cleaner),
+    volumes_with(after.tanks, :cleaner),
+  )
+}
+
 // The fewest tanks that have to change duty to get from this arrangement to another of the same
 // tanks.
 pub fn Arrangement.moves_to(self, other: Arrangement) -> Int {
+  proved require @is_in_order() and other.is_in_order()
+  claim result == @distance_to(other)
+  claim 0 <= result <= @rougher.size + @scavenger.size + @cleaner.size
+  claim never panics
+
   leaving(@rougher, other.rougher)
     + leaving(@scavenger, other.scavenger)
     + leaving(@cleaner, other.cleaner)
@@ -85,9 +130,31 @@ pub fn Arrangement.moves_to(self, other: Arrangement) -> Int {
 
 // How many of the volumes in `from` have no partner in `to`. Both are sorted.
 fn leaving(from: [Volume], to: [Volume]) -> Int {
+  proved require is_ascending(from) and is_ascending(to)
+  claim result == surplus(from, to) and 0 <= result <= from.size
+
   var partners = 0, at = 0
-  for volume in from {
-    while at < to.size and to[at] < volume { at += 1 }
+  proof nothing_to_spare(to)
+  for i, volume in from {
+    invariant 0 <= at <= to.size and 0 <= partners <= i and i - partners == surplus(from[..i], to)
+    invariant every size: Volume {
+      (i > 0 and size < from[i - 1])
+        or to[at..].count_of(size) == max(to.count_of(size) - from[..i].count_of(size), 0)
+    }
+
+    while at < to.size and to[at] < volume {
+      invariant 0 <= at <= to.size
+      invariant every size: Volume {
+        size < volume
+          or to[at..].count_of(size) == max(to.count_of(size) - from[..i].count_of(size), 0)
+      }
+
+      at += 1
+    }
+
+    prove (at < to.size and to[at] == volume) == (to[at..].count_of(volume) > 0)
+    proof one_more_from(from[..i], to, volume)
+    prove identical(from[..i + 1], from[..i] + [volume])
     if at < to.size and to[at] == volume { (partners, at) = (partners + 1, at + 1) }
   }
 
@@ -109,11 +176,20 @@ fn Arrangement.openings(self) -> List<Opening> {
 pub fn Arrangement.given_to(self, plant: Plant) -> Plant {
   proved require @is_of(volumes_in_service(plant.tanks))
   claim is_reassignment(plant, result) and Arrangement.of(result) == self
+  claim moves_between(plant, result) <= Arrangement.of(plant).distance_to(self)
   claim never panics
 
   spec tanks = plant.tanks
   var openings = @openings(), movers = List<Size>()
+  proof nothing_to_spare(@rougher)
+  proof nothing_to_spare(@scavenger)
+  proof nothing_to_spare(@cleaner)
   for i, tank in plant.tanks {
+    invariant movers.size == misplaced(tanks[..i], self)
+    invariant every place: Opening {
+      openings.count_of(place) == max(@room_for(place) - places(tanks[..i]).count_of(place), 0)
+    }
+
     invariant are_movers(movers, tanks, i)
     invariant every opening in openings { opening.duty != :out }
     invariant every place: Opening {
@@ -124,6 +200,10 @@ pub fn Arrangement.given_to(self, plant: Plant) -> Plant {
         or place.duty == :out
     }
 
+    proof one_more_tank(tanks[..i], tank, self)
+    prove identical(tanks[..i + 1], tanks[..i] + [tank])
+    spec own_place = Opening { volume: tank.volume, duty: tank.duty }
+    prove openings.has(own_place) == (places(tanks[..i]).count_of(own_place) < @room_for(own_place))
     if openings.find(Opening { volume: tank.volume, duty: tank.duty }) is some(own) {
       _ = openings.remove(own)
     } else if tank.duty != :out {
@@ -138,6 +218,7 @@ pub fn Arrangement.given_to(self, plant: Plant) -> Plant {
   }
 
   for done, i in movers {
+    invariant range_list(0, tanks.size).count(j => duties[j] != tanks[j].duty) <= done
     invariant duties.size == tanks.size and taken.size == tanks.size
     invariant every j in 0..tanks.size {
       taken[j] == Opening { volume: tanks[j].volume, duty: duties[j] }
@@ -163,11 +244,19 @@ pub fn Arrangement.given_to(self, plant: Plant) -> Plant {
     free = openings.find_where(opening => opening.volume == plant.tanks[i].volume)
       else panic("the arrangement is of other tanks")
     spec taken = taken.with_item_at(i, openings[free])
+    spec earlier = duties
     duties[i] = openings.remove(free).duty
+    proof count_differs_at(
+      range_list(0, tanks.size),
+      i,
+      j => duties[j] != tanks[j].duty,
+      j => earlier[j] != tanks[j].duty,
+    )
   }
 
   moved = plant.reassigned(duties)
   prove identical(places(moved.tanks), taken)
+  proof misplaced_is_distance(plant, self)
   proof is_filled(self, openings, moved)
   moved
 }
