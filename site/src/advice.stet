@@ -1,12 +1,14 @@
 // Suggests reassignments. The survey only proposes them. Each is balanced again, as the very plant
 // that would result, before it can become a Suggestion.
-import ./arrangement { Arrangement }
+import ./arrangement { Arrangement, counts_every_tank, no_short_cut }
 import ./circuit { balance, is_loss_of }
 import ./ore { Ore }
 import ./plant { Duty, Plant, Tank, is_reassignment, moves_between, volumes_in_service }
-import ./score { Percent, Score, is_score_of }
-import ./survey { Survey, Trial }
+import ./score { Percent, Score, is_better, is_score_of }
+import ./survey { Survey, Trial, misses_nothing }
 import ./surveyed { Surveyed }
+
+part proofs/advice
 
 pub type Suggestion {
   pub readonly ore: Ore,
@@ -28,9 +30,16 @@ pub type Suggestion {
 fn Suggestion.of(ore: Ore, from: Plant, proposal: Arrangement) -> Suggestion? {
   proved require proposal.is_of(volumes_in_service(from.tanks))
   claim result?.score == Score.of(balance(ore, proposal))
+  claim if result is some(it) {
+    it.from == from
+      and identical(it.ore, ore)
+      and it.effort() == Arrangement.of(from).distance_to(proposal)
+  }
+
   claim never panics
 
   to = proposal.given_to(from)
+  proof no_short_cut(from, to)
   outcome = balance(ore, Arrangement.of(to))
   Suggestion { ore, from, to, score: try Score.of(outcome), copper_lost: outcome.copper_lost() }
 }
@@ -83,8 +92,17 @@ pub fn Suggestion.moves(self) -> List<Move> {
   moves
 }
 
-// Each suggestion takes more moves than the one before it, and does better. The last is the best
-// there is. If any arrangement meets the target, they all do.
+pub spec fn Suggestion.effort(self) -> Int { moves_between(@from, @to) }
+
+// What another plant scores, if it's this one with its working tanks on other duties.
+pub spec fn score_as(known: Surveyed, other: Plant) -> Score? {
+  if is_reassignment(known.plant, other) {
+    Score.of(balance(known.ore(), Arrangement.of(other)))
+  } else {
+    none
+  }
+}
+
 pub fn advise(known: Surveyed, target: Percent) -> List<Suggestion> {
   spec now = Score.of(balance(known.ore(), Arrangement.of(known.plant)))
   claim every suggestion in result {
@@ -92,7 +110,7 @@ pub fn advise(known: Surveyed, target: Percent) -> List<Suggestion> {
   }
 
   // Nobody is told to move tanks for a result that's no better than the one they have.
-  claim every suggestion in result { suggestion.score.beats(now, target) }
+  claim every it in result { is_better(it.score, now, target) }
 
   // Nobody who meets the target is told to give it up, or to recover less.
   claim if now is some(was) and was.purity >= target {
@@ -101,29 +119,140 @@ pub fn advise(known: Surveyed, target: Percent) -> List<Suggestion> {
     }
   }
 
+  // Each suggestion takes more moves than those before it, and does better.
+  claim is_a_ladder(result, target)
+
+  // No other way to assign the tanks has been overlooked.
+  claim every other: Plant {
+    if score_as(known, other) is some(score) {
+      accounts_for(result, score, moves_between(known.plant, other), now, target)
+    }
+  }
+
+  claim never panics
+
   (ore, plant) = (known.ore(), known.plant)
   current = Arrangement.of(plant)
   present = Score.of(balance(ore, current))
+  candidates = best_for_each_effort(known.survey.value, current, target)
   var suggestions = List<Suggestion>()
-  for trial in best_for_each_effort(known.survey.value, current, target) {
-    invariant every it in suggestions { it.score.beats(present, target) }
+  for done, trial in candidates {
+    invariant every it in suggestions {
+      it.from == plant and identical(it.ore, ore) and is_better(it.score, present, target)
+    }
+
+    invariant is_a_ladder(suggestions, target)
+    invariant every it in suggestions {
+      any i in 0..done {
+        it.score == candidates[i].score
+          and it.effort() == current.distance_to(candidates[i].arrangement)
+      }
+    }
+
+    invariant every i in 0..done {
+      not is_better(candidates[i].score, present, target)
+        or is_matched(
+          suggestions,
+          candidates[i].score,
+          current.distance_to(candidates[i].arrangement),
+          target,
+        )
+    }
 
     suggestion = Suggestion.of(ore, plant, trial.arrangement) else continue
     to_beat = if suggestions.last() is some(easier) { some(easier.score) } else { present }
     if suggestion.score.beats(to_beat, target) { suggestions.push(suggestion) }
   }
 
+  proof covers_every_trial(known.survey.value, current, candidates, suggestions, present, target)
+  prove every other: Plant {
+    if score_as(known, other) is some(score) {
+      accounts_for(suggestions, score, moves_between(plant, other), present, target)
+    }
+  } by {
+    covers_a_plant(known, other, suggestions, present, target)
+  }
+
   suggestions
+}
+
+pub spec fn is_a_ladder(advice: [Suggestion], target: Percent) -> Bool {
+  every later in 0..advice.size {
+    every earlier in 0..later {
+      advice[later].effort() > advice[earlier].effort()
+        and is_better(advice[later].score, advice[earlier].score, target)
+    }
+  }
+}
+
+// What has to be true of the advice, if this score can be had in this many moves.
+pub spec fn accounts_for(
+  advice: [Suggestion],
+  score: Score,
+  moves: Int,
+  now: Score?,
+  target: Percent,
+) -> Bool {
+  is_a_gain = is_better(score, now, target)
+
+  // The last suggestion is the best there is, so there's only none if the board is the best.
+  ends_as_well = if advice.last() is some(last) {
+    not is_better(score, last.score, target)
+  } else {
+    not is_a_gain
+  }
+
+  // Each is the best for its number of moves.
+  is_unbeaten = every it in advice {
+    moves > it.effort() or not is_better(score, it.score, target)
+  }
+
+  // If the target can be met, they all meet it.
+  keeps_target = score.purity < target or advice.all(it => it.score.purity >= target)
+
+  // A gain is on offer for no more moves, unless it misses a target that the advice meets.
+  is_offered = not is_a_gain
+    or is_matched(advice, score, moves, target)
+    or (score.purity < target and advice.any(it => it.score.purity >= target))
+
+  ends_as_well and is_unbeaten and keeps_target and is_offered
+}
+
+pub spec fn is_matched(advice: [Suggestion], score: Score, moves: Int, target: Percent) -> Bool {
+  any it in advice {
+    it.effort() <= moves and not is_better(score, it.score, target)
+  }
 }
 
 // The best trial that takes no moves, then the best that takes one, and so on.
 fn best_for_each_effort(survey: Survey, current: Arrangement, target: Percent) -> List<Trial> {
   proved require current.is_of(survey.subject.volumes)
-  claim every trial in result { survey.trials.has(trial) }
+  claim are_best_of(result, survey, current, target)
+  claim every later in 0..result.size {
+    every earlier in 0..later {
+      current.distance_to(result[earlier].arrangement)
+        < current.distance_to(result[later].arrangement)
+    }
+  }
+
+  claim never panics
 
   is_reachable = survey.reaches(target)
   var best = List<Trial?>.filled(survey.subject.volumes.size + 1, none)
-  for trial in survey.trials {
+  proof counts_every_tank(current, survey.subject.volumes)
+  for done, trial in survey.trials {
+    invariant best.size == survey.subject.volumes.size + 1
+    invariant every moves, slot in best {
+      if slot is some(held) {
+        is_eligible(held, survey, target) and current.distance_to(held.arrangement) == moves
+      }
+    }
+
+    invariant every i in 0..done {
+      (is_reachable and survey.trials[i].score.purity < target)
+        or is_held(best, survey.trials[i], current, target)
+    }
+
     if is_reachable and not trial.score.meets(target) { continue }
     moves = current.moves_to(trial.arrangement)
     if best[moves] is some(held) and rank(held.score, target) >= rank(trial.score, target) {

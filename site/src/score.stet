@@ -70,8 +70,21 @@ pub fn Score.of(balance: Balance) -> Score? {
 
 pub fn Score.meets(self, target: Percent) -> Bool { @purity >= target }
 
-// The purity target comes first. Once that's met, recovery is what counts.
+// The purity target comes first. Once that's met, recovery is what counts, and until then purity.
+// Any score is better than none.
+pub spec fn is_better(score: Score, other: Score?, target: Percent) -> Bool {
+  rival = other else return true
+  match (score.purity >= target, rival.purity >= target) {
+    (true, true) => score.recovery > rival.recovery
+    (true, false) => true
+    (false, true) => false
+    (false, false) => score.purity > rival.purity
+  }
+}
+
 pub fn Score.beats(self, other: Score?, target: Percent) -> Bool {
+  claim result == is_better(self, other, target)
+
   rival = other else return true
   if rival.meets(target) {
     @meets(target) and @recovery > rival.recovery

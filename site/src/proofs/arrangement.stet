@@ -99,3 +99,12 @@ proof fn is_filled(goal: Arrangement, openings: [Opening], plant: Plant) {
 
   same_counts(Arrangement.of(plant), goal)
 }
+
+pub proof fn counts_every_tank(it: Arrangement, volumes: [Volume]) {
+  require it.is_of(volumes)
+  claim it.rougher.size + it.scavenger.size + it.cleaner.size == volumes.size
+
+  prove is_permutation(it.rougher + it.scavenger + it.cleaner, volumes)
+
+  permutation_size(it.rougher + it.scavenger + it.cleaner, volumes)
+}
