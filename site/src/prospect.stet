@@ -1,14 +1,32 @@
 // What a set of tanks can do: as they stand, and after the best reassignment.
-import ./advice { Suggestion, advise }
+import ./advice { Suggestion, advise, score_as }
 import ./arrangement { Arrangement }
-import ./circuit { Balance, balance }
-import ./score { Percent }
+import ./circuit { Balance, balance, is_loss_of }
+import ./plant { Plant }
+import ./score { Percent, Score, is_better }
 import ./surveyed { Surveyed }
 
 // `best` is none if no reassignment does better than leaving the tanks where they are.
 pub data Prospect { untouched: Balance, best: Suggestion? }
 
 pub fn Prospect.of(known: Surveyed, target: Percent) -> Prospect {
+  spec now = Score.of(result.untouched)
+  claim identical(result.untouched, balance(known.ore(), Arrangement.of(known.plant)))
+  claim if result.best is some(best) {
+    best.from == known.plant
+      and identical(best.ore, known.ore())
+      and is_better(best.score, now, target)
+  }
+
+  // No way to assign the tanks does better than what's offered, or than the board if nothing is.
+  claim every other: Plant {
+    if score_as(known, other) is some(score) {
+      not is_better(score, if result.best is some(best) { some(best.score) } else { now }, target)
+    }
+  }
+
+  claim never panics
+
   Prospect {
     untouched: balance(known.ore(), Arrangement.of(known.plant)),
     best: advise(known, target).last(),
@@ -17,6 +35,15 @@ pub fn Prospect.of(known: Surveyed, target: Percent) -> Prospect {
 
 // In tonnes a day, after the best reassignment. It's none if that would be of an unsettled balance.
 pub fn Prospect.copper_lost(self) -> F64? {
+  spec after = if @best is some(best) {
+    balance(best.ore, Arrangement.of(best.to))
+  } else {
+    @untouched
+  }
+
+  claim (result is not none) == after.is_settled
+  claim if result is some(lost) { is_loss_of(lost, after) }
+
   if @best is some(suggestion) { return suggestion.copper_lost }
   if @untouched.is_settled { @untouched.copper_lost() } else { none }
 }

@@ -34,7 +34,7 @@ pub type Survey {
   // The arrangements that settle and make a concentrate.
   pub readonly trials: List<Trial> = [],
 }
-  claim are_sharings_of(@sharings, @subject.volumes) and 0 <= @tried <= @total
+  claim are_sharings_of(@sharings, @subject.volumes) and 0 <= @unsettled <= @tried <= @total
   // Each trial is of the subject's tanks and ore, and has the score that it was found to have.
   claim every trial in @trials {
     trial.arrangement.is_of(@subject.volumes)
@@ -164,6 +164,7 @@ pub fn Survey.is_done(self) -> Bool { @tried == @total }
 pub fn Survey.advance(edit self, count: Int) {
   claim identical(@subject, old @subject) and @total == old @total
   claim if count > 0 { @tried == min(old @tried + count, @total) }
+  claim never panics
 
   for _ in 0..min(count, @total - @tried) {
     arrangement = @arrangement(@tried)

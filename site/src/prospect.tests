@@ -1,0 +1,17 @@
+import ./helpers { plant_of, with_survey }
+import ./sample { sample_ore }
+
+test "with no tank in service nothing is offered, and all the copper is lost" {
+  prospect = Prospect.of(with_survey(sample_ore, plant_of([(130, :out)])), 27.0)
+  expect prospect.best is none and prospect.copper_lost()?.to_fixed(1) == "129.6"
+}
+
+// The figures come from `reference/advise.py 32.0 500 500 20`.
+test "a board that doesn't settle is costed by the reassignment that does" {
+  plant = plant_of([(500, :rougher), (500, :scavenger), (20, :cleaner)])
+  prospect = Prospect.of(with_survey(sample_ore, plant), 32.0)
+  expect not prospect.untouched.is_settled
+  expect prospect.best?.score == Score { purity: 32.5, recovery: 62.1 }
+  expect prospect.copper_lost()?.to_fixed(1) == "49.1"
+  expect Prospect { ..prospect, best: none }.copper_lost() is none
+}
