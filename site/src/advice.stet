@@ -92,6 +92,7 @@ pub fn Suggestion.moves(self) -> List<Move> {
   moves
 }
 
+// How many moves it takes.
 pub spec fn Suggestion.effort(self) -> Int { moves_between(@from, @to) }
 
 // What another plant scores, if it's this one with its working tanks on other duties.
@@ -103,6 +104,7 @@ pub spec fn score_as(known: Surveyed, other: Plant) -> Score? {
   }
 }
 
+// The reassignments that are worth their moves, from the easiest to the best.
 pub fn advise(known: Surveyed, target: Percent) -> List<Suggestion> {
   spec now = Score.of(balance(known.ore(), Arrangement.of(known.plant)))
   claim every suggestion in result {
@@ -218,6 +220,7 @@ pub spec fn accounts_for(
   ends_as_well and is_unbeaten and keeps_target and is_offered
 }
 
+// Some suggestion does as well as this score, in no more moves.
 pub spec fn is_matched(advice: [Suggestion], score: Score, moves: Int, target: Percent) -> Bool {
   any it in advice {
     it.effort() <= moves and not is_better(score, it.score, target)
@@ -241,7 +244,6 @@ fn best_for_each_effort(survey: Survey, current: Arrangement, target: Percent) -
   var best = List<Trial?>.filled(survey.subject.volumes.size + 1, none)
   proof counts_every_tank(current, survey.subject.volumes)
   for done, trial in survey.trials {
-    invariant best.size == survey.subject.volumes.size + 1
     invariant every moves, slot in best {
       if slot is some(held) {
         is_eligible(held, survey, target) and current.distance_to(held.arrangement) == moves

@@ -32,27 +32,6 @@ pub spec fn Arrangement.is_of(self, volumes: [Volume]) -> Bool {
   @is_in_order() and every volume: Volume { @count_of(volume) == volumes.count_of(volume) }
 }
 
-// Two arrangements are the same if they have as many tanks of each size on each duty.
-pub proof fn same_counts(a: Arrangement, b: Arrangement) {
-  require a.is_in_order(), b.is_in_order()
-  require every volume: Volume { a.has_as_many(b, volume) }
-  claim a == b
-
-  prove is_permutation(a.rougher, b.rougher)
-  prove is_permutation(a.scavenger, b.scavenger)
-  prove is_permutation(a.cleaner, b.cleaner)
-
-  permutation_sorted(a.rougher, b.rougher, (x, y) => x < y)
-  permutation_sorted(a.scavenger, b.scavenger, (x, y) => x < y)
-  permutation_sorted(a.cleaner, b.cleaner, (x, y) => x < y)
-}
-
-pub spec fn Arrangement.has_as_many(self, other: Arrangement, volume: Volume) -> Bool {
-  @rougher.count_of(volume) == other.rougher.count_of(volume)
-    and @scavenger.count_of(volume) == other.scavenger.count_of(volume)
-    and @cleaner.count_of(volume) == other.cleaner.count_of(volume)
-}
-
 pub fn Arrangement.of(plant: Plant) -> Arrangement {
   // Each tank's volume counts once, towards its own duty. One that's out counts nowhere.
   claim is_permutation(result.rougher, volumes_with(plant.tanks, :rougher))
@@ -83,38 +62,6 @@ pub spec fn Arrangement.distance_to(self, other: Arrangement) -> Int {
     + surplus(@cleaner, other.cleaner)
 }
 
-// There's no shorter way from one arrangement to another than the distance between them.
-pub proof fn no_short_cut(before: Plant, after: Plant) {
-  require is_reassignment(before, after)
-  claim Arrangement.of(before).distance_to(Arrangement.of(after)) <= moves_between(before, after)
-  claim Arrangement.of(after).is_of(volumes_in_service(before.tanks))
-
-  prove identical(volumes_in_service(before.tanks), volumes_in_service(after.tanks)) by {
-    keeps_in_service(before.tanks, after.tanks)
-  }
-
-  one_move_at_a_time(before.tanks, after.tanks)
-  (from, to) = (Arrangement.of(before), Arrangement.of(after))
-  order_is_ignored(
-    from.rougher,
-    to.rougher,
-    volumes_with(before.tanks, :rougher),
-    volumes_with(after.tanks, :rougher),
-  )
-  order_is_ignored(
-    from.scavenger,
-    to.scavenger,
-    volumes_with(before.tanks, :scavenger),
-    volumes_with(after.tanks, :scavenger),
-  )
-  order_is_ignored(
-    from.cleaner,
-    to.cleaner,
-    volumes_with(before.tanks, :cleaner),
-    volumes_with(after.tanks, :cleaner),
-  )
-}
-
 // The fewest tanks that have to change duty to get from this arrangement to another of the same
 // tanks.
 pub fn Arrangement.moves_to(self, other: Arrangement) -> Int {
@@ -134,7 +81,6 @@ fn leaving(from: [Volume], to: [Volume]) -> Int {
   claim result == surplus(from, to) and 0 <= result <= from.size
 
   var partners = 0, at = 0
-  proof nothing_to_spare(to)
   for i, volume in from {
     invariant 0 <= at <= to.size and 0 <= partners <= i and i - partners == surplus(from[..i], to)
     invariant every size: Volume {
@@ -143,7 +89,6 @@ fn leaving(from: [Volume], to: [Volume]) -> Int {
     }
 
     while at < to.size and to[at] < volume {
-      invariant 0 <= at <= to.size
       invariant every size: Volume {
         size < volume
           or to[at..].count_of(size) == max(to.count_of(size) - from[..i].count_of(size), 0)
@@ -154,7 +99,6 @@ fn leaving(from: [Volume], to: [Volume]) -> Int {
 
     prove (at < to.size and to[at] == volume) == (to[at..].count_of(volume) > 0)
     proof one_more_from(from[..i], to, volume)
-    prove identical(from[..i + 1], from[..i] + [volume])
     if at < to.size and to[at] == volume { (partners, at) = (partners + 1, at + 1) }
   }
 
@@ -181,9 +125,7 @@ pub fn Arrangement.given_to(self, plant: Plant) -> Plant {
 
   spec tanks = plant.tanks
   var openings = @openings(), movers = List<Size>()
-  proof nothing_to_spare(@rougher)
-  proof nothing_to_spare(@scavenger)
-  proof nothing_to_spare(@cleaner)
+  proof none_misplaced(self)
   for i, tank in plant.tanks {
     invariant movers.size == misplaced(tanks[..i], self)
     invariant every place: Opening {
@@ -191,14 +133,7 @@ pub fn Arrangement.given_to(self, plant: Plant) -> Plant {
     }
 
     invariant are_movers(movers, tanks, i)
-    invariant every opening in openings { opening.duty != :out }
-    invariant every place: Opening {
-      openings.count_of(place)
-            + places(tanks[..i]).count_of(place)
-            - leavers(tanks, movers).count_of(place)
-          == @room_for(place)
-        or place.duty == :out
-    }
+    invariant adds_up(self, openings, places(tanks[..i]), leavers(tanks, movers))
 
     proof one_more_tank(tanks[..i], tank, self)
     prove identical(tanks[..i + 1], tanks[..i] + [tank])
@@ -211,6 +146,7 @@ pub fn Arrangement.given_to(self, plant: Plant) -> Plant {
     }
   }
 
+  // Each tank that couldn't stay takes an opening of its size. `taken` is where the tanks are now.
   var duties = plant.tanks.map(tank => tank.duty)
   spec var taken: List<Opening> = places(tanks)
   prove every volume: Volume { at_work(taken, volume) == @count_of(volume) } by {
@@ -230,14 +166,7 @@ pub fn Arrangement.given_to(self, plant: Plant) -> Plant {
     }
 
     invariant every opening in openings { opening.duty != :out }
-    invariant every place: Opening {
-      openings.count_of(place)
-            + taken.count_of(place)
-            - leavers(tanks, movers[done..]).count_of(place)
-          == @room_for(place)
-        or place.duty == :out
-    }
-
+    invariant adds_up(self, openings, taken, leavers(tanks, movers[done..]))
     invariant every volume: Volume { at_work(taken, volume) == @count_of(volume) }
 
     proof has_an_opening(self, openings, taken, leavers(tanks, movers[done..]))

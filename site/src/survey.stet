@@ -40,6 +40,7 @@ pub type Survey {
     trial.arrangement.is_of(@subject.volumes)
       and Score.of(balance(@subject.ore, trial.arrangement)) == trial.score
   }
+  // The arrangements are numbered from 0, and none that has had its turn is missing.
   claim @total == combinations(@sharings)
   claim every it: Arrangement {
     if it.is_of(@subject.volumes) and number_of(@sharings, it) < @tried {
@@ -72,10 +73,6 @@ pub fn Survey.new(subject: Subject) -> Survey {
       sharing.is_of(subject.volumes) and i > 0 and sharing.volume <= subject.volumes[i - 1]
     }
 
-    invariant every j in 0..i {
-      sharings.any(sharing => sharing.volume == subject.volumes[j])
-    }
-
     if i > 0 and subject.volumes[i - 1] == volume { continue }
     ways = ways_to_share(volume, subject.volumes.count(other => other == volume))
     total *= ways.size
@@ -93,18 +90,8 @@ fn ways_to_share(volume: Volume, count: Size) -> List<Arrangement> {
   }
 
   var ways = List<Arrangement>()
-  for roughers in 0..count + 1 {
-    invariant every r in 0..roughers {
-      every s in 0..=count - r { has_way(ways, r, s) }
-    }
-
-    for scavengers in 0..count - roughers + 1 {
-      invariant every r in 0..roughers {
-        every s in 0..=count - r { has_way(ways, r, s) }
-      }
-
-      invariant every s in 0..scavengers { has_way(ways, roughers, s) }
-
+  for roughers in 0..=count {
+    for scavengers in 0..=count - roughers {
       ways.push(Arrangement {
         rougher: List.filled(roughers, volume),
         scavenger: List.filled(scavengers, volume),
@@ -148,7 +135,6 @@ fn Survey.arrangement(self, number: Int) -> Arrangement {
     digits /= ways.size
   }
 
-  prove whole.is_of(@subject.volumes)
   prove every it: Arrangement {
     if it.is_of(@subject.volumes) and number_of(@sharings, it) == number { it == whole }
   } by {

@@ -19,4 +19,8 @@ pub fn Surveyed.find(surveys: [Frozen<Survey>], ore: Ore, plant: Plant) -> Surve
   Surveyed { plant, survey: try surveys.first_where(it => it.is_done() and it.subject == subject) }
 }
 
-pub fn Surveyed.ore(self) -> read Ore { @survey.subject.ore }
+pub fn Surveyed.ore(self) -> read Ore {
+  claim identical(result, @survey.subject.ore)
+
+  @survey.subject.ore
+}

@@ -71,12 +71,11 @@ proof fn covers_a_plant(
 
   if score_as(known, other) is some(score) {
     no_short_cut(known.plant, other)
+
+    // This is the step from the survey's trials to every plant.
     misses_nothing(known.survey.value, Arrangement.of(other))
     prove known.survey.trials.has(Trial { arrangement: Arrangement.of(other), score })
-    prove score.purity < target or known.survey.reaches(target)
-    if known.survey.reaches(target) and score.purity < target {
-      prove not is_better(score, now, target) or advice.size > 0
-    } else {
+    if score.purity >= target or not known.survey.reaches(target) {
       prove not is_better(score, now, target)
         or is_matched(advice, score, moves_between(known.plant, other), target)
     }

@@ -25,6 +25,15 @@ spec fn at_work(places: [Opening], volume: Volume) -> Int {
     + places.count_of(Opening { volume, duty: :cleaner })
 }
 
+// The arrangement's places are those that are open, and those whose tanks aren't waiting to move.
+spec fn adds_up(goal: Arrangement, open: [Opening], taken: [Opening], waiting: [Opening]) -> Bool {
+  every place: Opening {
+    place.duty == :out
+      or goal.room_for(place)
+        == open.count_of(place) + taken.count_of(place) - waiting.count_of(place)
+  }
+}
+
 // They're positions of working tanks, in order, and all before `end`.
 spec fn are_movers(movers: [Size], tanks: [Tank], end: Int) -> Bool {
   end <= tanks.size
@@ -51,6 +60,8 @@ proof fn splits_by_duty(tanks: [Tank]) {
         + volumes_with(tanks, :cleaner).count_of(volume)
   } by {
     counts_in_service(tanks, volume)
+
+    // The same holds of each duty.
     counts_places(tanks, volume, :rougher)
     counts_places(tanks, volume, :scavenger)
     counts_places(tanks, volume, :cleaner)
@@ -65,25 +76,14 @@ proof fn has_an_opening(
   waiting: [Opening],
 ) {
   require waiting.size > 0 and waiting[0].duty != :out
-  require every place: Opening {
-    openings.count_of(place) + taken.count_of(place) - waiting.count_of(place)
-        == goal.room_for(place)
-      or place.duty == :out
-  }
-
+  require adds_up(goal, openings, taken, waiting)
   require every volume: Volume { at_work(taken, volume) == goal.count_of(volume) }
   claim openings.any(opening => opening.volume == waiting[0].volume)
-
-  prove at_work(openings, waiting[0].volume) == at_work(waiting, waiting[0].volume)
 }
 
 proof fn is_filled(goal: Arrangement, openings: [Opening], plant: Plant) {
   require goal.is_in_order()
-  require every place: Opening {
-    openings.count_of(place) + places(plant.tanks).count_of(place) == goal.room_for(place)
-      or place.duty == :out
-  }
-
+  require adds_up(goal, openings, places(plant.tanks), [])
   require every volume: Volume {
     at_work(places(plant.tanks), volume) == goal.count_of(volume)
   }
@@ -91,7 +91,6 @@ proof fn is_filled(goal: Arrangement, openings: [Opening], plant: Plant) {
   claim Arrangement.of(plant) == goal
 
   prove every volume: Volume { Arrangement.of(plant).has_as_many(goal, volume) } by {
-    prove at_work(openings, volume) == 0
     counts_places(plant.tanks, volume, :rougher)
     counts_places(plant.tanks, volume, :scavenger)
     counts_places(plant.tanks, volume, :cleaner)
@@ -105,6 +104,21 @@ pub proof fn counts_every_tank(it: Arrangement, volumes: [Volume]) {
   claim it.rougher.size + it.scavenger.size + it.cleaner.size == volumes.size
 
   prove is_permutation(it.rougher + it.scavenger + it.cleaner, volumes)
+}
 
-  permutation_size(it.rougher + it.scavenger + it.cleaner, volumes)
+// Two arrangements are the same if they have as many tanks of each size on each duty.
+pub proof fn same_counts(a: Arrangement, b: Arrangement) {
+  require a.is_in_order(), b.is_in_order()
+  require every volume: Volume { a.has_as_many(b, volume) }
+  claim a == b
+
+  permutation_sorted(a.rougher, b.rougher, (x, y) => x < y)
+  permutation_sorted(a.scavenger, b.scavenger, (x, y) => x < y)
+  permutation_sorted(a.cleaner, b.cleaner, (x, y) => x < y)
+}
+
+pub spec fn Arrangement.has_as_many(self, other: Arrangement, volume: Volume) -> Bool {
+  @rougher.count_of(volume) == other.rougher.count_of(volume)
+    and @scavenger.count_of(volume) == other.scavenger.count_of(volume)
+    and @cleaner.count_of(volume) == other.cleaner.count_of(volume)
 }

@@ -10,10 +10,14 @@ spec fn spare(from: [Volume], to: [Volume], size: Int) -> Int {
   if 1 <= size <= 1000 { max(from.count_of(size) - to.count_of(size), 0) } else { 0 }
 }
 
-proof fn nothing_to_spare(to: [Volume]) {
-  claim surplus([], to) == 0
+proof fn nothing_to_spare(to: [Volume]) { claim surplus([], to) == 0 }
 
-  sum_bounds(range_list(1, 1001), size => spare([], to, size), 0, 0)
+proof fn none_misplaced(goal: Arrangement) {
+  claim misplaced([], goal) == 0
+
+  nothing_to_spare(goal.rougher)
+  nothing_to_spare(goal.scavenger)
+  nothing_to_spare(goal.cleaner)
 }
 
 proof fn one_more_from(from: [Volume], to: [Volume], volume: Volume) {
@@ -41,14 +45,11 @@ proof fn one_more_to(from: [Volume], to: [Volume], volume: Volume) {
 }
 
 proof fn order_is_ignored(from: [Volume], to: [Volume], other_from: [Volume], other_to: [Volume]) {
-  require is_permutation(from, other_from), is_permutation(to, other_to)
-  claim surplus(from, to) == surplus(other_from, other_to)
+  about surplus(from, to), surplus(other_from, other_to)
 
-  sum_same(
-    range_list(1, 1001),
-    size => spare(from, to, size),
-    size => spare(other_from, other_to, size),
-  )
+  require is_permutation(from, other_from), is_permutation(to, other_to)
+
+  claim surplus(from, to) == surplus(other_from, other_to)
 }
 
 // How many of these tanks the arrangement has no room for on their own duty.
@@ -60,27 +61,6 @@ spec fn misplaced(tanks: [Tank], goal: Arrangement) -> Int {
 
 proof fn misplaced_is_distance(plant: Plant, goal: Arrangement) {
   claim misplaced(plant.tanks, goal) == Arrangement.of(plant).distance_to(goal)
-
-  from = Arrangement.of(plant)
-  order_is_ignored(from.rougher, goal.rougher, volumes_with(plant.tanks, :rougher), goal.rougher)
-  order_is_ignored(
-    from.scavenger,
-    goal.scavenger,
-    volumes_with(plant.tanks, :scavenger),
-    goal.scavenger,
-  )
-  order_is_ignored(from.cleaner, goal.cleaner, volumes_with(plant.tanks, :cleaner), goal.cleaner)
-}
-
-proof fn joins_its_duty(tanks: [Tank], tank: Tank, duty: Duty) {
-  claim identical(
-    volumes_with(tanks + [tank], duty),
-    if tank.duty == duty {
-      volumes_with(tanks, duty) + [tank.volume]
-    } else {
-      volumes_with(tanks, duty)
-    },
-  )
 }
 
 proof fn one_more_tank(tanks: [Tank], tank: Tank, goal: Arrangement) {
@@ -89,10 +69,15 @@ proof fn one_more_tank(tanks: [Tank], tank: Tank, goal: Arrangement) {
     == misplaced(tanks, goal)
       + Int(tank.duty != :out and places(tanks).count_of(place) >= goal.room_for(place))
 
+  prove every duty: Duty {
+    tank.duty == duty or identical(volumes_with(tanks + [tank], duty), volumes_with(tanks, duty))
+  }
+
+  prove identical(
+    volumes_with(tanks + [tank], tank.duty),
+    volumes_with(tanks, tank.duty) + [tank.volume],
+  )
   counts_places(tanks, tank.volume, tank.duty)
-  joins_its_duty(tanks, tank, :rougher)
-  joins_its_duty(tanks, tank, :scavenger)
-  joins_its_duty(tanks, tank, :cleaner)
   one_more_from(volumes_with(tanks, :rougher), goal.rougher, tank.volume)
   one_more_from(volumes_with(tanks, :scavenger), goal.scavenger, tank.volume)
   one_more_from(volumes_with(tanks, :cleaner), goal.cleaner, tank.volume)
@@ -109,10 +94,7 @@ proof fn one_more_pair(before: [Tank], after: [Tank], was: Tank, now: Tank, duty
     <= surplus_on(before, after, duty) + Int(was.duty == duty and now.duty != duty)
 
   (from, to) = (volumes_with(before, duty), volumes_with(after, duty))
-  joins_its_duty(before, was, duty)
-  joins_its_duty(after, now, duty)
   one_more_to(from, to, was.volume)
-  one_more_from(from, to, was.volume)
   one_more_from(from, to + [was.volume], was.volume)
 }
 
@@ -148,7 +130,17 @@ proof fn keeps_in_service(before: [Tank], after: [Tank]) {
   if before.size > 0 {
     last = before.size - 1
     keeps_in_service(before[..last], after[..last])
-    prove identical(before, before[..last] + [before[last]])
     prove identical(after, after[..last] + [after[last]])
   }
+}
+
+// There's no shorter way from one arrangement to another than the distance between them.
+pub proof fn no_short_cut(before: Plant, after: Plant) {
+  require is_reassignment(before, after)
+  claim Arrangement.of(before).distance_to(Arrangement.of(after)) <= moves_between(before, after)
+  claim Arrangement.of(after).is_of(volumes_in_service(before.tanks))
+
+  keeps_in_service(before.tanks, after.tanks)
+  one_move_at_a_time(before.tanks, after.tanks)
+  misplaced_is_distance(before, Arrangement.of(after))
 }

@@ -51,10 +51,7 @@ proof fn one_more_digit(sharings: [Sharing], last: Sharing) {
   require last.ways.size >= 1
   claim combinations(sharings + [last]) == combinations(sharings) * last.ways.size
 
-  if sharings.size > 0 {
-    one_more_digit(sharings[1..], last)
-    prove identical((sharings + [last])[1..], sharings[1..] + [last])
-  }
+  if sharings.size > 0 { one_more_digit(sharings[1..], last) }
 }
 
 // Which of the ways this arrangement shares out the tanks of that size in.
@@ -91,22 +88,7 @@ proof fn digits_read_back(sharings: [Sharing], it: Arrangement, at: Int) {
   require 0 <= at <= sharings.size
   claim digits_from(sharings, number_of(sharings, it), at) == number_of(sharings[at..], it)
 
-  if at > 0 {
-    digits_read_back(sharings, it, at - 1)
-    first_digit(sharings, it, at - 1)
-  }
-}
-
-proof fn first_digit(sharings: [Sharing], it: Arrangement, at: Int) {
-  require 0 <= at < sharings.size
-
-  spec base = max(sharings[at].ways.size, 1)
-  claim number_of(sharings[at..], it) / base == number_of(sharings[at + 1..], it)
-  claim number_of(sharings[at..], it) % base == digit_of(sharings[at], it)
-
-  prove identical(sharings[at..][1..], sharings[at + 1..])
-  prove number_of(sharings[at..], it)
-    == digit_of(sharings[at], it) + base * number_of(sharings[at + 1..], it)
+  if at > 0 { digits_read_back(sharings, it, at - 1) }
 }
 
 proof fn has_a_digit(sharing: Sharing, volumes: [Volume], it: Arrangement) {
@@ -138,11 +120,8 @@ proof fn is_the_one_numbered(
 
   prove every at in 0..sharings.size { it.has_as_many(built, sharings[at].volume) } by {
     digits_read_back(sharings, it, at)
-    first_digit(sharings, it, at)
     has_a_digit(sharings[at], volumes, it)
   }
-
-  prove every volume: Volume { it.has_as_many(built, volume) } by { cases volumes.has(volume) }
 
   same_counts(it, built)
 }
