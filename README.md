@@ -35,47 +35,75 @@ The brief leaves these open.
   returning streams came to change by no more than 0.01% of the feed in a pass. A flagged
   arrangement might settle if it were given longer.
 - Purity and recovery are compared as they're shown, to a tenth of a point, so 26.96% meets a target
-  of 27.0%.
+  of 27.0%. Of arrangements that tie on both, any may be offered, though their copper lost can
+  differ a little.
 - The board holds ten tanks, so that every arrangement can be tried. There are at most 59,049.
 
 ## The rules, and how they're kept
 
 **In a settled result, the copper and rock that leave match what entered, within 0.01%.**
 This is proved of the mineral and of the rock, for any ore and any tanks (circuit.stet). Flows are
-whole milligrams an hour, so rounding loses nothing. The copper is a fixed share of the mineral, and
-converting the flows to the tonnes that are shown is only tested.
+whole milligrams an hour, so rounding loses nothing. It's also proved that the balance is of what was
+asked for: the feed is that ore's, each bank has its duty's volumes and rates, and the result is the
+last of a run of passes that those banks made from an empty plant. The copper is a fixed share of the
+mineral. Converting the flows to the tonnes an hour that are shown is only tested.
 
 **Each tank has exactly one duty or is out of service.**
 It's proved that no two tanks share a name, that each is in its own duty's column and no other, and
 that a move loses no tank and changes no other's duty (plant.stet). It's also proved that the volumes
 that are handed to the balance for each duty are just those of its tanks (arrangement.stet). Saved
-text is checked as it's read, and is refused if it lists a tank twice.
+text is checked at run time, as it's read, and is refused if it lists a tank twice.
 
 **An arrangement whose returning streams don't settle is flagged, and never recommended.**
-It's proved that a result is called settled exactly when its last pass changed the returning streams
-by no more than the tolerance, and that none is flagged before its 100 passes are up (circuit.stet).
-Each suggestion is balanced again as the plant that it would make, and is dropped unless that
-settles and beats the board. It's proved that no suggestion gets past that check, that its purity and
-recovery are that balance's, and that it never puts to work a tank that's out. Nor is a board that
-meets the target ever told to miss it or to recover less (advice.stet).
+It's proved that the run stops at the first pass that changes the returning streams by no more than
+the tolerance, and is called settled then and only then. No result takes more than 100 passes, and
+none is flagged before it has had all 100 (circuit.stet). It's proved that every suggestion's plant
+settles, and that making just its listed moves, in any order, gives that plant (advice.stet).
 
-The proofs say nothing of a call that panics.
+**The advice can be acted on.** These are proved for any ore, any target and up to ten tanks of any
+sizes (advice.stet). "Better" means meeting the target, then recovering more, or if the target is
+missed, being purer.
+- A suggestion's purity and recovery are its plant's to the nearest tenth of a point, and its copper
+  lost to a gram a day. The claims work these out from the streams, by formulas of their own.
+- It's better than the board, and never moves a tank into or out of service. A board that meets the
+  target is never told to miss it or to recover less.
+- Each takes more moves than the one before it and is better, and no assignment of the working tanks
+  does better in as few moves. The last is the best there is, so the advice is only empty when
+  nothing beats the board.
+- If the target can be met, every suggestion meets it. Any gain is on offer for no more moves than it
+  needs, unless it misses a target that can be met.
+- Advice is only given from a finished survey of the same ore and tanks (surveyed.stet).
+- The outage table is handed the best reassignment, and the copper lost after it. It's handed no loss
+  for a balance that doesn't settle (prospect.stet).
+
+**Where the proofs stop.** They cover the rules' files, and not the state or the views. Balancing,
+scoring, running a survey, advising and listing moves are proved never to panic. Of other calls, such
+as setting a survey up, the proofs say nothing if they panic. They take as given the share that a bank
+floats and the limit on its froth (bank.stet), so "best" means best in this model.
 
 **Only tested:**
-- How much each bank floats, against hand-worked cases and a plain model.
-- That the survey finds every arrangement, and that the suggestions are the best there are, against
-  a plain search of up to five tanks.
-- All that the page draws, including the flag and each suggestion's list of moves. The page tests
-  read figures back, and compare them with those of the separate model in reference/balance.py.
+- How much each bank floats and a froth can carry, against hand-worked cases and a plain model.
+- Which of two equally good suggestions is offered, the chart's line of best trades, and its count of
+  the arrangements that were tried and that didn't settle.
+- That the page asks the rules about the plant, ore and target that it shows, and doesn't apply a
+  suggestion once another tab has changed the plant or the ore.
+- All that the page draws, including the flag, the sentence above the suggestions, and the outage
+  table's differences. The page tests read figures back, and compare them with those of the separate
+  model in reference/. They also make the listed moves by hand, from the suggestions and from the
+  outage table, and see that the promised figures appear.
 - Dragging, the forms, Undo, saving, and two tabs at once.
+
+Beside its proof, the advice is tested against a plain search of up to seven tanks, and for ten tanks
+of different sizes against reference/advise.py.
 
 ## The code
 
-It's all in site/src/.
+It's all in site/src/. The top folder's proofs/found/ is kept by `stet prove`.
 
 | Part | Files |
 |-|-|
-| The rules, with no page in them | plant, ore, stream, bank, arrangement, circuit, pipe, score, survey, advice, prospect |
+| The rules, with no page in them | plant, ore, stream, bank, arrangement, circuit, pipe, score, survey, surveyed, advice, prospect |
+| The lemmas behind their claims | proofs/ |
 | The state | session (what's saved, and Undo), preview (a drag), study (the surveys) |
 | The views | app, and a file for each panel and dialog |
 
