@@ -94,6 +94,18 @@ proof fn one_more_pair(before: [Tank], after: [Tank], was: Tank, now: Tank, duty
     <= surplus_on(before, after, duty) + Int(was.duty == duty and now.duty != duty)
 
   (from, to) = (volumes_with(before, duty), volumes_with(after, duty))
+
+  // The tank joins this duty before, after, both or neither. Without these steps the search is
+  // long.
+  prove identical(
+    volumes_with(before + [was], duty),
+    if was.duty == duty { from + [was.volume] } else { from },
+  )
+  prove identical(
+    volumes_with(after + [now], duty),
+    if now.duty == duty { to + [was.volume] } else { to },
+  )
+  one_more_from(from, to, was.volume)
   one_more_to(from, to, was.volume)
   one_more_from(from, to + [was.volume], was.volume)
 }
