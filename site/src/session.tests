@@ -56,6 +56,25 @@ test "nor is one applied to an ore that it wasn't worked out for" {
   expect board_of(tab) == at_first
 }
 
+test "Undo doesn't erase a change that this tab hasn't yet heard of" {
+  tab = open_tab("/")
+  choose(tab, "Tank 3", "Move to cleaner")
+  elsewhere = Setup { ..first_setup, plant: sample_plant.with_out("Tank 9") }
+  tab.store(:local, "setup", json.encode(elsewhere), is_heard: false)
+  tab.click("Undo")
+  expect board_of(tab) == "12|456|78|39" and tab.is_disabled("Undo")
+}
+
+test "resizing a tank doesn't put it back to work, when another tab has just taken it out" {
+  tab = open_tab("/")
+  choose(tab, "Tank 4", "Edit…")
+  tab.type("Volume, m³", "75")
+  elsewhere = Setup { ..first_setup, plant: sample_plant.with_out("Tank 4") }
+  tab.store(:local, "setup", json.encode(elsewhere), is_heard: false)
+  tab.click("Save")
+  expect board_of(tab) == "12|56|789|34" and tab.value("Volume, m³") == "75"
+}
+
 test "a saved plant that can't be read gives way to the sample" {
   tab = open_blank_tab()
   tab.store(:local, "setup", json.encode(first_setup).replace("Tank 2", "Tank 1"))
