@@ -1,4 +1,4 @@
-import test_tabs { css, open_blank_tab, open_tab, wait }
+import test_tabs { BrowserTab, css, open_blank_tab, open_tab, wait }
 import ./helpers { FewTanks, small_plant, ten_sizes }
 import ./pages { board_of, choose, headline, open_with_target, settle }
 
@@ -73,6 +73,74 @@ test "resizing a tank doesn't put it back to work, when another tab has just tak
   tab.store(:local, "setup", json.encode(elsewhere), is_heard: false)
   tab.click("Save")
   expect board_of(tab) == "12|56|789|34" and tab.value("Volume, m³") == "75"
+}
+
+// Every way to change a part of what's saved. Going back to the sample is meant to change it all.
+type Act = move | remove | add | resize | enter_ore | follow | undo | redo
+
+fn Act.begin(self, tab: BrowserTab) {
+  match self {
+    :add => tab.click("Add a tank")
+    :resize => {
+      choose(tab, "Tank 4", "Edit…")
+      tab.type("Volume, m³", "75")
+    }
+    :enter_ore => {
+      tab.click("Ore and rates")
+      tab.type("Dry tonnes an hour", "450")
+    }
+    :undo => choose(tab, "Tank 1", "Move to cleaner")
+    :redo => {
+      choose(tab, "Tank 1", "Move to cleaner")
+      tab.click("Undo")
+    }
+    :follow => settle()
+    :move | :remove => {}
+  }
+}
+
+fn Act.finish(self, tab: BrowserTab) {
+  match self {
+    :move => choose(tab, "Tank 1", "Move to cleaner")
+    :remove => choose(tab, "Tank 1", "Remove")
+    :follow => if tab.is_visible("Apply suggestion A") { tab.click("Apply suggestion A") }
+    :undo => tab.press("ctrl+z")
+    :redo => tab.press("ctrl+shift+z")
+
+    // A form may stop a press, to point out what has changed.
+    :add | :resize | :enter_ore => for _ in 0..3 {
+      if tab.is_visible("Save") { tab.click("Save") }
+    }
+  }
+}
+
+// What it should make of another tab's setup. A suggestion or a step from before that is dropped.
+fn Act.made_on(self, take setup: Setup) -> Setup {
+  match self {
+    :move => setup.plant.move("Tank 1", :cleaner, none)
+    :remove => setup.plant.remove("Tank 1")
+    :add => setup.plant.add(Tank { name: "Tank 10", volume: 50, duty: :out })
+    :resize => setup.plant.replace("Tank 4", Tank { name: "Tank 4", volume: 75, duty: :out })
+    :enter_ore => setup.ore.feed_rate = 450.0
+    :follow | :undo | :redo => {}
+  }
+
+  setup
+}
+
+test "whatever is done here keeps another tab's work, whether or not this tab has heard of it" {
+  set_time_limit(120s)
+  act = Act.all[each(0..Act.all.size)]
+  tab = open_tab("/")
+  act.begin(tab)
+  elsewhere = Setup {
+    plant: sample_plant.with_out("Tank 4"),
+    ore: Ore { ..sample_ore, feed_grade: 3.0 },
+  }
+
+  tab.store(:local, "setup", json.encode(elsewhere), is_heard: each(true, false))
+  act.finish(tab)
+  expect tab.stored(:local, "setup") == json.encode(act.made_on(elsewhere))
 }
 
 test "a saved plant that can't be read gives way to the sample" {
