@@ -1,7 +1,6 @@
 // The dialog in which the feed and the floating rates are supplied.
 import calls
 import editing { Draft }
-import form_state
 import widgets/dialog
 import ./ore { Conditions, Ore }
 import ./plant { Duty }
@@ -18,7 +17,7 @@ view OreForm(on.close) {
   var draft = Draft.of(session.ore)
 
   fn save(change: calls.Edit<Ore>) {
-    session.set_ore(form_state.typed(change))
+    session.edit_ore(change)
     on.close()
   }
 

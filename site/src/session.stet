@@ -1,4 +1,5 @@
 // What the person has set up. It's kept in the browser, and every change goes through here.
+import calls
 import json { Json }
 import storage
 import extra/undo
@@ -6,7 +7,7 @@ import ./advice { Suggestion }
 import ./arrangement { Arrangement }
 import ./circuit { balance }
 import ./ore { Ore }
-import ./plant { Duty, Plant, Tank }
+import ./plant { Duty, Name, Plant, Refusal, Tank }
 import ./sample { sample_ore, sample_plant }
 import ./score { Target }
 
@@ -48,17 +49,24 @@ pub fn move_tank(name: Str, duty: Duty, next: Text? = none) {
   change(it => it.plant.move(name, duty, next))
 }
 
-pub fn save_tank(tank: Tank, replacing: Text?) {
-  change(it => if replacing is some(name) {
+pub fn add_tank(tank: Tank) { change(it => it.plant.add(tank)) }
+
+// A form saves a whole record, so it's refused if that has changed since the form last showed it.
+const changed_elsewhere = "Another tab has just changed this. Check it, and save again."
+
+pub fn edit_tank(name: Str, entered: calls.Edit<Tank>, new_name: Name) {
+  change(it => {
+    stored = it.plant.tanks.first_where(tank => tank.name == name) else fail Refusal.no_such_tank
+    tank = Tank { ..entered.over(stored, changed_elsewhere), name: new_name }
     it.plant.replace(name, tank)
-  } else {
-    it.plant.add(tank)
   })
 }
 
 pub fn remove_tank(name: Str) { change(it => it.plant.remove(name)) }
 
-pub fn set_ore(entered: Ore) { change(it => it.ore = entered) }
+pub fn edit_ore(entered: calls.Edit<Ore>) {
+  change(it => it.ore = entered.over(it.ore, changed_elsewhere))
+}
 
 // Another tab may have changed the plant since this was suggested, and then it no longer holds.
 pub fn follow(suggestion: Suggestion) {
@@ -69,13 +77,19 @@ pub fn follow(suggestion: Suggestion) {
 
 pub fn restore_sample() { change(it => it = first_setup) }
 
+// This tab may have missed another's change, and reading that ends the history.
+fn newest_setup() -> Setup {
+  @saved.read_again()
+  @saved.value
+}
+
 pub fn go_back() {
-  var setup = copy @saved.value
+  var setup = newest_setup()
   if @history.undo(edit setup) { @saved.set(setup) }
 }
 
 pub fn go_forward() {
-  var setup = copy @saved.value
+  var setup = newest_setup()
   if @history.redo(edit setup) { @saved.set(setup) }
 }
 

@@ -73,6 +73,19 @@ test "resizing a tank doesn't put it back to work, when another tab has just tak
   tab.store(:local, "setup", json.encode(elsewhere), is_heard: false)
   tab.click("Save")
   expect board_of(tab) == "12|56|789|34" and tab.value("Volume, m³") == "75"
+  expect tab.is_visible("Another tab has just changed this. Check it, and save again.")
+}
+
+test "with no other tab, the first press saves any ore and changes just what's typed" (feed: Ore) {
+  set_time_limit(120s)
+  tab = open_blank_tab()
+  tab.store(:local, "setup", json.encode(Setup { plant: Plant(), ore: feed }))
+  tab.visit("/")
+  tab.click("Ore and rates")
+  tab.type("Dry tonnes an hour", "450")
+  tab.click("Save")
+  expect json.try_decode<Setup>(tab.stored(:local, "setup") else "")?.ore
+    == Ore { ..feed, feed_rate: 450.0 }
 }
 
 // Every way to change a part of what's saved. Going back to the sample is meant to change it all.

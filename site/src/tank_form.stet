@@ -48,7 +48,13 @@ view TankForm(job: Job) {
       return
     }
 
-    session.save_tank(Tank { ..entered, name }, job.replacing) catch refusal {
+    {
+      if job.replacing is some(old_name) {
+        session.edit_tank(old_name, change, name)
+      } else {
+        session.add_tank(Tank { ..entered, name })
+      }
+    } catch Refusal(refusal) {
       @problem = explain(refusal, name)
       return
     }
