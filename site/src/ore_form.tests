@@ -56,6 +56,17 @@ test "a figure that's blank, not a number or out of range stops the form" {
   expect tab.is_disabled("Undo")
 }
 
+test "a click that just misses the form doesn't throw away what's typed" {
+  tab = open_tab("/")
+  tab.resize(1440, 1000)
+  tab.click("Ore and rates")
+  tab.type("Dry tonnes an hour", "450")
+  tab.point_at(css("dialog"), -10.0, 200.0)
+  tab.pointer_down()
+  tab.pointer_up()
+  expect tab.count(css("dialog")) == 1 and tab.value("Dry tonnes an hour") == "450"
+}
+
 test "suggestions for the old ore go at once, and new ones follow" {
   tab = open_with_target("27.0")
   before = tab.texts(css("#advice .result"))
