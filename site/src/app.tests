@@ -1,5 +1,5 @@
-import test_tabs { css, open_tab, role }
-import ./pages { settle }
+import test_tabs { BrowserTab, css, open_tab, role }
+import ./pages { choose, settle }
 
 with test_tabs
 
@@ -10,6 +10,49 @@ test "the help gives the tolerance and the limit on passes" {
     and tab.has_text(role(:dialog), "in 100 passes")
   tab.click("Close")
   expect tab.count(css("dialog")) == 0
+}
+
+table Form | field: Str {
+  ore      | "Dry tonnes an hour"
+  new_tank | "Name"
+  old_tank | "Volume, m³"
+}
+
+fn Form.open(self, tab: BrowserTab) {
+  match self {
+    :ore => tab.click("Ore and rates")
+    :new_tank => tab.click("Add a tank")
+    :old_tank => choose(tab, "Tank 4", "Edit…")
+  }
+}
+
+test "what's typed in any form outlasts a click outside, and a reload asks first" {
+  set_time_limit(120s)
+  form = Form.all[each(0..Form.all.size)]
+  tab = open_tab("/")
+  tab.resize(1440, 1000)
+  form.open(tab)
+  tab.type(form.field, "450")
+  tab.point_at(css("dialog"), -10.0, 100.0)
+  tab.pointer_down()
+  tab.pointer_up()
+  expect tab.count(role(:dialog)) == 1 and tab.value(form.field) == "450"
+  tab.reload()
+  expect tab.browser_messages() == ["Leave site?"]
+}
+
+test "a reload asks nothing if the form is untouched, cancelled or saved" {
+  set_time_limit(120s)
+  form = Form.all[each(0..Form.all.size)]
+  tab = open_tab("/")
+  form.open(tab)
+  if each(none, some("Cancel"), some("Save")) is some(button) {
+    tab.type(form.field, "450")
+    tab.click(button)
+  }
+
+  tab.reload()
+  expect tab.browser_messages().is_empty()
 }
 
 test "the page fits a phone, a tablet and a laptop" {
