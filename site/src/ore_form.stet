@@ -1,16 +1,21 @@
 // The dialog in which the feed and the floating rates are supplied.
 import calls
 import editing { Draft }
-import widgets/dialog
+import ./form_dialog { FormDialog }
 import ./ore { Conditions, Ore }
 import ./plant { Duty }
 import ./sample { Example }
 import ./session
 
 pub view OreDialog(on.close) {
-  <dialog.Dialog class="ore-dialog" aria-labelledby="ore-title" on.close={on.close()}>
+  <FormDialog
+    form_id="ore-form"
+    class="ore-dialog"
+    aria-labelledby="ore-title"
+    on.close={on.close()}
+  >
     <OreForm on.close={on.close()}/>
-  </dialog.Dialog>
+  </FormDialog>
 }
 
 view OreForm(on.close) {
@@ -21,7 +26,7 @@ view OreForm(on.close) {
     on.close()
   }
 
-  <form edits={edit @draft} key="ore" on.submit={save(form)}>
+  <form id="ore-form" edits={edit @draft} key="ore" on.submit={save(form)}>
     <h2 id="ore-title">"Ore and floating rates"</h2>
     <div class="examples">
       <span class="muted">"Fill in an example:"</span>

@@ -3,7 +3,7 @@ import calls
 import editing { Draft }
 import form_state
 import unicode
-import widgets/dialog
+import ./form_dialog { FormDialog }
 import ./plant { Duty, Name, Plant, Refusal, Tank, max_tanks }
 import ./session
 
@@ -29,9 +29,9 @@ fn unused_name(plant: Plant) -> Name {
 
 pub view TankDialog() {
   if @job is some(job) {
-    <dialog.Dialog aria-labelledby="tank-title" on.close={close()}>
+    <FormDialog form_id="tank-form" aria-labelledby="tank-title" on.close={close()}>
       <TankForm job={job}/>
-    </dialog.Dialog>
+    </FormDialog>
   }
 }
 
@@ -62,7 +62,13 @@ view TankForm(job: Job) {
     close()
   }
 
-  <form edits={edit @draft} key={job.start.name} on.submit={save(form)} on.input={@problem = none}>
+  <form
+    id="tank-form"
+    edits={edit @draft}
+    key={job.start.name}
+    on.submit={save(form)}
+    on.input={@problem = none}
+  >
     <h2 id="tank-title">
       if job.replacing is some(name) { "Edit {name}" } else { "Add a tank" }
     </h2>
