@@ -72,6 +72,16 @@ test "dragging on the chart sets the target, until the button is let go" {
   expect tab.texts(css(".target b")) == ["30.0%"]
 }
 
+test "a finger that scrolls the page from the chart leaves the target alone" {
+  tab = open_with_target("27.0")
+  tab.resize(390, 800)
+  chart = css("#tradeoff svg")
+  tab.finger_down(chart, 80.0, 200.0)
+  tab.finger_move(chart, 82.0, 100.0)
+  tab.finger_up()
+  expect tab.texts(css(".target b")) == ["27.0%"]
+}
+
 test "a tank that's held by the keys marks where it would put the board" {
   tab = open_with_target("27.0")
   tab.press_in("Move Tank 4", "space")
