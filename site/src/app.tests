@@ -1,5 +1,5 @@
 import test_tabs { BrowserTab, css, open_tab, role }
-import ./pages { choose, settle }
+import ./pages { board_of, choose, open_with_target, settle }
 
 with test_tabs
 
@@ -28,7 +28,7 @@ fn Form.open(self, tab: BrowserTab) {
 
 test "what's typed in any form outlasts a click outside, and a reload asks first" {
   set_time_limit(120s)
-  form = Form.all[each(0..Form.all.size)]
+  form = each(Form.all)
   tab = open_tab("/")
   tab.resize(1440, 1000)
   form.open(tab)
@@ -43,7 +43,7 @@ test "what's typed in any form outlasts a click outside, and a reload asks first
 
 test "a reload asks nothing if the form is untouched, cancelled or saved" {
   set_time_limit(120s)
-  form = Form.all[each(0..Form.all.size)]
+  form = each(Form.all)
   tab = open_tab("/")
   form.open(tab)
   if each(none, some("Cancel"), some("Save")) is some(button) {
@@ -63,6 +63,28 @@ test "the page fits a phone, a tablet and a laptop" {
     expect not tab.overflows_horizontally(css("html"))
     expect not tab.overflows_horizontally(css(".duty-scavenger li:first-child .work"))
   }
+}
+
+// These are the parts that a finger can work.
+const controls: List<Text> = [
+  "#tradeoff svg",
+  "#tradeoff input",
+  ".duty-scavenger li:first-child .tank",
+  "#advice li:first-child button",
+]
+
+test "a finger that scrolls the page changes nothing, wherever it lands and however it slants" {
+  set_time_limit(120s)
+  tab = open_with_target("27.0")
+
+  // This is tall enough for the finger to stay on the screen, and shorter than the page.
+  tab.resize(390, 2400)
+  control = css(each(controls))
+  tab.finger_down(control, 20.0, 8.0)
+  (across, down) = each((0.0, -40.0), (60.0, -100.0), (-10.0, 100.0))
+  tab.finger_move(control, 20.0 + across, 8.0 + down)
+  tab.finger_up()
+  expect tab.texts(css(".target b")) == ["27.0%"] and board_of(tab) == "12|456|789|3"
 }
 
 test "clicking and typing at random never breaks the page" {

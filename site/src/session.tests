@@ -143,7 +143,7 @@ fn Act.made_on(self, take setup: Setup) -> Setup {
 
 test "whatever is done here keeps another tab's work, whether or not this tab has heard of it" {
   set_time_limit(120s)
-  act = Act.all[each(0..Act.all.size)]
+  act = each(Act.all)
   tab = open_tab("/")
   act.begin(tab)
   elsewhere = Setup {
