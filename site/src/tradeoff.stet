@@ -44,7 +44,16 @@ fn x_of(score: Score) -> F64 { @across.place(exact(score.purity)).clamp(left, ri
 fn y_of(score: Score) -> F64 { @up.place(exact(score.recovery)).clamp(top, bottom) }
 
 pub view Tradeoff() {
-  <section id="tradeoff" class="panel">
+  // A finger on the chart or the slider moves the target before the browser knows that it's
+  // scrolling. The browser then cancels the pointer, and the target has to go back.
+  var target_at_press = session.target
+
+  <section
+    id="tradeoff"
+    class="panel"
+    on.pointerdown={@target_at_press = session.target}
+    on.pointercancel={session.set_target(@target_at_press)}
+  >
     <h2>"Purity against copper lost"</h2>
     <p class="caption">"Each dot is an arrangement. The line is the best trade."</p>
     <Chart/>

@@ -82,6 +82,25 @@ test "a finger that scrolls the page from the chart leaves the target alone" {
   expect tab.texts(css(".target b")) == ["27.0%"]
 }
 
+test "a finger still sets the target, by a tap or by sliding sideways" {
+  tab = open_with_target("27.0")
+  tab.resize(1440, 1000)
+  chart = css("#tradeoff svg")
+  tab.finger_down(chart, spot(15.0, 0.0).0, 100.0)
+  tab.finger_up()
+  expect tab.texts(css(".target b")) == ["15.0%"]
+  tab.finger_down(chart, spot(20.0, 0.0).0, 100.0)
+  tab.finger_move(chart, spot(30.0, 0.0).0, 104.0)
+  tab.finger_up()
+  expect tab.texts(css(".target b")) == ["30.0%"]
+
+  // A later scroll keeps that one.
+  tab.finger_down(chart, spot(20.0, 0.0).0, 200.0)
+  tab.finger_move(chart, spot(20.0, 0.0).0, 100.0)
+  tab.finger_up()
+  expect tab.texts(css(".target b")) == ["30.0%"]
+}
+
 test "a tank that's held by the keys marks where it would put the board" {
   tab = open_with_target("27.0")
   tab.press_in("Move Tank 4", "space")
