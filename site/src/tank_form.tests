@@ -44,6 +44,17 @@ test "a name that's taken or blank is refused, and so is a volume that's out of 
   expect board_of(tab) == at_first and tab.is_disabled("Undo")
 }
 
+test "a name can't be made to look like another, or like nothing, by what doesn't show" {
+  tab = open_tab("/")
+  choose(tab, "Tank 7", "Edit…")
+  tab.type("Name", "Tank  5")
+  tab.click("Save")
+  expect tab.count(role(:dialog)) == 1 and tab.has_text(role(:alert), "already called")
+  tab.type("Name", "\u{200b}")
+  tab.click("Save")
+  expect tab.is_visible("Give the tank a name.")
+}
+
 test "a form that's left half filled is forgotten" {
   tab = open_tab("/")
   choose(tab, "Tank 4", "Edit…")
