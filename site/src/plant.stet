@@ -1,5 +1,6 @@
 // The plant's tanks, and the duty that each one has.
 import json { Json }
+import unicode
 
 // Every arrangement of the tanks is tried, and each further tank triples their number.
 pub const max_tanks = 10
@@ -12,6 +13,16 @@ pub table Duty | label: Str       | job: Str {
 }
 
 pub type Name = Text where 1 <= it.size <= 60, "Enter a name, and keep it short."
+
+// What a person takes a name to be. Its case and spacing don't count, nor does what can't be seen.
+pub fn as_read(name: Str) -> Text {
+  var seen = ""
+  for character in name.chars {
+    if not unicode.is_default_ignorable(character) { seen.push_char(character) }
+  }
+
+  unicode.name_key(unicode.words(seen).join(" "))
+}
 
 // In cubic metres.
 pub type Volume = Int where 1 <= it <= 1000, "Enter from 1 to 1,000."
@@ -51,6 +62,9 @@ pub fn Plant.add(edit self, tank: Tank) {
   claim succeeds == (old @tanks.size < max_tanks and not old @has(tank.name))
   claim @tanks == if succeeds { old @tanks + [tank] } else { old @tanks }
 
+  // Nobody could take the new tank for one that's already there.
+  claim fails or every other in old @tanks { as_read(other.name) != as_read(tank.name) }
+
   if @has(tank.name) { fail Refusal.name_taken }
   if @tanks.size == max_tanks { fail Refusal.no_room }
   @tanks.push(tank)
@@ -68,6 +82,11 @@ pub fn Plant.replace(edit self, name: Str, tank: Tank) {
   claim if fails { @tanks == old @tanks }
   claim if succeeds {
     @tanks == (old @tanks).map(was => if was.name == name { tank } else { was })
+  }
+
+  // Nobody could take a renamed tank for any other.
+  claim fails or tank.name == name or every other in old @tanks {
+    other.name == name or as_read(other.name) != as_read(tank.name)
   }
 
   at = @tanks.find_where(other => other.name == name) else fail Refusal.no_such_tank

@@ -36,6 +36,16 @@ test "two tanks can't share a name" {
   expect names_by_column(plant) == ["B", "", "AC", ""]
 }
 
+test "a name reads the same however it's spaced, cased or accented" {
+  gap = each(" ", "  ", "\t", "\u{a0}", " \u{200b} ")
+  unseen = each("", "\u{200b}", "\u{ad}", "\u{feff}")
+  word = each("Célula", "CÉLULA", "ce\u{301}lula")
+  expect as_read("{unseen}{word}{unseen}{gap}5{gap}") == "célula 5"
+  expect as_read("{unseen}{gap}") == ""
+}
+
+expect Set.of(["Tank 1 1", "Tank 11", "Tank 1-1", "Tánk 11"].map(as_read)).size == 4
+
 test "a tank that has been removed can't be changed" {
   var plant = three_tanks()
   plant.remove("B")
