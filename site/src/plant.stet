@@ -58,14 +58,19 @@ pub spec fn volumes_in_service(tanks: [Tank]) -> [Volume] {
 
 pub fn Plant.has(self, name: Str) -> Bool { @tanks.any(tank => tank.name == name) }
 
+// Whether a tank could be taken for one of this name, leaving aside the one that's called `except`.
+pub fn Plant.has_one_like(self, name: Str, except: Text? = none) -> Bool {
+  @tanks.any(tank => except != tank.name and as_read(tank.name) == as_read(name))
+}
+
 pub fn Plant.add(edit self, tank: Tank) {
-  claim succeeds == (old @tanks.size < max_tanks and not old @has(tank.name))
+  claim succeeds == (old @tanks.size < max_tanks and not old @has_one_like(tank.name))
   claim @tanks == if succeeds { old @tanks + [tank] } else { old @tanks }
 
   // Nobody could take the new tank for one that's already there.
   claim fails or every other in old @tanks { as_read(other.name) != as_read(tank.name) }
 
-  if @has(tank.name) { fail Refusal.name_taken }
+  if @has_one_like(tank.name) { fail Refusal.name_taken }
   if @tanks.size == max_tanks { fail Refusal.no_room }
   @tanks.push(tank)
 }
@@ -78,7 +83,8 @@ pub fn Plant.remove(edit self, name: Str) {
 
 // Puts `tank` in the place of the one that has this name.
 pub fn Plant.replace(edit self, name: Str, tank: Tank) {
-  claim succeeds == (old @has(name) and (tank.name == name or not old @has(tank.name)))
+  claim succeeds
+    == (old @has(name) and (tank.name == name or not old @has_one_like(tank.name, except: name)))
   claim if fails { @tanks == old @tanks }
   claim if succeeds {
     @tanks == (old @tanks).map(was => if was.name == name { tank } else { was })
@@ -90,7 +96,7 @@ pub fn Plant.replace(edit self, name: Str, tank: Tank) {
   }
 
   at = @tanks.find_where(other => other.name == name) else fail Refusal.no_such_tank
-  if tank.name != name and @has(tank.name) { fail Refusal.name_taken }
+  if tank.name != name and @has_one_like(tank.name, except: name) { fail Refusal.name_taken }
   @tanks[at] = tank
 }
 

@@ -46,6 +46,18 @@ test "a name reads the same however it's spaced, cased or accented" {
 
 expect Set.of(["Tank 1 1", "Tank 11", "Tank 1-1", "Tánk 11"].map(as_read)).size == 4
 
+test "a tank's own name can be respelled" {
+  var plant = three_tanks()
+  plant.replace("A", Tank { name: "a", volume: 100, duty: :rougher })
+  expect names_by_column(plant) == ["aB", "", "C", ""]
+}
+
+test "a saved plant whose names read alike is still read, and its tanks can be resized" {
+  var plant = json.decode<Plant>(json.encode(three_tanks()).replace(`"C"`, `"a"`))
+  plant.replace("a", Tank { name: "a", volume: 25, duty: :cleaner })
+  expect plant.tanks.map(tank => tank.volume) == [100, 50, 25]
+}
+
 test "a tank that has been removed can't be changed" {
   var plant = three_tanks()
   plant.remove("B")

@@ -4,7 +4,7 @@ import editing { Draft }
 import form_state
 import unicode
 import ./form_dialog { FormDialog }
-import ./plant { Duty, Name, Plant, Refusal, Tank, max_tanks }
+import ./plant { Duty, Name, Plant, Refusal, Tank, as_read, max_tanks }
 import ./session
 
 // `replacing` is the name that the tank has now, or none if it's a new one.
@@ -23,7 +23,7 @@ pub fn open(tank: Tank) { @job = Job { start: tank, replacing: tank.name } }
 
 fn unused_name(plant: Plant) -> Name {
   var number = plant.tanks.size + 1
-  while plant.has("Tank {number}") { number += 1 }
+  while plant.has_one_like("Tank {number}") { number += 1 }
   "Tank {number}"
 }
 
@@ -43,11 +43,12 @@ view TankForm(job: Job) {
 
   fn save(change: calls.Edit<Tank>) {
     entered = form_state.typed(change)
-    name = Name.of(unicode.trim(entered.name)) else {
+    if as_read(entered.name).is_empty() {
       @problem = "Give the tank a name."
       return
     }
 
+    name: Name = unicode.trim(entered.name)
     {
       if job.replacing is some(old_name) {
         session.edit_tank(old_name, change, name)
