@@ -1,5 +1,5 @@
 // The figures here come from the Python reference.
-import test_tabs { css, open_tab }
+import test_tabs { BrowserTab, css, open_tab }
 import ./pages { overload_the_cleaner }
 
 with test_tabs
@@ -13,6 +13,26 @@ test "a settled balance shows what entered and left, and the tolerance that they
     "584.3931 in, 584.3929 out, t/h", "0.0000% apart",
   ]
   expect tab.count(css("#settling .badge.success")) == 2
+}
+
+// The copper that enters and leaves, and then the rock, each with the gap that's shown beside them.
+fn closures(tab: BrowserTab) -> List<(F64, F64, F64)> {
+  tab.texts(css("#settling dd")).chunks(2).map(pair => {
+    [entered, _, gone, ..] = pair[0].words().list()[..] else panic("it says what's in and out")
+    (number(entered), number(gone), number(pair[1].cut('%').0))
+  })
+}
+
+fn number(shown: Str) -> F64 { shown.to_float() else panic("it's a number") }
+
+test "a small plant's copper, as it's shown, is within the tolerance too" {
+  tab = open_tab("/")
+  tab.click("Ore and rates")
+  tab.type("Dry tonnes an hour", "80")
+  tab.click("Save")
+  (entered, gone, _) = closures(tab)[0]
+  expect tab.has_text(css("#settling .caption"), "Settled in")
+  expect (entered - gone).abs() <= 0.0001 * entered
 }
 
 test "the line rises from an empty plant to the 2.07 t/h that's sent back" {
