@@ -1,5 +1,6 @@
 // The figures here come from the Python reference.
 import test_tabs { BrowserTab, css, open_tab }
+import ./ore { FeedGrade, FeedRate }
 import ./pages { overload_the_cleaner }
 
 with test_tabs
@@ -33,6 +34,24 @@ test "a small plant's copper, as it's shown, is within the tolerance too" {
   (entered, gone, _) = closures(tab)[0]
   expect tab.has_text(css("#settling .caption"), "Settled in")
   expect (entered - gone).abs() <= 0.0001 * entered
+}
+
+test "for any feed, the figures give the gap that's beside them" (
+  rate: FeedRate,
+  grade: FeedGrade,
+) {
+  set_time_limit(120s)
+  tab = open_tab("/")
+  tab.click("Ore and rates")
+  tab.type("Dry tonnes an hour", "{rate}")
+  tab.type("Copper in the ore, %", "{grade}")
+  tab.click("Save")
+  shown = closures(tab)
+  expect shown[0].0.is_near(rate * grade / 100.0, 1e-7 * rate * grade)
+  for (entered, gone, percent) in shown {
+    // This leaves room for the rounding of each one's last digit.
+    expect (100.0 * (entered - gone).abs() / entered).is_near(percent, 0.0002)
+  }
 }
 
 test "the line rises from an empty plant to the 2.07 t/h that's sent back" {
