@@ -49,9 +49,12 @@ fn Gap.of(entered: Int, gone: Int) -> Gap {
 }
 
 view Closure(name: Str, entered: F64, gone: F64, gap: Gap) {
+  // It takes seven digits to show the gap, whatever the size of the plant.
+  live places = 6 - entered.log10().floor().to_int_clamped(-6, 6)
+
   <div>
     <dt>{name}</dt>
-    <dd>"{entered.to_fixed(4)} in, {gone.to_fixed(4)} out, t/h"</dd>
+    <dd>"{entered.to_fixed(@places)} in, {gone.to_fixed(@places)} out, t/h"</dd>
     <dd class="badge" class.success={gap.is_within} class.danger={not gap.is_within}>
       "{gap.percent.to_fixed(4)}% apart"
     </dd>

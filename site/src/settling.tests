@@ -10,7 +10,7 @@ test "a settled balance shows what entered and left, and the tolerance that they
   expect tab.texts(css("#settling .caption"))
     == ["Settled in 8 passes. The tolerance is 0.01% of the feed."]
   expect tab.texts(css("#settling dd")) == [
-    "5.4000 in, 5.3995 out, t/h", "0.0097% apart",
+    "5.400000 in, 5.399478 out, t/h", "0.0097% apart",
     "584.3931 in, 584.3929 out, t/h", "0.0000% apart",
   ]
   expect tab.count(css("#settling .badge.success")) == 2
@@ -34,6 +34,15 @@ test "a small plant's copper, as it's shown, is within the tolerance too" {
   (entered, gone, _) = closures(tab)[0]
   expect tab.has_text(css("#settling .caption"), "Settled in")
   expect (entered - gone).abs() <= 0.0001 * entered
+}
+
+test "the smallest feed's gap shows in its figures" {
+  tab = open_tab("/")
+  tab.click("Ore and rates")
+  tab.type("Dry tonnes an hour", "1")
+  tab.type("Copper in the ore, %", "0.01")
+  tab.click("Save")
+  expect closures(tab)[1] == (0.999711, 0.9997025, 0.0009)
 }
 
 test "for any feed, the figures give the gap that's beside them" (
