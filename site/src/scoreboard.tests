@@ -18,6 +18,12 @@ test "the headline follows the board" {
   expect tab.texts(css("#purity .note")) == ["Meets the 27.0% target"]
 }
 
+test "the tolerance can be read on a small phone" {
+  tab = open_tab("/")
+  tab.resize(360, 800)
+  expect not tab.overflows_horizontally(css("#verdict .note"))
+}
+
 test "an arrangement that doesn't settle is flagged, and has no figures" {
   tab = open_tab("/")
   overload_the_cleaner(tab)
