@@ -1,5 +1,5 @@
 import test_tabs { BrowserTab, css, open_tab, role }
-import ./pages { board_of, choose, open_with_target, settle }
+import ./pages { board_of, choose, open_with_target, overload_the_cleaner, settle }
 
 with test_tabs
 
@@ -63,6 +63,30 @@ test "the page fits a phone, a tablet and a laptop" {
     expect not tab.overflows_horizontally(css("html"))
     expect not tab.overflows_horizontally(css(".duty-scavenger li:first-child .work"))
   }
+}
+
+// The widths include those on each side of a change in the layout, where the tiles are narrowest.
+test "no headline is cut off at any width, and no name makes the page spill over" {
+  set_time_limit(120s)
+  tab = open_tab("/")
+  if each(false, true) {
+    overload_the_cleaner(tab)
+  } else {
+    choose(tab, "Tank 3", "Edit…")
+    tab.type("Name", "W".repeat(60))
+    tab.click("Save")
+  }
+
+  settle()
+  var too_wide = List<Text>()
+  for width in [360, 390, 420, 760, 761, 800, 900, 901, 1024, 1260, 1261, 1330, 1331, 1440] {
+    tab.resize(width, 800)
+    for part in [".scoreboard dd", "html"] {
+      if tab.overflows_horizontally(css(part)) { too_wide.push("{part} at {width}") }
+    }
+  }
+
+  expect too_wide == []
 }
 
 // These are the parts that a finger can work.
