@@ -30,6 +30,11 @@ dd { margin: 0; white-space: nowrap }
   .scoreboard { grid-template-columns: repeat(2, minmax(0, 1fr)); gap: 8px }
   .tile { padding: 8px 10px }
   .figure b { font-size: 1.6rem }
-  .verdict b { font-size: 1.1rem }
   .note { font-size: 0.74rem }
+}
+
+/* At these widths a note may need two lines. Each has room for them, so the tiles keep their size. */
+@media (max-width: 900px), (1260px < width <= 1330px) {
+  .note { height: 2.6em; line-height: 1.3; white-space: normal }
+  .verdict b { font-size: 1.1rem }
 }
