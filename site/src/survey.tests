@@ -26,6 +26,30 @@ test "a survey tries each arrangement that a plain search does, once" (tanks: Fe
   expect survey.unsettled == unsettled
 }
 
+// Setting up depends only on which tanks are of a size, so this is every case that there is.
+test "a survey is set up for every way that up to ten tanks can share sizes" {
+  for count in 0..=10 {
+    // Each bit says whether a tank is larger than the one before it.
+    for steps in 0..1 << max(count - 1, 0) {
+      var volumes = List<Volume>(), volume = 10
+      for i in 0..count {
+        volumes.push(volume)
+        volume += (steps >> i) & 1
+      }
+
+      // There are (n + 1)(n + 2) / 2 ways to share n tanks of a size among three duties.
+      var total = 1
+      for size in Set.of(volumes) {
+        alike = volumes.count(other => other == size)
+        total *= (alike + 1) * (alike + 2) / 2
+      }
+
+      plant = plant_of(volumes.map(size => (size, :rougher)))
+      expect Survey(Subject.of(sample_ore, plant)).total == total
+    }
+  }
+}
+
 test "the frontier is the scores that nothing improves on" (tanks: FewTanks) {
   survey = survey_of(sample_ore, small_plant(tanks))
   scores = survey.trials.map(trial => trial.score)
