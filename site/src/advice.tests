@@ -2,7 +2,7 @@ import random
 import ./helpers { FewTanks, every_reassignment, plant_of, small_plant, ten_sizes, with_survey }
 import ./plant { Volume }
 import ./score { Target }
-import ./sample { Example, sample_ore }
+import ./sample { Example, sample_ore, sample_plant }
 
 // Five tanks are enough for this much ore.
 const light_ore = Ore { ..sample_ore, feed_rate: 500.0 }
@@ -34,6 +34,11 @@ test "an arrangement that doesn't settle isn't suggested, though it looks best a
     and tempting.recovery() > 63.0
   expect advice_for(sample_ore, plant, 32.0).map(describe)
     == ["T2 to rougher, T3 to cleaner: 32.5, 62.1"]
+}
+
+test "when the target is out of reach, the last suggestion wastes no copper for its purity" {
+  advice = advice_for(Example.talc.ore(), sample_plant.with_out("Tank 6"), 33.0)
+  expect advice.last()?.score == Score { purity: 30.5, recovery: 58.2 }
 }
 
 test "with every tank out there's nothing to suggest" {
