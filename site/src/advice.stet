@@ -4,7 +4,7 @@ import ./arrangement { Arrangement, counts_every_tank, no_short_cut }
 import ./circuit { balance, is_loss_of }
 import ./ore { Ore }
 import ./plant { Duty, Plant, Tank, is_reassignment, moves_between, volumes_in_service }
-import ./score { Percent, Score, is_better, is_score_of }
+import ./score { Percent, Score, is_better, is_score_of, wastes_copper }
 import ./survey { Survey, Trial, misses_nothing }
 import ./surveyed { Surveyed }
 
@@ -128,6 +128,17 @@ pub fn advise(known: Surveyed, target: Percent) -> List<Suggestion> {
   claim every other: Plant {
     if score_as(known, other) is some(score) {
       accounts_for(result, score, moves_between(known.plant, other), now, target)
+    }
+  }
+
+  // Nobody who takes the last suggestion, or is given none, could have recovered more at the same
+  // purity. Nor could anyone who takes an earlier one, in as few moves.
+  claim every other: Plant {
+    if score_as(known, other) is some(score) {
+      not wastes_copper(if result.last() is some(last) { some(last.score) } else { now }, score)
+        and every it in result {
+          moves_between(known.plant, other) > it.effort() or not wastes_copper(it.score, score)
+        }
     }
   }
 

@@ -84,6 +84,11 @@ pub spec fn is_better(score: Score, other: Score?, target: Percent) -> Bool {
   }
 }
 
+// Whatever the target, a result wastes copper if another is as pure and recovers more.
+pub spec fn wastes_copper(score: Score?, other: Score) -> Bool {
+  score is some(known) and other.purity >= known.purity and other.recovery > known.recovery
+}
+
 pub fn Score.beats(self, other: Score?, target: Percent) -> Bool {
   claim result == is_better(self, other, target)
 
