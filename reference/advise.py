@@ -29,6 +29,10 @@ def advise(target, volumes, present):
         purity, recovery, _ = found
         return (True, recovery, purity) if purity >= target else (False, purity, recovery)
 
+    def gain(found):
+        """Purity beyond the target isn't worth another move."""
+        return worth(found)[:2] if found[0] >= target else worth(found)
+
     best = {}
     for duties in itertools.product(range(3), repeat=len(volumes)):
         moves = sum(was != now for was, now in zip(present, duties))
@@ -37,10 +41,10 @@ def advise(target, volumes, present):
             best[moves] = found
 
     is_reachable = any(purity >= target for purity, _, _ in best.values())
-    to_beat = worth(best[0])[:2] if 0 in best else ()
+    to_beat = gain(best[0]) if 0 in best else ()
     for moves, found in sorted(best.items()):
-        if worth(found)[:2] > to_beat and (found[0] >= target or not is_reachable):
-            to_beat = worth(found)[:2]
+        if gain(found) > to_beat and (found[0] >= target or not is_reachable):
+            to_beat = gain(found)
             yield moves, found
 
 

@@ -278,7 +278,7 @@ fn best_for_each_effort(survey: Survey, current: Arrangement, target: Percent) -
   best.filter_map(trial => trial)
 }
 
-// The second figure breaks ties.
+// Of two that meet the target and recover the same, the purer is offered.
 fn rank(score: Score, target: Percent) -> (Int, Int) {
   (purity, recovery) = (score.purity.units, score.recovery.units)
   if score.meets(target) { (recovery, purity) } else { (purity, recovery) }

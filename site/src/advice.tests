@@ -46,10 +46,13 @@ test "with every tank out there's nothing to suggest" {
   expect advice_for(sample_ore, Plant(), 25.0).is_empty()
 }
 
+const on_target = 10_000_000
+
 // What a score is worth, written without `beats` or `rank`.
 fn worth(score: Score?, target: Percent) -> Int {
   known = score else return -1
-  if known.purity >= target { 10_000 + known.recovery.units } else { known.purity.units }
+  if known.purity >= target { return on_target + known.recovery.units }
+  known.purity.units * 2000 + known.recovery.units
 }
 
 // How many moves each suggestion should take, and what it should be worth.
@@ -61,10 +64,10 @@ fn plain_advice(ore: Ore, plant: Plant, target: Percent) -> List<(Int, Int)> {
     best_in[moves] = max(best_in[moves], worth(score, target))
   }
 
-  is_reachable = best_in.any(it => it >= 10_000)
+  is_reachable = best_in.any(it => it >= on_target)
   var expected = List<(Int, Int)>(), to_beat = best_in[0]
   for moves, best in best_in {
-    if best <= to_beat or (is_reachable and best < 10_000) { continue }
+    if best <= to_beat or (is_reachable and best < on_target) { continue }
     expected.push((moves, best))
     to_beat = best
   }

@@ -72,15 +72,15 @@ pub fn Score.of(balance: Balance) -> Score? {
 
 pub fn Score.meets(self, target: Percent) -> Bool { @purity >= target }
 
-// The purity target comes first. Once that's met, recovery is what counts, and until then purity.
-// Any score is better than none.
+// The purity target comes first. Once that's met, recovery is what counts, and until then purity,
+// with recovery deciding between two that are equally pure. Any score is better than none.
 pub spec fn is_better(score: Score, other: Score?, target: Percent) -> Bool {
   rival = other else return true
   match (score.purity >= target, rival.purity >= target) {
     (true, true) => score.recovery > rival.recovery
     (true, false) => true
     (false, true) => false
-    (false, false) => score.purity > rival.purity
+    (false, false) => (score.purity, score.recovery) > (rival.purity, rival.recovery)
   }
 }
 
@@ -96,6 +96,6 @@ pub fn Score.beats(self, other: Score?, target: Percent) -> Bool {
   if rival.meets(target) {
     @meets(target) and @recovery > rival.recovery
   } else {
-    @purity > rival.purity
+    @purity > rival.purity or (@purity == rival.purity and @recovery > rival.recovery)
   }
 }

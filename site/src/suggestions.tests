@@ -50,7 +50,7 @@ test "a board that doesn't settle is explained, and offered a way out" {
 test "a target that can't be reached says so" {
   tab = open_with_target("34.0")
   expect summary_of(tab)
-    == "No arrangement that settles reaches 34.0%. These come closer, at a cost."
+    == "No arrangement that settles reaches 34.0%. Each is the purest for its moves."
   expect tab.texts(css("#advice li:last-child .result b")) == ["33.8%", "64.5%"]
   expect tab.has_text(css("#advice li:last-child .result"), "t/day more")
 
