@@ -156,6 +156,24 @@ test "whatever is done here keeps another tab's work, whether or not this tab ha
   expect tab.stored(:local, "setup") == json.encode(act.made_on(elsewhere))
 }
 
+test "with the storage full, the page says so, and changes and Undo still work" {
+  tab = open_tab("/")
+  choose(tab, "Tank 3", "Move to cleaner")
+  tab.set_storage_full(true)
+  choose(tab, "Tank 1", "Remove")
+  choose(tab, "Tank 4", "Edit…")
+  tab.type("Name", "Z")
+  tab.click("Save")
+  expect board_of(tab) == "2|Z56|7893|"
+  expect tab.has_text(css("body"), "couldn't be saved on this device")
+  tab.press("ctrl+z")
+  expect board_of(tab) == "2|456|7893|"
+  tab.press("ctrl+z")
+  expect board_of(tab) == "12|456|7893|"
+  tab.press("ctrl+shift+z")
+  expect board_of(tab) == "2|456|7893|"
+}
+
 test "a saved plant that can't be read gives way to the sample" {
   tab = open_blank_tab()
   tab.store(:local, "setup", json.encode(first_setup).replace("Tank 2", "Tank 1"))
