@@ -11,6 +11,29 @@ It's written in Stet, whose pages are experimental, and has only been tried in C
     stet prove          # proves the claims
     stet release        # writes the site to site/dist
 
+## Open questions for the owner
+
+The brief doesn't settle these. Each says what the page does today, and what it could do instead.
+
+1. **Is 100 passes the right line for "doesn't settle"?** Nearly every flagged arrangement would settle
+   if it were given longer, and some are better than what's offered. With all nine of the sample's
+   tanks working and a target of 33.0%, the best on offer recovers 80.7%, and a flagged one would come
+   to 83.3%. All that are flagged there settle within 165 passes. A higher limit would recommend
+   arrangements that take days to come steady.
+2. **Should 29.96% meet a target of 30.0%?** It does, since figures are compared as they're shown. The
+   search favours such cases: at targets of 28, 29 and 30%, the sample's best is up to 0.05 short. If
+   the target is a contract's limit, purity should be rounded down instead.
+3. **When the target can't be met, is any purity worth any copper?** The purest is called best. With
+   Tank 4 out too and a target of 34%, the outage table gives 33.4% pure and 45.4% recovered, though
+   33.3% and 63.7% can be had, which loses 24 t/day less. Its rows then compare different purities.
+   The other way is to put a price on purity, or a floor under recovery.
+4. **Does a tenth of a point of recovery matter?** Arrangements that tie as they're shown are taken as
+   equal, though their copper lost can differ by 0.1% of what's fed, which is 0.13 t/day in the sample.
+5. **Should "Go back to the sample plant" ask first?** It replaces the tanks and the ore at once. Undo
+   is the only way back, and a reload ends that. There's no way to export a plant.
+6. **Are there tanks of part of a cubic metre, or pilot plants?** A volume such as 8.5 m³ is refused,
+   and copper lost is shown to 0.1 t/day, which is too coarse for a feed of a few tonnes an hour.
+
 ## Using it
 
 - **Drag a tank** to another column, or use its menu or the keyboard. The figures change while you
@@ -18,9 +41,10 @@ It's written in Stet, whose pages are experimental, and has only been tried in C
   Tank 9 cleaning.
 - **Set a purity target** on the chart, which maps the arrangements of the tanks in service.
 - **Apply a suggestion.** Each is the best for its number of moves: the target comes first, and then
-  recovery. If nothing reaches the target, they're the purest there are.
+  recovery. If nothing reaches the target, they're the purest there are, and then recover the most.
 - **Plan maintenance** with the table below the board, which costs each tank's outage.
-- **Enter your own plant** with "Ore and rates" and "Add a tank". Undo takes back any change to it.
+- **Enter your own plant** with "Ore and rates" and "Add a tank". Undo takes back any change to it,
+  until the page is reloaded or another tab changes it. It doesn't cover the target.
 
 ## The model, and what was decided
 
@@ -33,10 +57,11 @@ The brief leaves these open.
   so much. The sample's figures are made up, and the model hasn't been checked against a real plant.
 - The plant starts empty and is run a pass at a time. **Settled** means that within 100 passes, the
   returning streams came to change by no more than 0.01% of the feed in a pass. A flagged
-  arrangement might settle if it were given longer.
-- Purity and recovery are compared as they're shown, to a tenth of a point, so 26.96% meets a target
-  of 27.0%. Of arrangements that tie on both, any may be offered, though their copper lost can
-  differ a little.
+  arrangement might settle if it were given longer. A settled one's figures could still drift: in
+  random trials by 0.01 of a point for usual ores, and by 0.24 where rock floats faster than mineral.
+- Purity and recovery are compared as they're shown, to a tenth of a point. Of arrangements that tie
+  on both, any may be offered. Purity beyond the target isn't worth a move.
+- Names that differ only in case, spacing or invisible characters count as the same name.
 - The board holds ten tanks, so that every arrangement can be tried. There are at most 59,049.
 
 ## The rules, and how they're kept
@@ -46,13 +71,16 @@ This is proved of the mineral and of the rock, for any ore and any tanks (circui
 whole milligrams an hour, so rounding loses nothing. It's also proved that the balance is of what was
 asked for: the feed is that ore's, each bank has its duty's volumes and rates, and the result is the
 last of a run of passes that those banks made from an empty plant. The copper is a fixed share of the
-mineral. Converting the flows to the tonnes an hour that are shown is only tested.
+mineral. Converting the flows to the tonnes an hour that are shown is only tested, as is showing
+enough digits to check the gap by.
 
 **Each tank has exactly one duty or is out of service.**
 It's proved that no two tanks share a name, that each is in its own duty's column and no other, and
 that a move loses no tank and changes no other's duty (plant.stet). It's also proved that the volumes
 that are handed to the balance for each duty are just those of its tanks (arrangement.stet). Saved
-text is checked at run time, as it's read, and is refused if it lists a tank twice.
+text is checked at run time, as it's read, and is refused if it lists a tank twice. A new or renamed
+tank is proved not to read as another does. How a name reads is only tested, and letters of different
+alphabets that look alike still count as different.
 
 **An arrangement whose returning streams don't settle is flagged, and never recommended.**
 It's proved that the run stops at the first pass that changes the returning streams by no more than
@@ -62,7 +90,8 @@ settles, and that making just its listed moves, in any order, gives that plant (
 
 **The advice can be acted on.** These are proved for any ore, any target and up to ten tanks of any
 sizes (advice.stet). "Better" means meeting the target, then recovering more, or if the target is
-missed, being purer.
+missed, being purer and then recovering more. Only arrangements that settle are compared, so "the
+best there is" leaves out the flagged ones.
 - A suggestion's purity and recovery are its plant's to the nearest tenth of a point, and its copper
   lost to a gram a day. The claims work these out from the streams, by formulas of their own.
 - It's better than the board, and never moves a tank into or out of service. A board that meets the
@@ -70,6 +99,8 @@ missed, being purer.
 - Each takes more moves than the one before it and is better, and no assignment of the working tanks
   does better in as few moves. The last is the best there is, so the advice is only empty when
   nothing beats the board.
+- It wastes no copper: nothing that's as pure recovers more than the last suggestion, or than the
+  board if there's none, or than any suggestion in as few moves.
 - If the target can be met, every suggestion meets it. Any gain is on offer for no more moves than it
   needs, unless it misses a target that can be met.
 - Advice is only given from a finished survey of the same ore and tanks (surveyed.stet).
@@ -78,8 +109,9 @@ missed, being purer.
 
 **Where the proofs stop.** They cover the rules' files, and not the state or the views. Balancing,
 scoring, running a survey, advising and listing moves are proved never to panic. Of other calls, such
-as setting a survey up, the proofs say nothing if they panic. They take as given the share that a bank
-floats and the limit on its froth (bank.stet), so "best" means best in this model.
+as setting a survey up, the proofs say nothing if they panic. That one is tested for every way that
+ten tanks can share sizes. The proofs take as given the share that a bank floats and the limit on its
+froth (bank.stet), so "best" means best in this model.
 
 **Only tested:**
 - How much each bank floats and a froth can carry, against hand-worked cases and a plain model.
@@ -91,7 +123,10 @@ floats and the limit on its froth (bank.stet), so "best" means best in this mode
   table's differences. The page tests read figures back, and compare them with those of the separate
   model in reference/. They also make the listed moves by hand, from the suggestions and from the
   outage table, and see that the promised figures appear.
-- Dragging, the forms, Undo, saving, and two tabs at once.
+- Dragging, the forms, Undo and saving. A form outlasts a click outside it, and a reload asks first.
+  A finger that scrolls the page changes nothing.
+- That nothing but going back to the sample erases another tab's work, even if this tab hasn't heard
+  of it. Two saves within a few milliseconds can still lose one, since the browser has no lock.
 
 Beside its proof, the advice is tested against a plain search of up to seven tanks, and for ten tanks
 of different sizes against reference/advise.py.
