@@ -11,29 +11,6 @@ It's written in Stet, whose pages are experimental, and has only been tried in C
     stet prove          # proves the claims
     stet release        # writes the site to site/dist
 
-## Open questions for the owner
-
-The brief doesn't settle these. Each says what the page does today, and what it could do instead.
-
-1. **Is 100 passes the right line for "doesn't settle"?** Nearly every flagged arrangement would settle
-   if it were given longer, and some are better than what's offered. With all nine of the sample's
-   tanks working and a target of 33.0%, the best on offer recovers 80.7%, and a flagged one would come
-   to 83.3%. All that are flagged there settle within 165 passes. A higher limit would recommend
-   arrangements that take days to come steady.
-2. **Should 29.96% meet a target of 30.0%?** It does, since figures are compared as they're shown. The
-   search favours such cases: at targets of 28, 29 and 30%, the sample's best is up to 0.05 short. If
-   the target is a contract's limit, purity should be rounded down instead.
-3. **When the target can't be met, is any purity worth any copper?** The purest is called best. With
-   Tank 4 out too and a target of 34%, the outage table gives 33.4% pure and 45.4% recovered, though
-   33.3% and 63.7% can be had, which loses 24 t/day less. Its rows then compare different purities.
-   The other way is to put a price on purity, or a floor under recovery.
-4. **Does a tenth of a point of recovery matter?** Arrangements that tie as they're shown are taken as
-   equal, though their copper lost can differ by 0.1% of what's fed, which is 0.13 t/day in the sample.
-5. **Should "Go back to the sample plant" ask first?** It replaces the tanks and the ore at once. Undo
-   is the only way back, and a reload ends that. There's no way to export a plant.
-6. **Are there tanks of part of a cubic metre, or pilot plants?** A volume such as 8.5 m³ is refused,
-   and copper lost is shown to 0.1 t/day, which is too coarse for a feed of a few tonnes an hour.
-
 ## Using it
 
 - **Drag a tank** to another column, or use its menu or the keyboard. The figures change while you
@@ -41,8 +18,9 @@ The brief doesn't settle these. Each says what the page does today, and what it 
   Tank 9 cleaning.
 - **Set a purity target** on the chart, which maps the arrangements of the tanks in service.
 - **Apply a suggestion.** Each is the best for its number of moves: the target comes first, and then
-  recovery. If nothing reaches the target, they're the purest there are, and then recover the most.
-- **Plan maintenance** with the table below the board, which costs each tank's outage.
+  recovery. If nothing reaches the target, a point of purity is worth five points of recovery.
+- **Plan maintenance** with the table below the board, which costs each tank's outage against today's
+  best. A row that misses the target also says how many points less pure, or purer, it is than that.
 - **Enter your own plant** with "Ore and rates" and "Add a tank". Undo takes back any change to it,
   until the page is reloaded or another tab changes it. It doesn't cover the target.
 
@@ -56,11 +34,16 @@ The brief leaves these open.
   and 85% pulp, and its time goes by the pulp that its bank is fed. A cleaner's froth can only carry
   so much. The sample's figures are made up, and the model hasn't been checked against a real plant.
 - The plant starts empty and is run a pass at a time. **Settled** means that within 100 passes, the
-  returning streams came to change by no more than 0.01% of the feed in a pass. A flagged
-  arrangement might settle if it were given longer. A settled one's figures could still drift: in
+  returning streams came to change by no more than 0.01% of the feed in a pass. That's the limit, even for
+  an arrangement that would settle later. A settled one's figures could still drift: in
   random trials by 0.01 of a point for usual ores, and by 0.24 where rock floats faster than mineral.
-- Purity and recovery are compared as they're shown, to a tenth of a point. Of arrangements that tie
-  on both, any may be offered. Purity beyond the target isn't worth a move.
+- Purity and recovery are compared as they're shown, to a tenth of a point, so 29.96% meets a target
+  of 30.0%. Of arrangements that tie on both, any may be offered.
+- Meeting the target is **better** than missing it. Of two arrangements that meet it, the better
+  recovers more, so purity beyond the target isn't worth a move. Of two that miss it, the better has
+  the higher sum of five times its purity plus its recovery, and on equal sums it recovers more. So a
+  suggestion may be less pure than the board.
+- Volumes are whole cubic metres, and copper lost is shown to 0.1 t/day.
 - Names that differ only in case, spacing or invisible characters count as the same name.
 - The board holds ten tanks, so that every arrangement can be tried. There are at most 59,049.
 
@@ -89,9 +72,8 @@ none is flagged before it has had all 100 (circuit.stet). It's proved that every
 settles, and that making just its listed moves, in any order, gives that plant (advice.stet).
 
 **The advice can be acted on.** These are proved for any ore, any target and up to ten tanks of any
-sizes (advice.stet). "Better" means meeting the target, then recovering more, or if the target is
-missed, being purer and then recovering more. Only arrangements that settle are compared, so "the
-best there is" leaves out the flagged ones.
+sizes (advice.stet). "Better" is as it's given above. Only arrangements that settle are compared, so
+"the best there is" leaves out the flagged ones.
 - A suggestion's purity and recovery are its plant's to the nearest tenth of a point, and its copper
   lost to a gram a day. The claims work these out from the streams, by formulas of their own.
 - It's better than the board, and never moves a tank into or out of service. A board that meets the
