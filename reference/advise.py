@@ -27,7 +27,9 @@ def advise(target, volumes, present):
     """Yields the best for each number of moves, where that's better than fewer moves can do."""
     def worth(found):
         purity, recovery, _ = found
-        return (True, recovery, purity) if purity >= target else (False, purity, recovery)
+        if purity >= target:
+            return True, recovery, purity
+        return False, round(5 * purity + recovery, 1), recovery
 
     def gain(found):
         """Purity beyond the target isn't worth another move."""

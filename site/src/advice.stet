@@ -121,6 +121,15 @@ pub fn advise(known: Surveyed, target: Percent) -> List<Suggestion> {
     }
   }
 
+  // Purity is only given up for copper, and copper for purity. While the target is missed, a point
+  // of purity never costs more than five of recovery.
+  claim if now is some(was) {
+    every it in result {
+      (purer, lost) = (it.score.purity - was.purity, was.recovery - it.score.recovery)
+      (purer > 0.0 or lost < 0.0) and (it.score.purity >= target or lost <= purer * 5)
+    }
+  }
+
   // Each suggestion takes more moves than those before it, and does better.
   claim is_a_ladder(result, target)
 
@@ -281,5 +290,5 @@ fn best_for_each_effort(survey: Survey, current: Arrangement, target: Percent) -
 // Of two that meet the target and recover the same, the purer is offered.
 fn rank(score: Score, target: Percent) -> (Int, Int) {
   (purity, recovery) = (score.purity.units, score.recovery.units)
-  if score.meets(target) { (recovery, purity) } else { (purity, recovery) }
+  if score.meets(target) { (recovery, purity) } else { (score.worth(), recovery) }
 }

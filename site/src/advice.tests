@@ -52,7 +52,7 @@ const on_target = 10_000_000
 fn worth(score: Score?, target: Percent) -> Int {
   known = score else return -1
   if known.purity >= target { return on_target + known.recovery.units }
-  known.purity.units * 2000 + known.recovery.units
+  (known.purity * 5 + known.recovery).units * 1001 + known.recovery.units
 }
 
 // How many moves each suggestion should take, and what it should be worth.
@@ -121,7 +121,23 @@ test "for ten tanks of different sizes, the suggestions are those of the Python 
 
   // Nothing reaches this target.
   expect advise(known, 34.5).map(effort_and_figures) == [
-    "1: 29.2, 70.4, 38.3", "2: 31.1, 46.2, 69.7", "3: 32.1, 80.7, 25.0",
-    "4: 33.0, 58.3, 54.0", "5: 34.0, 54.6, 58.8",
+    "1: 25.0, 91.7, 10.8", "2: 28.3, 93.1, 8.9", "3: 30.2, 92.4, 9.8", "4: 31.0, 92.7, 9.4",
+    "5: 32.3, 88.9, 14.4", "6: 32.0, 90.4, 12.4", "7: 32.4, 88.5, 14.8",
   ]
+}
+
+test "out of reach of the target, a point of purity is worth five of recovery" {
+  expect advice_for(sample_ore, sample_plant, 34.0).map(effort_and_figures)
+    == ["1: 29.5, 88.8, 14.5", "2: 32.2, 80.5, 25.3", "3: 32.3, 80.8, 24.9", "5: 32.4, 80.6, 25.2"]
+}
+
+// The second and the third both sum to 230.2.
+test "on equal sums, recovering more is worth another move" {
+  expect advice_for(sample_ore, sample_plant.with_out("Tank 1"), 34.0).map(effort_and_figures)
+    == ["1: 29.7, 78.1, 28.3", "2: 30.9, 75.7, 31.5", "3: 30.7, 76.7, 30.2", "5: 31.2, 74.7, 32.8"]
+}
+
+test "a target that can be met is met, whatever the sum" {
+  expect advice_for(sample_ore, sample_plant, 33.8).map(effort_and_figures)
+    == ["5: 33.8, 64.5, 46.0"]
 }

@@ -3,11 +3,12 @@ import ./pages { board_of, choose, open_with_target, overload_the_cleaner, settl
 
 with test_tabs
 
-test "the help gives the tolerance and the limit on passes" {
+test "the help gives the tolerance, the limit on passes and the price of purity" {
   tab = open_tab("/")
   tab.click("How it works")
   expect tab.has_text(role(:dialog), "0.01% of the feed")
     and tab.has_text(role(:dialog), "in 100 passes")
+    and tab.has_text(role(:dialog), "a point of purity is worth 5 points of recovery")
   tab.click("Close")
   expect tab.count(css("dialog")) == 0
 }

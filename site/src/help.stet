@@ -2,6 +2,7 @@
 import widgets/dialog
 import ./circuit { max_passes }
 import ./figures
+import ./score { purity_price }
 
 pub view HelpDialog(on.close) {
   <dialog.Dialog class="help" aria-labelledby="help-title" on.close={on.close()}>
@@ -15,6 +16,12 @@ pub view HelpDialog(on.close) {
     <p>
       "Drag a card, or use its menu. From the keyboard, press Space on its handle, then the arrows, "
       "then Space again. The figures change while you hold it, and Escape puts it back."
+    </p>
+    <h3>"What counts as best"</h3>
+    <p>
+      "Meeting the purity target comes first, and then recovery. Between two arrangements that both "
+      "miss it, a point of purity is worth {purity_price} points of recovery, and a tie goes to the "
+      "one that recovers more. So a suggestion may be less pure than the board."
     </p>
     <h3>"The model"</h3>
     <ul>

@@ -21,7 +21,9 @@ pub fn percent(exact: F64) -> Percent {
 
 pub fn exact(rounded: Percent) -> F64 { F64(rounded.units) / 10.0 }
 
-pub data Score { purity: Percent, recovery: Percent }
+type Share = Percent where 0.0 <= it <= 100.0
+
+pub data Score { purity: Share, recovery: Share }
 
 // Purity is the share of the cleaner's froth that's copper, and recovery the share of the mineral
 // fed that's in that froth.
@@ -58,12 +60,12 @@ pub fn Score.of(balance: Balance) -> Score? {
 
   if not balance.is_settled { return none }
   (purity, recovery) = (try balance.purity(), balance.recovery())
-  score = Score { purity: percent(purity), recovery: percent(recovery) }
   spec purity_figure = F64(sold.mineral) / F64(sold.mineral + sold.rock) * balance.ore.mineral_grade
   spec recovery_figure = F64(sold.mineral) / F64(balance.feed.mineral) * 100.0
-  prove 0.0 <= purity <= 101.0
+  prove 0.0 <= purity <= 100.04
   prove (purity - purity_figure).abs() <= 1e-9
   prove (recovery - recovery_figure).abs() <= 1e-9
+  score = Score { purity: percent(purity), recovery: percent(recovery) }
   proof rounds_alike(score.purity, purity, purity_figure)
   proof rounds_alike(score.recovery, recovery, recovery_figure)
   proof rounds_below(score.purity, purity, balance.ore.mineral_grade)
@@ -72,15 +74,25 @@ pub fn Score.of(balance: Balance) -> Score? {
 
 pub fn Score.meets(self, target: Percent) -> Bool { @purity >= target }
 
-// The purity target comes first. Once that's met, recovery is what counts, and until then purity,
-// with recovery deciding between two that are equally pure. Any score is better than none.
+// Below the target, a point of purity is worth this many points of recovery.
+pub const purity_price = 5
+
+// What a score that misses the target is worth, in tenths of a point of recovery.
+pub fn Score.worth(self) -> Int { purity_price * @purity.units + @recovery.units }
+
+// The purity target comes first. Once that's met, recovery is what counts. Until then it's five
+// times the purity plus the recovery, and recovery decides a tie. Any score is better than none.
 pub spec fn is_better(score: Score, other: Score?, target: Percent) -> Bool {
   rival = other else return true
   match (score.purity >= target, rival.purity >= target) {
     (true, true) => score.recovery > rival.recovery
     (true, false) => true
     (false, true) => false
-    (false, false) => (score.purity, score.recovery) > (rival.purity, rival.recovery)
+    (false, false) => {
+      gain = 5 * (score.purity.units - rival.purity.units)
+        + (score.recovery.units - rival.recovery.units)
+      gain > 0 or (gain == 0 and score.recovery > rival.recovery)
+    }
   }
 }
 
@@ -96,6 +108,6 @@ pub fn Score.beats(self, other: Score?, target: Percent) -> Bool {
   if rival.meets(target) {
     @meets(target) and @recovery > rival.recovery
   } else {
-    @purity > rival.purity or (@purity == rival.purity and @recovery > rival.recovery)
+    @meets(target) or (@worth(), @recovery) > (rival.worth(), rival.recovery)
   }
 }

@@ -54,9 +54,8 @@ fn summary(done: Survey) -> Text {
   match (done.reaches(target), has_better) {
     (true, true) => "Each meets {target}%, and is the best for its number of moves."
     (true, false) => "Leave it as it is. Nothing that meets the {target}% target recovers more."
-    (false, true) =>
-      "No arrangement that settles reaches {target}%. Each is the purest for its moves."
-    (false, false) => "No arrangement that settles reaches {target}%, and this one is the purest."
+    (false, true) => "No arrangement that settles reaches {target}%. Each is the best trade of purity and recovery for its moves."
+    (false, false) => "No arrangement that settles reaches {target}%, and none is a better trade of purity and recovery than this one."
   }
 }
 

@@ -50,13 +50,29 @@ test "a board that doesn't settle is explained, and offered a way out" {
 test "a target that can't be reached says so" {
   tab = open_with_target("34.0")
   expect summary_of(tab)
-    == "No arrangement that settles reaches 34.0%. Each is the purest for its moves."
-  expect tab.texts(css("#advice li:last-child .result b")) == ["33.8%", "64.5%"]
-  expect tab.has_text(css("#advice li:last-child .result"), "t/day more")
+    == "No arrangement that settles reaches 34.0%. "
+      + "Each is the best trade of purity and recovery for its moves."
+  expect offered(tab)[0] == "Tank 7 from cleaner to scavenger"
+  expect offered(tab)[1] == "Tank 8 from cleaner to scavenger Tank 9 from cleaner to scavenger"
+  expect tab.texts(css("#advice .result b")).join(" ")
+    == "29.5% 88.8% 32.2% 80.5% 32.3% 80.8% 32.4% 80.6%"
+  expect tab.has_text(css("#advice li:last-child .result"), "loses 10.6 t/day more")
 
-  last = ["A", "B", "C", "D", "E"][offered(tab).size - 1]
-  tab.click("Apply suggestion {last}")
-  expect summary_of(tab) == "No arrangement that settles reaches 34.0%, and this one is the purest."
+  tab.click("Apply suggestion D")
+  expect headline(tab) == "32.4 | 80.6 | 25.2 | Settled" and offered(tab) == []
+  expect summary_of(tab)
+    == "No arrangement that settles reaches 34.0%, "
+      + "and none is a better trade of purity and recovery than this one."
+}
+
+test "a board that has paid too much for its purity is offered a less pure one" {
+  tab = open_with_target("34.0")
+  choose(tab, "Tank 7", "Move to scavenger")
+  choose(tab, "Tank 8", "Move to scavenger")
+  expect headline(tab).starts_with("33.6 | 64.2 |")
+  expect offered(tab)[0] == "Tank 8 from scavenger to cleaner"
+  expect tab.texts(css("#advice li:first-child .result > span"))
+    == ["29.5% pure", "88.8% recovered", "saves 31.9 t/day"]
 }
 
 test "with every tank out there's nothing to arrange" {
