@@ -11,17 +11,25 @@ import ./study
 
 const unsettled = "Doesn't settle"
 
-// `extra_loss` is in tonnes a day.
-data Row { name: Text, untouched: Text, moves: Text, result: Text, extra_loss: F64? }
+data Row {
+  name: Text,
+  untouched: Text,
+  moves: Text,
+  result: Text,
+  // In tonnes a day.
+  extra_loss: F64? = none,
+  purity_change: Text? = none,
+}
+
 Row is fields.Fields
 
 // An outage is compared with the best that today's tanks can do. Against a board that's poorly
 // arranged, losing a tank would seem to save copper.
-live best_loss_today = study.prospect_of(session.plant)?.copper_lost()
+live today = study.prospect_of(session.plant)
 
 fn row_for(tank: Tank) -> Row {
   outage = study.prospect_of(session.plant.with_out(tank.name))
-    else return Row { name: tank.name, untouched: "…", moves: "…", result: "…", extra_loss: none }
+    else return Row { name: tank.name, untouched: "…", moves: "…", result: "…" }
 
   untouched = describe(outage.untouched)
   Row {
@@ -31,6 +39,7 @@ fn row_for(tank: Tank) -> Row {
       else "None does better",
     result: if outage.best is some(best) { describe_score(best.score) } else { untouched },
     extra_loss: extra_loss(outage),
+    purity_change: purity_change(outage),
   }
 }
 
@@ -45,7 +54,12 @@ fn describe_score(score: Score) -> Text {
 }
 
 fn extra_loss(outage: Prospect) -> F64? {
-  figures.tenths(try outage.copper_lost()) - figures.tenths(try @best_loss_today)
+  figures.tenths(try outage.copper_lost()) - figures.tenths(try @today?.copper_lost())
+}
+
+fn purity_change(outage: Prospect) -> Text? {
+  points = try outage.purity_change(try @today, session.target)
+  if points > 0.0 { "{points} points purer" } else { "{-points} points less pure" }
 }
 
 pub view Outlook() {
@@ -73,7 +87,10 @@ pub view Outlook() {
       view cell(row, field) {
         match field {
           "name" => <b>{row.name}</b>
-          "extra_loss" => <Loss extra={row.extra_loss} worst={@worst}/>
+          "extra_loss" => {
+            <Loss extra={row.extra_loss} worst={@worst}/>
+            if row.purity_change is some(change) { <div class="purity-change">{change}</div> }
+          }
           else => {
             text = @table.cell_text(row, field)
             <span class.danger={text == unsettled}>{text}</span>

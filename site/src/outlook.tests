@@ -19,6 +19,43 @@ test "each working tank's outage is costed, with the best way to cover it" {
       + "Tank 9 to scavenger | 27.5% pure, 85.7% recovered | +4.6"
 }
 
+// Each row's name, what comes of its reassignment, and its cost.
+fn costs(tab: BrowserTab) -> List<Text> {
+  tab.texts(css("#outlook tbody td")).chunks(5).map(row => "{row[0]} | {row[3]} | {row[4]}")
+}
+
+test "an outage that misses the target says how much less pure it is than today's best" {
+  found = costs(open_with_target("34.0"))
+  expect [found[0], found[2], found[5]] == [
+    "Tank 1 | 31.2% pure, 74.7% recovered, below target | +7.6 1.2 points less pure",
+    "Tank 4 | 31.5% pure, 78.4% recovered, below target | +2.7 0.9 points less pure",
+    "Tank 7 | 30.8% pure, 82.8% recovered, below target | −2.9 1.6 points less pure",
+  ]
+}
+
+test "so does one that misses a target which can be met today, but not one that meets it" {
+  found = costs(open_with_target("33.5"))
+  expect [found[2], found[5]] == [
+    "Tank 4 | 31.5% pure, 78.4% recovered, below target | −18.1 2.3 points less pure",
+    "Tank 7 | 33.5% pure, 64.1% recovered | +0.6",
+  ]
+}
+
+test "an outage can be purer than today's best" {
+  tab = open_with_target("34.0")
+  choose(tab, "Tank 1", "Take out of service")
+  settle()
+  expect costs(tab)[1]
+    == "Tank 4 | 32.1% pure, 61.3% recovered, below target | +17.3 0.9 points purer"
+}
+
+test "a board that's already the best is what the outages are compared with" {
+  tab = open_with_target("34.0")
+  before = costs(tab)
+  tab.click("Apply suggestion D")
+  expect costs(tab) == before
+}
+
 test "taking the tank out gives what was foreseen, with its suggestions ready" {
   tab = open_with_target("27.0")
   choose(tab, "Tank 1", "Take out of service")

@@ -33,17 +33,36 @@ pub fn Prospect.of(known: Surveyed, target: Percent) -> Prospect {
   }
 }
 
+// The balance that the tanks have once the best reassignment is made, if there is one.
+spec fn Prospect.after(self) -> Balance {
+  if @best is some(best) { balance(best.ore, Arrangement.of(best.to)) } else { @untouched }
+}
+
 // In tonnes a day, after the best reassignment. It's none if that would be of an unsettled balance.
 pub fn Prospect.copper_lost(self) -> F64? {
-  spec after = if @best is some(best) {
-    balance(best.ore, Arrangement.of(best.to))
-  } else {
-    @untouched
-  }
-
-  claim (result is not none) == after.is_settled
-  claim if result is some(lost) { is_loss_of(lost, after) }
+  claim (result is not none) == @after().is_settled
+  claim if result is some(lost) { is_loss_of(lost, @after()) }
 
   if @best is some(suggestion) { return suggestion.copper_lost }
   if @untouched.is_settled { @untouched.copper_lost() } else { none }
+}
+
+fn Prospect.score(self) -> Score? {
+  claim result == Score.of(@after())
+
+  if @best is some(suggestion) { suggestion.score } else { Score.of(@untouched) }
+}
+
+// How many points purer an outage is than today's best, if it misses the target and they differ.
+// Such an outage may lose less copper than today's best does, and yet be no saving.
+pub fn Prospect.purity_change(self, today: Prospect, target: Percent) -> Percent? {
+  claim match (Score.of(@after()), Score.of(today.after())) {
+    (some(outage), some(best)) if outage.purity < target and outage.purity != best.purity =>
+      result is some(points) and best.purity + points == outage.purity
+    else => result is none
+  }
+
+  (outage, best) = (try @score(), try today.score())
+  if outage.meets(target) or outage.purity == best.purity { return none }
+  outage.purity - best.purity
 }

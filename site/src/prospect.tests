@@ -15,3 +15,10 @@ test "a board that doesn't settle is costed by the reassignment that does" {
   expect prospect.copper_lost()?.to_fixed(1) == "49.1"
   expect Prospect { ..prospect, best: none }.copper_lost() is none
 }
+
+test "no change of purity is given if there's none, or if either has no concentrate" {
+  lone = Prospect.of(with_survey(sample_ore, plant_of([(130, :rougher)])), 34.0)
+  idle = Prospect.of(with_survey(sample_ore, plant_of([(130, :out)])), 34.0)
+  expect lone.score() is not none and lone.purity_change(lone, 34.0) is none
+  expect idle.purity_change(lone, 34.0) is none and lone.purity_change(idle, 34.0) is none
+}
