@@ -35,3 +35,11 @@ pub fn overload_the_cleaner(tab: BrowserTab) {
   choose(tab, "Tank 7", "Take out of service")
   choose(tab, "Tank 8", "Take out of service")
 }
+
+pub fn set_rock_rates(tab: BrowserTab, rougher: Str, scavenger: Str, cleaner: Str) {
+  tab.click("Ore and rates")
+  tab.type(css("dialog .duty-rougher .rock"), rougher)
+  tab.type(css("dialog .duty-scavenger .rock"), scavenger)
+  tab.type(css("dialog .duty-cleaner .rock"), cleaner)
+  tab.click("Save")
+}

@@ -1,7 +1,7 @@
 // The figures here come from the Python reference.
 import test_tabs { BrowserTab, css, open_tab }
 import ./ore { FeedGrade, FeedRate }
-import ./pages { overload_the_cleaner }
+import ./pages { overload_the_cleaner, set_rock_rates }
 
 with test_tabs
 
@@ -77,4 +77,19 @@ test "a balance that doesn't settle shows the copper that's missing" {
   overload_the_cleaner(tab)
   expect tab.has_text(css("#settling .caption"), "Not settled after 100 passes.")
   expect tab.texts(css("#settling div:first-child > .badge.danger")) == ["0.0345% apart"]
+}
+
+fn explanation(tab: BrowserTab) -> Text { tab.texts(css("#advice .alert")).join("") }
+fn chart_title(tab: BrowserTab) -> Text { tab.texts(css("#settling .title")).join("") }
+
+test "when only the rock is still changing, the flag names it and the chart draws it" {
+  tab = open_tab("/")
+  set_rock_rates(tab, "2", "20", "0.1")
+  expect explanation(tab).contains("rock") and not explanation(tab).contains("copper")
+  expect chart_title(tab) == "Rock sent back at each pass, t/h"
+  expect tab.name_of(css("#settling svg")) == "Rock sent back at each pass"
+
+  // The line ends at 21,727 t/h.
+  expect tab.texts(css("#settling .up")) == ["0", "10000", "20000", "30000"]
+  expect tab.attribute(css("#settling polyline"), "points")?.ends_with(" 392,55.1") == true
 }
