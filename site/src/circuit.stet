@@ -77,10 +77,18 @@ spec fn is_within_tolerance(entered: Int, left: Int) -> Bool {
   (entered - left).abs() * 10_000 <= entered
 }
 
-spec fn is_steady(feed: Stream, a: Pass, b: Pass) -> Bool {
+spec fn is_copper_steady(feed: Stream, a: Pass, b: Pass) -> Bool {
   pairs = [(a.scavenger.froth, b.scavenger.froth), (a.cleaner.tail, b.cleaner.tail)]
   pairs.sum(((was, now)) => (now.mineral - was.mineral).abs()) * 10_000 <= feed.mineral
-    and pairs.sum(((was, now)) => (now.rock - was.rock).abs()) * 10_000 <= feed.rock
+}
+
+spec fn is_rock_steady(feed: Stream, a: Pass, b: Pass) -> Bool {
+  pairs = [(a.scavenger.froth, b.scavenger.froth), (a.cleaner.tail, b.cleaner.tail)]
+  pairs.sum(((was, now)) => (now.rock - was.rock).abs()) * 10_000 <= feed.rock
+}
+
+spec fn is_steady(feed: Stream, a: Pass, b: Pass) -> Bool {
+  is_copper_steady(feed, a, b) and is_rock_steady(feed, a, b)
 }
 
 // Each bank works on the stream that's piped to it.
@@ -197,6 +205,15 @@ pub fn balance(ore: Ore, arrangement: Arrangement) -> Balance {
 
     before = now
   }
+}
+
+// Whether the last pass changed what's sent back of it by no more than the tolerance.
+pub spec fn Balance.has_copper_settled(self) -> Bool {
+  is_copper_steady(@feed, @passes[@returns.size - 1], @last)
+}
+
+pub spec fn Balance.has_rock_settled(self) -> Bool {
+  is_rock_steady(@feed, @passes[@returns.size - 1], @last)
 }
 
 // A duty's bank, and what it was fed in the last pass.

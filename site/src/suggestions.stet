@@ -34,6 +34,12 @@ pub view Suggestions() {
 }
 
 fn why_unsettled(outcome: Balance) -> Str {
+  // It names all that's still changing, and blames nothing that has settled.
+  claim if not outcome.is_settled {
+    result.contains("copper") != outcome.has_copper_settled()
+      and result.contains("rock") != outcome.has_rock_settled()
+  }
+
   if outcome.banks.cleaner.is_froth_full(outcome.last.rougher.froth) {
     "This arrangement doesn't settle. The cleaner's froth is full, so the copper that it can't lift keeps coming back and piling up."
   } else {
