@@ -71,6 +71,12 @@ the tolerance, and is called settled then and only then. No result takes more th
 none is flagged before it has had all 100 (circuit.stet). It's proved that every suggestion's plant
 settles, and that making just its listed moves, in any order, gives that plant (advice.stet).
 
+**The flag never blames a material that has settled.**
+It's proved that the flag's words name copper just when the last pass changed the copper that's sent
+back by more than the tolerance, and likewise rock (suggestions.stet). That the page shows those words
+is only tested. So is the chart of what's sent back, which draws the rock when only the rock is still
+changing, and otherwise the copper.
+
 **The advice can be acted on.** These are proved for any ore, any target and up to ten tanks of any
 sizes (advice.stet). "Better" is as it's given above. Only arrangements that settle are compared, so
 "the best there is" leaves out the flagged ones.

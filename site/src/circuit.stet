@@ -63,14 +63,21 @@ fn Banks.clean(self, froth: Stream) -> Split {
   if @cleaner.volumes.is_empty() { Split { froth, tail: Stream {} } } else { @cleaner.split(froth) }
 }
 
+// What the returning streams are still changing in, by more than the tolerance.
+pub type Changing = copper | rock | both
+
 // The changes in the two returning streams are added without their signs, so that one can't hide
 // the other by shrinking while it grows.
-fn has_settled(feed: Stream, before: Pass, now: Pass) -> Bool {
+fn still_changing(feed: Stream, before: Pass, now: Pass) -> Changing? {
   mineral_change = (now.scavenger.froth.mineral - before.scavenger.froth.mineral).abs()
     + (now.cleaner.tail.mineral - before.cleaner.tail.mineral).abs()
   rock_change = (now.scavenger.froth.rock - before.scavenger.froth.rock).abs()
     + (now.cleaner.tail.rock - before.cleaner.tail.rock).abs()
-  mineral_change <= feed.mineral / tolerance_parts and rock_change <= feed.rock / tolerance_parts
+  is_copper_changing = mineral_change > feed.mineral / tolerance_parts
+  is_rock_changing = rock_change > feed.rock / tolerance_parts
+  if is_copper_changing and is_rock_changing { return :both }
+  if is_copper_changing { return :copper }
+  if is_rock_changing { :rock } else { none }
 }
 
 spec fn is_within_tolerance(entered: Int, left: Int) -> Bool {
@@ -136,6 +143,7 @@ pub type Balance {
   // What was sent back by each pass.
   pub readonly returns: List<Stream>,
   pub readonly is_settled: Bool,
+  pub readonly changing: Changing?,
 }
   // In a settled result, the mineral that leaves matches what entered to 0.01%, and so does the
   // rock. The copper is a fixed share of the mineral.
@@ -156,6 +164,11 @@ pub type Balance {
   // hadn't at any earlier pass.
   claim @is_settled == is_steady(@feed, @passes[@returns.size - 1], @last)
   claim every i in 1..@returns.size { not is_steady(@feed, @passes[i - 1], @passes[i]) }
+  // Each material is said to be changing exactly when the last pass changed it too much.
+  claim (@changing is some(:copper | :both))
+    != is_copper_steady(@feed, @passes[@returns.size - 1], @last)
+  claim (@changing is some(:rock | :both))
+    != is_rock_steady(@feed, @passes[@returns.size - 1], @last)
 
 pub fn balance(ore: Ore, arrangement: Arrangement) -> Balance {
   // It's a balance of the ore and the tanks that were asked for. Only the cleaner's froth can fill.
@@ -190,7 +203,8 @@ pub fn balance(ore: Ore, arrangement: Arrangement) -> Balance {
     now = banks.run(feed.plus(before.returning()))
     spec passes = passes + [now]
     returns.push(now.returning())
-    is_settled = has_settled(feed, before, now)
+    changing = still_changing(feed, before, now)
+    is_settled = changing is none
     if is_settled or returns.size == max_passes {
       return Balance {
         ore,
@@ -200,6 +214,7 @@ pub fn balance(ore: Ore, arrangement: Arrangement) -> Balance {
         last: now,
         returns,
         is_settled,
+        changing,
       }
     }
 

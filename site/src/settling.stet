@@ -61,21 +61,33 @@ view Closure(name: Str, entered: F64, gone: F64, gap: Gap) {
   </div>
 }
 
-// The copper is drawn, since that's what piles up. The plant starts empty, at pass 0.
+// The copper is drawn, unless only the rock is still changing. The plant starts empty, at pass 0.
 view History(outcome: Balance) {
-  live copper = [0.0] + outcome.returns.map(stream => outcome.ore.copper(stream.mineral))
+  live is_rock = outcome.changing is some(:rock)
+  live title = if @is_rock {
+    "Rock sent back at each pass"
+  } else {
+    "Copper sent back at each pass"
+  }
+
+  live sent = [0.0] + outcome.returns.map(stream => if @is_rock {
+    tonnes(stream.rock)
+  } else {
+    outcome.ore.copper(stream.mineral)
+  })
+
   live across = Axis.around(0.0, max(F64(outcome.returns.size), 5.0), 5, left, right)
-  live up = Axis.around(0.0, max(@copper.max() else 0.0, 0.01), 3, bottom, top)
+  live up = Axis.around(0.0, max(@sent.max() else 0.0, 0.01), 3, bottom, top)
   live points =
-    List.filled_by(@copper.size, i => "{@across.place(F64(i))},{@up.place(@copper[i])}").join(" ")
+    List.filled_by(@sent.size, i => "{@across.place(F64(i))},{@up.place(@sent[i])}").join(" ")
 
   <svg
     viewBox="0 0 400 162"
     role="img"
-    aria-label="Copper sent back at each pass"
+    aria-label={@title}
     class.unsettled={not outcome.is_settled}
   >
-    <text class="title" x="0" y="10">"Copper sent back at each pass, t/h"</text>
+    <text class="title" x="0" y="10">"{@title}, t/h"</text>
     for i, tick in @up.ticks() key i {
       <line x1={left} x2={right} y1={@up.place(tick)} y2={@up.place(tick)}/>
       <text class="up" x={left - 6.0} y={@up.place(tick) + 4.0}>"{tick}"</text>

@@ -1,7 +1,7 @@
 // The figures here come from the Python reference.
 import test_tabs { BrowserTab, css, open_tab }
 import ./ore { FeedGrade, FeedRate }
-import ./pages { overload_the_cleaner, set_rock_rates }
+import ./pages { choose, overload_the_cleaner, set_rock_rates }
 
 with test_tabs
 
@@ -92,4 +92,26 @@ test "when only the rock is still changing, the flag names it and the chart draw
   // The line ends at 21,727 t/h.
   expect tab.texts(css("#settling .up")) == ["0", "10000", "20000", "30000"]
   expect tab.attribute(css("#settling polyline"), "points")?.ends_with(" 392,55.1") == true
+}
+
+test "when only the copper is, the flag names it and the chart draws it" {
+  tab = open_tab("/")
+  choose(tab, "Tank 3", "Move to rougher")
+  choose(tab, "Tank 7", "Move to scavenger")
+  choose(tab, "Tank 8", "Move to scavenger")
+  expect explanation(tab)
+    == "This arrangement doesn't settle. The copper that's sent back is still changing. "
+      + "The cleaner's froth is full, so what it can't lift keeps coming back."
+  expect chart_title(tab) == "Copper sent back at each pass, t/h"
+
+  // The line ends at 40.7 t/h.
+  expect tab.texts(css("#settling .up")) == ["0", "20", "40", "60"]
+  expect tab.attribute(css("#settling polyline"), "points")?.ends_with(" 392,60.6") == true
+}
+
+test "when both are, the flag names both and the chart draws the copper" {
+  tab = open_tab("/")
+  set_rock_rates(tab, "20", "20", "0.1")
+  expect explanation(tab).contains("The copper and the rock that are sent back")
+  expect chart_title(tab) == "Copper sent back at each pass, t/h"
 }

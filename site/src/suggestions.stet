@@ -17,8 +17,10 @@ pub view Suggestions() {
         else => "Suggestions while {@out.size} tanks are out"
       }
     </h2>
-    if not session.outcome.is_settled {
-      <p class="alert danger" role="alert">{why_unsettled(session.outcome)}</p>
+    if what_is_changing(session.outcome) is some(changing) {
+      <p class="alert danger" role="alert">
+        "This arrangement doesn't settle. {changing} {why_unsettled(session.outcome)}"
+      </p>
     }
     if study.current is some(done) {
       <p class="caption" role="status">{summary(done)}</p>
@@ -33,17 +35,28 @@ pub view Suggestions() {
   </section>
 }
 
-fn why_unsettled(outcome: Balance) -> Str {
+fn what_is_changing(outcome: Balance) -> Str? {
   // It names all that's still changing, and blames nothing that has settled.
-  claim if not outcome.is_settled {
-    result.contains("copper") != outcome.has_copper_settled()
-      and result.contains("rock") != outcome.has_rock_settled()
+  claim (result is none) == outcome.is_settled
+  claim if result is some(words) {
+    words.contains("copper") != outcome.has_copper_settled()
+      and words.contains("rock") != outcome.has_rock_settled()
   }
 
+  match try outcome.changing {
+    :copper => "The copper that's sent back is still changing."
+    :rock => "The rock that's sent back is still changing."
+    :both => "The copper and the rock that are sent back are both still changing."
+  }
+}
+
+fn why_unsettled(outcome: Balance) -> Str {
+  claim not result.contains("copper") and not result.contains("rock")
+
   if outcome.banks.cleaner.is_froth_full(outcome.last.rougher.froth) {
-    "This arrangement doesn't settle. The cleaner's froth is full, so the copper that it can't lift keeps coming back and piling up."
+    "The cleaner's froth is full, so what it can't lift keeps coming back."
   } else {
-    "This arrangement doesn't settle. So little of what floats can leave as concentrate that it keeps going round."
+    "So little of what floats can leave as concentrate that it keeps going round."
   }
 }
 
