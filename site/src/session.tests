@@ -29,6 +29,28 @@ test "going back to the sample can be undone" {
   expect board_of(tab) == "12|456|7893|"
 }
 
+fn open_with_own_plant() -> BrowserTab {
+  tab = open_tab("/")
+  choose(tab, "Tank 1", "Edit…")
+  tab.type("Volume, m³", "140")
+  tab.click("Save")
+  tab
+}
+
+fn choose_the_sample(tab: BrowserTab) {
+  tab.click("More")
+  tab.click("Go back to the sample plant")
+}
+
+fn first_volume(tab: BrowserTab) -> Text { tab.texts(css(".duty-rougher .volume"))[0] }
+
+test "choosing the sample by a slip, and then reloading, doesn't lose the plant" {
+  tab = open_with_own_plant()
+  choose_the_sample(tab)
+  tab.reload()
+  expect first_volume(tab) == "140 m³"
+}
+
 test "two tabs keep each other's moves, and neither can undo the other's" {
   first = open_tab("/")
   second = open_tab("/")
