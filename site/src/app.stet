@@ -1,4 +1,5 @@
 // A board on which a copper plant's flotation tanks are moved between duties.
+import widgets/dialog
 import widgets/shortcuts
 import widgets/toasts
 import widgets/tooltips
@@ -13,6 +14,9 @@ import ./suggestions { Suggestions }
 import ./tank_form { TankDialog }
 import ./toolbar { Toolbar }
 import ./tradeoff { Tradeoff }
+
+// Nothing on the page goes back to the sample plant until the person has confirmed it.
+claim before session.restore_sample() { dialog.confirm returned true }
 
 type Command = undo | redo
 
