@@ -22,7 +22,8 @@ It's written in Stet, whose pages are experimental, and has only been tried in C
 - **Plan maintenance** with the table below the board, which costs each tank's outage against today's
   best. A row that misses the target also says how many points less pure, or purer, it is than that.
 - **Enter your own plant** with "Ore and rates" and "Add a tank". Undo takes back any change to it,
-  until the page is reloaded or another tab changes it. It doesn't cover the target.
+  until the page is reloaded or another tab changes it. It doesn't cover the target. "Go back to the
+  sample plant" replaces the tanks and the ore, so it asks first.
 
 ## The model, and what was decided
 
@@ -95,7 +96,13 @@ sizes (advice.stet). "Better" is as it's given above. Only arrangements that set
 - The outage table is handed the best reassignment, and the copper lost after it. It's handed no loss
   for a balance that doesn't settle (prospect.stet).
 
-**Where the proofs stop.** They cover the rules' files, and not the state or the views. Balancing,
+**Your plant is never replaced by the sample unless you've confirmed it.**
+It's proved that no handler calls the function that goes back to the sample until its question has
+been answered yes (app.stet). What the question says, and that Cancel and Escape change nothing, are
+only tested. Undo and Redo don't ask, and the sample stands in for a saved plant that can't be read.
+
+**Where the proofs stop.** But for that question and the flag's words, they cover the rules' files,
+and not the state or the views. Balancing,
 scoring, running a survey, advising and listing moves are proved never to panic. Of other calls, such
 as setting a survey up, the proofs say nothing if they panic. That one is tested for every way that
 ten tanks can share sizes. The proofs take as given the share that a bank floats and the limit on its

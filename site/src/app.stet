@@ -56,6 +56,7 @@ view Page() {
     <Outlook/>
     <div class="workbench"><StreamsTable/><Settling/></div>
     <TankDialog/>
+    <dialog.ConfirmDialog/>
     <toasts.ToastList/>
     <tooltips.Tooltips/>
   </main>

@@ -1,6 +1,6 @@
 import test_tabs { BrowserTab, css, open_blank_tab, open_tab, wait }
 import ./helpers { FewTanks, small_plant, ten_sizes }
-import ./pages { board_of, choose, headline, open_with_target, settle }
+import ./pages { board_of, choose, headline, open_with_target, set_rock_rates, settle }
 
 with test_tabs
 
@@ -22,8 +22,8 @@ test "a suggestion of several moves is undone and redone as one step" {
 test "going back to the sample can be undone" {
   tab = open_tab("/")
   choose(tab, "Tank 3", "Move to cleaner")
-  tab.click("More")
-  tab.click("Go back to the sample plant")
+  choose_the_sample(tab)
+  tab.click("Replace them")
   expect board_of(tab) == at_first
   tab.click("Undo")
   expect board_of(tab) == "12|456|7893|"
@@ -49,6 +49,39 @@ test "choosing the sample by a slip, and then reloading, doesn't lose the plant"
   choose_the_sample(tab)
   tab.reload()
   expect first_volume(tab) == "140 m³"
+}
+
+test "it asks first, and Cancel, Escape or a second Enter changes nothing" {
+  set_time_limit(120s)
+  tab = open_with_own_plant()
+  own = tab.stored(:local, "setup")
+  choose_the_sample(tab)
+  expect tab.has_text(css("dialog"), "Your tanks and your ore will be replaced.")
+
+  // Undo doesn't reach the plant behind the question.
+  tab.press("ctrl+z")
+  if each(none, some("escape"), some("enter")) is some(key) {
+    tab.press(key)
+  } else {
+    tab.click("Cancel")
+  }
+
+  expect tab.count(css("dialog")) == 0 and tab.stored(:local, "setup") == own
+  tab.reload()
+  expect first_volume(tab) == "140 m³"
+}
+
+test "going on after a Cancel replaces the tanks and the ore, and one Undo brings both back" {
+  tab = open_with_own_plant()
+  set_rock_rates(tab, "0.004", "0.012", "0.012")
+  own = tab.stored(:local, "setup")
+  choose_the_sample(tab)
+  tab.click("Cancel")
+  choose_the_sample(tab)
+  tab.click("Replace them")
+  expect first_volume(tab) == "130 m³" and tab.stored(:local, "setup") == json.encode(first_setup)
+  tab.click("Undo")
+  expect first_volume(tab) == "140 m³" and tab.stored(:local, "setup") == own
 }
 
 test "two tabs keep each other's moves, and neither can undo the other's" {

@@ -1,5 +1,6 @@
 // The buttons at the top of the page.
 import icons { Icon }
+import widgets/dialog
 import widgets/menus
 import widgets/toasts
 import ./help { HelpDialog }
@@ -59,7 +60,17 @@ pub view Toolbar() {
   if @is_editing_ore { <OreDialog on.close={@is_editing_ore = false}/> }
 }
 
-fn restore_sample() {
+action restore_sample() {
+  skip if running
+
+  is_confirmed = await dialog.confirm(
+    "Go back to the sample plant?",
+    detail: "Your tanks and your ore will be replaced. Undo can bring them back until you reload.",
+    accept: "Replace them",
+    is_destructive: true,
+  )
+
+  if not is_confirmed { return }
   session.restore_sample()
   toasts.show("This is the sample plant. Undo brings yours back.")
 }
