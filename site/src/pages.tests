@@ -1,5 +1,10 @@
 // What the page tests share.
+import json { Json }
 import test_tabs { BrowserTab, css, open_blank_tab, wait }
+import ./helpers { plant_of }
+import ./ore { Ore }
+import ./plant { Plant, Tank }
+import ./sample { sample_ore }
 
 // Gives the surveys time to finish.
 pub fn settle() { wait(1s) }
@@ -10,6 +15,31 @@ pub fn open_with_target(target: Str) -> BrowserTab {
   tab.visit("/")
   settle()
   tab
+}
+
+data Saved { plant: Plant, ore: Ore }
+Saved is Json
+
+// The window is a small laptop's.
+pub fn open_plant(plant: Plant, ore: Ore, target: Str) -> BrowserTab {
+  tab = open_blank_tab()
+  tab.store(:local, "setup", json.encode(Saved { plant, ore }))
+  tab.store(:local, "target", "{target}")
+  tab.resize(1280, 800)
+  tab.visit("/")
+  wait(5s)
+  tab
+}
+
+// Ten tanks, of which the first has a long name. It has four suggestions.
+pub fn open_north_line() -> BrowserTab {
+  var plant = plant_of([
+    (300, :rougher), (250, :rougher), (200, :rougher), (160, :scavenger), (130, :scavenger),
+    (100, :scavenger), (70, :cleaner), (50, :cleaner), (30, :cleaner), (20, :cleaner),
+  ])
+  name = "North line first rougher, rebuilt in the 2024 shutdown"
+  plant.replace("T1", Tank { ..plant.tanks[0], name })
+  open_plant(plant, Ore { ..sample_ore, feed_rate: 1200.0 }, "30.0")
 }
 
 // Each column's tanks by their numbers, as in "12|456|789|3".

@@ -1,6 +1,8 @@
 // The figures here come from the Python reference.
 import test_tabs { BrowserTab, css, open_tab, role }
-import ./pages { board_of, choose, headline, open_with_target, overload_the_cleaner, settle }
+import ./pages {
+  board_of, choose, headline, open_north_line, open_with_target, overload_the_cleaner, settle,
+}
 
 with test_tabs
 
@@ -92,4 +94,23 @@ test "making a suggestion's listed moves by hand gives the figures that it promi
   for i, name in names { choose(tab, name, "Move to {duties[i]}") }
   expect headline(tab).starts_with("{promised[0]} | {promised[1]} |")
   expect headline(tab).ends_with("Settled")
+}
+
+// What lies outside the list or its panel is cut off, or has to be scrolled to with no sign of it.
+fn is_whole(tab: BrowserTab, part: Str) -> Bool {
+  frames = ["#advice ol", "#advice"].map(frame => tab.bounding_box(css(frame)))
+  tab.bounding_boxes(css(part)).all(box => frames.all(frame => {
+    box.y >= frame.y - 0.5 and box.y + box.height <= frame.y + frame.height + 0.5
+  }))
+}
+
+test "the last of four suggestions can be seen, with its figures and its Apply" {
+  set_time_limit(120s)
+  is_sample = each(true, false)
+  tab = if is_sample { open_with_target("34.0") } else { open_north_line() }
+  tab.resize(1280, 800)
+  last = "#advice ol > li:nth-child(4)"
+  expect tab.texts(css("{last} .result b")).join(" ")
+    == if is_sample { "32.4% 80.6%" } else { "30.0% 93.2%" }
+  expect is_whole(tab, "{last} .result") and is_whole(tab, "{last} button")
 }
