@@ -1,8 +1,11 @@
 // The figures here come from the Python reference.
 import test_tabs { BrowserTab, css, open_tab, role }
+import ./helpers { ten_sizes }
 import ./pages {
-  board_of, choose, headline, open_north_line, open_with_target, overload_the_cleaner, settle,
+  board_of, choose, headline, open_north_line, open_plant, open_with_target, overload_the_cleaner,
+  settle,
 }
+import ./sample { sample_ore }
 
 with test_tabs
 
@@ -113,4 +116,20 @@ test "the last of four suggestions can be seen, with its figures and its Apply" 
   expect tab.texts(css("{last} .result b")).join(" ")
     == if is_sample { "32.4% 80.6%" } else { "30.0% 93.2%" }
   expect is_whole(tab, "{last} .result") and is_whole(tab, "{last} button")
+}
+
+// These targets give lists of up to seven, and the widths cover each of the page's layouts.
+test "no suggestion is cut off, however many there are and whatever the width" {
+  set_time_limit(120s)
+  tab = open_plant(ten_sizes(), sample_ore, "27.0")
+  var cut_off = List<Text>()
+  for target in ["20.0", "27.0", "34.5"] {
+    tab.type("Purity target", target)
+    for width in [360, 800, 1280, 1920] {
+      tab.resize(width, 800)
+      if not is_whole(tab, "#advice ol > li") { cut_off.push("{target}% at {width}") }
+    }
+  }
+
+  expect offered(tab).size == 7 and cut_off == []
 }
