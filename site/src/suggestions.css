@@ -3,7 +3,6 @@ section:focus { outline: none }
 .alert { margin: 0; font-size: 0.88rem }
 
 ol, .moves { margin: 0; padding: 0; list-style: none }
-ol { max-height: 26rem; overflow-y: auto }
 ol > li { display: flex; align-items: center; gap: 10px; padding: 9px 4px 9px 0; border-top: 1px solid var(--border) }
 ol > li:last-child { padding-bottom: 0 }
 
