@@ -1,6 +1,6 @@
 // The figures here come from the Python reference.
 import test_tabs { BrowserTab, css }
-import ./pages { open_with_target, overload_the_cleaner, settle }
+import ./pages { open_north_line, open_with_target, overload_the_cleaner, settle }
 
 with test_tabs
 
@@ -109,4 +109,29 @@ test "a tank that's held by the keys marks where it would put the board" {
     and centre(tab, ".now") == spot(26.4, 88.7)
   tab.press("escape")
   expect tab.count(css("#tradeoff .ghost")) == 0
+}
+
+// What the letters cover, of the axes' labels and titles and of each other.
+fn covered(tab: BrowserTab) -> List<Text> {
+  discs = tab.bounding_boxes(css("#tradeoff .flag circle:not(.spot)"))
+  labels = css("#tradeoff :is(.recovery, .lost, .purity, .title)")
+  (words, boxes) = (tab.texts(labels), tab.bounding_boxes(labels))
+  var found = List<Text>()
+  for i, disc in discs {
+    for j, box in boxes {
+      if disc.overlaps(box) { found.push("{figures.letter(i)} covers {words[j]}") }
+    }
+
+    for j in 0..i {
+      if disc.overlaps(discs[j]) { found.push("{figures.letter(i)} covers {figures.letter(j)}") }
+    }
+  }
+
+  found
+}
+
+test "four letters near the top right corner keep clear of the labels and of each other" {
+  set_time_limit(120s)
+  tab = open_north_line()
+  expect tab.count(css(".flag")) == 4 and covered(tab) == []
 }
