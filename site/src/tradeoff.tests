@@ -1,6 +1,8 @@
 // The figures here come from the Python reference.
 import test_tabs { BrowserTab, css }
-import ./pages { open_north_line, open_with_target, overload_the_cleaner, settle }
+import ./helpers { ten_sizes }
+import ./pages { open_north_line, open_plant, open_with_target, overload_the_cleaner, settle }
+import ./sample { sample_ore, sample_plant }
 
 with test_tabs
 
@@ -134,4 +136,17 @@ test "four letters near the top right corner keep clear of the labels and of eac
   set_time_limit(120s)
   tab = open_north_line()
   expect tab.count(css(".flag")) == 4 and covered(tab) == []
+}
+
+// The targets take the letters from one side of the chart to the other, with up to seven at once.
+test "no letter covers a label or another letter, wherever the target is" {
+  set_time_limit(120s)
+  tab = open_plant(if each(false, true) { ten_sizes() } else { sample_plant }, sample_ore, "27.0")
+  var found = List<Text>()
+  for target in ["0", "13", "20", "27", "30", "32", "33", "33.8", "34.5"] {
+    tab.type("Purity target", target)
+    found.extend(covered(tab).map(clash => "{clash} at {target}%"))
+  }
+
+  expect found == []
 }
