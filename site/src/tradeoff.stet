@@ -13,6 +13,7 @@ const left = 34.0
 const right = 362.0
 const top = 24.0
 const bottom = 254.0
+const flag_radius = 8.5
 
 live frontier = study.current?.frontier() else []
 live present = Score.of(session.outcome)
@@ -173,18 +174,20 @@ view TargetLine() {
   </text>
 }
 
-// Suggestions are often close together, so their letters stand in a row, each on a stalk.
+// Suggestions are often close together, so their letters stand in a row, each on a stalk. The row
+// ends inside the chart, clear of the right axis's labels.
 view Flag(x: F64, y: F64, index: Size) {
   live spots = study.suggestions.map(it => x_of(it.score))
   live place_in_row =
     @spots.count(other => other < x) + @spots[..min(index, @spots.size)].count(other => other == x)
-  live flag_x = min(x + 4.0, right - 20.0 * F64(@spots.size - 1)) + 20.0 * F64(@place_in_row)
+  live latest_start = right - flag_radius - 20.0 * F64(@spots.size - 1)
+  live flag_x = min(x + 4.0, @latest_start) + 20.0 * F64(@place_in_row)
   live flag_y = max(y - 24.0, top)
 
   <g class="flag">
     <line x1={x} y1={y} x2={@flag_x} y2={@flag_y}/>
     <circle class="spot" cx={x} cy={y} r="3"/>
-    <circle cx={@flag_x} cy={@flag_y} r="8.5"/>
+    <circle cx={@flag_x} cy={@flag_y} r={flag_radius}/>
     <text class="middle" x={@flag_x} y={@flag_y + 4.0}>{figures.letter(index)}</text>
   </g>
 }
