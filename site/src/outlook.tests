@@ -1,6 +1,6 @@
 // The figures here come from the Python reference.
 import test_tabs { BrowserTab, css }
-import ./pages { choose, headline, open_with_target, settle }
+import ./pages { choose, headline, open_north_line, open_with_target, settle }
 
 with test_tabs
 
@@ -93,4 +93,14 @@ test "making a row's listed moves by hand gives the figures that it promised" {
 
   shown = tab.texts(css(".scoreboard b"))
   expect row[3] == "{shown[0]}% pure, {shown[1]}% recovered" and shown[3] == "Settled"
+}
+
+fn share_for_moves(tab: BrowserTab) -> F64 {
+  tab.bounding_box(css("#outlook tbody tr:first-child td:nth-child(3)")).width
+    / tab.bounding_box(css("#outlook table")).width
+}
+
+test "one long name leaves the moves a quarter of the table" {
+  set_time_limit(120s)
+  expect share_for_moves(open_north_line()) >= 0.25
 }
