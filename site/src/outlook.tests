@@ -1,6 +1,8 @@
 // The figures here come from the Python reference.
 import test_tabs { BrowserTab, css }
-import ./pages { choose, headline, open_north_line, open_with_target, settle }
+import ./pages { choose, headline, open_north_line, open_plant, open_with_target, settle }
+import ./plant { Name, Tank }
+import ./sample { sample_ore, sample_plant }
 
 with test_tabs
 
@@ -103,4 +105,30 @@ fn share_for_moves(tab: BrowserTab) -> F64 {
 test "one long name leaves the moves a quarter of the table" {
   set_time_limit(120s)
   expect share_for_moves(open_north_line()) >= 0.25
+}
+
+// These are the longest that a name can be, in words and with nowhere to break.
+const names: List<Name> = ["Tank 1", "Wide mouth ".repeat(5) + "north", "W".repeat(60)]
+
+// At 34.0% every figure is marked as below the target, which takes the most room.
+test "whatever a tank is called, the moves have room and no column is cut off" {
+  set_time_limit(120s)
+  var plant = copy sample_plant
+  plant.replace("Tank 1", Tank { ..sample_plant.tanks[0], name: each(names) })
+  tab = open_plant(plant, sample_ore, "27.0")
+  var cramped = List<Text>()
+  for target in ["27.0", "34.0"] {
+    tab.type("Purity target", target)
+    for width in [1024, 1280, 1920] {
+      tab.resize(width, 800)
+      if share_for_moves(tab) < 0.25 or tab.overflows_horizontally(css("#outlook :has(> table)")) {
+        cramped.push("{target}% at {width}")
+      }
+    }
+
+    tab.resize(360, 800)
+    if tab.overflows_horizontally(css("#outlook td")) { cramped.push("{target}% on a phone") }
+  }
+
+  expect cramped == []
 }
