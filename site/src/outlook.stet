@@ -66,10 +66,10 @@ pub view Outlook() {
   live rows = study.in_service.map(row_for)
   live worst = @rows.filter_map(row => row.extra_loss).max() else 0.0
   live columns = [
-    data_table.column("name", "If this is out"),
-    data_table.column("untouched", "With no other move", sortable: false),
+    data_table.column("name", "If this is out", cell_class: "wrap"),
+    data_table.column("untouched", "With no other move", sortable: false, cell_class: "wrap"),
     data_table.column("moves", "Best reassignment", sortable: false, cell_class: "wrap"),
-    data_table.column("result", "After that", sortable: false),
+    data_table.column("result", "After that", sortable: false, cell_class: "wrap"),
     data_table.column("extra_loss", "Extra copper lost, t/day"),
   ]
   live table = data_table.table(@rows, row => row.name, @columns, default_sort: "name")
