@@ -36,8 +36,8 @@ The brief leaves these open.
   so much. The sample's figures are made up, and the model hasn't been checked against a real plant.
 - The plant starts empty and is run a pass at a time. **Settled** means that within 100 passes, the
   returning streams came to change by no more than 0.01% of the feed in a pass. That's the limit, even for
-  an arrangement that would settle later. A settled one's figures could still drift: in
-  random trials by 0.01 of a point for usual ores, and by 0.24 where rock floats faster than mineral.
+  an arrangement that would settle later. A settled one's figures could still drift: in random
+  trials by 0.01 of a point for usual ores, and by 0.24 where rock floats faster than mineral.
 - Purity and recovery are compared as they're shown, to a tenth of a point, so 29.96% meets a target
   of 30.0%. Of arrangements that tie on both, any may be offered.
 - Meeting the target is **better** than missing it. Of two arrangements that meet it, the better
@@ -85,6 +85,8 @@ sizes (advice.stet). "Better" is as it's given above. Only arrangements that set
   lost to a gram a day. The claims work these out from the streams, by formulas of their own.
 - It's better than the board, and never moves a tank into or out of service. A board that meets the
   target is never told to miss it or to recover less.
+- It's purer than the board or recovers more. If it misses the target, it gives up no more than five
+  points of recovery for each point of purity that it gains.
 - Each takes more moves than the one before it and is better, and no assignment of the working tanks
   does better in as few moves. The last is the best there is, so the advice is only empty when
   nothing beats the board.
@@ -94,7 +96,8 @@ sizes (advice.stet). "Better" is as it's given above. Only arrangements that set
   needs, unless it misses a target that can be met.
 - Advice is only given from a finished survey of the same ore and tanks (surveyed.stet).
 - The outage table is handed the best reassignment, and the copper lost after it. It's handed no loss
-  for a balance that doesn't settle (prospect.stet).
+  for a balance that doesn't settle. It's handed the difference from today's best purity just when
+  the outage misses the target and there is a difference (prospect.stet).
 
 **Your plant is never replaced by the sample unless you've confirmed it.**
 It's proved that no handler calls the function that goes back to the sample until its question has
@@ -102,11 +105,10 @@ been answered yes (app.stet). What the question says, and that Cancel and Escape
 only tested. Undo and Redo don't ask, and the sample stands in for a saved plant that can't be read.
 
 **Where the proofs stop.** But for that question and the flag's words, they cover the rules' files,
-and not the state or the views. Balancing,
-scoring, running a survey, advising and listing moves are proved never to panic. Of other calls, such
-as setting a survey up, the proofs say nothing if they panic. That one is tested for every way that
-ten tanks can share sizes. The proofs take as given the share that a bank floats and the limit on its
-froth (bank.stet), so "best" means best in this model.
+and not the state or the views. Balancing, scoring, running a survey, advising and listing moves are
+proved never to panic. Of other calls, such as setting a survey up, the proofs say nothing if they
+panic. That one is tested for every way that ten tanks can share sizes. The proofs take as given the
+share that a bank floats and the limit on its froth (bank.stet), so "best" means best in this model.
 
 **Only tested:**
 - How much each bank floats and a froth can carry, against hand-worked cases and a plain model.
@@ -118,6 +120,9 @@ froth (bank.stet), so "best" means best in this model.
   table's differences. The page tests read figures back, and compare them with those of the separate
   model in reference/. They also make the listed moves by hand, from the suggestions and from the
   outage table, and see that the promised figures appear.
+- That no suggestion is cut off, that the chart's letters are clear of its axes' labels and of each
+  other, and that a long name leaves the moves a quarter of the outage table in a window of 1,024
+  pixels or more.
 - Dragging, the forms, Undo and saving. A form outlasts a click outside it, and a reload asks first.
   A finger that scrolls the page changes nothing.
 - That nothing but going back to the sample erases another tab's work, even if this tab hasn't heard
