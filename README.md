@@ -35,9 +35,9 @@ The brief leaves these open.
   and 85% pulp, and its time goes by the pulp that its bank is fed. A cleaner's froth can only carry
   so much. The sample's figures are made up, and the model hasn't been checked against a real plant.
 - The plant starts empty and is run a pass at a time. **Settled** means that within 100 passes, the
-  returning streams came to change by no more than 0.01% of the feed in a pass. That's the limit, even for
-  an arrangement that would settle later. A settled one's figures could still drift: in random
-  trials by 0.01 of a point for usual ores, and by 0.24 where rock floats faster than mineral.
+  returning streams came to change by no more than 0.01% of the feed in a pass. That's the limit,
+  even for an arrangement that would settle later. A settled one's figures could still drift: in
+  random trials by 0.01 of a point for usual ores, and by 0.24 where rock floats faster than mineral.
 - Purity and recovery are compared as they're shown, to a tenth of a point, so 29.96% meets a target
   of 30.0%. Of arrangements that tie on both, any may be offered.
 - Meeting the target is **better** than missing it. Of two arrangements that meet it, the better
@@ -101,8 +101,9 @@ sizes (advice.stet). "Better" is as it's given above. Only arrangements that set
 
 **Your plant is never replaced by the sample unless you've confirmed it.**
 It's proved that no handler calls the function that goes back to the sample until its question has
-been answered yes (app.stet). What the question says, and that Cancel and Escape change nothing, are
-only tested. Undo and Redo don't ask, and the sample stands in for a saved plant that can't be read.
+been answered yes (app.stet). Stet's proofs about a page's handlers are experimental. What the
+question says, and that Cancel and Escape change nothing, are only tested. Undo and Redo don't ask,
+and the sample stands in for a saved plant that can't be read.
 
 **Where the proofs stop.** But for that question and the flag's words, they cover the rules' files,
 and not the state or the views. Balancing, scoring, running a survey, advising and listing moves are
