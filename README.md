@@ -16,14 +16,33 @@ It's written in Stet, whose pages are experimental, and has only been tried in C
 - **Drag a tank** to another column, or use its menu or the keyboard. The figures change while you
   hold it. To see an arrangement that doesn't settle, give Tank 3 to the rougher and leave only
   Tank 9 cleaning.
-- **Set a purity target** on the chart, which maps the arrangements of the tanks in service.
+- **Say what your plant can do.** A tank's form has the duties that it's piped for, and "Pumps" has a
+  limit for each returning stream.
+- **Set a purity target** by typing it, or on the chart, which maps the arrangements that can run.
 - **Apply a suggestion.** Each is the best for its number of moves: the target comes first, and then
   recovery. If nothing reaches the target, a point of purity is worth five points of recovery.
 - **Plan maintenance** with the table below the board, which costs each tank's outage against today's
   best. A row that misses the target also says how many points less pure, or purer, it is than that.
 - **Enter your own plant** with "Ore and rates" and "Add a tank". Undo takes back any change to it,
   until the page is reloaded or another tab changes it. It doesn't cover the target. "Go back to the
-  sample plant" replaces the tanks and the ore, so it asks first.
+  sample plant" replaces the tanks, the pumps' limits and the ore, so it asks first.
+
+## Piping and pumps
+
+- A tank is piped for at least one of the three duties, and is never on one that it isn't piped for.
+  A move that would put it there is refused, with the reason. Any tank can go out of service.
+- A limit is in t/h of solids, in tenths from 0.1 to 100,000, or blank for none. A settled arrangement
+  is **overloaded** if the scavenger's froth or the cleaner's tail, to the nearest tenth, is more than
+  its limit. Limits never change a balance, so an overloaded board keeps its figures, with a warning.
+- An arrangement **can run** if the piping allows it, it settles, it makes a concentrate, and it isn't
+  overloaded. The suggestions, the outages and the chart's dots and line are only of those. Any that
+  can run is better than a board that can't.
+- An outage has no cost if nothing can run after it, or if nothing can run today. That includes the
+  outage of the last working tank, which leaves no concentrate.
+- The chart counts an arrangement once, however many ways tanks of one size could make it. One that's
+  overloaded is counted as such even if it makes no concentrate.
+- The sample, and plants that were saved before there was piping, are piped for everything and have
+  no limits.
 
 ## The model, and what was decided
 
@@ -44,6 +63,7 @@ The brief leaves these open.
   recovers more, so purity beyond the target isn't worth a move. Of two that miss it, the better has
   the higher sum of five times its purity plus its recovery, and on equal sums it recovers more. So a
   suggestion may be less pure than the board.
+- A typed target is in tenths from 0 to 100. It's taken at Enter, or on leaving the field.
 - Volumes are whole cubic metres, and copper lost is shown to 0.1 t/day.
 - Names that differ only in case, spacing or invisible characters count as the same name.
 - The board holds ten tanks, so that every arrangement can be tried. There are at most 59,049.
