@@ -27,9 +27,36 @@ pub fn as_read(name: Str) -> Text {
 // In cubic metres.
 pub type Volume = Int where 1 <= it <= 1000, "Enter from 1 to 1,000."
 
-pub data Tank { key name: Name, volume: Volume, duty: Duty }
+// The duties that a tank's pipes let it take.
+pub data Piping { rougher: Bool = true, scavenger: Bool = true, cleaner: Bool = true }
+  where rougher or scavenger or cleaner, "Choose at least one duty that it's piped for."
+
+pub fn Piping.allows(self, duty: Duty) -> Bool {
+  match duty {
+    :rougher => @rougher
+    :scavenger => @scavenger
+    :cleaner => @cleaner
+    :out => true
+  }
+}
+
+pub fn Piping.is_full(self) -> Bool { @rougher and @scavenger and @cleaner }
+
+pub data Tank { key name: Name, volume: Volume, duty: Duty, piping: Piping = Piping {} }
+  where piping.allows(duty), "It has to be piped for the duty that it's given."
+
+// The tank on this duty, or as it is if it isn't piped for that.
+fn Tank.on(self, duty: Duty) -> Tank {
+  claim (result.name, result.volume, result.piping) == (@name, @volume, @piping)
+  claim result.duty == if @piping.allows(duty) { duty } else { @duty }
+
+  if @piping.allows(duty) { Tank { ..self, duty } } else { self }
+}
 
 pub type Refusal = name_taken | no_room | no_such_tank
+
+// A move was refused, since this tank isn't piped for that duty.
+pub data NotPiped { tank: Tank, duty: Duty }
 
 pub type Plant { pub readonly tanks: List<Tank> }
   claim @tanks.size <= max_tanks
@@ -40,6 +67,14 @@ pub type Plant { pub readonly tanks: List<Tank> }
   }
 
 pub Plant is Json
+
+// No tank of any plant is on a duty that it isn't piped for.
+pub proof fn keeps_to_its_pipes(plant: Plant, tank: Tank) {
+  require plant.tanks.has(tank)
+  claim tank.piping.rougher or not plant.column(:rougher).has(tank)
+  claim tank.piping.scavenger or not plant.column(:scavenger).has(tank)
+  claim tank.piping.cleaner or not plant.column(:cleaner).has(tank)
+}
 
 pub fn Plant.new() -> Plant { Plant { tanks: [] } }
 
@@ -101,10 +136,10 @@ pub fn Plant.replace(edit self, name: Str, tank: Tank) {
 }
 
 pub fn Plant.assign(edit self, name: Str, duty: Duty) {
-  claim @tanks == (old @tanks).map(was => if was.name == name { Tank { ..was, duty } } else { was })
+  claim @tanks == (old @tanks).map(was => if was.name == name { was.on(duty) } else { was })
 
   at = @tanks.find_where(tank => tank.name == name) else return
-  @tanks[at].duty = duty
+  @tanks[at] = @tanks[at].on(duty)
 }
 
 // The plant as it would be with this tank out of service.
@@ -131,10 +166,21 @@ fn Plant.put_before(edit self, name: Str, next: Text?) {
 pub fn Plant.move(edit self, name: Str, duty: Duty, next: Text?) {
   // No tank is lost or copied, and no other tank's duty changes.
   claim is_permutation(@tanks, (old @tanks).map(was => if was.name == name {
-    Tank { ..was, duty }
+    was.on(duty)
   } else {
     was
   }))
+
+  // It's refused just when the tank isn't piped for the duty, and then even the order stays.
+  claim fails == any tank in old @tanks { tank.name == name and not tank.piping.allows(duty) }
+  claim succeeds or self == old self
+
+  // Any tank can go out of service.
+  claim succeeds or duty != :out
+
+  if @tanks.first_where(it => it.name == name and not it.piping.allows(duty)) is some(tank) {
+    fail NotPiped { tank, duty }
+  }
 
   @assign(name, duty)
   @put_before(name, next)
@@ -144,7 +190,10 @@ pub fn Plant.move(edit self, name: Str, duty: Duty, next: Text?) {
 pub spec fn is_reassignment(before: Plant, after: Plant) -> Bool {
   after.tanks.size == before.tanks.size and every i in 0..before.tanks.size {
     (was, now) = (before.tanks[i], after.tanks[i])
-    now.name == was.name and now.volume == was.volume and (now.duty == :out) == (was.duty == :out)
+    now.name == was.name
+      and now.volume == was.volume
+      and now.piping == was.piping
+      and (now.duty == :out) == (was.duty == :out)
   }
 }
 
@@ -154,18 +203,20 @@ pub spec fn moves_between(before: Plant, after: Plant) -> Int {
     .count(i => before.tanks[i].duty != after.tanks[i].duty)
 }
 
-// Gives the tanks these duties, in order. This never takes a tank out of service or brings one
-// back.
+// Gives the tanks these duties, in order, where they're piped for them. This never takes a tank out
+// of service or brings one back.
 pub fn Plant.reassigned(self, duties: [Duty]) -> Plant {
   require duties.size == @tanks.size
   claim is_reassignment(self, result)
   claim every i, tank in @tanks {
-    tank.duty == :out or duties[i] == :out or result.tanks[i].duty == duties[i]
+    if tank.duty != :out and duties[i] != :out and tank.piping.allows(duties[i]) {
+      result.tanks[i].duty == duties[i]
+    }
   }
 
   Plant { tanks: List.filled_by(@tanks.size, i => @tanks[i].reassigned(duties[i])) }
 }
 
 fn Tank.reassigned(self, duty: Duty) -> Tank {
-  if @duty == :out or duty == :out { self } else { Tank { ..self, duty } }
+  if @duty == :out or duty == :out { self } else { @on(duty) }
 }

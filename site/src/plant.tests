@@ -76,3 +76,35 @@ test "saved text that gives a tank two duties isn't read" {
   expect json.try_decode<Plant>(saved) == three_tanks()
   expect json.try_decode<Plant>(saved.replace(`"C"`, `"A"`)) is none
 }
+
+fn with_a_fixed_cleaner() -> Plant {
+  var plant = three_tanks()
+  piping = Piping { rougher: false, scavenger: false }
+  plant.replace("C", Tank { name: "C", volume: 20, duty: :cleaner, piping })
+  plant
+}
+
+test "a tank isn't moved to a duty that it isn't piped for, even by way of being out" {
+  var plant = with_a_fixed_cleaner()
+  expect plant.move("C", :rougher, "A") fails NotPiped { duty: :rougher, .. }
+  expect plant == with_a_fixed_cleaner()
+  plant.move("C", :out, none)
+  expect plant.move("C", :scavenger, none) fails NotPiped { duty: :scavenger, .. }
+  plant.move("C", :cleaner, none)
+  expect plant == with_a_fixed_cleaner()
+}
+
+test "saved text isn't read if a tank is piped for nothing, or not for its duty" {
+  saved = json.encode(with_a_fixed_cleaner())
+  expect json.try_decode<Plant>(saved) == with_a_fixed_cleaner()
+  expect json.try_decode<Plant>(saved.replace(`"duty":"cleaner"`, `"duty":"rougher"`)) is none
+
+  drained = json.encode(with_a_fixed_cleaner().with_out("C"))
+  expect json.try_decode<Plant>(drained) is not none
+  expect json.try_decode<Plant>(drained.replace(`"cleaner":true`, `"cleaner":false`)) is none
+}
+
+test "a plant that was saved before there was piping is piped for everything" {
+  plant = json.decode<Plant>(`{"tanks":[{"name":"A","volume":100,"duty":"cleaner"}]}`)
+  expect plant.tanks[0].piping == Piping { rougher: true, scavenger: true, cleaner: true }
+}

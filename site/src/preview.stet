@@ -2,7 +2,7 @@
 import extra/sortable
 import ./arrangement { Arrangement }
 import ./circuit { balance }
-import ./plant { Duty }
+import ./plant { Duty, NotPiped }
 import ./session
 
 live columns = Duty.all.map(duty => session.plant.column(duty))
@@ -14,10 +14,14 @@ pub live board = sortable.board(
   on.move: session.move_tank(value.id, Duty.all[value.to.list], next: value.before),
 )
 
-// The plant as it would be after the drop, or as it is if nothing is held.
+// The plant as it would be after the drop. It's as it is if nothing is held, or the drop would be
+// refused.
 pub live plant = {
   var moved = copy session.plant
-  if @board.planned is some(move) { moved.move(move.id, Duty.all[move.to.list], move.before) }
+  if @board.planned is some(move) {
+    moved.move(move.id, Duty.all[move.to.list], move.before) catch NotPiped(_) {}
+  }
+
   moved
 }
 
