@@ -1,9 +1,10 @@
 // Suggests reassignments. The survey only proposes them. Each is balanced again, as the very plant
 // that would result, before it can become a Suggestion.
-import ./arrangement { Arrangement, counts_every_tank, no_short_cut }
+import ./arrangement { Arrangement }
 import ./circuit { balance, is_loss_of }
+import ./layout { Layout, counts_every_tank, no_short_cut }
 import ./ore { Ore }
-import ./plant { Duty, Plant, Tank, is_reassignment, moves_between, volumes_in_service }
+import ./plant { Duty, Plant, Tank, is_reassignment, kinds_in_service, moves_between }
 import ./score { Percent, Score, is_better, is_score_of, wastes_copper }
 import ./survey { Survey, Trial, misses_nothing }
 import ./surveyed { Surveyed }
@@ -24,16 +25,16 @@ pub type Suggestion {
   claim Score.of(balance(@ore, Arrangement.of(@to))) == @score
   claim is_score_of(@score, balance(@ore, Arrangement.of(@to)))
   claim is_loss_of(@copper_lost, balance(@ore, Arrangement.of(@to)))
-  // No tank is added, lost or resized, and one that's out for maintenance is never put to work.
+  // No tank is added, lost, resized or repiped, and one that's out is never put to work.
   claim is_reassignment(@from, @to)
 
-fn Suggestion.of(ore: Ore, from: Plant, proposal: Arrangement) -> Suggestion? {
-  proved require proposal.is_of(volumes_in_service(from.tanks))
-  claim result?.score == Score.of(balance(ore, proposal))
+fn Suggestion.of(ore: Ore, from: Plant, proposal: Layout) -> Suggestion? {
+  proved require proposal.is_of(kinds_in_service(from.tanks))
+  claim result?.score == Score.of(balance(ore, proposal.arrangement()))
   claim if result is some(it) {
     it.from == from
       and identical(it.ore, ore)
-      and it.effort() == Arrangement.of(from).distance_to(proposal)
+      and it.effort() == Layout.of(from).distance_to(proposal)
   }
 
   claim never panics
@@ -69,6 +70,9 @@ pub fn Suggestion.moves(self) -> List<Move> {
       and move.to != :out
       and move.tank.duty != :out
   }
+
+  // The tank that's named can make the move.
+  claim every move in result { move.tank.piping.allows(move.to) }
 
   claim result.size == moves_between(@from, @to)
   claim never panics
@@ -154,8 +158,8 @@ pub fn advise(known: Surveyed, target: Percent) -> List<Suggestion> {
   claim never panics
 
   (ore, plant) = (known.ore(), known.plant)
-  current = Arrangement.of(plant)
-  present = Score.of(balance(ore, current))
+  current = Layout.of(plant)
+  present = Score.of(balance(ore, Arrangement.of(plant)))
   candidates = best_for_each_effort(known.survey.value, current, target)
   var suggestions = List<Suggestion>()
   for done, trial in candidates {
@@ -166,8 +170,7 @@ pub fn advise(known: Surveyed, target: Percent) -> List<Suggestion> {
     invariant is_a_ladder(suggestions, target)
     invariant every it in suggestions {
       any i in 0..done {
-        it.score == candidates[i].score
-          and it.effort() == current.distance_to(candidates[i].arrangement)
+        it.score == candidates[i].score and it.effort() == current.distance_to(candidates[i].layout)
       }
     }
 
@@ -176,12 +179,12 @@ pub fn advise(known: Surveyed, target: Percent) -> List<Suggestion> {
         or is_matched(
           suggestions,
           candidates[i].score,
-          current.distance_to(candidates[i].arrangement),
+          current.distance_to(candidates[i].layout),
           target,
         )
     }
 
-    suggestion = Suggestion.of(ore, plant, trial.arrangement) else continue
+    suggestion = Suggestion.of(ore, plant, trial.layout) else continue
     to_beat = if suggestions.last() is some(easier) { some(easier.score) } else { present }
     if suggestion.score.beats(to_beat, target) { suggestions.push(suggestion) }
   }
@@ -248,25 +251,24 @@ pub spec fn is_matched(advice: [Suggestion], score: Score, moves: Int, target: P
 }
 
 // The best trial that takes no moves, then the best that takes one, and so on.
-fn best_for_each_effort(survey: Survey, current: Arrangement, target: Percent) -> List<Trial> {
-  proved require current.is_of(survey.subject.volumes)
+fn best_for_each_effort(survey: Survey, current: Layout, target: Percent) -> List<Trial> {
+  proved require current.is_of(survey.subject.kinds)
   claim are_best_of(result, survey, current, target)
   claim every later in 0..result.size {
     every earlier in 0..later {
-      current.distance_to(result[earlier].arrangement)
-        < current.distance_to(result[later].arrangement)
+      current.distance_to(result[earlier].layout) < current.distance_to(result[later].layout)
     }
   }
 
   claim never panics
 
   is_reachable = survey.reaches(target)
-  var best = List<Trial?>.filled(survey.subject.volumes.size + 1, none)
-  proof counts_every_tank(current, survey.subject.volumes)
+  var best = List<Trial?>.filled(survey.subject.kinds.size + 1, none)
+  proof counts_every_tank(current, survey.subject.kinds)
   for done, trial in survey.trials {
     invariant every moves, slot in best {
       if slot is some(held) {
-        is_eligible(held, survey, target) and current.distance_to(held.arrangement) == moves
+        is_eligible(held, survey, target) and current.distance_to(held.layout) == moves
       }
     }
 
@@ -276,7 +278,7 @@ fn best_for_each_effort(survey: Survey, current: Arrangement, target: Percent) -
     }
 
     if is_reachable and not trial.score.meets(target) { continue }
-    moves = current.moves_to(trial.arrangement)
+    moves = current.moves_to(trial.layout)
     if best[moves] is some(held) and rank(held.score, target) >= rank(trial.score, target) {
       continue
     }

@@ -1,6 +1,9 @@
 import random
-import ./helpers { FewTanks, every_reassignment, plant_of, small_plant, ten_sizes, with_survey }
-import ./plant { Volume }
+import ./helpers {
+  FewTanks, every_reassignment, piped, piped_sample, plant_of, small_plant, ten_sizes, with_pipings,
+  with_survey,
+}
+import ./plant { Piping, Volume }
 import ./score { Target }
 import ./sample { Example, sample_ore, sample_plant }
 
@@ -97,6 +100,51 @@ test "and for working plants of seven tanks" (seed: Int, example: Example, targe
   plant = plant_of(List.filled_by(7, _ => (10 + 10 * rng.below(20), Duty.all[rng.below(4)])))
   ore = example.ore()
   expect advice_in_short(ore, plant, target) == plain_advice(ore, plant, target)
+}
+
+// With three sizes among seven tanks, those of one size are often piped differently.
+test "and for working plants whose tanks are piped at random" (seed: Int, target: UsualTarget) {
+  var rng = random.new(seed)
+  plant = with_pipings(
+    plant_of(List.filled_by(7, _ => (20 + 50 * rng.below(3), Duty.all[rng.below(3)]))),
+    List.filled_by(7, _ => {
+      bits = 1 + rng.below(7)
+      Piping { rougher: bits & 1 != 0, scavenger: bits & 2 != 0, cleaner: bits & 4 != 0 }
+    }),
+  )
+  expect advice_in_short(light_ore, plant, target) == plain_advice(light_ore, plant, target)
+}
+
+test "the piped sample is only offered what its piping allows" {
+  expect advice_for(sample_ore, piped_sample(), 27.0).map(describe)
+    == ["Tank 9 to scavenger: 28.4, 88.9", "Tank 5 to rougher, Tank 9 to scavenger: 27.8, 89.2"]
+  expect advice_for(sample_ore, piped_sample(), 33.0).map(describe)
+    == ["Tank 9 to scavenger: 28.4, 88.9", "Tank 8 to scavenger, Tank 9 to scavenger: 32.2, 80.5"]
+}
+
+test "of two tanks of one size, the one that's named can make the move" {
+  plant = piped(sample_plant, "rsc rsc rsc rsc s rsc rsc rsc c")
+  expect advice_for(sample_ore, plant, 27.0).map(describe)
+    == ["Tank 8 to rougher: 28.2, 89.0", "Tank 4 to rougher, Tank 8 to scavenger: 27.8, 89.2"]
+
+  mirrored = piped(sample_plant, "rsc rsc rsc s rsc rsc rsc c rsc")
+  expect advice_for(sample_ore, mirrored, 27.0).map(describe)
+    == ["Tank 9 to rougher: 28.2, 89.0", "Tank 5 to rougher, Tank 9 to scavenger: 27.8, 89.2"]
+}
+
+test "a tank that can't make a move takes the place of one that can, and both moves count" {
+  var plant = piped(sample_plant, "r r r sc rs rs c sc sc")
+  plant.assign("Tank 4", :cleaner)
+  expect Score.of(balance(sample_ore, Arrangement.of(plant)))
+    == Score { purity: 22.0, recovery: 84.8 }
+  expect advice_for(sample_ore, plant, 27.0).map(describe) == [
+    "Tank 4 to scavenger, Tank 9 to scavenger: 28.4, 88.9",
+    "Tank 4 to scavenger, Tank 5 to rougher, Tank 9 to scavenger: 27.8, 89.2",
+  ]
+
+  can_rough = piped(plant, "r r r rsc rs rs c sc sc")
+  expect advice_for(sample_ore, can_rough, 27.0).map(describe)
+    == ["Tank 4 to rougher, Tank 9 to scavenger: 27.8, 89.2"]
 }
 
 fn effort_and_figures(suggestion: Suggestion) -> Text {

@@ -1,6 +1,7 @@
 // What the tests of the rules share.
 import ./ore { Ore }
-import ./plant { Duty, Plant, Tank, Volume }
+import ./plant { Duty, Piping, Plant, Tank, Volume }
+import ./sample { sample_plant }
 import ./survey { Subject, Survey }
 import ./surveyed { Surveyed }
 
@@ -26,20 +27,52 @@ pub table TankSize | volume: Volume {
   large            | 300
 }
 
-pub type FewTanks = List<(TankSize, Duty)> where it.size <= 5
+pub type FewTanks = List<(TankSize, Duty, Piping?)> where it.size <= 5
 
 pub fn small_plant(tanks: FewTanks) -> Plant {
-  plant_of(tanks.map(((size, duty)) => (size.volume, duty)))
+  with_pipings(
+    plant_of(tanks.map(((size, duty, _)) => (size.volume, duty))),
+    tanks.map(((_, _, piping)) => piping else Piping {}),
+  )
 }
 
-// The plain search: each tank that's in service, in each duty, whatever its size.
+// Each tank is piped as it says here, and for the duty that it has.
+pub fn with_pipings(take plant: Plant, pipings: [Piping]) -> Plant {
+  for i, tank in copy plant.tanks {
+    piping = Piping {
+      rougher: pipings[i].rougher or tank.duty == :rougher,
+      scavenger: pipings[i].scavenger or tank.duty == :scavenger,
+      cleaner: pipings[i].cleaner or tank.duty == :cleaner,
+    }
+
+    plant.replace(tank.name, Tank { ..tank, piping })
+  }
+
+  plant
+}
+
+// Each word has the initials of the duties that a tank is piped for, as in "r rs rsc".
+pub fn piped(plant: Plant, words: Str) -> Plant {
+  with_pipings(plant, words.split(' ').list().map(word => {
+    Piping { rougher: word.has('r'), scavenger: word.has('s'), cleaner: word.has('c') }
+  }))
+}
+
+pub fn piped_sample() -> Plant { piped(sample_plant, "r r r rs rs rs c sc sc") }
+
+// The plain search: each tank that's in service, in each duty that it's piped for.
 pub fn every_reassignment(plant: Plant) -> List<Plant> {
   var plants: List<Plant> = [plant]
   for tank in plant.tanks {
     if tank.duty == :out { continue }
     var longer = List<Plant>()
     for partial in plants {
-      for duty in [Duty.rougher, Duty.scavenger, Duty.cleaner] {
+      for (duty, is_piped) in [
+        (Duty.rougher, tank.piping.rougher),
+        (Duty.scavenger, tank.piping.scavenger),
+        (Duty.cleaner, tank.piping.cleaner),
+      ] {
+        if not is_piped { continue }
         var changed = copy partial
         changed.assign(tank.name, duty)
         longer.push(changed)

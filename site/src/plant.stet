@@ -53,6 +53,14 @@ fn Tank.on(self, duty: Duty) -> Tank {
   if @piping.allows(duty) { Tank { ..self, duty } } else { self }
 }
 
+// Tanks of one kind can stand in for each other.
+pub data Kind { volume: Volume, piping: Piping }
+
+pub Kind is Ordered
+pub Piping is Ordered
+
+pub fn Tank.kind(self) -> Kind { Kind { volume: @volume, piping: @piping } }
+
 pub type Refusal = name_taken | no_room | no_such_tank
 
 // A move was refused, since this tank isn't piped for that duty.
@@ -87,8 +95,8 @@ pub proof fn has_one_duty(plant: Plant, tank: Tank, duty: Duty) {
   claim plant.column(duty).any(other => other.name == tank.name) == (duty == tank.duty)
 }
 
-pub spec fn volumes_in_service(tanks: [Tank]) -> [Volume] {
-  tanks.filter(tank => tank.duty != :out).map(tank => tank.volume)
+pub spec fn kinds_in_service(tanks: [Tank]) -> [Kind] {
+  tanks.filter(tank => tank.duty != :out).map(tank => tank.kind())
 }
 
 pub fn Plant.has(self, name: Str) -> Bool { @tanks.any(tank => tank.name == name) }

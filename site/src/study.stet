@@ -14,7 +14,7 @@ var surveys: List<Frozen<Survey>> = []
 
 pub live in_service = session.plant.tanks.filter(tank => tank.duty != :out)
 
-// The plant as it is comes first, and then the plant less a tank of each size. So when a tank does
+// The plant as it is comes first, and then the plant less a tank of each kind. So when a tank does
 // go out, its survey is ready.
 live wanted: List<Subject> = {
   reduced =

@@ -61,7 +61,7 @@ fn why_unsettled(outcome: Balance) -> Str {
 }
 
 fn summary(done: Survey) -> Text {
-  if done.subject.volumes.is_empty() {
+  if done.subject.kinds.is_empty() {
     return "No tank is in service, so there's nothing to arrange."
   }
 

@@ -1,101 +1,112 @@
-// Tries every arrangement of the tanks that are in service. There may be 59,049 of them, so the
-// work is done a little at a time.
-import ./arrangement { Arrangement, is_ascending, same_counts }
+// Tries every layout that the piping allows of the tanks in service. There may be 59,049 of them,
+// so the work is done a little at a time.
+import ./arrangement { Arrangement }
 import ./circuit { balance }
+import ./layout { Layout, is_ascending, same_counts }
 import ./ore { Ore }
-import ./plant { Plant, Volume, max_tanks, volumes_in_service }
+import ./plant { Kind, Plant, kinds_in_service, max_tanks }
 import ./score { Percent, Score }
 
 part proofs/survey
 
 // What a survey is of. It doesn't depend on the duties, so one survey lasts while they're changed.
-pub type Subject { pub readonly ore: Ore, pub readonly volumes: List<Volume> }
-  claim @volumes.size <= max_tanks and is_ascending(@volumes)
+pub type Subject { pub readonly ore: Ore, pub readonly kinds: List<Kind> }
+  claim @kinds.size <= max_tanks and is_ascending(@kinds)
 
 pub fn Subject.of(ore: Ore, plant: Plant) -> Subject {
   claim identical(result.ore, ore)
-  claim is_permutation(result.volumes, volumes_in_service(plant.tanks))
+  claim is_permutation(result.kinds, kinds_in_service(plant.tanks))
 
   in_service = plant.tanks.filter(tank => tank.duty != :out)
-  Subject { ore, volumes: in_service.map(tank => tank.volume).sorted() }
+  Subject { ore, kinds: in_service.map(tank => tank.kind()).sorted() }
 }
 
-pub data Trial { arrangement: Arrangement, score: Score }
+pub data Trial { layout: Layout, score: Score }
 
-// The ways to share the tanks of one size among the duties.
-data Sharing { volume: Volume, ways: List<Arrangement> }
+// The ways to share the tanks of one kind among the duties.
+data Sharing { kind: Kind, ways: List<Layout> }
+
+// This counts arrangements and not layouts, so swapping tanks of one size adds nothing to it.
+pub data Census { allowed: Int = 0, unsettled: Int = 0 }
 
 pub type Survey {
   pub readonly subject: Subject,
   sharings: List<Sharing>,
   pub readonly total: Int,
   pub readonly tried: Int = 0,
-  pub readonly unsettled: Int = 0,
-  // The arrangements that settle and make a concentrate.
+  pub readonly census: Census = Census {},
+  // The arrangements that have been counted. They're only kept if one could come up again.
+  counted: Set<Arrangement>?,
+  // The layouts that settle and make a concentrate.
   pub readonly trials: List<Trial> = [],
 }
-  claim are_sharings_of(@sharings, @subject.volumes) and 0 <= @unsettled <= @tried <= @total
+  claim are_sharings_of(@sharings, @subject.kinds) and 0 <= @tried <= @total
+  claim 0 <= @census.unsettled <= @census.allowed <= @tried
   // Each trial is of the subject's tanks and ore, and has the score that it was found to have.
   claim every trial in @trials {
-    trial.arrangement.is_of(@subject.volumes)
-      and Score.of(balance(@subject.ore, trial.arrangement)) == trial.score
+    trial.layout.is_of(@subject.kinds)
+      and Score.of(balance(@subject.ore, trial.layout.arrangement())) == trial.score
   }
-  // The arrangements are numbered from 0, and none that has had its turn is missing.
+  // The layouts are numbered from 0, and none that has had its turn is missing.
   claim @total == combinations(@sharings)
-  claim every it: Arrangement {
-    if it.is_of(@subject.volumes) and number_of(@sharings, it) < @tried {
+  claim every it: Layout {
+    if it.is_of(@subject.kinds) and number_of(@sharings, it) < @tried {
       is_recorded(@trials, @subject.ore, it)
     }
   }
 
-// If this arrangement settles and makes a concentrate, it's one of the trials.
-pub spec fn is_recorded(trials: [Trial], ore: Ore, arrangement: Arrangement) -> Bool {
-  if Score.of(balance(ore, arrangement)) is some(score) {
-    trials.has(Trial { arrangement, score })
+// If this layout settles and makes a concentrate, it's one of the trials.
+pub spec fn is_recorded(trials: [Trial], ore: Ore, layout: Layout) -> Bool {
+  if Score.of(balance(ore, layout.arrangement())) is some(score) {
+    trials.has(Trial { layout, score })
   } else {
     true
   }
 }
 
-// A finished survey has left out no arrangement of its tanks.
-pub proof fn misses_nothing(survey: Survey, arrangement: Arrangement) {
-  require survey.tried == survey.total, arrangement.is_of(survey.subject.volumes)
-  claim is_recorded(survey.trials, survey.subject.ore, arrangement)
+// A finished survey has left out no layout of its tanks.
+pub proof fn misses_nothing(survey: Survey, layout: Layout) {
+  require survey.tried == survey.total, layout.is_of(survey.subject.kinds)
+  claim is_recorded(survey.trials, survey.subject.ore, layout)
 }
 
 pub fn Survey.new(subject: Subject) -> Survey {
   claim identical(result.subject, subject) and result.tried == 0
 
   var sharings = List<Sharing>(), total = 1
-  for i, volume in subject.volumes {
+  for i, kind in subject.kinds {
     invariant total == combinations(sharings) and are_in_order(sharings)
     invariant every sharing in sharings {
-      sharing.is_of(subject.volumes) and i > 0 and sharing.volume <= subject.volumes[i - 1]
+      sharing.is_of(subject.kinds) and i > 0 and sharing.kind <= subject.kinds[i - 1]
     }
 
-    if i > 0 and subject.volumes[i - 1] == volume { continue }
-    ways = ways_to_share(volume, subject.volumes.count(other => other == volume))
+    if i > 0 and subject.kinds[i - 1] == kind { continue }
+    ways = ways_to_share(kind, subject.kinds.count(other => other == kind))
     total *= ways.size
-    proof one_more_digit(sharings, Sharing { volume, ways })
-    sharings.push(Sharing { volume, ways })
+    proof one_more_digit(sharings, Sharing { kind, ways })
+    sharings.push(Sharing { kind, ways })
   }
 
-  Survey { subject, sharings, total }
+  has_repeats = Set.of(subject.kinds.map(kind => kind.volume)).size < sharings.size
+  Survey { subject, sharings, total, counted: if has_repeats { some(Set()) } else { none } }
 }
 
-fn ways_to_share(volume: Volume, count: Size) -> List<Arrangement> {
-  claim result.size >= 1 and every way in result { is_way(way, volume, count) }
+fn ways_to_share(kind: Kind, count: Size) -> List<Layout> {
+  claim result.size >= 1 and every way in result { is_way(way, kind, count) }
   claim every roughers in 0..=count {
-    every scavengers in 0..=count - roughers { has_way(result, roughers, scavengers) }
+    every scavengers in 0..=count - roughers {
+      not is_allowed(kind, count, roughers, scavengers) or has_way(result, roughers, scavengers)
+    }
   }
 
-  var ways = List<Arrangement>()
+  var ways = List<Layout>()
   for roughers in 0..=count {
     for scavengers in 0..=count - roughers {
-      ways.push(Arrangement {
-        rougher: List.filled(roughers, volume),
-        scavenger: List.filled(scavengers, volume),
-        cleaner: List.filled(count - roughers - scavengers, volume),
+      if not is_allowed(kind, count, roughers, scavengers) { continue }
+      ways.push(Layout {
+        rougher: List.filled(roughers, kind),
+        scavenger: List.filled(scavengers, kind),
+        cleaner: List.filled(count - roughers - scavengers, kind),
       })
     }
   }
@@ -103,28 +114,35 @@ fn ways_to_share(volume: Volume, count: Size) -> List<Arrangement> {
   ways
 }
 
-// The number is read as digits, one for each size of tank, and each digit picks a sharing.
-fn Survey.arrangement(self, number: Int) -> Arrangement {
+// Whether the piping lets so many of these tanks rough, so many scavenge, and the rest clean.
+fn is_allowed(kind: Kind, count: Int, roughers: Int, scavengers: Int) -> Bool {
+  (roughers == 0 or kind.piping.rougher)
+    and (scavengers == 0 or kind.piping.scavenger)
+    and (roughers + scavengers == count or kind.piping.cleaner)
+}
+
+// The number is read as digits, one for each kind of tank, and each digit picks a sharing.
+fn Survey.layout(self, number: Int) -> Layout {
   require number >= 0
-  claim result.is_of(@subject.volumes)
-  claim every it: Arrangement {
-    if it.is_of(@subject.volumes) and number_of(@sharings, it) == number { it == result }
+  claim result.is_of(@subject.kinds)
+  claim every it: Layout {
+    if it.is_of(@subject.kinds) and number_of(@sharings, it) == number { it == result }
   }
 
-  var whole = Arrangement {}, digits = number
+  var whole = Layout {}, digits = number
   for i, sharing in @sharings {
     invariant digits >= 0 and whole.is_in_order()
     invariant every j in 0..i {
-      whole.count_of(@sharings[j].volume) == @subject.volumes.count_of(@sharings[j].volume)
+      whole.count_of(@sharings[j].kind) == @subject.kinds.count_of(@sharings[j].kind)
     }
 
-    invariant every volume: Volume {
-      whole.count_of(volume) == 0 or any j in 0..i { @sharings[j].volume == volume }
+    invariant every kind: Kind {
+      whole.count_of(kind) == 0 or any j in 0..i { @sharings[j].kind == kind }
     }
 
     invariant digits == digits_from(@sharings, number, i)
     invariant every j in 0..i {
-      whole.has_as_many(picked(@sharings, number, j), @sharings[j].volume)
+      whole.has_as_many(picked(@sharings, number, j), @sharings[j].kind)
     }
 
     ways = sharing.ways
@@ -135,10 +153,10 @@ fn Survey.arrangement(self, number: Int) -> Arrangement {
     digits /= ways.size
   }
 
-  prove every it: Arrangement {
-    if it.is_of(@subject.volumes) and number_of(@sharings, it) == number { it == whole }
+  prove every it: Layout {
+    if it.is_of(@subject.kinds) and number_of(@sharings, it) == number { it == whole }
   } by {
-    is_the_one_numbered(@sharings, @subject.volumes, it, whole)
+    is_the_one_numbered(@sharings, @subject.kinds, it, whole)
   }
 
   whole
@@ -146,17 +164,23 @@ fn Survey.arrangement(self, number: Int) -> Arrangement {
 
 pub fn Survey.is_done(self) -> Bool { @tried == @total }
 
-// Tries up to `count` more arrangements.
+// Tries up to `count` more layouts.
 pub fn Survey.advance(edit self, count: Int) {
   claim identical(@subject, old @subject) and @total == old @total
   claim if count > 0 { @tried == min(old @tried + count, @total) }
   claim never panics
 
   for _ in 0..min(count, @total - @tried) {
-    arrangement = @arrangement(@tried)
+    layout = @layout(@tried)
+    arrangement = layout.arrangement()
     outcome = balance(@subject.ore, arrangement)
-    if not outcome.is_settled { @unsettled += 1 }
-    if Score.of(outcome) is some(score) { @trials.push(Trial { arrangement, score }) }
+    is_new = if edit @counted is some(counted) { counted.add(arrangement) } else { true }
+    if is_new {
+      @census.allowed += 1
+      if not outcome.is_settled { @census.unsettled += 1 }
+    }
+
+    if Score.of(outcome) is some(score) { @trials.push(Trial { layout, score }) }
     @tried += 1
   }
 }

@@ -1,29 +1,43 @@
-import ./helpers { FewTanks, every_reassignment, plant_of, small_plant, survey_of }
-import ./sample { sample_ore }
+import ./helpers {
+  FewTanks, every_reassignment, piped, piped_sample, plant_of, small_plant, survey_of,
+}
+import ./plant { Volume }
+import ./sample { sample_ore, sample_plant }
 
 test "a survey of nine tanks finds what the Python reference did" {
   volumes: List<Volume> = [130, 130, 130, 70, 70, 50, 30, 20, 20]
   survey = survey_of(sample_ore, plant_of(volumes.map(volume => (volume, :rougher))))
-  expect (survey.total, survey.unsettled) == (3240, 163)
+  expect survey.census == Census { allowed: 3240, unsettled: 163 }
   expect survey.frontier().size == 44
   expect survey.frontier()[20] == Score { purity: 28.4, recovery: 93.9 }
+}
+
+test "only what the piping allows is counted, and swapping tanks of one size adds nothing" {
+  expect survey_of(sample_ore, piped_sample()).census.allowed == 18
+  expect survey_of(sample_ore, piped(sample_plant, "rsc rsc rsc rsc s rsc rsc rsc c")).census
+    == Census { allowed: 486, unsettled: 7 }
+
+  // Of these six layouts, two are the same arrangement.
+  twins = piped(plant_of([(130, :rougher), (130, :scavenger)]), "rs rsc")
+  survey = survey_of(sample_ore, twins)
+  expect (survey.total, survey.census.allowed) == (6, 5)
 }
 
 test "a survey tries each arrangement that a plain search does, once" (tanks: FewTanks) {
   plant = small_plant(tanks)
   survey = survey_of(sample_ore, plant)
   arrangements = Set.of(every_reassignment(plant).map(other => Arrangement.of(other)))
-  expect survey.total == arrangements.size
+  expect survey.census.allowed == arrangements.size
 
   var unsettled = 0
   for arrangement in arrangements {
     outcome = balance(sample_ore, arrangement)
     if not outcome.is_settled { unsettled += 1 }
-    found = survey.trials.first_where(trial => trial.arrangement == arrangement)
+    found = survey.trials.first_where(trial => trial.layout.arrangement() == arrangement)
     expect found?.score == Score.of(outcome)
   }
 
-  expect survey.unsettled == unsettled
+  expect survey.census.unsettled == unsettled
 }
 
 // Setting up depends only on which tanks are of a size, so this is every case that there is.

@@ -1,12 +1,12 @@
 // A plant together with a finished survey of its tanks. Advice is only given for one of these, so
 // it can't come from another plant's survey, or from half of one.
 import ./ore { Ore }
-import ./plant { Plant, volumes_in_service }
+import ./plant { Plant, kinds_in_service }
 import ./survey { Subject, Survey }
 
 pub type Surveyed { pub readonly plant: Plant, pub readonly survey: Frozen<Survey> }
   claim @survey.tried == @survey.total
-  claim is_permutation(@survey.subject.volumes, volumes_in_service(@plant.tanks))
+  claim is_permutation(@survey.subject.kinds, kinds_in_service(@plant.tanks))
 
 // This is none until one of the surveys is of this ore and these tanks, and has finished.
 pub fn Surveyed.find(surveys: [Frozen<Survey>], ore: Ore, plant: Plant) -> Surveyed? {

@@ -78,9 +78,9 @@ pub view Tradeoff() {
 }
 
 fn census(done: Survey) -> Text {
-  tried = "Tried {done.total.with_noun("arrangement", "arrangements")}"
-  if done.unsettled == 0 { return "{tried}." }
-  "{tried}, and left out {done.unsettled.with_commas()} that didn't settle."
+  tried = "Tried {done.census.allowed.with_noun("arrangement", "arrangements")}"
+  if done.census.unsettled == 0 { return "{tried}." }
+  "{tried}, and left out {done.census.unsettled.with_commas()} that didn't settle."
 }
 
 view Chart() {

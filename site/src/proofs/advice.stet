@@ -6,15 +6,15 @@ spec fn is_eligible(trial: Trial, survey: Survey, target: Percent) -> Bool {
 }
 
 // The trial that's held for this one's number of moves is at least as good.
-spec fn is_held(best: [Trial?], trial: Trial, current: Arrangement, target: Percent) -> Bool {
-  best.get(current.distance_to(trial.arrangement)) is some(some(held))
+spec fn is_held(best: [Trial?], trial: Trial, current: Layout, target: Percent) -> Bool {
+  best.get(current.distance_to(trial.layout)) is some(some(held))
     and not is_better(trial.score, held.score, target)
 }
 
-spec fn are_best_of(best: [Trial], survey: Survey, current: Arrangement, target: Percent) -> Bool {
+spec fn are_best_of(best: [Trial], survey: Survey, current: Layout, target: Percent) -> Bool {
   (every held in best { is_eligible(held, survey, target) }) and every trial in survey.trials {
     (survey.reaches(target) and trial.score.purity < target) or any held in best {
-      current.distance_to(held.arrangement) == current.distance_to(trial.arrangement)
+      current.distance_to(held.layout) == current.distance_to(trial.layout)
         and not is_better(trial.score, held.score, target)
     }
   }
@@ -23,7 +23,7 @@ spec fn are_best_of(best: [Trial], survey: Survey, current: Arrangement, target:
 spec fn covers(
   advice: [Suggestion],
   survey: Survey,
-  current: Arrangement,
+  current: Layout,
   now: Score?,
   target: Percent,
 ) -> Bool {
@@ -31,13 +31,13 @@ spec fn covers(
     and every trial in survey.trials {
       (survey.reaches(target) and trial.score.purity < target)
         or not is_better(trial.score, now, target)
-        or is_matched(advice, trial.score, current.distance_to(trial.arrangement), target)
+        or is_matched(advice, trial.score, current.distance_to(trial.layout), target)
     }
 }
 
 proof fn covers_every_trial(
   survey: Survey,
-  current: Arrangement,
+  current: Layout,
   best: [Trial],
   advice: [Suggestion],
   now: Score?,
@@ -50,7 +50,7 @@ proof fn covers_every_trial(
 
   require every held in best {
     not is_better(held.score, now, target)
-      or is_matched(advice, held.score, current.distance_to(held.arrangement), target)
+      or is_matched(advice, held.score, current.distance_to(held.layout), target)
   }
 
   claim covers(advice, survey, current, now, target)
@@ -63,7 +63,7 @@ proof fn covers_a_plant(
   now: Score?,
   target: Percent,
 ) {
-  require covers(advice, known.survey.value, Arrangement.of(known.plant), now, target)
+  require covers(advice, known.survey.value, Layout.of(known.plant), now, target)
   require is_a_ladder(advice, target), every it in advice { is_better(it.score, now, target) }
   claim if score_as(known, other) is some(score) {
     accounts_for(advice, score, moves_between(known.plant, other), now, target)
@@ -73,8 +73,8 @@ proof fn covers_a_plant(
     no_short_cut(known.plant, other)
 
     // This is the step from the survey's trials to every plant.
-    misses_nothing(known.survey.value, Arrangement.of(other))
-    prove known.survey.trials.has(Trial { arrangement: Arrangement.of(other), score })
+    misses_nothing(known.survey.value, Layout.of(other))
+    prove known.survey.trials.has(Trial { layout: Layout.of(other), score })
     if score.purity >= target or not known.survey.reaches(target) {
       prove not is_better(score, now, target)
         or is_matched(advice, score, moves_between(known.plant, other), target)

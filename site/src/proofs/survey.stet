@@ -1,40 +1,43 @@
-// Why a survey's trials are arrangements of its tanks, and why it misses none.
+// Why a survey's trials are layouts of its tanks, and why it misses none.
 part of survey
 
-spec fn is_way(way: Arrangement, volume: Volume, count: Int) -> Bool {
+spec fn is_way(way: Layout, kind: Kind, count: Int) -> Bool {
   way.rougher.size + way.scavenger.size + way.cleaner.size == count
-    and are_all(way.rougher, volume)
-    and are_all(way.scavenger, volume)
-    and are_all(way.cleaner, volume)
+    and way.is_piped()
+    and are_all(way.rougher, kind)
+    and are_all(way.scavenger, kind)
+    and are_all(way.cleaner, kind)
 }
 
-spec fn are_all(volumes: [Volume], volume: Volume) -> Bool {
-  every it in volumes { it == volume }
+spec fn are_all(kinds: [Kind], kind: Kind) -> Bool {
+  every it in kinds { it == kind }
 }
 
-spec fn Sharing.is_of(self, volumes: [Volume]) -> Bool {
-  count = volumes.count_of(@volume)
+spec fn Sharing.is_of(self, kinds: [Kind]) -> Bool {
+  count = kinds.count_of(@kind)
   @ways.size >= 1
-    and (every way in @ways { is_way(way, @volume, count) })
+    and (every way in @ways { is_way(way, @kind, count) })
     and every roughers in 0..=count {
-      every scavengers in 0..=count - roughers { has_way(@ways, roughers, scavengers) }
+      every scavengers in 0..=count - roughers {
+        not is_allowed(@kind, count, roughers, scavengers) or has_way(@ways, roughers, scavengers)
+      }
     }
 }
 
 spec fn are_in_order(sharings: [Sharing]) -> Bool {
   every later in 0..sharings.size {
-    every earlier in 0..later { sharings[earlier].volume < sharings[later].volume }
+    every earlier in 0..later { sharings[earlier].kind < sharings[later].kind }
   }
 }
 
-// Each size of tank has one sharing.
-spec fn are_sharings_of(sharings: [Sharing], volumes: [Volume]) -> Bool {
+// Each kind of tank has one sharing.
+spec fn are_sharings_of(sharings: [Sharing], kinds: [Kind]) -> Bool {
   are_in_order(sharings)
-    and (every sharing in sharings { sharing.is_of(volumes) })
-    and every volume in volumes { sharings.any(sharing => sharing.volume == volume) }
+    and (every sharing in sharings { sharing.is_of(kinds) })
+    and every kind in kinds { sharings.any(sharing => sharing.kind == kind) }
 }
 
-spec fn has_way(ways: [Arrangement], roughers: Int, scavengers: Int) -> Bool {
+spec fn has_way(ways: [Layout], roughers: Int, scavengers: Int) -> Bool {
   any way in ways {
     way.rougher.size == roughers and way.scavenger.size == scavengers
   }
@@ -54,15 +57,15 @@ proof fn one_more_digit(sharings: [Sharing], last: Sharing) {
   if sharings.size > 0 { one_more_digit(sharings[1..], last) }
 }
 
-// Which of the ways this arrangement shares out the tanks of that size in.
-spec fn digit_of(sharing: Sharing, it: Arrangement) -> Int {
+// Which of the ways this layout shares out the tanks of that kind in.
+spec fn digit_of(sharing: Sharing, it: Layout) -> Int {
   claim 0 <= result < max(sharing.ways.size, 1)
 
-  sharing.ways.find_where(way => it.has_as_many(way, sharing.volume)) else 0
+  sharing.ways.find_where(way => it.has_as_many(way, sharing.kind)) else 0
 }
 
-// When the survey comes to this arrangement.
-spec fn number_of(sharings: [Sharing], it: Arrangement) -> Int {
+// When the survey comes to this layout.
+spec fn number_of(sharings: [Sharing], it: Layout) -> Int {
   claim 0 <= result < combinations(sharings)
 
   first = sharings.first() else return 0
@@ -77,50 +80,44 @@ spec fn digits_from(sharings: [Sharing], number: Int, read_so_far: Int) -> Int {
   digits_from(sharings, number, read_so_far - 1) / max(sharings[read_so_far - 1].ways.size, 1)
 }
 
-spec fn picked(sharings: [Sharing], number: Int, at: Int) -> Arrangement {
+spec fn picked(sharings: [Sharing], number: Int, at: Int) -> Layout {
   require 0 <= at < sharings.size
 
   sharings[at].ways.get(digits_from(sharings, number, at) % max(sharings[at].ways.size, 1))
-    else Arrangement {}
+    else Layout {}
 }
 
-proof fn digits_read_back(sharings: [Sharing], it: Arrangement, at: Int) {
+proof fn digits_read_back(sharings: [Sharing], it: Layout, at: Int) {
   require 0 <= at <= sharings.size
   claim digits_from(sharings, number_of(sharings, it), at) == number_of(sharings[at..], it)
 
   if at > 0 { digits_read_back(sharings, it, at - 1) }
 }
 
-proof fn has_a_digit(sharing: Sharing, volumes: [Volume], it: Arrangement) {
-  require sharing.is_of(volumes), it.is_of(volumes)
-  claim it.has_as_many(sharing.ways[digit_of(sharing, it)], sharing.volume)
+proof fn has_a_digit(sharing: Sharing, kinds: [Kind], it: Layout) {
+  require sharing.is_of(kinds), it.is_of(kinds)
+  claim it.has_as_many(sharing.ways[digit_of(sharing, it)], sharing.kind)
 
-  (roughers, scavengers) =
-    (it.rougher.count_of(sharing.volume), it.scavenger.count_of(sharing.volume))
+  (roughers, scavengers) = (it.rougher.count_of(sharing.kind), it.scavenger.count_of(sharing.kind))
   prove has_way(sharing.ways, roughers, scavengers)
   prove every way in sharing.ways {
     if way.rougher.size == roughers and way.scavenger.size == scavengers {
-      it.has_as_many(way, sharing.volume)
+      it.has_as_many(way, sharing.kind)
     }
   }
 }
 
-proof fn is_the_one_numbered(
-  sharings: [Sharing],
-  volumes: [Volume],
-  it: Arrangement,
-  built: Arrangement,
-) {
-  require are_sharings_of(sharings, volumes), it.is_of(volumes), built.is_of(volumes)
+proof fn is_the_one_numbered(sharings: [Sharing], kinds: [Kind], it: Layout, built: Layout) {
+  require are_sharings_of(sharings, kinds), it.is_of(kinds), built.is_of(kinds)
   require every at in 0..sharings.size {
-    built.has_as_many(picked(sharings, number_of(sharings, it), at), sharings[at].volume)
+    built.has_as_many(picked(sharings, number_of(sharings, it), at), sharings[at].kind)
   }
 
   claim it == built
 
-  prove every at in 0..sharings.size { it.has_as_many(built, sharings[at].volume) } by {
+  prove every at in 0..sharings.size { it.has_as_many(built, sharings[at].kind) } by {
     digits_read_back(sharings, it, at)
-    has_a_digit(sharings[at], volumes, it)
+    has_a_digit(sharings[at], kinds, it)
   }
 
   same_counts(it, built)
