@@ -1,6 +1,7 @@
-// The plant's tanks, and the duty that each one has.
+// The plant's tanks, the duty that each one has, and what its pipes and pumps can do.
 import json { Json }
 import unicode
+import ./pumps { Limits }
 
 // Every arrangement of the tanks is tried, and each further tank triples their number.
 pub const max_tanks = 10
@@ -66,7 +67,7 @@ pub type Refusal = name_taken | no_room | no_such_tank
 // A move was refused, since this tank isn't piped for that duty.
 pub data NotPiped { tank: Tank, duty: Duty }
 
-pub type Plant { pub readonly tanks: List<Tank> }
+pub type Plant { pub readonly tanks: List<Tank>, pub readonly limits: Limits = Limits {} }
   claim @tanks.size <= max_tanks
   // A tank holds one duty and is listed once, so it can't have two.
   // allow(slow-guard): there are only a few tanks.
@@ -118,6 +119,12 @@ pub fn Plant.add(edit self, tank: Tank) {
   @tanks.push(tank)
 }
 
+pub fn Plant.set_limits(edit self, limits: Limits) {
+  claim @limits == limits and @tanks == old @tanks
+
+  @limits = limits
+}
+
 pub fn Plant.remove(edit self, name: Str) {
   claim @tanks == (old @tanks).filter(tank => tank.name != name)
 
@@ -154,6 +161,7 @@ pub fn Plant.assign(edit self, name: Str, duty: Duty) {
 pub fn Plant.with_out(self, name: Str) -> Plant {
   claim result.tanks
     == @tanks.map(was => if was.name == name { Tank { ..was, duty: :out } } else { was })
+  claim result.limits == @limits
 
   var reduced = copy self
   reduced.assign(name, :out)
@@ -194,15 +202,17 @@ pub fn Plant.move(edit self, name: Str, duty: Duty, next: Text?) {
   @put_before(name, next)
 }
 
-// The same tanks in the same order, of which the same ones are out of service.
+// The same pumps, and the same tanks in the same order, of which the same ones are out of service.
 pub spec fn is_reassignment(before: Plant, after: Plant) -> Bool {
-  after.tanks.size == before.tanks.size and every i in 0..before.tanks.size {
-    (was, now) = (before.tanks[i], after.tanks[i])
-    now.name == was.name
-      and now.volume == was.volume
-      and now.piping == was.piping
-      and (now.duty == :out) == (was.duty == :out)
-  }
+  after.limits == before.limits
+    and after.tanks.size == before.tanks.size
+    and every i in 0..before.tanks.size {
+      (was, now) = (before.tanks[i], after.tanks[i])
+      now.name == was.name
+        and now.volume == was.volume
+        and now.piping == was.piping
+        and (now.duty == :out) == (was.duty == :out)
+    }
 }
 
 // How many tanks have another duty after a reassignment.
@@ -222,7 +232,7 @@ pub fn Plant.reassigned(self, duties: [Duty]) -> Plant {
     }
   }
 
-  Plant { tanks: List.filled_by(@tanks.size, i => @tanks[i].reassigned(duties[i])) }
+  Plant { ..self, tanks: List.filled_by(@tanks.size, i => @tanks[i].reassigned(duties[i])) }
 }
 
 fn Tank.reassigned(self, duty: Duty) -> Tank {

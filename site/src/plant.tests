@@ -104,7 +104,8 @@ test "saved text isn't read if a tank is piped for nothing, or not for its duty"
   expect json.try_decode<Plant>(drained.replace(`"cleaner":true`, `"cleaner":false`)) is none
 }
 
-test "a plant that was saved before there was piping is piped for everything" {
+test "a plant that was saved before there was piping is piped for everything, with no limits" {
   plant = json.decode<Plant>(`{"tanks":[{"name":"A","volume":100,"duty":"cleaner"}]}`)
   expect plant.tanks[0].piping == Piping { rougher: true, scavenger: true, cleaner: true }
+  expect plant.limits == Limits { scavenger_froth: none, cleaner_tail: none }
 }
