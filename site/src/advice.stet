@@ -5,6 +5,7 @@ import ./circuit { balance, is_loss_of }
 import ./layout { Layout, counts_every_tank, no_short_cut }
 import ./ore { Ore }
 import ./plant { Duty, Plant, Tank, is_reassignment, kinds_in_service, moves_between }
+import ./pumps { is_overloaded, running_score }
 import ./score { Percent, Score, is_better, is_score_of, wastes_copper }
 import ./survey { Survey, Trial, misses_nothing }
 import ./surveyed { Surveyed }
@@ -21,6 +22,8 @@ pub type Suggestion {
 }
   // An arrangement whose returning streams don't settle is never suggested.
   claim balance(@ore, Arrangement.of(@to)).is_settled
+  // Nor is one that would send back more than the plant's pumps can take.
+  claim not is_overloaded(balance(@ore, Arrangement.of(@to)), @from.limits)
   // What's promised is what the board will show.
   claim Score.of(balance(@ore, Arrangement.of(@to))) == @score
   claim is_score_of(@score, balance(@ore, Arrangement.of(@to)))
@@ -30,7 +33,7 @@ pub type Suggestion {
 
 fn Suggestion.of(ore: Ore, from: Plant, proposal: Layout) -> Suggestion? {
   proved require proposal.is_of(kinds_in_service(from.tanks))
-  claim result?.score == Score.of(balance(ore, proposal.arrangement()))
+  claim result?.score == running_score(balance(ore, proposal.arrangement()), from.limits)
   claim if result is some(it) {
     it.from == from
       and identical(it.ore, ore)
@@ -42,7 +45,8 @@ fn Suggestion.of(ore: Ore, from: Plant, proposal: Layout) -> Suggestion? {
   to = proposal.given_to(from)
   proof no_short_cut(from, to)
   outcome = balance(ore, Arrangement.of(to))
-  Suggestion { ore, from, to, score: try Score.of(outcome), copper_lost: outcome.copper_lost() }
+  score = try running_score(outcome, from.limits)
+  Suggestion { ore, from, to, score, copper_lost: outcome.copper_lost() }
 }
 
 pub data Move { tank: Tank, to: Duty }
@@ -99,10 +103,11 @@ pub fn Suggestion.moves(self) -> List<Move> {
 // How many moves it takes.
 pub spec fn Suggestion.effort(self) -> Int { moves_between(@from, @to) }
 
-// What another plant scores, if it's this one with its working tanks on other duties.
+// What another plant scores, if it's this one with its working tanks on other duties, and can run.
+// No plant has a tank on a duty that it isn't piped for.
 pub spec fn score_as(known: Surveyed, other: Plant) -> Score? {
   if is_reassignment(known.plant, other) {
-    Score.of(balance(known.ore(), Arrangement.of(other)))
+    running_score(balance(known.ore(), Arrangement.of(other)), known.plant.limits)
   } else {
     none
   }
@@ -110,7 +115,8 @@ pub spec fn score_as(known: Surveyed, other: Plant) -> Score? {
 
 // The reassignments that are worth their moves, from the easiest to the best.
 pub fn advise(known: Surveyed, target: Percent) -> List<Suggestion> {
-  spec now = Score.of(balance(known.ore(), Arrangement.of(known.plant)))
+  // A board that can't run has no score, so anything that can run is better.
+  spec now = running_score(balance(known.ore(), Arrangement.of(known.plant)), known.plant.limits)
   claim every suggestion in result {
     suggestion.from == known.plant and identical(suggestion.ore, known.ore())
   }
@@ -144,6 +150,11 @@ pub fn advise(known: Surveyed, target: Percent) -> List<Suggestion> {
     }
   }
 
+  // Nobody is left with a board that can't run, if anything can.
+  claim every other: Plant {
+    now is not none or score_as(known, other) is none or not result.is_empty()
+  }
+
   // Nobody who takes the last suggestion, or is given none, could have recovered more at the same
   // purity. Nor could anyone who takes an earlier one, in as few moves.
   claim every other: Plant {
@@ -159,7 +170,7 @@ pub fn advise(known: Surveyed, target: Percent) -> List<Suggestion> {
 
   (ore, plant) = (known.ore(), known.plant)
   current = Layout.of(plant)
-  present = Score.of(balance(ore, Arrangement.of(plant)))
+  present = running_score(balance(ore, Arrangement.of(plant)), plant.limits)
   candidates = best_for_each_effort(known.survey.value, current, target)
   var suggestions = List<Suggestion>()
   for done, trial in candidates {

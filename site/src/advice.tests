@@ -1,9 +1,10 @@
 import random
 import ./helpers {
-  FewTanks, every_reassignment, piped, piped_sample, plant_of, small_plant, ten_sizes, with_pipings,
-  with_survey,
+  FewTanks, every_reassignment, is_over, piped, piped_sample, plant_of, small_plant, ten_sizes,
+  with_limits, with_pipings, with_survey,
 }
 import ./plant { Piping, Volume }
+import ./pumps { Limit, Limits, Load }
 import ./score { Target }
 import ./sample { Example, sample_ore, sample_plant }
 
@@ -63,8 +64,9 @@ fn plain_advice(ore: Ore, plant: Plant, target: Percent) -> List<(Int, Int)> {
   var best_in = List.filled(plant.tanks.size + 1, -1)
   for other in every_reassignment(plant) {
     moves = other.tanks.count(tank => not plant.tanks.has(tank))
-    score = Score.of(balance(ore, Arrangement.of(other)))
-    best_in[moves] = max(best_in[moves], worth(score, target))
+    outcome = balance(ore, Arrangement.of(other))
+    if is_over(outcome, plant.limits) { continue }
+    best_in[moves] = max(best_in[moves], worth(Score.of(outcome), target))
   }
 
   is_reachable = best_in.any(it => it >= on_target)
@@ -103,16 +105,46 @@ test "and for working plants of seven tanks" (seed: Int, example: Example, targe
 }
 
 // With three sizes among seven tanks, those of one size are often piped differently.
-test "and for working plants whose tanks are piped at random" (seed: Int, target: UsualTarget) {
-  var rng = random.new(seed)
-  plant = with_pipings(
+fn randomly_piped(edit rng: random.Rng) -> Plant {
+  with_pipings(
     plant_of(List.filled_by(7, _ => (20 + 50 * rng.below(3), Duty.all[rng.below(3)]))),
     List.filled_by(7, _ => {
       bits = 1 + rng.below(7)
       Piping { rougher: bits & 1 != 0, scavenger: bits & 2 != 0, cleaner: bits & 4 != 0 }
     }),
   )
+}
+
+test "and for working plants whose tanks are piped at random" (seed: Int, target: UsualTarget) {
+  var rng = random.new(seed)
+  plant = randomly_piped(edit rng)
   expect advice_in_short(light_ore, plant, target) == plain_advice(light_ore, plant, target)
+}
+
+test "and whose pumps have limits that matter" (seed: Int, target: UsualTarget) {
+  var rng = random.new(seed)
+  plant = with_limits(randomly_piped(edit rng), Limits {
+    scavenger_froth: Limit.of(Load.units(rng.below(800))),
+    cleaner_tail: Limit.of(Load.units(rng.below(400))),
+  })
+
+  expect advice_in_short(light_ore, plant, target) == plain_advice(light_ore, plant, target)
+}
+
+test "a suggestion that would overload a pump isn't made" {
+  plant = with_limits(sample_plant, Limits { scavenger_froth: 45.0 })
+  expect advice_for(sample_ore, plant, 27.0).map(describe)
+    == ["Tank 5 to rougher, Tank 9 to scavenger: 27.8, 89.2"]
+}
+
+test "an overloaded board is offered what can run, even if that recovers less or misses the target" {
+  var plant = with_limits(piped_sample(), Limits { cleaner_tail: 20.0 })
+  plant.assign("Tank 5", :rougher)
+  plant.assign("Tank 9", :scavenger)
+  expect advice_for(sample_ore, plant, 27.0).map(describe) == ["Tank 5 to scavenger: 28.4, 88.9"]
+
+  plant.set_limits(Limits { cleaner_tail: 15.0 })
+  expect advice_for(sample_ore, plant, 27.0).last()?.score == Score { purity: 26.4, recovery: 88.7 }
 }
 
 test "the piped sample is only offered what its piping allows" {

@@ -1,6 +1,8 @@
 // What the tests of the rules share.
+import ./circuit { Balance }
 import ./ore { Ore }
 import ./plant { Duty, Piping, Plant, Tank, Volume }
+import ./pumps { Limits }
 import ./sample { sample_plant }
 import ./survey { Subject, Survey }
 import ./surveyed { Surveyed }
@@ -59,6 +61,22 @@ pub fn piped(plant: Plant, words: Str) -> Plant {
 }
 
 pub fn piped_sample() -> Plant { piped(sample_plant, "r r r rs rs rs c sc sc") }
+
+pub fn with_limits(take plant: Plant, limits: Limits) -> Plant {
+  plant.set_limits(limits)
+  plant
+}
+
+// The plain test of a balance against its pumps, in floats.
+pub fn is_over(outcome: Balance, limits: Limits) -> Bool {
+  pumped = [
+    (outcome.last.scavenger.froth, limits.scavenger_froth),
+    (outcome.last.cleaner.tail, limits.cleaner_tail),
+  ]
+  outcome.is_settled and pumped.any(((stream, limit)) => {
+    limit is some(most) and (F64(stream.mineral + stream.rock) / 1e8).round() > F64(most.units)
+  })
+}
 
 // The plain search: each tank that's in service, in each duty that it's piped for.
 pub fn every_reassignment(plant: Plant) -> List<Plant> {

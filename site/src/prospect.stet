@@ -3,14 +3,16 @@ import ./advice { Suggestion, advise, score_as }
 import ./arrangement { Arrangement }
 import ./circuit { Balance, balance, is_loss_of }
 import ./plant { Plant }
+import ./pumps { Limits, running_score }
 import ./score { Percent, Score, is_better }
 import ./surveyed { Surveyed }
 
 // `best` is none if no reassignment does better than leaving the tanks where they are.
-pub data Prospect { untouched: Balance, best: Suggestion? }
+pub data Prospect { untouched: Balance, limits: Limits, best: Suggestion? }
 
 pub fn Prospect.of(known: Surveyed, target: Percent) -> Prospect {
-  spec now = Score.of(result.untouched)
+  spec now = running_score(result.untouched, known.plant.limits)
+  claim result.limits == known.plant.limits
   claim identical(result.untouched, balance(known.ore(), Arrangement.of(known.plant)))
   claim if result.best is some(best) {
     best.from == known.plant
@@ -25,10 +27,13 @@ pub fn Prospect.of(known: Surveyed, target: Percent) -> Prospect {
     }
   }
 
+  // It only says that nothing can run if that's so.
+  claim (result.score() is none) == every other: Plant { score_as(known, other) is none }
   claim never panics
 
   Prospect {
     untouched: balance(known.ore(), Arrangement.of(known.plant)),
+    limits: known.plant.limits,
     best: advise(known, target).last(),
   }
 }
@@ -38,25 +43,26 @@ spec fn Prospect.after(self) -> Balance {
   if @best is some(best) { balance(best.ore, Arrangement.of(best.to)) } else { @untouched }
 }
 
-// In tonnes a day, after the best reassignment. It's none if that would be of an unsettled balance.
+// In tonnes a day, after the best reassignment. It's none if nothing can run.
 pub fn Prospect.copper_lost(self) -> F64? {
-  claim (result is not none) == @after().is_settled
+  claim (result is not none) == (@score() is not none)
   claim if result is some(lost) { is_loss_of(lost, @after()) }
 
   if @best is some(suggestion) { return suggestion.copper_lost }
-  if @untouched.is_settled { @untouched.copper_lost() } else { none }
+  if @score() is none { none } else { @untouched.copper_lost() }
 }
 
-fn Prospect.score(self) -> Score? {
-  claim result == Score.of(@after())
+// The score after the best reassignment. It's none if nothing can run.
+pub fn Prospect.score(self) -> Score? {
+  claim result is none or result == Score.of(@after())
 
-  if @best is some(suggestion) { suggestion.score } else { Score.of(@untouched) }
+  if @best is some(suggestion) { suggestion.score } else { running_score(@untouched, @limits) }
 }
 
 // How many points purer an outage is than today's best, if it misses the target and they differ.
 // Such an outage may lose less copper than today's best does, and yet be no saving.
 pub fn Prospect.purity_change(self, today: Prospect, target: Percent) -> Percent? {
-  claim match (Score.of(@after()), Score.of(today.after())) {
+  claim match (@score(), today.score()) {
     (some(outage), some(best)) if outage.purity < target and outage.purity != best.purity =>
       result is some(points) and best.purity + points == outage.purity
     else => result is none

@@ -5,20 +5,30 @@ import ./circuit { balance }
 import ./layout { Layout, is_ascending, same_counts }
 import ./ore { Ore }
 import ./plant { Kind, Plant, kinds_in_service, max_tanks }
+import ./pumps { Limits, running_score }
 import ./score { Percent, Score }
 
 part proofs/survey
 
 // What a survey is of. It doesn't depend on the duties, so one survey lasts while they're changed.
-pub type Subject { pub readonly ore: Ore, pub readonly kinds: List<Kind> }
+pub type Subject {
+  pub readonly ore: Ore,
+  pub readonly limits: Limits,
+  pub readonly kinds: List<Kind>,
+}
   claim @kinds.size <= max_tanks and is_ascending(@kinds)
 
 pub fn Subject.of(ore: Ore, plant: Plant) -> Subject {
-  claim identical(result.ore, ore)
+  claim identical(result.ore, ore) and identical(result.limits, plant.limits)
   claim is_permutation(result.kinds, kinds_in_service(plant.tanks))
 
   in_service = plant.tanks.filter(tank => tank.duty != :out)
-  Subject { ore, kinds: in_service.map(tank => tank.kind()).sorted() }
+  Subject { ore, limits: plant.limits, kinds: in_service.map(tank => tank.kind()).sorted() }
+}
+
+// What this layout scores, if it can run.
+pub spec fn Subject.score_of(self, layout: Layout) -> Score? {
+  running_score(balance(@ore, layout.arrangement()), @limits)
 }
 
 pub data Trial { layout: Layout, score: Score }
@@ -27,7 +37,7 @@ pub data Trial { layout: Layout, score: Score }
 data Sharing { kind: Kind, ways: List<Layout> }
 
 // This counts arrangements and not layouts, so swapping tanks of one size adds nothing to it.
-pub data Census { allowed: Int = 0, unsettled: Int = 0 }
+pub data Census { allowed: Int = 0, unsettled: Int = 0, overloaded: Int = 0 }
 
 pub type Survey {
   pub readonly subject: Subject,
@@ -37,37 +47,33 @@ pub type Survey {
   pub readonly census: Census = Census {},
   // The arrangements that have been counted. They're only kept if one could come up again.
   counted: Set<Arrangement>?,
-  // The layouts that settle and make a concentrate.
+  // The layouts that can run.
   pub readonly trials: List<Trial> = [],
 }
   claim are_sharings_of(@sharings, @subject.kinds) and 0 <= @tried <= @total
-  claim 0 <= @census.unsettled <= @census.allowed <= @tried
+  claim @census.unsettled >= 0 and @census.overloaded >= 0
+  claim @census.unsettled + @census.overloaded <= @census.allowed <= @tried
   // Each trial is of the subject's tanks and ore, and has the score that it was found to have.
   claim every trial in @trials {
-    trial.layout.is_of(@subject.kinds)
-      and Score.of(balance(@subject.ore, trial.layout.arrangement())) == trial.score
+    trial.layout.is_of(@subject.kinds) and @subject.score_of(trial.layout) == trial.score
   }
   // The layouts are numbered from 0, and none that has had its turn is missing.
   claim @total == combinations(@sharings)
   claim every it: Layout {
     if it.is_of(@subject.kinds) and number_of(@sharings, it) < @tried {
-      is_recorded(@trials, @subject.ore, it)
+      is_recorded(@trials, @subject, it)
     }
   }
 
-// If this layout settles and makes a concentrate, it's one of the trials.
-pub spec fn is_recorded(trials: [Trial], ore: Ore, layout: Layout) -> Bool {
-  if Score.of(balance(ore, layout.arrangement())) is some(score) {
-    trials.has(Trial { layout, score })
-  } else {
-    true
-  }
+// If this layout can run, it's one of the trials.
+pub spec fn is_recorded(trials: [Trial], subject: Subject, layout: Layout) -> Bool {
+  if subject.score_of(layout) is some(score) { trials.has(Trial { layout, score }) } else { true }
 }
 
 // A finished survey has left out no layout of its tanks.
 pub proof fn misses_nothing(survey: Survey, layout: Layout) {
   require survey.tried == survey.total, layout.is_of(survey.subject.kinds)
-  claim is_recorded(survey.trials, survey.subject.ore, layout)
+  claim is_recorded(survey.trials, survey.subject, layout)
 }
 
 pub fn Survey.new(subject: Subject) -> Survey {
@@ -178,9 +184,13 @@ pub fn Survey.advance(edit self, count: Int) {
     if is_new {
       @census.allowed += 1
       if not outcome.is_settled { @census.unsettled += 1 }
+      if not @subject.limits.overloads(outcome).is_empty() { @census.overloaded += 1 }
     }
 
-    if Score.of(outcome) is some(score) { @trials.push(Trial { layout, score }) }
+    if running_score(outcome, @subject.limits) is some(score) {
+      @trials.push(Trial { layout, score })
+    }
+
     @tried += 1
   }
 }

@@ -1,5 +1,6 @@
 import ./helpers {
-  FewTanks, every_reassignment, piped, piped_sample, plant_of, small_plant, survey_of,
+  FewTanks, every_reassignment, is_over, piped, piped_sample, plant_of, small_plant, survey_of,
+  with_limits,
 }
 import ./plant { Volume }
 import ./sample { sample_ore, sample_plant }
@@ -23,21 +24,28 @@ test "only what the piping allows is counted, and swapping tanks of one size add
   expect (survey.total, survey.census.allowed) == (6, 5)
 }
 
+test "the overloaded arrangements are counted apart from those that don't settle" {
+  expect survey_of(sample_ore, with_limits(sample_plant, Limits { scavenger_froth: 45.0 })).census
+    == Census { allowed: 1944, unsettled: 8, overloaded: 986 }
+}
+
 test "a survey tries each arrangement that a plain search does, once" (tanks: FewTanks) {
-  plant = small_plant(tanks)
+  limits = each(Limits {}, Limits { scavenger_froth: 20.0, cleaner_tail: 5.0 })
+  plant = with_limits(small_plant(tanks), limits)
   survey = survey_of(sample_ore, plant)
   arrangements = Set.of(every_reassignment(plant).map(other => Arrangement.of(other)))
   expect survey.census.allowed == arrangements.size
 
-  var unsettled = 0
+  var unsettled = 0, overloaded = 0
   for arrangement in arrangements {
     outcome = balance(sample_ore, arrangement)
     if not outcome.is_settled { unsettled += 1 }
+    if is_over(outcome, limits) { overloaded += 1 }
     found = survey.trials.first_where(trial => trial.layout.arrangement() == arrangement)
-    expect found?.score == Score.of(outcome)
+    expect found?.score == if is_over(outcome, limits) { none } else { Score.of(outcome) }
   }
 
-  expect survey.census.unsettled == unsettled
+  expect (survey.census.unsettled, survey.census.overloaded) == (unsettled, overloaded)
 }
 
 // Setting up depends only on which tanks are of a size, so this is every case that there is.

@@ -6,9 +6,11 @@ import ./survey { Subject, Survey }
 
 pub type Surveyed { pub readonly plant: Plant, pub readonly survey: Frozen<Survey> }
   claim @survey.tried == @survey.total
+  claim @survey.subject.limits == @plant.limits
   claim is_permutation(@survey.subject.kinds, kinds_in_service(@plant.tanks))
 
-// This is none until one of the surveys is of this ore and these tanks, and has finished.
+// This is none until one of the surveys is of this ore, these tanks and these pumps, and has
+// finished.
 pub fn Surveyed.find(surveys: [Frozen<Survey>], ore: Ore, plant: Plant) -> Surveyed? {
   claim if result is some(found) { found.plant == plant and found.survey.subject.ore == ore }
   claim (result is not none) == any it in surveys {
