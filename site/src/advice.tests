@@ -206,6 +206,19 @@ test "for ten tanks of different sizes, the suggestions are those of the Python 
   ]
 }
 
+// These come from `reference/advise.py 27.0 50rs,50rc,130r,130 130rs,50sc,50 20sc,20rc,20c`, with
+// `--scavenger-froth 45 --cleaner-tail 25`.
+test "so they are for ten tanks of three sizes, with mixed piping and both limits" {
+  tanks = plant_of([
+    (50, :rougher), (50, :rougher), (130, :rougher), (130, :rougher), (130, :scavenger),
+    (50, :scavenger), (50, :scavenger), (20, :cleaner), (20, :cleaner), (20, :cleaner),
+  ])
+  limits = Limits { scavenger_froth: 45.0, cleaner_tail: 25.0 }
+  plant = with_limits(piped(tanks, "rs rc r rsc rs sc rsc sc rc c"), limits)
+  expect advice_for(sample_ore, plant, 27.0).map(effort_and_figures)
+    == ["2: 22.4, 93.2, 8.7", "3: 23.9, 93.8, 8.0", "4: 24.2, 94.2, 7.6", "5: 25.8, 94.3, 7.4"]
+}
+
 test "out of reach of the target, a point of purity is worth five of recovery" {
   expect advice_for(sample_ore, sample_plant, 34.0).map(effort_and_figures)
     == ["1: 29.5, 88.8, 14.5", "2: 32.2, 80.5, 25.3", "3: 32.3, 80.8, 24.9", "5: 32.4, 80.6, 25.2"]
