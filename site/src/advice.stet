@@ -171,7 +171,7 @@ pub fn advise(known: Surveyed, target: Percent) -> List<Suggestion> {
   (ore, plant) = (known.ore(), known.plant)
   current = Layout.of(plant)
   present = running_score(balance(ore, Arrangement.of(plant)), plant.limits)
-  candidates = best_for_each_effort(known.survey.value, current, target)
+  candidates = best_for_each_effort(known.survey.value, current, present, target)
   var suggestions = List<Suggestion>()
   for done, trial in candidates {
     invariant every it in suggestions {
@@ -261,10 +261,16 @@ pub spec fn is_matched(advice: [Suggestion], score: Score, moves: Int, target: P
   }
 }
 
-// The best trial that takes no moves, then the best that takes one, and so on.
-fn best_for_each_effort(survey: Survey, current: Layout, target: Percent) -> List<Trial> {
+// Of the trials that beat the board, the best that takes one move, then two, and so on. Counting
+// moves is the slow part, so it isn't done for the others.
+fn best_for_each_effort(
+  survey: Survey,
+  current: Layout,
+  present: Score?,
+  target: Percent,
+) -> List<Trial> {
   proved require current.is_of(survey.subject.kinds)
-  claim are_best_of(result, survey, current, target)
+  claim are_best_of(result, survey, current, present, target)
   claim every later in 0..result.size {
     every earlier in 0..later {
       current.distance_to(result[earlier].layout) < current.distance_to(result[later].layout)
@@ -285,10 +291,12 @@ fn best_for_each_effort(survey: Survey, current: Layout, target: Percent) -> Lis
 
     invariant every i in 0..done {
       (is_reachable and survey.trials[i].score.purity < target)
+        or not is_better(survey.trials[i].score, present, target)
         or is_held(best, survey.trials[i], current, target)
     }
 
     if is_reachable and not trial.score.meets(target) { continue }
+    if not trial.score.beats(present, target) { continue }
     moves = current.moves_to(trial.layout)
     if best[moves] is some(held) and rank(held.score, target) >= rank(trial.score, target) {
       continue

@@ -11,12 +11,20 @@ spec fn is_held(best: [Trial?], trial: Trial, current: Layout, target: Percent) 
     and not is_better(trial.score, held.score, target)
 }
 
-spec fn are_best_of(best: [Trial], survey: Survey, current: Layout, target: Percent) -> Bool {
+spec fn are_best_of(
+  best: [Trial],
+  survey: Survey,
+  current: Layout,
+  now: Score?,
+  target: Percent,
+) -> Bool {
   (every held in best { is_eligible(held, survey, target) }) and every trial in survey.trials {
-    (survey.reaches(target) and trial.score.purity < target) or any held in best {
-      current.distance_to(held.layout) == current.distance_to(trial.layout)
-        and not is_better(trial.score, held.score, target)
-    }
+    (survey.reaches(target) and trial.score.purity < target)
+      or not is_better(trial.score, now, target)
+      or any held in best {
+        current.distance_to(held.layout) == current.distance_to(trial.layout)
+          and not is_better(trial.score, held.score, target)
+      }
   }
 }
 
@@ -43,7 +51,7 @@ proof fn covers_every_trial(
   now: Score?,
   target: Percent,
 ) {
-  require are_best_of(best, survey, current, target)
+  require are_best_of(best, survey, current, now, target)
   require every it in advice {
     any held in best { it.score == held.score }
   }
