@@ -196,6 +196,8 @@ pub fn advise(known: Surveyed, target: Percent) -> List<Suggestion> {
     }
 
     suggestion = Suggestion.of(ore, plant, trial.layout) else continue
+    prove suggestion.score == candidates[done].score
+      and suggestion.effort() == current.distance_to(candidates[done].layout)
     to_beat = if suggestions.last() is some(easier) { some(easier.score) } else { present }
     if suggestion.score.beats(to_beat, target) { suggestions.push(suggestion) }
   }

@@ -26,6 +26,6 @@ spec fn volumes_with(tanks: [Tank], duty: Duty) -> [Volume] {
   tanks.filter(tank => tank.duty == duty).map(tank => tank.volume)
 }
 
-fn volumes_on(plant: Plant, duty: Duty) -> List<Volume> {
+pub fn volumes_on(plant: Plant, duty: Duty) -> List<Volume> {
   plant.column(duty).map(tank => tank.volume).sorted()
 }

@@ -152,6 +152,9 @@ pub type Balance {
       and is_within_tolerance(@feed.rock, @last.concentrate().rock + @last.tailings().rock)
   }
   claim 1 <= @feed.mineral <= 20_000_000_000_000 and 1 <= @feed.rock <= 20_000_000_000_000
+  // No more goes round than has been fed, so the streams can be added up.
+  claim @last.returning().mineral <= 100 * 20_000_000_000_000
+  claim @last.returning().rock <= 100 * 20_000_000_000_000
   // The result is the last of a run of passes that its own banks made, from its own ore.
   claim @feed == @ore.feed() and is_run(@banks, @feed, @passes)
   claim @passes.size == @returns.size + 1 and @last == @passes[@returns.size]

@@ -1,8 +1,10 @@
 // All that the advice needs to know of a plant: the kinds of tank that are on each duty. Tanks of
-// one size can only stand in for each other if they're piped alike, so two layouts may make the same
-// arrangement, and yet take different numbers of moves to reach.
-import ./arrangement { Arrangement }
-import ./plant { Duty, Kind, Piping, Plant, Tank, is_reassignment, kinds_in_service, moves_between }
+// one size can only stand in for each other if they're piped alike, so two layouts may make the
+// same arrangement, and yet take different numbers of moves to reach.
+import ./arrangement { Arrangement, volumes_on }
+import ./plant {
+  Duty, Kind, Piping, Plant, Tank, Volume, is_reassignment, kinds_in_service, moves_between,
+}
 
 part proofs/layout
 part proofs/moves
@@ -44,6 +46,9 @@ pub fn Layout.of(plant: Plant) -> Layout {
   claim result.arrangement() == Arrangement.of(plant)
 
   proof splits_by_duty(plant.tanks)
+  proof has_its_volumes(plant, :rougher)
+  proof has_its_volumes(plant, :scavenger)
+  proof has_its_volumes(plant, :cleaner)
   Layout {
     rougher: kinds_on(plant, :rougher),
     scavenger: kinds_on(plant, :scavenger),
@@ -61,11 +66,13 @@ fn kinds_on(plant: Plant, duty: Duty) -> List<Kind> {
 
 pub fn Layout.arrangement(self) -> Arrangement {
   Arrangement {
-    rougher: @rougher.map(kind => kind.volume),
-    scavenger: @scavenger.map(kind => kind.volume),
-    cleaner: @cleaner.map(kind => kind.volume),
+    rougher: volumes_of(@rougher),
+    scavenger: volumes_of(@scavenger),
+    cleaner: volumes_of(@cleaner),
   }
 }
+
+fn volumes_of(kinds: [Kind]) -> List<Volume> { kinds.map(kind => kind.volume) }
 
 // How many tanks this has on a duty, beyond those of their kind that the other has there.
 pub spec fn Layout.distance_to(self, other: Layout) -> Int {
@@ -122,6 +129,9 @@ data Opening { kind: Kind, duty: Duty }
 
 fn Layout.openings(self) -> List<Opening> {
   claim every place: Opening { result.count_of(place) == @room_for(place) }
+  claim if @is_piped() {
+    every place in result { place.kind.piping.allows(place.duty) }
+  }
 
   @rougher.map(kind => Opening { kind, duty: :rougher })
     + @scavenger.map(kind => Opening { kind, duty: :scavenger })
@@ -177,7 +187,11 @@ pub fn Layout.given_to(self, plant: Plant) -> Plant {
       duties[j] == tanks[j].duty or any k in 0..done { movers[k] == j }
     }
 
-    invariant every opening in openings { opening.duty != :out }
+    invariant every j in 0..tanks.size { tanks[j].piping.allows(duties[j]) }
+    invariant every opening in openings {
+      opening.duty != :out and opening.kind.piping.allows(opening.duty)
+    }
+
     invariant adds_up(self, openings, taken, leavers(tanks, movers[done..]))
     invariant every kind: Kind { at_work(taken, kind) == @count_of(kind) }
 

@@ -3,7 +3,7 @@ import ./advice { Suggestion, advise, score_as }
 import ./arrangement { Arrangement }
 import ./circuit { Balance, balance, is_loss_of }
 import ./plant { Plant }
-import ./pumps { Limits, running_score }
+import ./pumps { Limits, is_overloaded, running_score }
 import ./score { Percent, Score, is_better }
 import ./surveyed { Surveyed }
 
@@ -54,7 +54,8 @@ pub fn Prospect.copper_lost(self) -> F64? {
 
 // The score after the best reassignment. It's none if nothing can run.
 pub fn Prospect.score(self) -> Score? {
-  claim result is none or result == Score.of(@after())
+  spec is_stuck = @best is none and is_overloaded(@untouched, @limits)
+  claim result == if is_stuck { none } else { Score.of(@after()) }
 
   if @best is some(suggestion) { suggestion.score } else { running_score(@untouched, @limits) }
 }

@@ -99,15 +99,18 @@ pub fn Survey.new(subject: Subject) -> Survey {
 
 fn ways_to_share(kind: Kind, count: Size) -> List<Layout> {
   claim result.size >= 1 and every way in result { is_way(way, kind, count) }
-  claim every roughers in 0..=count {
-    every scavengers in 0..=count - roughers {
-      not is_allowed(kind, count, roughers, scavengers) or has_way(result, roughers, scavengers)
-    }
-  }
+  claim has_ways_below(result, kind, count, count + 1)
 
   var ways = List<Layout>()
   for roughers in 0..=count {
+    invariant has_ways_below(ways, kind, count, roughers)
+
     for scavengers in 0..=count - roughers {
+      invariant has_ways_below(ways, kind, count, roughers)
+      invariant every fewer in 0..scavengers {
+        not is_allowed(kind, count, roughers, fewer) or has_way(ways, roughers, fewer)
+      }
+
       if not is_allowed(kind, count, roughers, scavengers) { continue }
       ways.push(Layout {
         rougher: List.filled(roughers, kind),
@@ -117,6 +120,7 @@ fn ways_to_share(kind: Kind, count: Size) -> List<Layout> {
     }
   }
 
+  prove has_way(ways, count, 0) or has_way(ways, 0, count) or has_way(ways, 0, 0)
   ways
 }
 
@@ -153,6 +157,7 @@ fn Survey.layout(self, number: Int) -> Layout {
 
     ways = sharing.ways
     part = ways[digits % ways.size]
+    proof has_only_its_kind(part, sharing.kind, @subject.kinds.count_of(sharing.kind))
     whole.rougher.extend(part.rougher)
     whole.scavenger.extend(part.scavenger)
     whole.cleaner.extend(part.cleaner)

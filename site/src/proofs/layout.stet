@@ -44,8 +44,7 @@ spec fn are_movers(movers: [Size], tanks: [Tank], end: Int) -> Bool {
 }
 
 proof fn counts_places(tanks: [Tank], kind: Kind, duty: Duty) {
-  claim kinds_with(tanks, duty).count_of(kind)
-    == places(tanks).count_of(Opening { kind, duty })
+  claim kinds_with(tanks, duty).count_of(kind) == places(tanks).count_of(Opening { kind, duty })
 }
 
 proof fn counts_in_service(tanks: [Tank], kind: Kind) {
@@ -69,12 +68,7 @@ proof fn splits_by_duty(tanks: [Tank]) {
 }
 
 // There are as many openings of each kind as there are tanks of that kind still to move.
-proof fn has_an_opening(
-  goal: Layout,
-  openings: [Opening],
-  taken: [Opening],
-  waiting: [Opening],
-) {
+proof fn has_an_opening(goal: Layout, openings: [Opening], taken: [Opening], waiting: [Opening]) {
   require waiting.size > 0 and waiting[0].duty != :out
   require adds_up(goal, openings, taken, waiting)
   require every kind: Kind { at_work(taken, kind) == goal.count_of(kind) }
@@ -84,9 +78,7 @@ proof fn has_an_opening(
 proof fn is_filled(goal: Layout, openings: [Opening], plant: Plant) {
   require goal.is_in_order()
   require adds_up(goal, openings, places(plant.tanks), [])
-  require every kind: Kind {
-    at_work(places(plant.tanks), kind) == goal.count_of(kind)
-  }
+  require every kind: Kind { at_work(places(plant.tanks), kind) == goal.count_of(kind) }
 
   claim Layout.of(plant) == goal
 
@@ -121,4 +113,17 @@ pub spec fn Layout.has_as_many(self, other: Layout, kind: Kind) -> Bool {
   @rougher.count_of(kind) == other.rougher.count_of(kind)
     and @scavenger.count_of(kind) == other.scavenger.count_of(kind)
     and @cleaner.count_of(kind) == other.cleaner.count_of(kind)
+}
+
+// Kinds are put in order by their volumes first, so those come out in order too.
+proof fn has_its_volumes(plant: Plant, duty: Duty) {
+  claim volumes_of(kinds_on(plant, duty)) == volumes_on(plant, duty)
+
+  (kinds, column) = (kinds_on(plant, duty), plant.column(duty))
+  permutation_map(kinds, column.map(tank => tank.kind()), kind => kind.volume)
+  prove identical(
+    column.map(tank => tank.kind()).map(kind => kind.volume),
+    column.map(tank => tank.volume),
+  )
+  permutation_sorted(volumes_of(kinds), volumes_on(plant, duty), (x, y) => x < y)
 }

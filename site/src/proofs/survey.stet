@@ -17,11 +17,22 @@ spec fn Sharing.is_of(self, kinds: [Kind]) -> Bool {
   count = kinds.count_of(@kind)
   @ways.size >= 1
     and (every way in @ways { is_way(way, @kind, count) })
-    and every roughers in 0..=count {
-      every scavengers in 0..=count - roughers {
-        not is_allowed(@kind, count, roughers, scavengers) or has_way(@ways, roughers, scavengers)
-      }
+    and has_ways_below(@ways, @kind, count, count + 1)
+}
+
+// They include every way that the piping allows, of those that have fewer than `end` roughers.
+spec fn has_ways_below(ways: [Layout], kind: Kind, count: Int, end: Int) -> Bool {
+  every roughers in 0..end {
+    every scavengers in 0..=count - roughers {
+      not is_allowed(kind, count, roughers, scavengers) or has_way(ways, roughers, scavengers)
     }
+  }
+}
+
+proof fn has_only_its_kind(way: Layout, kind: Kind, count: Int) {
+  require is_way(way, kind, count)
+  claim way.count_of(kind) == count
+  claim every other: Kind { other == kind or way.count_of(other) == 0 }
 }
 
 spec fn are_in_order(sharings: [Sharing]) -> Bool {
