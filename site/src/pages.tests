@@ -1,7 +1,7 @@
 // What the page tests share.
 import json { Json }
 import test_tabs { BrowserTab, css, open_blank_tab, wait }
-import ./helpers { plant_of }
+import ./helpers { piped_sample, plant_of }
 import ./ore { Ore }
 import ./plant { Plant, Tank }
 import ./sample { sample_ore }
@@ -30,6 +30,8 @@ pub fn open_plant(plant: Plant, ore: Ore, target: Str) -> BrowserTab {
   wait(5s)
   tab
 }
+
+pub fn open_piped_sample() -> BrowserTab { open_plant(piped_sample(), sample_ore, "27.0") }
 
 // Ten tanks, of which the first has a long name. It has four suggestions.
 pub fn open_north_line() -> BrowserTab {

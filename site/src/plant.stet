@@ -43,6 +43,12 @@ pub fn Piping.allows(self, duty: Duty) -> Bool {
 
 pub fn Piping.is_full(self) -> Bool { @rougher and @scavenger and @cleaner }
 
+// As in "rougher only" or "scavenger and cleaner".
+pub fn Piping.describe(self) -> Text {
+  names = Duty.all.filter(duty => duty != :out and @allows(duty)).map(duty => "{duty.name}")
+  if names.size == 1 { "{names[0]} only" } else { names.join(" and ") }
+}
+
 pub data Tank { key name: Name, volume: Volume, duty: Duty, piping: Piping = Piping {} }
   where piping.allows(duty), "It has to be piped for the duty that it's given."
 

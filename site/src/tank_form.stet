@@ -81,12 +81,25 @@ view TankForm(job: Job) {
         for duty in Duty.all { <option value={duty.name}>{duty.label}</option> }
       </select>
     </label>
+    <fieldset name="piping">
+      <legend>"Piped for"</legend>
+      <PipedFor duty={:rougher} is_piped={edit @draft.piping.rougher}/>
+      <PipedFor duty={:scavenger} is_piped={edit @draft.piping.scavenger}/>
+      <PipedFor duty={:cleaner} is_piped={edit @draft.piping.cleaner}/>
+    </fieldset>
     if @problem is some(message) { <p class="alert danger" role="alert">{message}</p> }
     <footer>
       <button type="button" on.click={close()}>"Cancel"</button>
       <button class="primary">"Save"</button>
     </footer>
   </form>
+}
+
+view PipedFor(duty: Duty, edit is_piped: Draft<Bool>) {
+  <label>
+    <input type="checkbox" aria-label="Piped for {duty.name}" checked={edit @is_piped}/>
+    {duty.label}
+  </label>
 }
 
 fn close() { @job = none }

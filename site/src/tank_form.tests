@@ -1,5 +1,5 @@
-import test_tabs { css, open_tab, role }
-import ./pages { board_of, choose, headline, settle }
+import test_tabs { BrowserTab, css, open_tab, role }
+import ./pages { board_of, choose, headline, open_piped_sample, settle }
 
 with test_tabs
 
@@ -97,4 +97,70 @@ test "saving the form keeps a move that another tab has made meanwhile" {
   first.click("Save")
   first.click("Save")
   expect first.texts(css(".duty-out .volume")) == ["130 m³", "75 m³"]
+}
+
+fn ticks(tab: BrowserTab) -> List<Bool> {
+  ["rougher", "scavenger", "cleaner"].map(duty => tab.is_checked("Piped for {duty}"))
+}
+
+test "a new tank is piped for everything, and a card only shows piping if some is missing" {
+  tab = open_tab("/")
+  expect tab.count(css(".tank .piping")) == 0
+  tab.click("Add a tank")
+  expect ticks(tab) == [true, true, true]
+  tab.click("Piped for scavenger")
+  tab.click("Save")
+  expect tab.texts(css(".tank .piping")) == ["Piped for rougher and cleaner"]
+}
+
+test "the form refuses a tank that's piped for nothing, or not for the duty that it's given" {
+  tab = open_piped_sample()
+  choose(tab, "Tank 7", "Edit…")
+  expect ticks(tab) == [false, false, true]
+  tab.click("Piped for cleaner")
+  tab.click("Save")
+  expect tab.has_text(role(:dialog), "Choose at least one duty that it's piped for.")
+  tab.click("Piped for scavenger")
+  tab.click("Save")
+  expect tab.has_text(role(:dialog), "It has to be piped for the duty that it's given.")
+  expect not tab.has_text(role(:dialog), "Choose at least one")
+
+  // Being out of service doesn't excuse having no piping.
+  tab.click("Piped for scavenger")
+  tab.type("Duty", "out")
+  tab.click("Save")
+  expect tab.has_text(role(:dialog), "Choose at least one duty that it's piped for.")
+  expect board_of(tab) == at_first and tab.is_disabled("Undo")
+
+  tab.click("Piped for scavenger")
+  tab.type("Duty", "scavenger")
+  tab.click("Save")
+  expect board_of(tab) == "12|4567|89|3"
+}
+
+test "a change of piping can be undone, and outlasts a reload" {
+  tab = open_piped_sample()
+  piping = css(".duty-cleaner li:first-child .piping")
+  choose(tab, "Tank 7", "Edit…")
+  tab.click("Piped for scavenger")
+  tab.click("Save")
+  expect tab.texts(piping) == ["Piped for scavenger and cleaner"]
+  tab.click("Undo")
+  expect tab.texts(piping) == ["Piped for cleaner only"]
+  tab.click("Redo")
+  tab.reload()
+  expect tab.texts(piping) == ["Piped for scavenger and cleaner"]
+}
+
+test "a tank doesn't lose its pipe to a duty that another tab has just given it" {
+  first = open_tab("/")
+  second = open_tab("/")
+  choose(first, "Tank 4", "Edit…")
+  first.click("Piped for rougher")
+  choose(second, "Tank 4", "Move to rougher")
+  settle()
+  first.click("Save")
+  first.click("Save")
+  expect first.has_text(role(:dialog), "It has to be piped for the duty that it's given.")
+  expect board_of(second) == "124|56|789|3" and second.count(css(".tank .piping")) == 0
 }
