@@ -18,9 +18,14 @@
   box-shadow: inset 0 0 0 1px var(--border);
 }
 
-header { padding: 10px 12px 4px }
+header { display: grid; padding: 10px 12px 4px }
 h3 { margin: 0; color: var(--duty); font-size: 1rem }
-header p { margin: 0; color: var(--muted-foreground); font-size: 0.8rem }
+header p { grid-area: 2 / 1; margin: 0; color: var(--muted-foreground); font-size: 0.8rem }
+
+/* The notice lies over the job, so that the cards stay still under a drag. */
+.barred { --duty: var(--muted-foreground); background: var(--destructive-soft); outline: 1px dashed var(--destructive) }
+.barred .job { visibility: hidden }
+header .bar-notice { color: var(--destructive); font-weight: 700 }
 
 /* The list fills its column, so that a tank can be dropped anywhere in it. */
 .tanks { flex: 1; min-height: 5rem; margin: 0; padding: 8px }
@@ -33,6 +38,7 @@ header p { margin: 0; color: var(--muted-foreground); font-size: 0.8rem }
   font-size: 0.85rem;
   text-align: center;
 }
+.barred .tanks:not(:has(:global(li)))::before { visibility: hidden }
 
 @media (max-width: 760px) {
   .board { grid-template-columns: repeat(2, minmax(0, 1fr)); gap: 6px }

@@ -1,5 +1,5 @@
-import test_tabs { css, open_tab }
-import ./pages { board_of, choose, headline }
+import test_tabs { BrowserTab, css, open_tab, wait }
+import ./pages { board_of, choose, headline, open_piped_sample }
 
 with test_tabs
 
@@ -38,4 +38,70 @@ test "each card says what its tank lifts, which depends on its place in the colu
 test "a card's bar is its tank's share of the 5.4 t/h of copper that's fed" {
   tab = open_tab("/")
   expect tab.attribute(css(".duty-rougher li:first-child .bar span"), "style") == "width: 62%;"
+}
+
+const refusal = "Tank 9 can't go to the rougher. It's piped for scavenger and cleaner."
+
+fn barred(tab: BrowserTab) -> List<Text> { tab.texts(css(".duty:has(.bar-notice) h3")) }
+
+fn expect_untouched(tab: BrowserTab) {
+  expect board_of(tab) == "12|456|789|3" and headline(tab) == "26.4 | 88.7 | 14.6 | Settled"
+  expect tab.is_disabled("Undo") and barred(tab) == []
+}
+
+test "a tank that's dragged to a duty that it isn't piped for goes back, and says why" {
+  tab = open_piped_sample()
+  tab.resize(1440, 1200)
+  still = tab.bounding_box(css(".duty-rougher .tanks")).y
+  tab.point_at(css(".tank strong", text: "Tank 9"), 5.0, 5.0)
+  tab.pointer_down()
+  tab.point_at(css(".duty-scavenger .tanks"), 20.0, 100.0)
+  wait(300ms)
+  expect barred(tab) == ["Rougher"] and headline(tab).starts_with("28.4 | 88.9 |")
+  expect tab.bounding_box(css(".duty-rougher .tanks")).y == still
+
+  // The figures don't promise what the drop won't give.
+  tab.point_at(css(".duty-rougher .tanks"), 60.0, 20.0)
+  wait(300ms)
+  expect headline(tab).starts_with("26.4 | 88.7 |") and not tab.is_visible(refusal)
+  tab.pointer_up()
+  expect tab.is_visible(refusal)
+  expect_untouched(tab)
+}
+
+test "so does one that's taken there by the keys" {
+  tab = open_piped_sample()
+  tab.press_in("Move Tank 9", "space")
+  expect barred(tab) == ["Rougher"]
+  for key in ["left", "left", "space"] { tab.press(key) }
+  expect tab.is_visible(refusal) and tab.is_focused("Move Tank 9")
+  expect_untouched(tab)
+}
+
+test "the keys can take a tank past the columns that it isn't piped for" {
+  tab = open_piped_sample()
+  tab.press_in("Move Tank 3", "space")
+  expect barred(tab) == ["Scavenger", "Cleaner"]
+  for key in ["left", "left", "left", "space"] { tab.press(key) }
+  expect board_of(tab) == "312|456|789|"
+}
+
+test "a menu only offers what the tank is piped for, in service or out" {
+  tab = open_piped_sample()
+  for option in ["Take out of service", "Move to scavenger"] {
+    tab.click("Options for Tank 9")
+    expect tab.is_disabled("Move to rougher (not piped)")
+    tab.click(option)
+  }
+
+  expect board_of(tab) == "12|4569|78|3"
+}
+
+test "a move is refused by piping that this tab hasn't yet heard of" {
+  elsewhere = open_piped_sample().stored(:local, "setup") else ""
+  tab = open_tab("/", browser: "another")
+  tab.store(:local, "setup", elsewhere, is_heard: false)
+  choose(tab, "Tank 9", "Move to rougher")
+  expect tab.is_visible(refusal) and tab.stored(:local, "setup") == elsewhere
+  expect tab.is_disabled("Undo")
 }

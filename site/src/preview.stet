@@ -1,5 +1,6 @@
 // While a tank is held over a column, the figures show what dropping it there would do.
 import extra/sortable
+import widgets/toasts
 import ./arrangement { Arrangement }
 import ./circuit { balance }
 import ./plant { Duty, NotPiped }
@@ -11,8 +12,23 @@ pub live board = sortable.board(
   @columns,
   tank => "{tank.name}",
   tank => "{tank.name}",
-  on.move: session.move_tank(value.id, Duty.all[value.to.list], next: value.before),
+  on.move: move_or_explain(value.id, Duty.all[value.to.list], next: value.before),
 )
+
+pub fn move_or_explain(name: Str, duty: Duty, next: Text? = none) {
+  session.move_tank(name, duty, next) catch NotPiped(refused) {
+    toasts.show(
+      "{name} can't go to the {duty.name}. It's piped for {refused.tank.piping.describe()}.",
+      kind: :warning,
+    )
+  }
+}
+
+// Whether a tank is being held that isn't piped for this duty.
+pub fn is_barred(duty: Duty) -> Bool {
+  move = @board.planned else return false
+  session.plant.tanks.any(tank => tank.name == move.id and not tank.piping.allows(duty))
+}
 
 // The plant as it would be after the drop. It's as it is if nothing is held, or the drop would be
 // refused.

@@ -19,8 +19,10 @@ pub view TankCard(tank: Tank) {
       view label() { <Icon name={icons.ellipsis_vertical}/> }
       for duty in Duty.all {
         if duty == tank.duty { continue }
-        <menus.MenuItem on.click={session.move_tank(tank.name, duty)}>
+        is_piped = tank.piping.allows(duty)
+        <menus.MenuItem disabled={not is_piped} on.click={preview.move_or_explain(tank.name, duty)}>
           if duty == :out { "Take out of service" } else { "Move to {duty.name}" }
+          if not is_piped { " (not piped)" }
         </menus.MenuItem>
       }
       <hr/>
