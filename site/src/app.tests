@@ -15,6 +15,7 @@ test "the help gives the tolerance, the limit on passes and the price of purity"
 
 table Form | field: Str {
   ore      | "Dry tonnes an hour"
+  pumps    | "Cleaner tail, t/h"
   new_tank | "Name"
   old_tank | "Volume, m³"
 }
@@ -22,6 +23,7 @@ table Form | field: Str {
 fn Form.open(self, tab: BrowserTab) {
   match self {
     :ore => tab.click("Ore and rates")
+    :pumps => tab.click("Pumps")
     :new_tank => tab.click("Add a tank")
     :old_tank => choose(tab, "Tank 4", "Edit…")
   }

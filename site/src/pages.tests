@@ -75,3 +75,12 @@ pub fn set_rock_rates(tab: BrowserTab, rougher: Str, scavenger: Str, cleaner: St
   tab.type(css("dialog .duty-cleaner .rock"), cleaner)
   tab.click("Save")
 }
+
+// Either may be blank.
+pub fn set_limits(tab: BrowserTab, scavenger_froth: Str, cleaner_tail: Str) {
+  tab.click("Pumps")
+  tab.type("Scavenger froth, t/h", scavenger_froth)
+  tab.type("Cleaner tail, t/h", cleaner_tail)
+  tab.click("Save")
+  settle()
+}

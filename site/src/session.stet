@@ -8,6 +8,7 @@ import ./arrangement { Arrangement }
 import ./circuit { balance }
 import ./ore { Ore }
 import ./plant { Duty, Name, Plant, Refusal, Tank }
+import ./pumps { Limits }
 import ./sample { sample_ore, sample_plant }
 import ./score { Target }
 
@@ -66,6 +67,10 @@ pub fn remove_tank(name: Str) { change(it => it.plant.remove(name)) }
 
 pub fn edit_ore(entered: calls.Edit<Ore>) {
   change(it => it.ore = entered.over(it.ore, changed_elsewhere))
+}
+
+pub fn edit_limits(entered: calls.Edit<Limits>) {
+  change(it => it.plant.set_limits(entered.over(it.plant.limits, changed_elsewhere)))
 }
 
 // Another tab may have changed the plant since this was suggested, and then it no longer holds.

@@ -1,5 +1,5 @@
 import test_tabs { BrowserTab, css, open_blank_tab, open_tab, wait }
-import ./helpers { FewTanks, small_plant, ten_sizes }
+import ./helpers { FewTanks, piped_sample, small_plant, ten_sizes, with_limits }
 import ./pages { board_of, choose, headline, open_with_target, set_rock_rates, settle }
 
 with test_tabs
@@ -111,6 +111,14 @@ test "nor is one applied to an ore that it wasn't worked out for" {
   expect board_of(tab) == at_first
 }
 
+test "nor to piping or pumps that it wasn't worked out for" {
+  tab = open_with_target("27.0")
+  changed = each(piped_sample(), with_limits(sample_plant, Limits { scavenger_froth: 45.0 }))
+  tab.store(:local, "setup", json.encode(Setup { ..first_setup, plant: changed }), is_heard: false)
+  tab.click("Apply suggestion A")
+  expect board_of(tab) == at_first
+}
+
 test "Undo doesn't erase a change that this tab hasn't yet heard of" {
   tab = open_tab("/")
   choose(tab, "Tank 3", "Move to cleaner")
@@ -144,7 +152,7 @@ test "with no other tab, the first press saves any ore and changes just what's t
 }
 
 // Every way to change a part of what's saved. Going back to the sample is meant to change it all.
-type Act = move | remove | add | resize | enter_ore | follow | undo | redo
+type Act = move | remove | add | resize | enter_ore | limit | follow | undo | redo
 
 fn Act.begin(self, tab: BrowserTab) {
   match self {
@@ -156,6 +164,10 @@ fn Act.begin(self, tab: BrowserTab) {
     :enter_ore => {
       tab.click("Ore and rates")
       tab.type("Dry tonnes an hour", "450")
+    }
+    :limit => {
+      tab.click("Pumps")
+      tab.type("Cleaner tail, t/h", "20")
     }
     :undo => choose(tab, "Tank 1", "Move to cleaner")
     :redo => {
@@ -176,7 +188,7 @@ fn Act.finish(self, tab: BrowserTab) {
     :redo => tab.press("ctrl+shift+z")
 
     // A form may stop a press, to point out what has changed.
-    :add | :resize | :enter_ore => for _ in 0..3 {
+    :add | :resize | :enter_ore | :limit => for _ in 0..3 {
       if tab.is_visible("Save") { tab.click("Save") }
     }
   }
@@ -190,6 +202,7 @@ fn Act.made_on(self, take setup: Setup) -> Setup {
     :add => setup.plant.add(Tank { name: "Tank 10", volume: 50, duty: :out })
     :resize => setup.plant.replace("Tank 4", Tank { name: "Tank 4", volume: 75, duty: :out })
     :enter_ore => setup.ore.feed_rate = 450.0
+    :limit => setup.plant.set_limits(Limits { ..setup.plant.limits, cleaner_tail: 20.0 })
     :follow | :undo | :redo => {}
   }
 
@@ -202,7 +215,7 @@ test "whatever is done here keeps another tab's work, whether or not this tab ha
   tab = open_tab("/")
   act.begin(tab)
   elsewhere = Setup {
-    plant: sample_plant.with_out("Tank 4"),
+    plant: with_limits(sample_plant.with_out("Tank 4"), Limits { scavenger_froth: 90.0 }),
     ore: Ore { ..sample_ore, feed_grade: 3.0 },
   }
 

@@ -6,11 +6,13 @@ import widgets/toasts
 import ./help { HelpDialog }
 import ./ore_form { OreDialog }
 import ./plant { max_tanks }
+import ./pumps_form { PumpsDialog }
 import ./session
 import ./tank_form
 
 pub view Toolbar() {
   var is_editing_ore = false
+  var is_editing_pumps = false
   var is_helping = false
   live is_full = session.plant.tanks.size == max_tanks
   live add_label = if @is_full { "Full at {max_tanks} tanks" } else { "Add a tank" }
@@ -37,6 +39,10 @@ pub view Toolbar() {
     <button on.click={@is_editing_ore = true}>
       <Icon name={icons.sliders_horizontal}/> "Ore and rates"
     </button>
+    <button aria-label="Pumps" on.click={@is_editing_pumps = true}>
+      <Icon name={icons.gauge}/>
+      <span class="wide-only">"Pumps"</span>
+    </button>
     <button aria-label={@add_label} disabled={@is_full} on.click={tank_form.open_new()}>
       <Icon name={icons.plus}/>
       <span class="wide-only">{@add_label}</span>
@@ -58,6 +64,7 @@ pub view Toolbar() {
   </div>
   if @is_helping { <HelpDialog on.close={@is_helping = false}/> }
   if @is_editing_ore { <OreDialog on.close={@is_editing_ore = false}/> }
+  if @is_editing_pumps { <PumpsDialog on.close={@is_editing_pumps = false}/> }
 }
 
 action restore_sample() {
@@ -65,7 +72,8 @@ action restore_sample() {
 
   is_confirmed = await dialog.confirm(
     "Go back to the sample plant?",
-    detail: "Your tanks and your ore will be replaced. Undo can bring them back until you reload.",
+    detail: "Your tanks and your ore will be replaced. So will your piping and your pumps' limits. "
+      + "Undo can bring them back until you reload.",
     accept: "Replace them",
     is_destructive: true,
   )
