@@ -9,6 +9,8 @@ tspan, .name { fill: var(--foreground); font-weight: 700 }
 
 .pipe { --pulp: color-mix(in oklab, var(--copper) var(--richness), var(--rock)) }
 .unsettled .returning { --pulp: var(--destructive) }
+.pipe.overloaded { --pulp: var(--warning-mark) }
+.overload { fill: var(--warning); font-weight: 700 }
 .pipe path { fill: none; transition: stroke-width 0.3s }
 .casing { stroke: var(--card) }
 /* A casing shows which of two crossing pipes is on top. The feed is joined, and not crossed. */

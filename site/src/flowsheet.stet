@@ -12,15 +12,15 @@ table Measure | label: Str {
   rock        | "Rock"
 }
 
-// Where a pipe runs, where its arrow points from, and where its label is.
-data Route { path: Literal, arrow: Literal, label: (Int, Int)? = none }
+// Where a pipe runs, where its arrow points from, and where its label and any warning are.
+data Route { path: Literal, arrow: Literal, label: (Int, Int)? = none, warning: (Int, Int)? = none }
 
 table route(pipe: Pipe) -> Route {
   :feed            => Route { path: "M2 125H100", arrow: "translate(24 125)", label: (2, 105) }
   :rougher_froth   => Route { path: "M175 88V42q0-14 14-14H561q14 0 14 14V88", arrow: "translate(575 62) rotate(90)", label: (470, 12) }
   :rougher_tail    => Route { path: "M200 135H320", arrow: "translate(262 135)", label: (261, 172) }
-  :scavenger_froth => Route { path: "M370 88V80q0-12-12-12H86q-12 0-12 12V125", arrow: "translate(118 68) rotate(180)", label: (282, 54) }
-  :cleaner_tail    => Route { path: "M595 155V178q0 12-12 12H86q-12 0-12-12V125", arrow: "translate(118 190) rotate(180)", label: (282, 216) }
+  :scavenger_froth => Route { path: "M370 88V80q0-12-12-12H86q-12 0-12 12V125", arrow: "translate(118 68) rotate(180)", label: (282, 54), warning: (422, 68) }
+  :cleaner_tail    => Route { path: "M595 155V178q0 12-12 12H86q-12 0-12-12V125", arrow: "translate(118 190) rotate(180)", label: (282, 216), warning: (282, 234) }
   :concentrate     => Route { path: "M645 108H752", arrow: "translate(704 108)" }
   :tailings        => Route { path: "M420 135H464q14 0 14 14V200q0 14 14 14H752", arrow: "translate(704 214)" }
 }
@@ -85,10 +85,12 @@ view PipeLine(outcome: Balance, pipe: Pipe, measure: Measure) {
   live flow = measured(outcome, pipe, measure)
   live width = pipe_width(@flow / measured(outcome, :feed, measure))
   live way = route(pipe)
+  live is_overloaded = preview.overloads.any(it => it.pipe == pipe)
 
   <g
     class="pipe pipe-{pipe.name}"
     class.returning={pipe.is_returning()}
+    class.overloaded={@is_overloaded}
     class.dry={pipe.stream(outcome).solids() == 0}
     style.--richness="{richness(pipe.stream(outcome)).round()}%"
   >
@@ -103,6 +105,9 @@ view PipeLine(outcome: Balance, pipe: Pipe, measure: Measure) {
     </g>
     if @way.label is some((x, y)) {
       <text x={x} y={y}>"{pipe.label} " <tspan>{figures.amount(@flow)}</tspan></text>
+    }
+    if @is_overloaded and @way.warning is some((x, y)) {
+      <text class="overload" x={x} y={y}>"Overloaded"</text>
     }
   </g>
 }

@@ -1,6 +1,6 @@
 // The figures here come from the Python reference.
 import test_tabs { css, open_tab }
-import ./pages { choose, overload_the_cleaner }
+import ./pages { choose, overload_the_cleaner, set_limits }
 
 with test_tabs
 
@@ -42,4 +42,13 @@ test "the drawing shows a cleaner that's overloaded, and one that's bypassed" {
   choose(tab, "Tank 9", "Take out of service")
   expect tab.texts(css(".vessel.duty-cleaner text")) == ["Cleaner", "Bypassed"]
   expect tab.count(css(".pipe-cleaner_tail.dry")) == 1
+}
+
+test "just the stream that's over its limit is marked" {
+  tab = open_tab("/")
+  set_limits(tab, "50.5", "13.9")
+  expect tab.texts(css(".pipe.overloaded text")) == ["Scavenger froth 1.67", "Overloaded"]
+  set_limits(tab, "50.6", "13.8")
+  expect tab.texts(css(".pipe.overloaded text")) == ["Cleaner tail 0.401", "Overloaded"]
+  expect tab.count(css(".flowsheet .overload")) == 1
 }

@@ -43,6 +43,7 @@ pub live plant = {
 
 pub live is_active = Arrangement.of(@plant) != Arrangement.of(session.plant)
 pub live outcome = balance(session.ore, Arrangement.of(@plant))
+pub live overloads = @plant.limits.overloads(@outcome)
 
 pub live lifted = if @outcome.is_settled {
   @outcome.lifted_by_tank(@plant)

@@ -14,6 +14,11 @@
 
 .previewing .tile { border: 1px dashed var(--copper) }
 .tile.flagged { border-color: var(--destructive); background: var(--destructive-soft) }
+.tile.overloaded { border-color: var(--warning-mark); background: var(--warning-soft) }
+
+.alert { margin: 0; font-size: 0.9rem }
+.alert ul { margin: 0; padding: 0; list-style: none }
+.faded { opacity: 0.35 }
 
 dt { color: var(--muted-foreground); font-size: 0.85rem; font-weight: 600 }
 dd { margin: 0; white-space: nowrap }

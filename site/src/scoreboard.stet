@@ -45,8 +45,27 @@ pub view Scoreboard() {
     >
       "leaves with the tailings"
     </Tile>
-    <BalanceTile is_settled={preview.outcome.is_settled}/>
+    <BalanceTile
+      is_settled={preview.outcome.is_settled}
+      is_overloaded={not preview.overloads.is_empty()}
+    />
   </dl>
+  if not session.overloads.is_empty() { <OverloadWarning/> }
+}
+
+// It's of the board and not of a held tank's preview, since it would move the board by coming and
+// going. So it fades during a preview, which the tile and the flowsheet follow.
+view OverloadWarning() {
+  <div id="overloads" class="alert warning" class.faded={preview.is_active} role="alert">
+    <ul>
+      for it in session.overloads key it.pipe {
+        <li>
+          <b>"{it.pipe.label} is overloaded:"</b>
+          " {it.load} t/h of solids, against a limit of {it.limit}."
+        </li>
+      }
+    </ul>
+  </div>
 }
 
 view Tile(
@@ -97,11 +116,15 @@ view PurityNote(purity: F64?) {
   }
 }
 
-view BalanceTile(is_settled: Bool) {
-  <div id="verdict" class="tile" class.flagged={not is_settled}>
+view BalanceTile(is_settled: Bool, is_overloaded: Bool) {
+  <div id="verdict" class="tile" class.flagged={not is_settled} class.overloaded={is_overloaded}>
     <dt>"Balance"</dt>
     if is_settled {
-      <dd class="figure verdict success"><Icon name={icons.circle_check}/><b>"Settled"</b></dd>
+      if is_overloaded {
+        <dd class="figure verdict warning"><Icon name={icons.gauge}/><b>"Overloaded"</b></dd>
+      } else {
+        <dd class="figure verdict success"><Icon name={icons.circle_check}/><b>"Settled"</b></dd>
+      }
       <dd class="note">"In matches out, within {figures.tolerance}"</dd>
     } else {
       <dd class="figure verdict danger">

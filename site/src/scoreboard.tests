@@ -1,6 +1,6 @@
 // The figures here come from the Python reference.
 import test_tabs { BrowserTab, css, open_tab, wait }
-import ./pages { board_of, choose, headline, overload_the_cleaner }
+import ./pages { board_of, choose, headline, open_piped_sample, overload_the_cleaner, set_limits }
 
 with test_tabs
 
@@ -63,4 +63,55 @@ test "a drag that's given up changes nothing" {
   tab.press("escape")
   tab.pointer_up()
   expect board_of(tab) == "12|456|789|3" and headline(tab) == at_first
+}
+
+fn warnings(tab: BrowserTab) -> List<Text> { tab.texts(css("#overloads li")) }
+
+test "a board that's over a limit keeps its figures, and names each stream that's over" {
+  tab = open_tab("/")
+  set_limits(tab, "50.6", "13.9")
+  expect headline(tab) == at_first and warnings(tab) == []
+  set_limits(tab, "50.5", "13.9")
+  expect headline(tab) == "26.4 | 88.7 | 14.6 | Overloaded"
+  expect warnings(tab)
+    == ["Scavenger froth is overloaded: 50.6 t/h of solids, against a limit of 50.5."]
+  set_limits(tab, "50.5", "10")
+  expect warnings(tab).size == 2
+    and warnings(tab)[1]
+      == "Cleaner tail is overloaded: 13.9 t/h of solids, against a limit of 10.0."
+}
+
+test "the warning goes once the suggestion is applied, though that loses more copper" {
+  tab = open_piped_sample()
+  tab.click("Apply suggestion B")
+  expect board_of(tab) == "125|469|78|3" and headline(tab) == "27.8 | 89.2 | 14.0 | Settled"
+  set_limits(tab, "", "20.0")
+  expect warnings(tab)
+    == ["Cleaner tail is overloaded: 21.8 t/h of solids, against a limit of 20.0."]
+  expect tab.texts(css("#advice .moves")) == ["Tank 5 from rougher to scavenger"]
+  expect tab.texts(css("#advice .result > span"))
+    == ["28.4% pure", "88.9% recovered", "loses 0.4 t/day more"]
+  tab.click("Apply suggestion A")
+  expect headline(tab) == "28.4 | 88.9 | 14.4 | Settled"
+  expect warnings(tab) == [] and tab.count(css("#advice .moves")) == 0
+}
+
+test "a board that doesn't settle is only flagged, whatever the limits" {
+  tab = open_tab("/")
+  set_limits(tab, "0.1", "0.1")
+  overload_the_cleaner(tab)
+  expect headline(tab) == "– | – | – | Doesn't settle"
+  expect warnings(tab) == [] and tab.count(css(".pipe.overloaded")) == 0
+}
+
+test "a held tank shows the overload that it would cause, and the board stays still" {
+  tab = open_tab("/")
+  set_limits(tab, "", "15.0")
+  still = tab.bounding_box(css(".board")).y - tab.bounding_box(css(".scoreboard")).y
+  tab.press_in("Move Tank 9", "space")
+  tab.press("left")
+  expect headline(tab) == "28.4 | 88.9 | 14.4 | Overloaded"
+  expect tab.bounding_box(css(".board")).y - tab.bounding_box(css(".scoreboard")).y == still
+  tab.press("space")
+  expect board_of(tab) == "12|4596|78|3" and warnings(tab).size == 1
 }

@@ -29,6 +29,7 @@ pub live target = @saved_target.value
 pub live plant = @saved.value.plant
 pub live ore = @saved.value.ore
 pub live outcome = balance(@ore, Arrangement.of(@plant))
+pub live overloads = @plant.limits.overloads(@outcome)
 
 pub live can_undo = @history.can_undo()
 pub live can_redo = @history.can_redo()
