@@ -10,6 +10,8 @@ import ./session
 import ./study
 
 const unsettled = "Doesn't settle"
+const overloaded = ", overloaded"
+const nothing_runs = "Nothing can run"
 
 data Row {
   name: Text,
@@ -31,13 +33,13 @@ fn row_for(tank: Tank) -> Row {
   outage = study.prospect_of(session.plant.with_out(tank.name))
     else return Row { name: tank.name, untouched: "…", moves: "…", result: "…" }
 
-  untouched = describe(outage.untouched)
+  is_overloaded = not outage.limits.overloads(outage.untouched).is_empty()
   Row {
     name: tank.name,
-    untouched,
+    untouched: describe(outage.untouched) + if is_overloaded { overloaded } else { "" },
     moves: outage.best?.moves().map(move => "{move.tank.name} to {move.to.name}").join(", ")
       else "None does better",
-    result: if outage.best is some(best) { describe_score(best.score) } else { untouched },
+    result: outage.score().map(describe_score) else nothing_runs,
     extra_loss: extra_loss(outage),
     purity_change: purity_change(outage),
   }
@@ -80,6 +82,9 @@ pub view Outlook() {
         <h2>"Planning the next outage"</h2>
         <p class="caption">
           "How to cover for each working tank at the {session.target}% target, and the cost against today's best arrangement."
+          if @today is some(best) and best.score() is none and not @rows.is_empty() {
+            " Nothing can run today, so there are no costs."
+          }
         </p>
       </hgroup>
     </header>
@@ -93,7 +98,9 @@ pub view Outlook() {
           }
           else => {
             text = @table.cell_text(row, field)
-            <span class.danger={text == unsettled}>{text}</span>
+            is_flagged = field != "moves"
+              and (text == unsettled or text == nothing_runs or text.ends_with(overloaded))
+            <span class.danger={is_flagged}>{text}</span>
           }
         }
       }

@@ -1,6 +1,10 @@
 // The figures here come from the Python reference.
 import test_tabs { BrowserTab, css }
-import ./pages { choose, headline, open_north_line, open_plant, open_with_target, settle }
+import ./helpers { plant_of }
+import ./pages {
+  choose, headline, open_north_line, open_piped_sample, open_plant, open_with_target, set_limits,
+  settle,
+}
 import ./plant { Name, Tank }
 import ./sample { sample_ore, sample_plant }
 
@@ -76,6 +80,42 @@ test "an outage that wouldn't settle is flagged, and one that needs no move says
   choose(tab, "Tank 7", "Take out of service")
   settle()
   expect rows(tab)[6].starts_with("Tank 8 | Doesn't settle | Tank 6 to cleaner")
+}
+
+test "an outage is only covered by what can run" {
+  tab = open_piped_sample()
+  set_limits(tab, "", "20.0")
+  found = costs(tab)
+  expect [found[0], found[2]] == [
+    "Tank 1 | 27.5% pure, 80.6% recovered | +10.7",
+    "Tank 4 | 28.0% pure, 84.2% recovered | +6.1",
+  ]
+  expect [0, 2].map(at => rows(tab)[at].split_text(" to ").list().size - 1) == [3, 1]
+  expect rows(tab)[5]
+    == "Tank 7 | 29.3% pure, 86.6% recovered | None does better | 29.3% pure, 86.6% recovered | +2.9"
+}
+
+test "an outage that overloads a pump says so, and has no cost if nothing can run" {
+  tab = open_piped_sample()
+  set_limits(tab, "", "15.0")
+  expect rows(tab)[5]
+    == "Tank 7 | 29.3% pure, 86.6% recovered, overloaded | Tank 8 to scavenger, Tank 9 to scavenger | "
+      + "15.8% pure, 92.3% recovered, below target | −4.6 10.6 points less pure"
+  expect rows(tab)[6].ends_with(", overloaded | None does better | Nothing can run | –")
+}
+
+test "no outage has a cost if nothing can run today, even one after which something can" {
+  tab = open_piped_sample()
+  set_limits(tab, "", "10.0")
+  expect costs(tab).size == 8 and costs(tab).all(row => row.ends_with(" | –"))
+  expect costs(tab)[5] == "Tank 7 | 15.8% pure, 92.3% recovered, below target | –"
+  expect tab.has_text(css("#outlook .caption"), "Nothing can run today")
+}
+
+test "nothing can run after the last working tank goes out" {
+  tab = open_plant(plant_of([(130, :rougher)]), sample_ore, "27.0")
+  expect rows(tab) == ["T1 | No concentrate | None does better | Nothing can run | –"]
+  expect not tab.has_text(css("#outlook .caption"), "Nothing can run today")
 }
 
 test "the bars compare each outage with the worst" {

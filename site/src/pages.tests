@@ -1,9 +1,10 @@
 // What the page tests share.
 import json { Json }
 import test_tabs { BrowserTab, css, open_blank_tab, wait }
-import ./helpers { piped_sample, plant_of }
+import ./helpers { piped, piped_sample, plant_of, with_limits }
 import ./ore { Ore }
 import ./plant { Plant, Tank }
+import ./pumps { Limits }
 import ./sample { sample_ore }
 
 // Gives the surveys time to finish.
@@ -33,15 +34,25 @@ pub fn open_plant(plant: Plant, ore: Ore, target: Str) -> BrowserTab {
 
 pub fn open_piped_sample() -> BrowserTab { open_plant(piped_sample(), sample_ore, "27.0") }
 
-// Ten tanks, of which the first has a long name. It has four suggestions.
-pub fn open_north_line() -> BrowserTab {
+// Ten tanks, of which the first has a long name.
+fn north_line() -> Plant {
   var plant = plant_of([
     (300, :rougher), (250, :rougher), (200, :rougher), (160, :scavenger), (130, :scavenger),
     (100, :scavenger), (70, :cleaner), (50, :cleaner), (30, :cleaner), (20, :cleaner),
   ])
   name = "North line first rougher, rebuilt in the 2024 shutdown"
   plant.replace("T1", Tank { ..plant.tanks[0], name })
-  open_plant(plant, Ore { ..sample_ore, feed_rate: 1200.0 }, "30.0")
+  plant
+}
+
+const north_ore = Ore { ..sample_ore, feed_rate: 1200.0 }
+
+// It has four suggestions.
+pub fn open_north_line() -> BrowserTab { open_plant(north_line(), north_ore, "30.0") }
+
+pub fn open_piped_north_line() -> BrowserTab {
+  plant = piped(north_line(), "rs rs rs rs rs rs sc sc sc sc")
+  open_plant(with_limits(plant, Limits { scavenger_froth: 150.0 }), north_ore, "30.0")
 }
 
 // Each column's tanks by their numbers, as in "12|456|789|3".

@@ -65,8 +65,12 @@ fn summary(done: Survey) -> Text {
     return "No tank is in service, so there's nothing to arrange."
   }
 
+  if what_ruled_out(done.is_narrowed_by_piping(), done.census.overloaded > 0) is some(cause) {
+    return summary_within(done, cause)
+  }
+
   if done.trials.is_empty() {
-    return "No arrangement of these tanks settles and makes a concentrate."
+    return "Nothing can run. No arrangement of these tanks settles and makes a concentrate."
   }
 
   (target, has_better) = (session.target, not study.suggestions.is_empty())
@@ -76,6 +80,31 @@ fn summary(done: Survey) -> Text {
     (false, true) => "No arrangement that settles reaches {target}%. Each is the best trade of purity and recovery for its moves."
     (false, false) => "No arrangement that settles reaches {target}%, and none is a better trade of purity and recovery than this one."
   }
+}
+
+table what_ruled_out(piping: Bool, pumps: Bool) -> Str? {
+  true  | true  => "The piping and the pumps' limits"
+  true  | false => "The piping"
+  false | true  => "The pumps' limits"
+  false | false => none
+}
+
+// With other pipes or pumps these tanks might do better, so no sentence may say that they couldn't.
+fn summary_within(done: Survey, cause: Str) -> Text {
+  if done.trials.is_empty() {
+    return "Nothing can run. {cause} ruled arrangements out, and none is left that settles and makes a concentrate."
+  }
+
+  (target, has_better) = (session.target, not study.suggestions.is_empty())
+  verdict = match (done.reaches(target), has_better) {
+    (true, true) => "Each meets {target}%, and is the best that can run for its number of moves."
+    (true, false) =>
+      "Leave it as it is. Nothing that can run and meets the {target}% target recovers more."
+    (false, true) => "No arrangement that can run reaches {target}%. Each is the best trade of purity and recovery for its moves."
+    (false, false) => "No arrangement that can run reaches {target}%, and none is a better trade of purity and recovery than this one."
+  }
+
+  "{verdict} {cause} ruled some arrangements out."
 }
 
 // The list changes as soon as one is applied, so the second half of a double click would apply

@@ -1,11 +1,11 @@
 // The figures here come from the Python reference.
 import test_tabs { BrowserTab, css, open_tab, role }
-import ./helpers { ten_sizes }
+import ./helpers { piped, plant_of, ten_sizes }
 import ./pages {
-  board_of, choose, headline, open_north_line, open_plant, open_with_target, overload_the_cleaner,
-  settle,
+  board_of, choose, headline, open_north_line, open_piped_sample, open_plant, open_with_target,
+  overload_the_cleaner, set_limits, settle,
 }
-import ./sample { sample_ore }
+import ./sample { sample_ore, sample_plant }
 
 with test_tabs
 
@@ -68,6 +68,50 @@ test "a target that can't be reached says so" {
   expect summary_of(tab)
     == "No arrangement that settles reaches 34.0%, "
       + "and none is a better trade of purity and recovery than this one."
+}
+
+test "a target that's out of reach says what ruled arrangements out, and only if anything did" {
+  tab = open_piped_sample()
+  tab.type("Purity target", "33.0")
+  out_of_reach = "No arrangement that can run reaches 33.0%. "
+    + "Each is the best trade of purity and recovery for its moves."
+  expect summary_of(tab) == "{out_of_reach} The piping ruled some arrangements out."
+  expect tab.texts(css("#advice .result b")).join(" ") == "28.4% 88.9% 32.2% 80.5%"
+  set_limits(tab, "", "20.0")
+  expect summary_of(tab)
+    == "{out_of_reach} The piping and the pumps' limits ruled some arrangements out."
+  tab.click("Apply suggestion A")
+  expect summary_of(tab).starts_with("No arrangement that can run reaches 33.0%, and none is")
+    and summary_of(tab).ends_with("ruled some arrangements out.")
+}
+
+test "limits that rule nothing out aren't blamed, nor is the piping of a tank that's out" {
+  tab = open_plant(piped(sample_plant, "rsc rsc r rsc rsc rsc rsc rsc rsc"), sample_ore, "33.5")
+  set_limits(tab, "100000", "100000")
+  expect summary_of(tab) == "Each meets 33.5%, and is the best for its number of moves."
+  set_limits(tab, "45.0", "")
+  expect summary_of(tab).starts_with("No arrangement that can run reaches 33.5%.")
+    and summary_of(tab).ends_with(" The pumps' limits ruled some arrangements out.")
+}
+
+test "a board that's the best within its piping isn't called the best there could be" {
+  tab = open_piped_sample()
+  tab.click("Apply suggestion B")
+  expect summary_of(tab)
+    == "Leave it as it is. Nothing that can run and meets the 27.0% target recovers more. "
+      + "The piping ruled some arrangements out."
+}
+
+test "if nothing can run, it says so" {
+  tab = open_piped_sample()
+  set_limits(tab, "", "10.0")
+  expect offered(tab) == []
+  expect summary_of(tab)
+    == "Nothing can run. The piping and the pumps' limits ruled arrangements out, "
+      + "and none is left that settles and makes a concentrate."
+
+  no_rougher = open_plant(piped(plant_of([(50, :cleaner)]), "sc"), sample_ore, "27.0")
+  expect summary_of(no_rougher).starts_with("Nothing can run. The piping ruled arrangements out")
 }
 
 test "a board that has paid too much for its purity is offered a less pure one" {

@@ -200,6 +200,11 @@ pub fn Survey.advance(edit self, count: Int) {
   }
 }
 
+// A tank that lacks a duty rules out at least the arrangement that has every tank on that duty.
+pub fn Survey.is_narrowed_by_piping(self) -> Bool {
+  @subject.kinds.any(kind => not kind.piping.is_full())
+}
+
 pub fn Survey.reaches(self, target: Percent) -> Bool {
   @trials.any(trial => trial.score.meets(target))
 }

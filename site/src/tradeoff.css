@@ -17,6 +17,7 @@ text.middle { text-anchor: middle }
 .flag text { fill: var(--card); font-weight: 700 }
 
 .now { fill: var(--foreground); stroke: var(--card); stroke-width: 2; transition: cx 0.3s, cy 0.3s }
+.now.overloaded { fill: var(--card); stroke: var(--warning-mark) }
 .now-name { fill: var(--foreground); stroke: var(--card); stroke-width: 3; paint-order: stroke; font-weight: 700 }
 .ghost { fill: none; stroke: var(--foreground); stroke-width: 2; stroke-dasharray: 3 2 }
 

@@ -1,4 +1,4 @@
-// A map of every arrangement that settles: purity across, and recovery up.
+// A map of every arrangement that can run: purity across, and recovery up.
 import ./axis { Axis }
 import ./figures
 import ./preview
@@ -56,7 +56,7 @@ pub view Tradeoff() {
     on.pointercancel={session.set_target(@target_at_press)}
   >
     <h2>"Purity against copper lost"</h2>
-    <p class="caption">"Each dot is an arrangement. The line is the best trade."</p>
+    <p class="caption">"Each dot is an arrangement that can run. The line is the best trade."</p>
     <Chart/>
     <label class="target">
       <span>"Purity target"</span>
@@ -78,9 +78,20 @@ pub view Tradeoff() {
 }
 
 fn census(done: Survey) -> Text {
-  tried = "Tried {done.census.allowed.with_noun("arrangement", "arrangements")}"
-  if done.census.unsettled == 0 { return "{tried}." }
-  "{tried}, and left out {done.census.unsettled.with_commas()} that didn't settle."
+  (unsettled, overloaded) = (done.census.unsettled, done.census.overloaded)
+  var tried = "Tried {done.census.allowed.with_noun("arrangement", "arrangements")}"
+  if done.is_narrowed_by_piping() { tried.add(" that the piping allows") }
+
+  var left_out = List<Text>()
+  if unsettled > 0 {
+    left_out.push("{unsettled.with_commas()} that didn't settle")
+  }
+
+  if overloaded > 0 {
+    left_out.push("{overloaded.with_noun("that was", "that were")} overloaded")
+  }
+
+  if left_out.is_empty() { "{tried}." } else { "{tried}, and left out {left_out.join(" and ")}." }
 }
 
 view Chart() {
@@ -93,7 +104,7 @@ view Chart() {
   <svg
     viewBox="0 0 {width} {height}"
     role="img"
-    aria-label="Purity and recovery of every arrangement that settles"
+    aria-label="Purity and recovery of every arrangement that can run"
     on.pointerdown={@is_dragging = event.button == 0}
     on.pointermove={if @is_dragging { aim(event.x * width / event.width) }}
     on.pointerup={
@@ -194,7 +205,13 @@ view Flag(x: F64, y: F64, index: Size) {
 
 view Markers() {
   if @present is some(score) {
-    <circle class="now" cx={x_of(score)} cy={y_of(score)} r="6"/>
+    <circle
+      class="now"
+      class.overloaded={not session.overloads.is_empty()}
+      cx={x_of(score)}
+      cy={y_of(score)}
+      r="6"
+    />
     <text class="now-name end" x={x_of(score) - 9.0} y={min(y_of(score) + 15.0, bottom - 4.0)}>
       "Now"
     </text>

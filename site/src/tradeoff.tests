@@ -1,7 +1,10 @@
 // The figures here come from the Python reference.
 import test_tabs { BrowserTab, css }
 import ./helpers { ten_sizes }
-import ./pages { open_north_line, open_plant, open_with_target, overload_the_cleaner, settle }
+import ./pages {
+  open_north_line, open_piped_north_line, open_piped_sample, open_plant, open_with_target,
+  overload_the_cleaner, set_limits, settle,
+}
 import ./sample { sample_ore, sample_plant }
 
 with test_tabs
@@ -51,6 +54,38 @@ test "a board that doesn't settle isn't on the chart" {
   overload_the_cleaner(tab)
   settle()
   expect tab.count(css(".now")) == 0 and tab.count(css(".flag")) == 1
+}
+
+test "the count is of what the piping allows, and adds what was overloaded" {
+  set_time_limit(120s)
+  tab = open_with_target("27.0")
+  set_limits(tab, "45.0", "")
+  expect tab.texts(css(".census"))
+    == ["Tried 1,944 arrangements, and left out 8 that didn't settle and 986 that were overloaded."]
+  expect open_piped_sample().texts(css(".census"))
+    == ["Tried 18 arrangements that the piping allows."]
+}
+
+test "ten tanks with piping and a limit are counted and advised" {
+  tab = open_piped_north_line()
+  expect tab.texts(css(".census")) == [
+    "Tried 1,024 arrangements that the piping allows, "
+      + "and left out 381 that didn't settle and 354 that were overloaded.",
+  ]
+  expect tab.texts(css("#advice .result b")).join(" ") == "30.6% 92.1% 30.6% 92.3%"
+  expect [1, 2].map(at => tab.count(css("#advice ol > li:nth-child({at}) .moves li"))) == [2, 4]
+}
+
+fn dot_count(tab: BrowserTab) -> Int {
+  (tab.attribute(css(".dots"), "d") else "").bytes.count(byte => byte == 'M')
+}
+
+test "what's overloaded has no dot and isn't on the line, and such a board is drawn hollow" {
+  tab = open_piped_sample()
+  expect dot_count(tab) > 0 and tab.count(css(".now.overloaded")) == 0
+  set_limits(tab, "", "10.0")
+  expect dot_count(tab) == 0 and (tab.attribute(css(".frontier"), "d") else "") == ""
+  expect tab.count(css(".now.overloaded")) == 1
 }
 
 test "the slider sets the target, which changes the suggestions and is remembered" {
