@@ -1,5 +1,5 @@
 import test_tabs { BrowserTab, css, open_tab, role }
-import ./pages { board_of, choose, open_with_target, overload_the_cleaner, settle }
+import ./pages { board_of, choose, open_with_target, overload_the_cleaner, settle, target_field }
 
 with test_tabs
 
@@ -95,7 +95,8 @@ test "no headline is cut off at any width, and no name makes the page spill over
 // These are the parts that a finger can work.
 const controls: List<Text> = [
   "#tradeoff svg",
-  "#tradeoff input",
+  "#tradeoff [type=range]",
+  "#typed-target",
   ".duty-scavenger li:first-child .tank",
   "#advice li:first-child button",
 ]
@@ -111,7 +112,7 @@ test "a finger that scrolls the page changes nothing, wherever it lands and howe
   (across, down) = each((0.0, -40.0), (60.0, -100.0), (-10.0, 100.0))
   tab.finger_move(control, 20.0 + across, 8.0 + down)
   tab.finger_up()
-  expect tab.texts(css(".target b")) == ["27.0%"] and board_of(tab) == "12|456|789|3"
+  expect tab.value(target_field) == "27.0" and board_of(tab) == "12|456|789|3"
 }
 
 test "clicking and typing at random never breaks the page" {

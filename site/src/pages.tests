@@ -67,6 +67,8 @@ pub fn board_of(tab: BrowserTab) -> Text {
 // The purity, the recovery, the copper lost and the verdict.
 pub fn headline(tab: BrowserTab) -> Text { tab.texts(css(".scoreboard b")).join(" | ") }
 
+pub const target_field = "Purity target, in tenths from 0 to 100"
+
 pub fn choose(tab: BrowserTab, tank: Str, option: Str) {
   tab.click("Options for {tank}")
   tab.click(option)

@@ -14,7 +14,9 @@ pub view TankCard(tank: Tank) {
     <small class="volume">"{tank.volume} m³"</small>
     <strong>{tank.name}</strong>
     <Lift tank={tank}/>
-    if not tank.piping.is_full() { <small class="piping">"Piped for {tank.piping.describe()}"</small> }
+    if not tank.piping.is_full() {
+      <small class="piping">"Piped for {tank.piping.describe()}"</small>
+    }
     <menus.Menu aria-label="Options for {tank.name}" class="ghost icon small options">
       view label() { <Icon name={icons.ellipsis_vertical}/> }
       for duty in Duty.all {

@@ -22,6 +22,8 @@ text.middle { text-anchor: middle }
 .ghost { fill: none; stroke: var(--foreground); stroke-width: 2; stroke-dasharray: 3 2 }
 
 .target { display: flex; align-items: center; gap: 10px; margin-top: 6px }
-.target span { flex: none }
-.target input { flex: 1; min-width: 0 }
-.target b { min-width: 3em; font-variant-numeric: tabular-nums; text-align: end }
+.target label { flex: none }
+.target [type="range"] { flex: 1; min-width: 0 }
+#typed-target { flex: none; width: 4.4em; font-weight: 700; font-variant-numeric: tabular-nums; text-align: end }
+#typed-target:invalid { border-color: var(--destructive) }
+.target b { margin-inline-start: -6px }

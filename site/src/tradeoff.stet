@@ -58,8 +58,8 @@ pub view Tradeoff() {
     <h2>"Purity against copper lost"</h2>
     <p class="caption">"Each dot is an arrangement that can run. The line is the best trade."</p>
     <Chart/>
-    <label class="target">
-      <span>"Purity target"</span>
+    <div class="target">
+      <label for="typed-target">"Purity target"</label>
       <input
         type="range"
         min="0"
@@ -69,8 +69,17 @@ pub view Tradeoff() {
         value={session.target}
         on.input={session.set_target(value)}
       />
-      <b>"{session.target}%"</b>
-    </label>
+      // It waits for Enter or for the focus to leave, or 101 would set 1 and 10 on its way.
+      <input
+        id="typed-target"
+        inputmode="decimal"
+        autocomplete="off"
+        aria-label="Purity target, in tenths from 0 to 100"
+        value={session.target}
+        on.change={session.set_target(value)}
+      />
+      <b>"%"</b>
+    </div>
     <p class="caption census">
       if study.current is some(done) { {census(done)} } else { "Trying…" }
     </p>

@@ -1,9 +1,9 @@
 // The figures here come from the Python reference.
 import test_tabs { BrowserTab, css }
-import ./helpers { ten_sizes }
+import ./helpers { piped_sample, ten_sizes }
 import ./pages {
   open_north_line, open_piped_north_line, open_piped_sample, open_plant, open_with_target,
-  overload_the_cleaner, set_limits, settle,
+  overload_the_cleaner, set_limits, settle, target_field,
 }
 import ./sample { sample_ore, sample_plant }
 
@@ -93,7 +93,51 @@ test "the slider sets the target, which changes the suggestions and is remembere
   tab.type("Purity target", "20")
   expect tab.texts(css("#advice .result b")) == ["25.7%", "89.2%", "20.0%", "91.6%"]
   tab.reload()
-  expect tab.texts(css(".target b")) == ["20.0%"]
+  expect tab.value(target_field) == "20.0"
+}
+
+test "a typed target is taken at Enter or on leaving the field, and is remembered" {
+  tab = open_piped_sample()
+  tab.type(target_field, "33")
+  expect tab.texts(css("#purity .note")) == ["0.6 short of the 27.0% target"]
+  tab.press(each("enter", "tab"))
+  expect tab.value("Purity target") == "33"
+  expect tab.texts(css("#advice .result b")).join(" ") == "28.4% 88.9% 32.2% 80.5%"
+  tab.reload()
+  expect tab.value(target_field) == "33.0"
+}
+
+test "a typed target can be beyond the chart" {
+  tab = open_piped_sample()
+  for (entry, note) in [
+    ("100", "73.6 short of the 100.0% target"),
+    ("0", "Meets the 0.0% target"),
+  ] {
+    tab.type(target_field, entry)
+    tab.press("enter")
+    expect tab.texts(css("#purity .note")) == [note]
+  }
+}
+
+test "anything but tenths from 0 to 100 is refused, and the target stays" {
+  set_time_limit(120s)
+  tab = open_plant(piped_sample(), sample_ore, "33.0")
+  for entry in ["101", "abc", "100.1", "-1", "27.25"] {
+    tab.type(target_field, entry)
+    tab.press("enter")
+    expect tab.has_text(css("#notices"), "in tenths from 0 to 100")
+
+    // What was refused stays in the field to be mended, until the focus leaves.
+    tab.press("tab")
+    tab.click("Dismiss")
+    expect tab.texts(css("#purity .note")) == ["6.6 short of the 33.0% target"]
+    expect tab.value(target_field) == "33.0"
+  }
+
+  // A field that's left blank just goes back.
+  tab.type(target_field, "")
+  tab.press("tab")
+  expect tab.value(target_field) == "33.0"
 }
 
 test "dragging on the chart sets the target, until the button is let go" {
@@ -103,10 +147,10 @@ test "dragging on the chart sets the target, until the button is let go" {
   tab.point_at(chart, spot(15.0, 0.0).0, 100.0)
   tab.pointer_down()
   tab.point_at(chart, spot(30.0, 0.0).0, 100.0)
-  expect tab.texts(css(".target b")) == ["30.0%"]
+  expect tab.value(target_field) == "30.0"
   tab.pointer_up()
   tab.point_at(chart, spot(20.0, 0.0).0, 100.0)
-  expect tab.texts(css(".target b")) == ["30.0%"]
+  expect tab.value(target_field) == "30.0"
 }
 
 test "a finger that scrolls the page from the chart leaves the target alone" {
@@ -116,7 +160,7 @@ test "a finger that scrolls the page from the chart leaves the target alone" {
   tab.finger_down(chart, 80.0, 200.0)
   tab.finger_move(chart, 82.0, 100.0)
   tab.finger_up()
-  expect tab.texts(css(".target b")) == ["27.0%"]
+  expect tab.value(target_field) == "27.0"
 }
 
 test "a finger still sets the target, by a tap or by sliding sideways" {
@@ -125,17 +169,17 @@ test "a finger still sets the target, by a tap or by sliding sideways" {
   chart = css("#tradeoff svg")
   tab.finger_down(chart, spot(15.0, 0.0).0, 100.0)
   tab.finger_up()
-  expect tab.texts(css(".target b")) == ["15.0%"]
+  expect tab.value(target_field) == "15.0"
   tab.finger_down(chart, spot(20.0, 0.0).0, 100.0)
   tab.finger_move(chart, spot(30.0, 0.0).0, 104.0)
   tab.finger_up()
-  expect tab.texts(css(".target b")) == ["30.0%"]
+  expect tab.value(target_field) == "30.0"
 
   // A later scroll keeps that one.
   tab.finger_down(chart, spot(20.0, 0.0).0, 200.0)
   tab.finger_move(chart, spot(20.0, 0.0).0, 100.0)
   tab.finger_up()
-  expect tab.texts(css(".target b")) == ["30.0%"]
+  expect tab.value(target_field) == "30.0"
 }
 
 test "a tank that's held by the keys marks where it would put the board" {
