@@ -2,8 +2,8 @@ header { display: flex; align-items: center; gap: 4px 12px }
 header h2 { flex: none }
 header p { flex: 1; overflow: hidden; text-overflow: ellipsis; white-space: nowrap }
 
-.scroller { margin: 6px 0 10px; overflow-x: auto }
-.flowsheet { display: block; width: 100%; min-width: 700px }
+.flowsheet { display: block; width: 100%; margin: 6px auto 10px }
+.down { max-width: 420px }
 text { fill: var(--muted-foreground); font-size: 12.5px; text-anchor: middle }
 tspan, .name { fill: var(--foreground); font-weight: 700 }
 
@@ -15,7 +15,7 @@ tspan, .name { fill: var(--foreground); font-weight: 700 }
 .casing { stroke: var(--card) }
 /* A casing shows which of two crossing pipes is on top. The feed is joined, and not crossed. */
 .pipe-feed .casing { display: none }
-.pipe-feed text { text-anchor: start }
+.across .pipe-feed text { text-anchor: start }
 .stream { stroke: var(--pulp) }
 .pipe .arrow { fill: var(--pulp) }
 .drift { stroke: var(--card); stroke-dasharray: 0 16; stroke-linecap: round; opacity: 0.75 }

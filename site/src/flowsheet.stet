@@ -1,4 +1,5 @@
-// The circuit as a drawing, with each bank above its column of the board.
+// The circuit as a drawing, with each bank above its column of the board. A phone has no room for
+// that, so there it runs down the screen.
 import ./bank { Bank }
 import ./circuit { Balance, max_passes }
 import ./figures
@@ -15,7 +16,7 @@ table Measure | label: Str {
 // Where a pipe runs, where its arrow points from, and where its label and any warning are.
 data Route { path: Literal, arrow: Literal, label: (Int, Int)? = none, warning: (Int, Int)? = none }
 
-table route(pipe: Pipe) -> Route {
+table route_across(pipe: Pipe) -> Route {
   :feed            => Route { path: "M2 125H100", arrow: "translate(24 125)", label: (2, 105) }
   :rougher_froth   => Route { path: "M175 88V42q0-14 14-14H561q14 0 14 14V88", arrow: "translate(575 62) rotate(90)", label: (470, 12) }
   :rougher_tail    => Route { path: "M200 135H320", arrow: "translate(262 135)", label: (261, 172) }
@@ -23,6 +24,36 @@ table route(pipe: Pipe) -> Route {
   :cleaner_tail    => Route { path: "M595 155V178q0 12-12 12H86q-12 0-12-12V125", arrow: "translate(118 190) rotate(180)", label: (282, 216), warning: (282, 234) }
   :concentrate     => Route { path: "M645 108H752", arrow: "translate(704 108)" }
   :tailings        => Route { path: "M420 135H464q14 0 14 14V200q0 14 14 14H752", arrow: "translate(704 214)" }
+}
+
+table route_down(pipe: Pipe) -> Route {
+  :feed            => Route { path: "M180 22V120", arrow: "translate(180 40) rotate(90)", label: (180, 14) }
+  :rougher_froth   => Route { path: "M216 185V254", arrow: "translate(216 220) rotate(90)", label: (282, 216) }
+  :rougher_tail    => Route { path: "M144 185V254", arrow: "translate(144 220) rotate(90)", label: (80, 216) }
+  :scavenger_froth => Route { path: "M55 276H28q-12 0-12-12V90q0-12 12-12H180", arrow: "translate(120 78)", label: (84, 42), warning: (72, 108) }
+  :cleaner_tail    => Route { path: "M305 300H332q12 0 12-12V90q0-12-12-12H180", arrow: "translate(240 78) rotate(180)", label: (276, 42), warning: (288, 108) }
+  :concentrate     => Route { path: "M255 320V374", arrow: "translate(255 346) rotate(90)" }
+  :tailings        => Route { path: "M105 320V374", arrow: "translate(105 346) rotate(90)" }
+}
+
+// The drawing's size, and the top left corner of each bank and outlet.
+table Plan | size: (Int, Int) | rougher: (Int, Int) | scavenger: (Int, Int) | cleaner: (Int, Int)
+    | concentrate: (Int, Int) | tailings: (Int, Int) {
+  across | (920, 246) | (95, 88)   | (315, 88) | (540, 88)  | (750, 78)  | (750, 184)
+  down   | (360, 434) | (125, 118) | (50, 252) | (200, 252) | (186, 372) | (6, 372)
+}
+
+var plan = plan_that_fits()
+
+fn plan_that_fits() -> Plan {
+  if Window.matches_media("(max-width: 760px)") { :down } else { :across }
+}
+
+task follow_the_window {
+  loop {
+    @plan = plan_that_fits()
+    await Window.wait_for(["resize"])
+  }
 }
 
 // In tonnes an hour.
@@ -61,30 +92,28 @@ pub view Flowsheet() {
       }
     </div>
   </header>
-  <div class="scroller">
-    <svg
-      class="flowsheet"
-      class.unsettled={not @outcome.is_settled}
-      viewBox="0 0 920 246"
-      role="img"
-      aria-label="The circuit. The table of streams has its figures."
-    >
-      for pipe in Pipe.all.reversed() {
-        <PipeLine outcome={@outcome} pipe={pipe} measure={@measure}/>
-      }
-      <Vessel outcome={@outcome} duty={:rougher} x={95}/>
-      <Vessel outcome={@outcome} duty={:scavenger} x={315}/>
-      <Vessel outcome={@outcome} duty={:cleaner} x={540}/>
-      <Outlet outcome={@outcome} pipe={:concentrate} measure={@measure} y={78}/>
-      <Outlet outcome={@outcome} pipe={:tailings} measure={@measure} y={184}/>
-    </svg>
-  </div>
+  <svg
+    class="flowsheet {@plan.name}"
+    class.unsettled={not @outcome.is_settled}
+    viewBox="0 0 {@plan.size.0} {@plan.size.1}"
+    role="img"
+    aria-label="The circuit. The table of streams has its figures."
+  >
+    for pipe in Pipe.all.reversed() {
+      <PipeLine outcome={@outcome} pipe={pipe} measure={@measure}/>
+    }
+    <Vessel outcome={@outcome} duty={:rougher} at={@plan.rougher}/>
+    <Vessel outcome={@outcome} duty={:scavenger} at={@plan.scavenger}/>
+    <Vessel outcome={@outcome} duty={:cleaner} at={@plan.cleaner}/>
+    <Outlet outcome={@outcome} pipe={:concentrate} measure={@measure} at={@plan.concentrate}/>
+    <Outlet outcome={@outcome} pipe={:tailings} measure={@measure} at={@plan.tailings}/>
+  </svg>
 }
 
 view PipeLine(outcome: Balance, pipe: Pipe, measure: Measure) {
   live flow = measured(outcome, pipe, measure)
   live width = pipe_width(@flow / measured(outcome, :feed, measure))
-  live way = route(pipe)
+  live way = if @plan == :down { route_down(pipe) } else { route_across(pipe) }
   live is_overloaded = preview.overloads.any(it => it.pipe == pipe)
 
   <g
@@ -104,7 +133,14 @@ view PipeLine(outcome: Balance, pipe: Pipe, measure: Measure) {
       />
     </g>
     if @way.label is some((x, y)) {
-      <text x={x} y={y}>"{pipe.label} " <tspan>{figures.amount(@flow)}</tspan></text>
+      // Running down, there's only room for the figure under its name.
+      is_stacked = @plan == :down and pipe != :feed
+      <text x={x} y={y}>
+        "{pipe.label} "
+        <tspan x={if is_stacked { some(x) } else { none }} dy={if is_stacked { 16 } else { 0 }}>
+          {figures.amount(@flow)}
+        </tspan>
+      </text>
     }
     if @is_overloaded and @way.warning is some((x, y)) {
       <text class="overload" x={x} y={y}>"Overloaded"</text>
@@ -112,13 +148,13 @@ view PipeLine(outcome: Balance, pipe: Pipe, measure: Measure) {
   </g>
 }
 
-view Vessel(outcome: Balance, duty: Duty, x: Int) {
+view Vessel(outcome: Balance, duty: Duty, at: (Int, Int)) {
   (bank, feed) = outcome.bank_at_work(duty) else return
 
   <g
     class="vessel duty-{duty.name}"
     class.idle={bank.volumes.is_empty()}
-    transform="translate({x} 88)"
+    transform="translate({at.0} {at.1})"
   >
     <path class="pulp" d="M0 0H110V56q0 14-14 14H14q-14 0-14-14z"/>
     if not bank.volumes.is_empty() {
@@ -141,10 +177,10 @@ fn describe(bank: Bank, feed: Stream, duty: Duty) -> Text {
   "{bank.volume()} m³ · {minutes.to_fixed(if minutes < 9.95 { 1 } else { 0 })} min"
 }
 
-view Outlet(outcome: Balance, pipe: Pipe, measure: Measure, y: Int) {
+view Outlet(outcome: Balance, pipe: Pipe, measure: Measure, at: (Int, Int)) {
   live purity = outcome.ore.purity(pipe.stream(outcome))
 
-  <g class="outlet outlet-{pipe.name}" transform="translate(750 {y})">
+  <g class="outlet outlet-{pipe.name}" transform="translate({at.0} {at.1})">
     <rect width="168" height="60" rx="10"/>
     <text class="name" x="14" y="25">
       "{pipe.label} " <tspan>{figures.amount(measured(outcome, pipe, measure))}</tspan>

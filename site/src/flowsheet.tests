@@ -1,6 +1,6 @@
 // The figures here come from the Python reference.
 import test_tabs { css, open_tab }
-import ./pages { choose, overload_the_cleaner, set_limits }
+import ./pages { choose, open_piped_north_line, overload_the_cleaner, set_limits }
 
 with test_tabs
 
@@ -51,4 +51,27 @@ test "just the stream that's over its limit is marked" {
   set_limits(tab, "50.6", "13.8")
   expect tab.texts(css(".pipe.overloaded text")) == ["Cleaner tail 0.401", "Overloaded"]
   expect tab.count(css(".flowsheet .overload")) == 1
+}
+
+// The rock's figures are the longest, and both warnings are showing.
+test "every word of the drawing can be read on a phone, with no scrolling sideways" {
+  set_time_limit(120s)
+  tab = open_piped_north_line()
+  set_limits(tab, "1", "1")
+  tab.click("Rock")
+  var unreadable = List<Text>()
+  for width in [360, 390, 760, 761, 1280] {
+    tab.resize(width, 800)
+    (words, boxes) = (tab.texts(css(".flowsheet text")), tab.bounding_boxes(css(".flowsheet text")))
+    expect ["Feed", "Concentrate", "Tailings"].all(name => words.any(it => it.starts_with(name)))
+    for i, box in boxes {
+      is_on_screen = box.x >= 0.0 and box.x + box.width <= F64(width)
+      is_tiny = width <= 760 and box.height < 12.0
+      if not is_on_screen or is_tiny or boxes[..i].any(other => other.overlaps(box)) {
+        unreadable.push("{words[i]} at {width}")
+      }
+    }
+  }
+
+  expect unreadable == []
 }
