@@ -1,5 +1,7 @@
 import test_tabs { BrowserTab, css, open_tab, wait }
-import ./pages { board_of, choose, headline, open_piped_sample }
+import ./pages { board_of, choose, headline, open_piped_sample, open_plant }
+import ./plant { Name, Tank }
+import ./sample { sample_ore, sample_plant }
 
 with test_tabs
 
@@ -104,4 +106,39 @@ test "a move is refused by piping that this tab hasn't yet heard of" {
   choose(tab, "Tank 9", "Move to rougher")
   expect tab.is_visible(refusal) and tab.stored(:local, "setup") == elsewhere
   expect tab.is_disabled("Undo")
+}
+
+const names: List<Name> = [
+  "North line first rougher, rebuilt in the 2024 shutdown",
+  "shutdown",
+  "rougher,",
+  "commissioning",
+  "refurbishment",
+  "Concentrator",
+  "Mount",
+  "Main",
+]
+
+// A name of one word is one line high unless it's broken. The long name has as much room as they
+// do.
+test "no ordinary word on a card is broken, whatever the width" {
+  set_time_limit(120s)
+  var plant = copy sample_plant
+  for i, name in names {
+    plant.replace("Tank {i + 1}", Tank { ..plant.tanks[i], name })
+  }
+
+  tab = open_plant(plant, sample_ore, "27.0")
+  var broken = List<Text>()
+  for width in [360, 390, 761, 1024, 1261, 1280, 1440] {
+    tab.resize(width, 800)
+    (shown, boxes) = (tab.texts(css(".tank strong")), tab.bounding_boxes(css(".tank strong")))
+    for i, box in boxes {
+      if not shown[i].has(' ') and box.height > 27.0 { broken.push("{shown[i]} at {width}") }
+    }
+
+    expect shown[0] == names[0] and shown[1] == "shutdown" and boxes[0].width == boxes[1].width
+  }
+
+  expect broken == []
 }

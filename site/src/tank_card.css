@@ -8,6 +8,9 @@
   line-height: 1.2;
 }
 
+.long-name { grid-template-areas: "name name name" "picture . options" "volume work work" }
+.long-name strong { margin: 2px 4px 4px 0; font-size: 0.92rem }
+
 strong { grid-area: name; overflow-wrap: anywhere }
 small { color: var(--muted-foreground); font-size: 0.78rem; white-space: nowrap }
 .options { grid-area: options; margin-inline-end: 2px }
@@ -22,8 +25,11 @@ small { color: var(--muted-foreground); font-size: 0.78rem; white-space: nowrap 
   .verb { display: none }
 }
 
-@media (max-width: 420px) {
+@media (max-width: 420px), (760px < width <= 900px) {
   .tank { column-gap: 2px }
+}
+
+@media (max-width: 420px) {
   small { font-size: 0.7rem }
 }
 

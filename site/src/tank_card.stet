@@ -9,7 +9,7 @@ import ./session
 import ./tank_form
 
 pub view TankCard(tank: Tank) {
-  <div class="tank">
+  <div class="tank" class.long-name={needs_own_row(tank.name)}>
     <TankPicture tank={tank}/>
     <small class="volume">"{tank.volume} m³"</small>
     <strong>{tank.name}</strong>
@@ -32,6 +32,11 @@ pub view TankCard(tank: Tank) {
       <menus.MenuItem on.click={remove(tank.name)}>"Remove"</menus.MenuItem>
     </menus.Menu>
   </div>
+}
+
+// Beside the picture, the narrowest column only has room for a word or two of four letters.
+fn needs_own_row(name: Str) -> Bool {
+  name.char_count() > 9 or name.split(' ').list().any(word => word.char_count() > 4)
 }
 
 fn remove(name: Str) {
