@@ -55,6 +55,7 @@ main { display: grid; grid-template-columns: minmax(0, 1fr); gap: 14px; max-widt
 @media (max-width: 760px) {
   main { padding: 12px 10px 32px }
   .toolbar { flex: 1; justify-content: space-between; gap: 2px }
+  .toolbar > button:not(.icon) { padding-inline: 8px }
   .panel { padding: 12px 10px }
 }
 

@@ -1,5 +1,7 @@
 import test_tabs { BrowserTab, css, open_tab, role }
-import ./pages { board_of, choose, open_with_target, overload_the_cleaner, settle, target_field }
+import ./pages {
+  board_of, choose, open_with_target, overload_the_cleaner, set_limits, settle, target_field,
+}
 
 with test_tabs
 
@@ -68,6 +70,12 @@ test "the page fits a phone, a tablet and a laptop" {
   }
 }
 
+test "the toolbar is one row on a small phone" {
+  tab = open_tab("/")
+  tab.resize(360, 800)
+  expect tab.bounding_box("More").y < tab.bounding_box("Undo").y + 10.0
+}
+
 // The widths include those on each side of a change in the layout, where the tiles are narrowest.
 test "no headline is cut off at any width, and no name makes the page spill over" {
   set_time_limit(120s)
@@ -75,6 +83,7 @@ test "no headline is cut off at any width, and no name makes the page spill over
   if each(false, true) {
     overload_the_cleaner(tab)
   } else {
+    if each(false, true) { set_limits(tab, "0.1", "0.1") }
     choose(tab, "Tank 3", "Edit…")
     tab.type("Name", "W".repeat(60))
     tab.click("Save")
