@@ -15,6 +15,16 @@ test "the help gives the tolerance, the limit on passes and the price of purity"
   expect tab.count(css("dialog")) == 0
 }
 
+test "the help explains piping, pumps and what can run" {
+  tab = open_tab("/")
+  tab.click("How it works")
+  expect [
+    "which duties it's piped for",
+    "overloaded if either is over its limit",
+    "can run if",
+  ].all(words => tab.has_text(role(:dialog), words))
+}
+
 table Form | field: Str {
   ore      | "Dry tonnes an hour"
   pumps    | "Cleaner tail, t/h"

@@ -17,7 +17,23 @@ pub view HelpDialog(on.close) {
       "Drag a card, or use its menu. From the keyboard, press Space on its handle, then the arrows, "
       "then Space again. The figures change while you hold it, and Escape puts it back."
     </p>
+    <h3>"Piping and pumps"</h3>
+    <p>
+      "A tank's form says which duties it's piped for, and it can't be put on any other. While you "
+      "hold it, the columns that can't take it are marked. Any tank can go out of service."
+    </p>
+    <p>
+      "Under Pumps, you can limit the solids that the scavenger's froth and the cleaner's tail send "
+      "back. A settled arrangement is overloaded if either is over its limit, to the nearest tenth "
+      "of a tonne an hour. A limit never changes the figures. You may overload the board, and it "
+      "warns you."
+    </p>
     <h3>"What counts as best"</h3>
+    <p>
+      "An arrangement can run if the piping allows it, it settles, it makes a concentrate and it "
+      "isn't overloaded. The suggestions, the outages and the chart only use those, and any of them "
+      "is better than an overloaded board."
+    </p>
     <p>
       "Meeting the purity target comes first, and then recovery. Between two arrangements that both "
       "miss it, a point of purity is worth {purity_price} points of recovery, and a tie goes to the "
