@@ -1,5 +1,5 @@
 import test_tabs { BrowserTab, css, open_blank_tab, open_tab, wait }
-import ./helpers { FewTanks, piped_sample, small_plant, ten_sizes, with_limits }
+import ./helpers { FewTanks, is_over, piped_sample, small_plant, ten_sizes, with_limits }
 import ./pages { board_of, choose, headline, open_with_target, set_rock_rates, settle }
 
 with test_tabs
@@ -242,6 +242,26 @@ test "with the storage full, the page says so, and changes and Undo still work" 
   expect board_of(tab) == "2|456|7893|"
 }
 
+const saved_before_piping = `{"plant":{"tanks":[`
+  + `{"name":"Tank 1","volume":130,"duty":"rougher"},{"name":"Tank 2","volume":130,"duty":"rougher"},`
+  + `{"name":"Tank 3","volume":130,"duty":"out"},{"name":"Tank 4","volume":70,"duty":"scavenger"},`
+  + `{"name":"Tank 5","volume":70,"duty":"scavenger"},{"name":"Tank 6","volume":50,"duty":"scavenger"},`
+  + `{"name":"Tank 7","volume":30,"duty":"cleaner"},{"name":"Tank 8","volume":20,"duty":"cleaner"},`
+  + `{"name":"Z","volume":20,"duty":"cleaner"}]},`
+  + `"ore":{"feed_rate":600,"feed_grade":0.9,"mineral_grade":34.6,`
+  + `"rougher":{"mineral_rate":0.18,"rock_rate":0.003,"solids":35},`
+  + `"scavenger":{"mineral_rate":0.26,"rock_rate":0.012,"solids":33},`
+  + `"cleaner":{"mineral_rate":0.16,"rock_rate":0.012,"solids":20},"froth_load":1.4}}`
+
+test "a plant that was saved before there were piping and pumps gives the answers that it did" {
+  tab = open_blank_tab()
+  tab.store(:local, "setup", saved_before_piping)
+  tab.visit("/")
+  settle()
+  expect board_of(tab) == "12|456|78Z|3" and headline(tab) == "26.4 | 88.7 | 14.6 | Settled"
+  expect tab.texts(css("#advice .result b")) == ["28.2%", "89.0%", "27.8%", "89.2%"]
+}
+
 test "a saved plant that can't be read gives way to the sample" {
   tab = open_blank_tab()
   tab.store(:local, "setup", json.encode(first_setup).replace("Tank 2", "Tank 1"))
@@ -250,15 +270,20 @@ test "a saved plant that can't be read gives way to the sample" {
   expect tab.is_visible("Your saved plant couldn't be read, so this is the sample.")
 }
 
-test "the whole page is drawn for any ore and any tanks" (feed: Ore, tanks: FewTanks) {
+test "the whole page is drawn for any ore and any tanks" (
+  feed: Ore,
+  tanks: FewTanks,
+  pumps: Limits,
+) {
   set_time_limit(120s)
-  setup = Setup { plant: small_plant(tanks), ore: feed }
+  setup = Setup { plant: with_limits(small_plant(tanks), pumps), ore: feed }
   tab = open_blank_tab()
   tab.store(:local, "setup", json.encode(setup))
   tab.visit("/")
   settle()
-  is_settled = balance(feed, Arrangement.of(setup.plant)).is_settled
-  expect headline(tab).ends_with(if is_settled { "Settled" } else { "Doesn't settle" })
+  balanced = balance(feed, Arrangement.of(setup.plant))
+  verdict = if balanced.is_settled { "Settled" } else { "Doesn't settle" }
+  expect headline(tab).ends_with(if is_over(balanced, pumps) { "Overloaded" } else { verdict })
   expect ["NaN", "inf", "Trying", "…"].all(word => not tab.screen().contains(word))
 }
 
