@@ -156,6 +156,7 @@ pub fn Plant.replace(edit self, name: Str, tank: Tank) {
   @tanks[at] = tank
 }
 
+// A tank that isn't piped for the duty stays as it is.
 pub fn Plant.assign(edit self, name: Str, duty: Duty) {
   claim @tanks == (old @tanks).map(was => if was.name == name { was.on(duty) } else { was })
 

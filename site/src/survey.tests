@@ -2,7 +2,7 @@ import ./helpers {
   FewTanks, every_reassignment, is_over, piped, piped_sample, plant_of, small_plant, survey_of,
   with_limits,
 }
-import ./plant { Volume }
+import ./plant { Duty, Volume }
 import ./sample { sample_ore, sample_plant }
 
 test "a survey of nine tanks finds what the Python reference did" {
@@ -48,7 +48,25 @@ test "a survey tries each arrangement that a plain search does, once" (tanks: Fe
   expect (survey.census.unsettled, survey.census.overloaded) == (unsettled, overloaded)
 }
 
-// Setting up depends only on which tanks are of a size, so this is every case that there is.
+// Each kind of tank is shared out by itself, so this is every sharing that there is.
+test "a survey is set up for any number of tanks with any piping" {
+  piping = each("r", "s", "c", "rs", "rc", "sc", "rsc")
+  for count in 1..=10 {
+    duty: Duty = if piping.has('r') {
+      :rougher
+    } else if piping.has('s') {
+      :scavenger
+    } else {
+      :cleaner
+    }
+
+    plant = piped(plant_of(List.filled(count, (50, duty))), "{piping} ".repeat(count).trim())
+    total = [1, count + 1, (count + 1) * (count + 2) / 2][piping.size - 1]
+    expect Survey(Subject.of(sample_ore, plant)).total == total
+  }
+}
+
+// With full piping, setting up depends only on which tanks are of a size, so this is every case.
 test "a survey is set up for every way that up to ten tanks can share sizes" {
   for count in 0..=10 {
     // Each bit says whether a tank is larger than the one before it.
