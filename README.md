@@ -86,6 +86,18 @@ text is checked at run time, as it's read, and is refused if it lists a tank twi
 tank is proved not to read as another does. How a name reads is only tested, and letters of different
 alphabets that look alike still count as different.
 
+**No tank is ever on a duty that it isn't piped for.**
+It's a condition of a tank's type, so no plant can hold such a tank, and a form or saved text that
+would make one is refused as it's read. It's proved that a move is refused just when the tank isn't
+piped for the duty, that the plant is then unchanged, and that going out of service is never refused
+(plant.stet). The marked columns, the menu and the reason that's given are only tested.
+
+**An overload is named just when there is one.**
+It's proved that a stream is listed as overloaded just when the balance has settled and that stream's
+solids, to the nearest tenth, are over its own limit. The load that's listed is the stream's, and
+reads as more than the limit (pumps.stet). A balance isn't given the limits, so they can't change it.
+That the page shows the warning and marks the flowsheet is only tested.
+
 **An arrangement whose returning streams don't settle is flagged, and never recommended.**
 It's proved that the run stops at the first pass that changes the returning streams by no more than
 the tolerance, and is called settled then and only then. No result takes more than 100 passes, and
@@ -98,15 +110,18 @@ back by more than the tolerance, and likewise rock (suggestions.stet). That the 
 is only tested. So is the chart of what's sent back, which draws the rock when only the rock is still
 changing, and otherwise the copper.
 
-**The advice can be acted on.** These are proved for any ore, any target and up to ten tanks of any
-sizes (advice.stet). "Better" is as it's given above. Only arrangements that settle are compared, so
-"the best there is" leaves out the flagged ones.
+**The advice can be acted on.** These are proved for any ore, target and limits, and up to ten tanks
+of any sizes and piping (advice.stet). "Better" is as it's given above. Only arrangements that can run
+are compared, so "the best there is" and "nothing" leave out the rest, and a board that can't run has
+no figures to be compared with.
+- Every suggestion can run, and each tank that it names is piped for its move.
 - A suggestion's purity and recovery are its plant's to the nearest tenth of a point, and its copper
   lost to a gram a day. The claims work these out from the streams, by formulas of their own.
-- It's better than the board, and never moves a tank into or out of service. A board that meets the
-  target is never told to miss it or to recover less.
-- It's purer than the board or recovers more. If it misses the target, it gives up no more than five
-  points of recovery for each point of purity that it gains.
+- It's better than the board, and never moves a tank into or out of service. A board that can run
+  and meets the target is never told to miss it or to recover less.
+- If the board can run, it's purer than the board or recovers more. If it then misses the target, it
+  gives up no more than five points of recovery for each point of purity that it gains.
+- A board that can't run is always offered something, unless nothing can.
 - Each takes more moves than the one before it and is better, and no assignment of the working tanks
   does better in as few moves. The last is the best there is, so the advice is only empty when
   nothing beats the board.
@@ -114,10 +129,10 @@ sizes (advice.stet). "Better" is as it's given above. Only arrangements that set
   board if there's none, or than any suggestion in as few moves.
 - If the target can be met, every suggestion meets it. Any gain is on offer for no more moves than it
   needs, unless it misses a target that can be met.
-- Advice is only given from a finished survey of the same ore and tanks (surveyed.stet).
-- The outage table is handed the best reassignment, and the copper lost after it. It's handed no loss
-  for a balance that doesn't settle. It's handed the difference from today's best purity just when
-  the outage misses the target and there is a difference (prospect.stet).
+- Advice is only given from a finished survey of the same ore, tanks, piping and limits (surveyed.stet).
+- The outage table is handed the best reassignment, and the copper lost after it. It's handed no score
+  and no loss just when nothing can run. It's handed the difference from today's best purity just when
+  both can run, the outage misses the target and there is a difference (prospect.stet).
 
 **Your plant is never replaced by the sample unless you've confirmed it.**
 It's proved that no handler calls the function that goes back to the sample until its question has
@@ -128,15 +143,16 @@ and the sample stands in for a saved plant that can't be read.
 **Where the proofs stop.** But for that question and the flag's words, they cover the rules' files,
 and not the state or the views. Balancing, scoring, running a survey, advising and listing moves are
 proved never to panic. Of other calls, such as setting a survey up, the proofs say nothing if they
-panic. That one is tested for every way that ten tanks can share sizes. The proofs take as given the
-share that a bank floats and the limit on its froth (bank.stet), so "best" means best in this model.
+panic. That one is tested for every way that ten tanks can share sizes, and for every piping. The
+proofs take as given the share that a bank floats and the limit on its froth (bank.stet), so "best"
+means best in this model.
 
 **Only tested:**
 - How much each bank floats and a froth can carry, against hand-worked cases and a plain model.
 - Which of two equally good suggestions is offered, the chart's line of best trades, and its count of
-  the arrangements that were tried and that didn't settle.
+  the arrangements that the piping allows, that didn't settle and that were overloaded.
 - That the page asks the rules about the plant, ore and target that it shows, and doesn't apply a
-  suggestion once another tab has changed the plant or the ore.
+  suggestion once another tab has changed the plant, its limits or the ore.
 - All that the page draws, including the flag, the sentence above the suggestions, and the outage
   table's differences. The page tests read figures back, and compare them with those of the separate
   model in reference/. They also make the listed moves by hand, from the suggestions and from the
@@ -144,13 +160,15 @@ share that a bank floats and the limit on its froth (bank.stet), so "best" means
 - That no suggestion is cut off, that the chart's letters are clear of its axes' labels and of each
   other, and that a long name leaves the moves a quarter of the outage table in a window of 1,024
   pixels or more.
-- Dragging, the forms, Undo and saving. A form outlasts a click outside it, and a reload asks first.
-  A finger that scrolls the page changes nothing.
+- That a phone shows the whole flowsheet, and that ordinary words, such as "commissioning", aren't
+  broken on a card.
+- Dragging, the forms, typing the target, Undo and saving. A form outlasts a click outside it, and a
+  reload asks first. A finger that scrolls the page changes nothing.
 - That nothing but going back to the sample erases another tab's work, even if this tab hasn't heard
   of it. Two saves within a few milliseconds can still lose one, since the browser has no lock.
 
-Beside its proof, the advice is tested against a plain search of up to seven tanks, and for ten tanks
-of different sizes against reference/advise.py.
+Beside its proof, the advice is tested against a plain search of up to seven tanks, and with and
+without piping and limits, and for ten tanks against reference/advise.py.
 
 ## The code
 
@@ -158,7 +176,7 @@ It's all in site/src/. The top folder's proofs/found/ is kept by `stet prove`.
 
 | Part | Files |
 |-|-|
-| The rules, with no page in them | plant, ore, stream, bank, arrangement, circuit, pipe, score, survey, surveyed, advice, prospect |
+| The rules, with no page in them | plant, ore, stream, bank, arrangement, layout, circuit, pipe, pumps, score, survey, surveyed, advice, prospect |
 | The lemmas behind their claims | proofs/ |
 | The state | session (what's saved, and Undo), preview (a drag), study (the surveys) |
 | The views | app, and a file for each panel and dialog |
