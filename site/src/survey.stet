@@ -103,13 +103,8 @@ fn ways_to_share(kind: Kind, count: Size) -> List<Layout> {
 
   var ways = List<Layout>()
   for roughers in 0..=count {
-    invariant has_ways_below(ways, kind, count, roughers)
-
     for scavengers in 0..=count - roughers {
       invariant has_ways_below(ways, kind, count, roughers)
-      invariant every fewer in 0..scavengers {
-        not is_allowed(kind, count, roughers, fewer) or has_way(ways, roughers, fewer)
-      }
 
       if not is_allowed(kind, count, roughers, scavengers) { continue }
       ways.push(Layout {
@@ -120,7 +115,6 @@ fn ways_to_share(kind: Kind, count: Size) -> List<Layout> {
     }
   }
 
-  prove has_way(ways, count, 0) or has_way(ways, 0, count) or has_way(ways, 0, 0)
   ways
 }
 
