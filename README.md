@@ -27,6 +27,19 @@ It's written in Stet, whose pages are experimental, and has only been tried in C
   until the page is reloaded or another tab changes it. It doesn't cover the target. "Go back to the
   sample plant" replaces the tanks, the pumps' limits and the ore, so it asks first.
 
+## Back in service
+
+- A working tank that goes out of service, by any means, remembers the duty that it left, and its card
+  says so. "Back in service", at the top of its menu, puts it at the foot of that duty's column, as one
+  step for Undo.
+- Only the latest duty is remembered, and it's forgotten once the tank is at work again. It outlasts
+  editing, reordering, a suggestion and a reload, and it changes no figure, suggestion or outage.
+- A tank that was added as out of service has no last duty. Nor has the sample's Tank 3, or one that's
+  out in a plant that was saved before duties were remembered.
+- If a tank is no longer piped for its last duty, its card still names that duty, but the item reads
+  "Back in service (not piped)" and can't be chosen until the piping is restored.
+- The item goes by the newest saved plant. It does nothing if another tab has put the tank to work.
+
 ## Piping and pumps
 
 - A tank is piped for at least one of the three duties, and is never on one that it isn't piped for.
@@ -34,6 +47,7 @@ It's written in Stet, whose pages are experimental, and has only been tried in C
 - A limit is in t/h of solids, in tenths from 0.1 to 100,000, or blank for none. A settled arrangement
   is **overloaded** if the scavenger's froth or the cleaner's tail, to the nearest tenth, is more than
   its limit. Limits never change a balance, so an overloaded board keeps its figures, with a warning.
+  The flowsheet marks the stream with its solids and its limit, whether copper or rock is drawn.
 - An arrangement **can run** if the piping allows it, it settles, it makes a concentrate, and it isn't
   overloaded. The suggestions, the outages and the chart's dots and line are only of those. Any that
   can run is better than a board that can't.
