@@ -49,15 +49,31 @@ pub fn Piping.describe(self) -> Text {
   if names.size == 1 { "{names[0]} only" } else { names.join(" and ") }
 }
 
-pub data Tank { key name: Name, volume: Volume, duty: Duty, piping: Piping = Piping {} }
-  where piping.allows(duty), "It has to be piped for the duty that it's given."
+pub data Tank {
+  key name: Name,
+  volume: Volume,
+  duty: Duty,
+  piping: Piping = Piping {},
+  // The duty that it left to go out of service, if that's known. It may not be piped for it now.
+  last_duty: Duty? = none,
+}
+  where piping.allows(duty), "It has to be piped for the duty that it's given.",
+    last_duty is none or (duty == :out and last_duty != Duty.out)
+
+// What this tank will remember once it has been given that duty.
+fn Tank.last_duty_on(self, duty: Duty) -> Duty? {
+  if duty != :out { none } else if @duty == :out { @last_duty } else { @duty }
+}
+
+// The part of a tank that a person enters. Its last duty is the plant's to keep.
+pub fn Tank.as_entered(self) -> Tank { Tank { ..self, last_duty: none } }
 
 // The tank on this duty, or as it is if it isn't piped for that.
 fn Tank.on(self, duty: Duty) -> Tank {
   claim (result.name, result.volume, result.piping) == (@name, @volume, @piping)
   claim result.duty == if @piping.allows(duty) { duty } else { @duty }
 
-  if @piping.allows(duty) { Tank { ..self, duty } } else { self }
+  if @piping.allows(duty) { Tank { ..self, duty, last_duty: @last_duty_on(duty) } } else { self }
 }
 
 // Tanks of one kind can stand in for each other.
@@ -137,13 +153,18 @@ pub fn Plant.remove(edit self, name: Str) {
   @tanks.retain(tank => tank.name != name)
 }
 
-// Puts `tank` in the place of the one that has this name.
+// Puts `tank` in the place of the one that has this name. It's the same tank, so its last duty
+// follows from the old one's duties.
 pub fn Plant.replace(edit self, name: Str, tank: Tank) {
   claim succeeds
     == (old @has(name) and (tank.name == name or not old @has_one_like(tank.name, except: name)))
   claim if fails { @tanks == old @tanks }
   claim if succeeds {
-    @tanks == (old @tanks).map(was => if was.name == name { tank } else { was })
+    @tanks == (old @tanks).map(was => if was.name == name {
+      Tank { ..tank, last_duty: was.last_duty_on(tank.duty) }
+    } else {
+      was
+    })
   }
 
   // Nobody could take a renamed tank for any other.
@@ -153,7 +174,7 @@ pub fn Plant.replace(edit self, name: Str, tank: Tank) {
 
   at = @tanks.find_where(other => other.name == name) else fail Refusal.no_such_tank
   if tank.name != name and @has_one_like(tank.name, except: name) { fail Refusal.name_taken }
-  @tanks[at] = tank
+  @tanks[at] = Tank { ..tank, last_duty: @tanks[at].last_duty_on(tank.duty) }
 }
 
 // A tank that isn't piped for the duty stays as it is.
@@ -166,8 +187,12 @@ pub fn Plant.assign(edit self, name: Str, duty: Duty) {
 
 // The plant as it would be with this tank out of service.
 pub fn Plant.with_out(self, name: Str) -> Plant {
-  claim result.tanks
-    == @tanks.map(was => if was.name == name { Tank { ..was, duty: :out } } else { was })
+  claim result.tanks == @tanks.map(was => if was.name == name {
+    Tank { ..was, duty: :out, last_duty: was.last_duty_on(:out) }
+  } else {
+    was
+  })
+
   claim result.limits == @limits
 
   var reduced = copy self

@@ -109,3 +109,27 @@ test "a plant that was saved before there was piping is piped for everything, wi
   expect plant.tanks[0].piping == Piping { rougher: true, scavenger: true, cleaner: true }
   expect plant.limits == Limits { scavenger_froth: none, cleaner_tail: none }
 }
+
+fn last_duties(plant: Plant) -> List<Duty?> { plant.tanks.map(tank => tank.last_duty) }
+
+test "a tank remembers the latest duty that it left, until it's at work again" {
+  var plant = three_tanks()
+  plant.move("C", :out, none)
+  plant.move("C", :out, "A")
+  expect last_duties(plant) == [some(:cleaner), none, none]
+  plant.move("C", :scavenger, none)
+  expect last_duties(plant) == [none, none, none]
+  plant.replace("C", Tank { name: "C", volume: 20, duty: :out })
+  plant.replace("C", Tank { name: "D", volume: 25, duty: :out })
+  expect last_duties(plant) == [none, none, some(:scavenger)]
+  plant.replace("D", Tank { name: "D", volume: 25, duty: :rougher })
+  expect last_duties(plant) == [none, none, none]
+}
+
+test "saved text isn't read if a working tank has a last duty, or if that duty is no work" {
+  plant = three_tanks().with_out("C")
+  saved = json.encode(plant)
+  expect json.try_decode<Plant>(saved) == plant
+  expect json.try_decode<Plant>(saved.replace(`"duty":"out"`, `"duty":"rougher"`)) is none
+  expect json.try_decode<Plant>(saved.replace(`"last_duty":"cleaner"`, `"last_duty":"out"`)) is none
+}

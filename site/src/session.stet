@@ -59,7 +59,7 @@ const changed_elsewhere = "Another tab has just changed this. Check it, and save
 pub fn edit_tank(name: Str, entered: calls.Edit<Tank>, new_name: Name) {
   change(it => {
     stored = it.plant.tanks.first_where(tank => tank.name == name) else fail Refusal.no_such_tank
-    tank = Tank { ..entered.over(stored, changed_elsewhere), name: new_name }
+    tank = Tank { ..entered.over(stored.as_entered(), changed_elsewhere), name: new_name }
     it.plant.replace(name, tank)
   })
 }

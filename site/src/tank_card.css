@@ -16,7 +16,7 @@ small { color: var(--muted-foreground); font-size: 0.78rem; white-space: nowrap 
 .options { grid-area: options; margin-inline-end: 2px }
 .volume { grid-area: volume; justify-self: center }
 .work { display: grid; grid-area: work; padding-inline-end: 10px }
-.piping { grid-column: 1 / -1; margin-top: 5px; padding-inline-end: 6px; white-space: normal }
+.last-duty, .piping { grid-column: 1 / -1; margin-top: 5px; padding-inline-end: 6px; white-space: normal }
 .bar { height: 3px; margin-top: 2px; border-radius: 2px; background: var(--secondary) }
 .bar span { display: block; height: 100%; border-radius: inherit; background: var(--duty); transition: width 0.3s }
 

@@ -14,6 +14,7 @@ pub view TankCard(tank: Tank) {
     <small class="volume">"{tank.volume} m³"</small>
     <strong>{tank.name}</strong>
     <Lift tank={tank}/>
+    if tank.last_duty is some(duty) { <small class="last-duty">"Was a {duty.name}"</small> }
     if not tank.piping.is_full() {
       <small class="piping">"Piped for {tank.piping.describe()}"</small>
     }

@@ -38,7 +38,7 @@ pub view TankDialog() {
 view TankForm(job: Job) {
   // The form follows the saved tank, so that it doesn't undo what another tab does meanwhile.
   live saved = session.plant.tanks.first_where(tank => job.replacing == tank.name) else job.start
-  var draft = Draft.of(@saved)
+  var draft = Draft.of(@saved.as_entered())
   var problem: Text? = none
 
   fn save(change: calls.Edit<Tank>) {
