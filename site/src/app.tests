@@ -25,6 +25,12 @@ test "the help explains piping, pumps and what can run" {
   ].all(words => tab.has_text(role(:dialog), words))
 }
 
+test "the help explains Back in service" {
+  tab = open_tab("/")
+  tab.click("How it works")
+  expect tab.has_text(role(:dialog), "Back in service, at the top of its menu, puts it at the foot")
+}
+
 table Form | field: Str {
   ore      | "Dry tonnes an hour"
   pumps    | "Cleaner tail, t/h"

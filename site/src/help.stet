@@ -17,6 +17,11 @@ pub view HelpDialog(on.close) {
       "Drag a card, or use its menu. From the keyboard, press Space on its handle, then the arrows, "
       "then Space again. The figures change while you hold it, and Escape puts it back."
     </p>
+    <p>
+      "A tank that goes out of service remembers the duty that it left, and its card says so. "
+      "Back in service, at the top of its menu, puts it at the foot of that column, if it's still "
+      "piped for it. No other tank moves. A tank whose last duty isn't known has no such item."
+    </p>
     <h3>"Piping and pumps"</h3>
     <p>
       "A tank's form says which duties it's piped for, and it can't be put on any other. While you "

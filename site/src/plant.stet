@@ -234,6 +234,12 @@ pub fn Plant.move(edit self, name: Str, duty: Duty, next: Text?) {
   @put_before(name, next)
 }
 
+// Puts a tank back on its last duty, at the foot of that column. One that has none stays as it is.
+pub fn Plant.bring_back(edit self, name: Str) {
+  duty = @tanks.first_where(tank => tank.name == name)?.last_duty else return
+  @move(name, duty, none)
+}
+
 // The same pumps, and the same tanks in the same order, of which the same ones are out of service.
 pub spec fn is_reassignment(before: Plant, after: Plant) -> Bool {
   after.limits == before.limits

@@ -16,12 +16,19 @@ pub live board = sortable.board(
 )
 
 pub fn move_or_explain(name: Str, duty: Duty, next: Text? = none) {
-  session.move_tank(name, duty, next) catch NotPiped(refused) {
-    toasts.show(
-      "{name} can't go to the {duty.name}. It's piped for {refused.tank.piping.describe()}.",
-      kind: :warning,
-    )
-  }
+  session.move_tank(name, duty, next) catch NotPiped(refused) { explain(refused) }
+}
+
+pub fn bring_back_or_explain(name: Str) {
+  session.bring_back(name) catch NotPiped(refused) { explain(refused) }
+}
+
+fn explain(refused: NotPiped) {
+  NotPiped { tank, duty } = refused
+  toasts.show(
+    "{tank.name} can't go to the {duty.name}. It's piped for {tank.piping.describe()}.",
+    kind: :warning,
+  )
 }
 
 // Whether a tank is being held that isn't piped for this duty.

@@ -51,6 +51,8 @@ pub fn move_tank(name: Str, duty: Duty, next: Text? = none) {
   change(it => it.plant.move(name, duty, next))
 }
 
+pub fn bring_back(name: Str) { change(it => it.plant.bring_back(name)) }
+
 pub fn add_tank(tank: Tank) { change(it => it.plant.add(tank)) }
 
 // A form saves a whole record, so it's refused if that has changed since the form last showed it.

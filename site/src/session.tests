@@ -1,5 +1,5 @@
-import test_tabs { BrowserTab, css, open_blank_tab, open_tab, wait }
-import ./helpers { FewTanks, is_over, piped_sample, small_plant, ten_sizes, with_limits }
+import test_tabs { BrowserTab, css, open_blank_tab, open_tab, role, wait }
+import ./helpers { FewTanks, is_over, piped_sample, small_plant, piped, ten_sizes, with_limits }
 import ./pages { board_of, choose, headline, open_with_target, set_rock_rates, settle }
 
 with test_tabs
@@ -139,6 +139,34 @@ test "resizing a tank doesn't put it back to work, when another tab has just tak
   expect tab.is_visible("Another tab has just changed this. Check it, and save again.")
 }
 
+// This tab shows Tank 6 as having been a scavenger, and hasn't heard that the plant is now this
+// one.
+fn bring_back_unaware_of(plant: Plant) -> BrowserTab {
+  tab = open_tab("/")
+  choose(tab, "Tank 6", "Take out of service")
+  tab.store(:local, "setup", json.encode(Setup { ..first_setup, plant }), is_heard: false)
+  choose(tab, "Tank 6", "Back in service")
+  tab
+}
+
+test "a tank isn't taken from a duty that another tab has just given it, to go back to its last" {
+  var elsewhere = copy sample_plant
+  elsewhere.assign("Tank 6", :cleaner)
+  expect board_of(bring_back_unaware_of(elsewhere)) == "12|45|6789|3"
+}
+
+test "it goes back to a later duty that it has had in another tab, and not the one on its card" {
+  var elsewhere = copy sample_plant
+  elsewhere.assign("Tank 6", :cleaner)
+  expect board_of(bring_back_unaware_of(elsewhere.with_out("Tank 6"))) == "12|45|7896|3"
+}
+
+test "it's refused, with the reason, if another tab has just taken away its pipe" {
+  tab = bring_back_unaware_of(piped(sample_plant.with_out("Tank 6"), "r r r s s r c c c"))
+  expect tab.is_visible("Tank 6 can't go to the scavenger. It's piped for rougher only.")
+  expect board_of(tab) == "12|45|789|36"
+}
+
 test "with no other tab, the first press saves any ore and changes just what's typed" (feed: Ore) {
   set_time_limit(120s)
   tab = open_blank_tab()
@@ -152,7 +180,7 @@ test "with no other tab, the first press saves any ore and changes just what's t
 }
 
 // Every way to change a part of what's saved. Going back to the sample is meant to change it all.
-type Act = move | remove | add | resize | enter_ore | limit | follow | undo | redo
+type Act = move | bring_back | remove | add | resize | enter_ore | limit | follow | undo | redo
 
 fn Act.begin(self, tab: BrowserTab) {
   match self {
@@ -174,6 +202,7 @@ fn Act.begin(self, tab: BrowserTab) {
       choose(tab, "Tank 1", "Move to cleaner")
       tab.click("Undo")
     }
+    :bring_back => choose(tab, "Tank 4", "Take out of service")
     :follow => settle()
     :move | :remove => {}
   }
@@ -182,6 +211,7 @@ fn Act.begin(self, tab: BrowserTab) {
 fn Act.finish(self, tab: BrowserTab) {
   match self {
     :move => choose(tab, "Tank 1", "Move to cleaner")
+    :bring_back => choose(tab, "Tank 4", "Back in service")
     :remove => choose(tab, "Tank 1", "Remove")
     :follow => if tab.is_visible("Apply suggestion A") { tab.click("Apply suggestion A") }
     :undo => tab.press("ctrl+z")
@@ -198,6 +228,7 @@ fn Act.finish(self, tab: BrowserTab) {
 fn Act.made_on(self, take setup: Setup) -> Setup {
   match self {
     :move => setup.plant.move("Tank 1", :cleaner, none)
+    :bring_back => setup.plant.move("Tank 4", :scavenger, none)
     :remove => setup.plant.remove("Tank 1")
     :add => setup.plant.add(Tank { name: "Tank 10", volume: 50, duty: :out })
     :resize => setup.plant.replace("Tank 4", Tank { name: "Tank 4", volume: 75, duty: :out })
@@ -260,6 +291,19 @@ test "a plant that was saved before there were piping and pumps gives the answer
   settle()
   expect board_of(tab) == "12|456|78Z|3" and headline(tab) == "26.4 | 88.7 | 14.6 | Settled"
   expect tab.texts(css("#advice .result b")) == ["28.2%", "89.0%", "27.8%", "89.2%"]
+}
+
+test "a tank that's out in a plant that was saved earlier has no last duty" {
+  tab = open_blank_tab()
+  tab.store(
+    :local,
+    "setup",
+    saved_before_piping.replace(`50,"duty":"scavenger"`, `50,"duty":"out"`),
+  )
+  tab.visit("/")
+  expect board_of(tab) == "12|45|78Z|36" and headline(tab).starts_with("26.0 | 85.1 |")
+  tab.click("Options for Tank 6")
+  expect tab.texts(role(:menuitem))[0] == "Move to rougher" and tab.count(css(".last-duty")) == 0
 }
 
 test "a saved plant that can't be read gives way to the sample" {

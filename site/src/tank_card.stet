@@ -20,19 +20,31 @@ pub view TankCard(tank: Tank) {
     }
     <menus.Menu aria-label="Options for {tank.name}" class="ghost icon small options">
       view label() { <Icon name={icons.ellipsis_vertical}/> }
+      if tank.last_duty is some(duty) {
+        <MoveItem tank={tank} to={duty} on.click={preview.bring_back_or_explain(tank.name)}>
+          "Back in service"
+        </MoveItem>
+      }
       for duty in Duty.all {
         if duty == tank.duty { continue }
-        is_piped = tank.piping.allows(duty)
-        <menus.MenuItem disabled={not is_piped} on.click={preview.move_or_explain(tank.name, duty)}>
+        <MoveItem tank={tank} to={duty} on.click={preview.move_or_explain(tank.name, duty)}>
           if duty == :out { "Take out of service" } else { "Move to {duty.name}" }
-          if not is_piped { " (not piped)" }
-        </menus.MenuItem>
+        </MoveItem>
       }
       <hr/>
       <menus.MenuItem on.click={tank_form.open(tank)}>"Edit…"</menus.MenuItem>
       <menus.MenuItem on.click={remove(tank.name)}>"Remove"</menus.MenuItem>
     </menus.Menu>
   </div>
+}
+
+view MoveItem(tank: Tank, to: Duty, on.click, children: view()) {
+  live is_piped = tank.piping.allows(to)
+
+  <menus.MenuItem disabled={not @is_piped} on.click={on.click()}>
+    children()
+    if not @is_piped { " (not piped)" }
+  </menus.MenuItem>
 }
 
 // Beside the picture, the narrowest column only has room for a word or two of four letters.
