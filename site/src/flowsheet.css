@@ -10,12 +10,12 @@ tspan, .name { fill: var(--foreground); font-weight: 700 }
 .pipe { --pulp: color-mix(in oklab, var(--copper) var(--richness), var(--rock)) }
 .unsettled .returning { --pulp: var(--destructive) }
 .pipe.overloaded { --pulp: var(--warning-mark) }
-.overload { fill: var(--warning); font-weight: 700 }
+.overload tspan { fill: var(--warning) }
 .pipe path { fill: none; transition: stroke-width 0.3s }
 .casing { stroke: var(--card) }
 /* A casing shows which of two crossing pipes is on top. The feed is joined, and not crossed. */
 .pipe-feed .casing { display: none }
-.across .pipe-feed text { text-anchor: start }
+.across .pipe-feed text, .across .pipe-scavenger_froth .overload { text-anchor: start }
 .stream { stroke: var(--pulp) }
 .pipe .arrow { fill: var(--pulp) }
 .drift { stroke: var(--card); stroke-dasharray: 0 16; stroke-linecap: round; opacity: 0.75 }

@@ -6,6 +6,7 @@ import ./figures
 import ./pipe { Pipe }
 import ./plant { Duty }
 import ./preview
+import ./pumps { Overload }
 import ./stream { Stream, tonnes }
 
 table Measure | label: Str {
@@ -14,14 +15,17 @@ table Measure | label: Str {
 }
 
 // Where a pipe runs, where its arrow points from, and where its label and any warning are.
-data Route { path: Literal, arrow: Literal, label: (Int, Int)? = none, warning: (Int, Int)? = none }
+data Route { path: Literal, arrow: Literal, label: (Int, Int)? = none, warning: Room? = none }
+
+// Where a warning's first line is, and how many lines there's room to break it into.
+data Room { x: Int, y: Int, lines: Int }
 
 table route_across(pipe: Pipe) -> Route {
   :feed            => Route { path: "M2 125H100", arrow: "translate(24 125)", label: (2, 105) }
   :rougher_froth   => Route { path: "M175 88V42q0-14 14-14H561q14 0 14 14V88", arrow: "translate(575 62) rotate(90)", label: (470, 12) }
   :rougher_tail    => Route { path: "M200 135H320", arrow: "translate(262 135)", label: (261, 172) }
-  :scavenger_froth => Route { path: "M370 88V80q0-12-12-12H86q-12 0-12 12V125", arrow: "translate(118 68) rotate(180)", label: (282, 54), warning: (422, 68) }
-  :cleaner_tail    => Route { path: "M595 155V178q0 12-12 12H86q-12 0-12-12V125", arrow: "translate(118 190) rotate(180)", label: (282, 216), warning: (282, 234) }
+  :scavenger_froth => Route { path: "M370 88V80q0-12-12-12H86q-12 0-12 12V125", arrow: "translate(118 68) rotate(180)", label: (282, 54), warning: Room { x: 386, y: 56, lines: 2 } }
+  :cleaner_tail    => Route { path: "M595 155V178q0 12-12 12H86q-12 0-12-12V125", arrow: "translate(118 190) rotate(180)", label: (282, 216), warning: Room { x: 282, y: 234, lines: 1 } }
   :concentrate     => Route { path: "M645 108H752", arrow: "translate(704 108)" }
   :tailings        => Route { path: "M420 135H464q14 0 14 14V200q0 14 14 14H752", arrow: "translate(704 214)" }
 }
@@ -30,8 +34,8 @@ table route_down(pipe: Pipe) -> Route {
   :feed            => Route { path: "M180 22V120", arrow: "translate(180 40) rotate(90)", label: (180, 14) }
   :rougher_froth   => Route { path: "M216 185V254", arrow: "translate(216 220) rotate(90)", label: (282, 216) }
   :rougher_tail    => Route { path: "M144 185V254", arrow: "translate(144 220) rotate(90)", label: (80, 216) }
-  :scavenger_froth => Route { path: "M55 276H28q-12 0-12-12V90q0-12 12-12H180", arrow: "translate(120 78)", label: (84, 42), warning: (72, 108) }
-  :cleaner_tail    => Route { path: "M305 300H332q12 0 12-12V90q0-12-12-12H180", arrow: "translate(240 78) rotate(180)", label: (276, 42), warning: (288, 108) }
+  :scavenger_froth => Route { path: "M55 276H28q-12 0-12-12V90q0-12 12-12H180", arrow: "translate(120 78)", label: (84, 42), warning: Room { x: 73, y: 110, lines: 4 } }
+  :cleaner_tail    => Route { path: "M305 300H332q12 0 12-12V90q0-12-12-12H180", arrow: "translate(240 78) rotate(180)", label: (276, 42), warning: Room { x: 287, y: 110, lines: 4 } }
   :concentrate     => Route { path: "M255 320V374", arrow: "translate(255 346) rotate(90)" }
   :tailings        => Route { path: "M105 320V374", arrow: "translate(105 346) rotate(90)" }
 }
@@ -114,12 +118,12 @@ view PipeLine(outcome: Balance, pipe: Pipe, measure: Measure) {
   live flow = measured(outcome, pipe, measure)
   live width = pipe_width(@flow / measured(outcome, :feed, measure))
   live way = if @plan == :down { route_down(pipe) } else { route_across(pipe) }
-  live is_overloaded = preview.overloads.any(it => it.pipe == pipe)
+  live overload = preview.overloads.first_where(it => it.pipe == pipe)
 
   <g
     class="pipe pipe-{pipe.name}"
     class.returning={pipe.is_returning()}
-    class.overloaded={@is_overloaded}
+    class.overloaded={@overload is not none}
     class.dry={pipe.stream(outcome).solids() == 0}
     style.--richness="{richness(pipe.stream(outcome)).round()}%"
   >
@@ -142,10 +146,23 @@ view PipeLine(outcome: Balance, pipe: Pipe, measure: Measure) {
         </tspan>
       </text>
     }
-    if @is_overloaded and @way.warning is some((x, y)) {
-      <text class="overload" x={x} y={y}>"Overloaded"</text>
+    if @overload is some(overload) and @way.warning is some(room) {
+      <OverloadMark overload={overload} room={room}/>
     }
   </g>
+}
+
+// A limit is of solids, while the pipe's label is of copper or rock. So the mark has its own
+// figures.
+view OverloadMark(overload: Overload, room: Room) {
+  phrases = ["Overloaded:", "{overload.load} t/h", "of solids,", "limit {overload.limit}"]
+
+  <text class="overload">
+    for i, line in phrases.chunks(phrases.size / room.lines) key i {
+      if i > 0 { " " }
+      <tspan x={room.x} y={room.y + 15 * i}>{line.join(" ")}</tspan>
+    }
+  </text>
 }
 
 view Vessel(outcome: Balance, duty: Duty, at: (Int, Int)) {

@@ -1,6 +1,12 @@
 // The figures here come from the Python reference.
-import test_tabs { css, open_tab }
-import ./pages { choose, open_piped_north_line, overload_the_cleaner, set_limits }
+import test_tabs { BrowserTab, css, open_tab }
+import ./helpers { plant_of, with_limits }
+import ./ore { Conditions, Ore }
+import ./pages {
+  choose, headline, open_piped_north_line, open_plant, overload_the_cleaner, set_limits,
+}
+import ./pumps { Limits }
+import ./sample { sample_ore }
 
 with test_tabs
 
@@ -47,18 +53,16 @@ test "the drawing shows a cleaner that's overloaded, and one that's bypassed" {
 test "just the stream that's over its limit is marked" {
   tab = open_tab("/")
   set_limits(tab, "50.5", "13.9")
-  expect tab.texts(css(".pipe.overloaded text")) == ["Scavenger froth 1.67", "Overloaded"]
+  expect tab.texts(css(".pipe.overloaded text"))
+    == ["Scavenger froth 1.67", "Overloaded: 50.6 t/h of solids, limit 50.5"]
   set_limits(tab, "50.6", "13.8")
-  expect tab.texts(css(".pipe.overloaded text")) == ["Cleaner tail 0.401", "Overloaded"]
+  expect tab.texts(css(".pipe.overloaded text"))
+    == ["Cleaner tail 0.401", "Overloaded: 13.9 t/h of solids, limit 13.8"]
   expect tab.count(css(".flowsheet .overload")) == 1
 }
 
-// The rock's figures are the longest, and both warnings are showing.
-test "every word of the drawing can be read on a phone, with no scrolling sideways" {
-  set_time_limit(120s)
-  tab = open_piped_north_line()
-  set_limits(tab, "1", "1")
-  tab.click("Rock")
+// The words that are cut off, too small or on top of others, at any of these widths.
+fn unreadable_words(tab: BrowserTab) -> List<Text> {
   var unreadable = List<Text>()
   for width in [360, 390, 760, 761, 1280] {
     tab.resize(width, 800)
@@ -73,5 +77,62 @@ test "every word of the drawing can be read on a phone, with no scrolling sidewa
     }
   }
 
-  expect unreadable == []
+  unreadable
+}
+
+// The rock's figures are the longest, and both warnings are showing.
+test "every word of the drawing can be read on a phone, with no scrolling sideways" {
+  set_time_limit(120s)
+  tab = open_piped_north_line()
+  set_limits(tab, "1", "1")
+  tab.click("Rock")
+  expect unreadable_words(tab) == []
+}
+
+test "each mark gives its stream's solids and its limit, whether copper or rock is drawn" {
+  set_time_limit(120s)
+  tab = open_tab("/")
+  set_limits(tab, "45.0", "")
+  choose(tab, "Tank 6", "Take out of service")
+  expect tab.count(css(".overload, #overloads")) == 0
+  choose(tab, "Tank 6", "Back in service")
+  expect headline(tab) == "26.4 | 88.7 | 14.6 | Overloaded"
+  froth_mark = "Overloaded: 50.6 t/h of solids, limit 45.0"
+  expect tab.texts(css(".overload")) == [froth_mark]
+
+  set_limits(tab, "45.0", "10.0")
+  for measure in ["Rock", "Copper"] {
+    tab.click(measure)
+    expect tab.texts(css(".overload")) == ["Overloaded: 13.9 t/h of solids, limit 10.0", froth_mark]
+    expect unreadable_words(tab) == []
+  }
+}
+
+// The most ore, the highest limits, and rates that send some 300,000 t/h back by each stream.
+fn open_flooded() -> BrowserTab {
+  pulp = Conditions { mineral_rate: 20.0, rock_rate: 0.0, solids: 60.0 }
+  ore = Ore {
+    ..sample_ore,
+    feed_rate: 20_000.0,
+    rougher: Conditions { ..pulp, rock_rate: 3.0 },
+    scavenger: Conditions { ..pulp, rock_rate: 10.0 },
+    cleaner: pulp,
+    froth_load: 100.0,
+  }
+
+  plant = plant_of(List.filled_by(9, i => (1000, Duty.all[i / 3])))
+  limits = Limits { scavenger_froth: 100_000.0, cleaner_tail: 100_000.0 }
+  open_plant(with_limits(plant, limits), ore, "27.0")
+}
+
+test "the longest marks are clear of the other words, and of the banks" {
+  set_time_limit(120s)
+  tab = open_flooded()
+  tab.click("Rock")
+  expect tab.count(css(".overload")) == 2 and unreadable_words(tab) == []
+  for width in [390, 1280] {
+    tab.resize(width, 800)
+    banks = tab.bounding_boxes(css(".vessel"))
+    expect tab.bounding_boxes(css(".overload")).all(mark => not banks.any(it => it.overlaps(mark)))
+  }
 }
