@@ -4,7 +4,9 @@ import ./arrangement { Arrangement }
 import ./circuit { balance, is_loss_of }
 import ./layout { Layout, counts_every_tank, no_short_cut }
 import ./ore { Ore }
-import ./plant { Duty, Plant, Tank, is_reassignment, kinds_in_service, moves_between }
+import ./plant {
+  Duty, Plant, Tank, is_reassignment, keeps_last_duties, kinds_in_service, moves_between,
+}
 import ./pumps { is_overloaded, running_score }
 import ./score { Percent, Score, is_better, is_score_of, wastes_copper }
 import ./survey { Survey, Trial, misses_nothing }
@@ -30,6 +32,8 @@ pub type Suggestion {
   claim is_loss_of(@copper_lost, balance(@ore, Arrangement.of(@to)))
   // No tank is added, lost, resized or repiped, and one that's out is never put to work.
   claim is_reassignment(@from, @to)
+  // Nor does it forget the duty that it left.
+  claim keeps_last_duties(@from, @to)
 
 fn Suggestion.of(ore: Ore, from: Plant, proposal: Layout) -> Suggestion? {
   proved require proposal.is_of(kinds_in_service(from.tanks))

@@ -234,3 +234,16 @@ test "a target that can be met is met, whatever the sum" {
   expect advice_for(sample_ore, sample_plant, 33.8).map(effort_and_figures)
     == ["5: 33.8, 64.5, 46.0"]
 }
+
+test "what the tanks remember changes no suggestion" (tanks: FewTanks, target: UsualTarget) {
+  var remembering = small_plant(tanks), forgetful = small_plant(tanks)
+  for i, tank in copy remembering.tanks {
+    if i % 2 == 1 { continue }
+    remembering.move(tank.name, :out, none)
+    forgetful.remove(tank.name)
+    forgetful.add(Tank { ..tank, duty: :out })
+  }
+
+  expect advice_for(light_ore, remembering, target).map(describe)
+    == advice_for(light_ore, forgetful, target).map(describe)
+}

@@ -29,3 +29,9 @@ spec fn volumes_with(tanks: [Tank], duty: Duty) -> [Volume] {
 pub fn volumes_on(plant: Plant, duty: Duty) -> List<Volume> {
   plant.column(duty).map(tank => tank.volume).sorted()
 }
+
+// What the tanks remember changes no figure.
+pub proof fn ignores_last_duties(plant: Plant, forgetful: Plant) {
+  require forgetful.tanks == plant.tanks.map(tank => Tank { ..tank, last_duty: none })
+  claim Arrangement.of(forgetful) == Arrangement.of(plant)
+}

@@ -3,7 +3,8 @@
 // same arrangement, and yet take different numbers of moves to reach.
 import ./arrangement { Arrangement, volumes_on }
 import ./plant {
-  Duty, Kind, Piping, Plant, Tank, Volume, is_reassignment, kinds_in_service, moves_between,
+  Duty, Kind, Piping, Plant, Tank, Volume, is_reassignment, keeps_last_duties, kinds_in_service,
+  moves_between,
 }
 
 part proofs/layout
@@ -142,6 +143,7 @@ fn Layout.openings(self) -> List<Opening> {
 pub fn Layout.given_to(self, plant: Plant) -> Plant {
   proved require @is_of(kinds_in_service(plant.tanks))
   claim is_reassignment(plant, result) and Layout.of(result) == self
+  claim keeps_last_duties(plant, result)
   claim moves_between(plant, result) <= Layout.of(plant).distance_to(self)
   claim never panics
 

@@ -62,6 +62,10 @@ pub data Tank {
 
 // What this tank will remember once it has been given that duty.
 fn Tank.last_duty_on(self, duty: Duty) -> Duty? {
+  claim if @duty != :out and duty == :out { result == @duty }
+  claim if @duty == :out and duty == :out { result == @last_duty }
+  claim duty == :out or result is none
+
   if duty != :out { none } else if @duty == :out { @last_duty } else { @duty }
 }
 
@@ -72,6 +76,7 @@ pub fn Tank.as_entered(self) -> Tank { Tank { ..self, last_duty: none } }
 fn Tank.on(self, duty: Duty) -> Tank {
   claim (result.name, result.volume, result.piping) == (@name, @volume, @piping)
   claim result.duty == if @piping.allows(duty) { duty } else { @duty }
+  claim result.last_duty == @last_duty_on(result.duty)
 
   if @piping.allows(duty) { Tank { ..self, duty, last_duty: @last_duty_on(duty) } } else { self }
 }
@@ -236,6 +241,30 @@ pub fn Plant.move(edit self, name: Str, duty: Duty, next: Text?) {
 
 // Puts a tank back on its last duty, at the foot of that column. One that has none stays as it is.
 pub fn Plant.bring_back(edit self, name: Str) {
+  // It goes below every other tank, and they all stay as they are.
+  claim every i, was in old @tanks {
+    if succeeds and was.name == name and was.last_duty is some(duty) {
+      @tanks == (old @tanks)[..i] + (old @tanks)[i + 1..] + [Tank { ..was, duty, last_duty: none }]
+    }
+  }
+
+  // It's refused just when the tank is no longer piped for its last duty.
+  claim fails == any was in old @tanks {
+    was.name == name and was.last_duty is some(duty) and not was.piping.allows(duty)
+  }
+
+  claim if fails or old @tanks.all(was => was.name != name or was.last_duty is none) {
+    self == old self
+  }
+
+  // No tank ends up on a duty that it neither had nor last had, and no other tank's duty changes.
+  claim every now in @tanks {
+    any was in old @tanks {
+      was.name == now.name
+        and (now.duty == was.duty or (was.name == name and was.last_duty == now.duty))
+    }
+  }
+
   duty = @tanks.first_where(tank => tank.name == name)?.last_duty else return
   @move(name, duty, none)
 }
@@ -253,6 +282,11 @@ pub spec fn is_reassignment(before: Plant, after: Plant) -> Bool {
     }
 }
 
+pub spec fn keeps_last_duties(before: Plant, after: Plant) -> Bool {
+  after.tanks.size == before.tanks.size
+    and every i in 0..before.tanks.size { after.tanks[i].last_duty == before.tanks[i].last_duty }
+}
+
 // How many tanks have another duty after a reassignment.
 pub spec fn moves_between(before: Plant, after: Plant) -> Int {
   range_list(0, min(before.tanks.size, after.tanks.size))
@@ -263,7 +297,7 @@ pub spec fn moves_between(before: Plant, after: Plant) -> Int {
 // of service or brings one back.
 pub fn Plant.reassigned(self, duties: [Duty]) -> Plant {
   require duties.size == @tanks.size
-  claim is_reassignment(self, result)
+  claim is_reassignment(self, result) and keeps_last_duties(self, result)
   claim every i, tank in @tanks {
     if tank.duty != :out and duties[i] != :out and tank.piping.allows(duties[i]) {
       result.tanks[i].duty == duties[i]
