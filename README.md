@@ -106,11 +106,24 @@ would make one is refused as it's read. It's proved that a move is refused just 
 piped for the duty, that the plant is then unchanged, and that going out of service is never refused
 (plant.stet). The marked columns, the menu and the reason that's given are only tested.
 
+**"Back in service" only puts a tank on the duty that it last had, and changes no other's.**
+It's proved that a working tank that's moved or edited out of service remembers the duty that it left,
+and keeps it through further edits and reordering (plant.stet) and through any suggestion (advice.stet).
+It's proved that going back puts it on that duty, below every other tank, and leaves the others as they
+were. That's refused just when it's no longer piped for the duty, and then, or if it has no last duty,
+the plant is unchanged (plant.stet). A working tank has no last duty, as a condition of its type. The
+card's line, the menu, Undo, reloading, and that a new tank has no last duty are only tested.
+
+**A tank that's out of service does no work, whatever it remembers.**
+It's proved that its volume is handed to no bank, and that the balance is handed the same volumes if
+every last duty is forgotten (arrangement.stet). No suggestion puts it to work (advice.stet). That the
+very same suggestions are offered is only tested.
+
 **An overload is named just when there is one.**
 It's proved that a stream is listed as overloaded just when the balance has settled and that stream's
 solids, to the nearest tenth, are over its own limit. The load that's listed is the stream's, and
 reads as more than the limit (pumps.stet). A balance isn't given the limits, so they can't change it.
-That the page shows the warning and marks the flowsheet is only tested.
+That the page shows the warning, and marks the flowsheet with the load and the limit, is only tested.
 
 **An arrangement whose returning streams don't settle is flagged, and never recommended.**
 It's proved that the run stops at the first pass that changes the returning streams by no more than
@@ -174,8 +187,8 @@ means best in this model.
 - That no suggestion is cut off, that the chart's letters are clear of its axes' labels and of each
   other, and that a long name leaves the moves a quarter of the outage table in a window of 1,024
   pixels or more.
-- That a phone shows the whole flowsheet, and that ordinary words, such as "commissioning", aren't
-  broken on a card.
+- That a phone shows the whole flowsheet, that its overload marks cover no other label, and that
+  ordinary words, such as "commissioning", aren't broken on a card.
 - Dragging, the forms, typing the target, Undo and saving. A form outlasts a click outside it, and a
   reload asks first. A finger that scrolls the page changes nothing.
 - That nothing but going back to the sample erases another tab's work, even if this tab hasn't heard
