@@ -84,106 +84,103 @@ The brief leaves these open.
 
 ## The rules, and how they're kept
 
+The proofs are about the calculations and the changes to a plant. **What the page draws, its controls,
+Undo and saving are only tested,** unless a rule below says otherwise. The proofs also take as given
+how much a bank floats and how much its froth can carry (bank.stet), so "best" means best in this model.
+
 **In a settled result, the copper and rock that leave match what entered, within 0.01%.**
-This is proved of the mineral and of the rock, for any ore and any tanks (circuit.stet). Flows are
-whole milligrams an hour, so rounding loses nothing. It's also proved that the balance is of what was
-asked for: the feed is that ore's, each bank has its duty's volumes and rates, and the result is the
-last of a run of passes that those banks made from an empty plant. The copper is a fixed share of the
-mineral. Converting the flows to the tonnes an hour that are shown is only tested, as is showing
-enough digits to check the gap by.
+This is proved of the mineral and of the rock, for any ore and any tanks (circuit.stet), and the copper
+is a fixed share of the mineral. It's also proved that the result comes from running the ore that was
+asked for through each duty's volumes and rates, starting from an empty plant. Flows are whole
+milligrams an hour, so rounding loses nothing. Converting them to tonnes is only tested.
 
 **Each tank has exactly one duty or is out of service.**
 It's proved that no two tanks share a name, that each is in its own duty's column and no other, and
-that a move loses no tank and changes no other's duty (plant.stet). It's also proved that the volumes
-that are handed to the balance for each duty are just those of its tanks (arrangement.stet). Saved
-text is checked at run time, as it's read, and is refused if it lists a tank twice. A new or renamed
-tank is proved not to read as another does. How a name reads is only tested, and letters of different
-alphabets that look alike still count as different.
+that a move loses no tank and changes no other's duty (plant.stet). Each duty is proved to be balanced
+with just its own tanks' volumes (arrangement.stet). A saved plant is checked as it's read, and is
+refused if it lists a tank twice. It's proved that a new or changed name is refused if it counts as the
+same as another. Which names count as the same is only tested: "Tank1" and "Tank 1" don't, and nor do
+letters of different alphabets that look alike.
 
 **No tank is ever on a duty that it isn't piped for.**
-It's a condition of a tank's type, so no plant can hold such a tank, and a form or saved text that
-would make one is refused as it's read. It's proved that a move is refused just when the tank isn't
-piped for the duty, that the plant is then unchanged, and that going out of service is never refused
-(plant.stet). The marked columns, the menu and the reason that's given are only tested.
+No plant can hold such a tank, and a form or a saved plant is checked for one as it's read. It's proved
+that a move is refused just when the tank isn't piped for the duty, that the plant is then unchanged,
+and that going out of service is never refused (plant.stet).
 
 **"Back in service" only puts a tank on the duty that it last had, and changes no other's.**
 It's proved that a working tank that's moved or edited out of service remembers the duty that it left,
-and keeps it through further edits and reordering (plant.stet) and through any suggestion (advice.stet).
-It's proved that going back puts it on that duty, below every other tank, and leaves the others as they
-were. That's refused just when it's no longer piped for the duty, and then, or if it has no last duty,
-the plant is unchanged (plant.stet). A working tank has no last duty, as a condition of its type. The
-card's line, the menu, Undo, reloading, and that a new tank has no last duty are only tested.
+and keeps it through edits and reordering (plant.stet) and through any suggestion (advice.stet). Going
+back is proved to put it at the foot of that duty, and to leave the others as they were. If it has no
+last duty, or is no longer piped for it, nothing changes. A working tank can't have a last duty. That
+a tank that's added as out of service has none is only tested.
 
 **A tank that's out of service does no work, whatever it remembers.**
-It's proved that its volume is handed to no bank, and that the balance is handed the same volumes if
-every last duty is forgotten (arrangement.stet). No suggestion puts it to work (advice.stet). That the
-very same suggestions are offered is only tested.
+It's proved that its volume counts towards no duty, that last duties change no balance
+(arrangement.stet), and that no suggestion puts it to work (advice.stet). That last duties change no
+suggestion is only tested.
 
 **An overload is named just when there is one.**
-It's proved that a stream is listed as overloaded just when the balance has settled and that stream's
-solids, to the nearest tenth, are over its own limit. The load that's listed is the stream's, and
-reads as more than the limit (pumps.stet). A balance isn't given the limits, so they can't change it.
-That the page shows the warning, and marks the flowsheet with the load and the limit, is only tested.
+It's proved that a stream counts as overloaded just when the balance has settled and that stream's
+solids, to the nearest tenth, are over its own limit. The load that's given is that stream's
+(pumps.stet). A balance is worked out without the limits, so they can't change it.
 
 **An arrangement whose returning streams don't settle is flagged, and never recommended.**
-It's proved that the run stops at the first pass that changes the returning streams by no more than
-the tolerance, and is called settled then and only then. No result takes more than 100 passes, and
-none is flagged before it has had all 100 (circuit.stet). It's proved that every suggestion's plant
-settles, and that making just its listed moves, in any order, gives that plant (advice.stet).
+It's proved that an arrangement counts as settled just when one of its first 100 passes changes the
+returning streams by no more than the tolerance. The run stops at that pass, so nothing is proved of
+later ones (circuit.stet). It's proved that every suggestion settles, and that making just its listed
+moves, in any order, gives the arrangement that was balanced (advice.stet).
 
 **The flag never blames a material that has settled.**
 It's proved that the flag's words name copper just when the last pass changed the copper that's sent
-back by more than the tolerance, and likewise rock (suggestions.stet). That the page shows those words
-is only tested. So is the chart of what's sent back, which draws the rock when only the rock is still
-changing, and otherwise the copper.
+back by more than the tolerance, and likewise rock (suggestions.stet). The chart of what's sent back
+draws the rock when only the rock is still changing, and otherwise the copper.
 
 **The advice can be acted on.** These are proved for any ore, target and limits, and up to ten tanks
-of any sizes and piping (advice.stet). "Better" is as it's given above. Only arrangements that can run
-are compared, so "the best there is" and "nothing" leave out the rest, and a board that can't run has
-no figures to be compared with.
+of any sizes and piping (advice.stet). Only arrangements of the working tanks that can run are compared,
+and "better" is as it's given above. They're compared by purity and recovery to a tenth of a point, so
+one that ties with a suggestion may lose a little less copper.
 - Every suggestion can run, and each tank that it names is piped for its move.
-- A suggestion's purity and recovery are its plant's to the nearest tenth of a point, and its copper
-  lost to a gram a day. The claims work these out from the streams, by formulas of their own.
+- Its purity, recovery and copper lost are those of the plant once its moves are made.
 - It's better than the board, and never moves a tank into or out of service. A board that can run
   and meets the target is never told to miss it or to recover less.
-- If the board can run, it's purer than the board or recovers more. If it then misses the target, it
-  gives up no more than five points of recovery for each point of purity that it gains.
+- If the board can run, the suggestion is purer or recovers more. One that misses the target gives up
+  no more than five points of recovery for each point of purity that it gains.
 - A board that can't run is always offered something, unless nothing can.
-- Each takes more moves than the one before it and is better, and no assignment of the working tanks
-  does better in as few moves. The last is the best there is, so the advice is only empty when
-  nothing beats the board.
-- It wastes no copper: nothing that's as pure recovers more than the last suggestion, or than the
-  board if there's none, or than any suggestion in as few moves.
-- If the target can be met, every suggestion meets it. Any gain is on offer for no more moves than it
-  needs, unless it misses a target that can be met.
-- Advice is only given from a finished survey of the same ore, tanks, piping and limits (surveyed.stet).
-- The outage table is handed the best reassignment, and the copper lost after it. It's handed no score
-  and no loss just when nothing can run. It's handed the difference from today's best purity just when
-  both can run, the outage misses the target and there is a difference (prospect.stet).
+- Each suggestion takes more moves than the one before it and is better, and nothing does better in
+  as few moves. The last is the best there is, so there's only none when nothing beats the board.
+- It wastes no copper: nothing that's as pure recovers more in as few moves. For the last suggestion,
+  or for the board if there's none, that holds for any number of moves.
+- If the target can be met, every suggestion meets it.
+- If some moves would beat the board, a suggestion does at least as well in no more moves. The
+  exception is where they miss a target that can be met.
+- Advice is only given once every arrangement has been tried, for the same ore, tanks, piping and
+  limits (surveyed.stet).
+- With a tank out, the best reassignment, its figures and its copper lost are right, and there are no
+  figures just when nothing can run. So is how much less pure, or purer, it is than today's best
+  (prospect.stet). Putting those in the right row of the outage table, and working out its "Extra
+  copper lost", are only tested.
 
 **Your plant is never replaced by the sample unless you've confirmed it.**
-It's proved that no handler calls the function that goes back to the sample until its question has
-been answered yes (app.stet). Stet's proofs about a page's handlers are experimental. What the
-question says, and that Cancel and Escape change nothing, are only tested. Undo and Redo don't ask,
-and the sample stands in for a saved plant that can't be read.
+That's proved of "Go back to the sample plant" (app.stet), though Stet's proofs about a page's controls
+are experimental. What its question says is only tested. There are two exceptions, which don't ask.
+Undo and Redo may step to the sample. It also stands in for a saved plant that can't be read, and your
+next change then saves over that plant.
 
-**Where the proofs stop.** But for that question and the flag's words, they cover the rules' files,
-and not the state or the views. Balancing, scoring, running a survey, advising and listing moves are
-proved never to panic. Of other calls, such as setting a survey up, the proofs say nothing if they
-panic. That one is tested for every way that ten tanks can share sizes, and for every piping. The
-proofs take as given the share that a bank floats and the limit on its froth (bank.stet), so "best"
-means best in this model.
+**Balancing, scoring, trying the arrangements, advising and listing moves never crash.** That's proved.
+Other steps, such as getting the arrangements ready to be tried, aren't proved not to. That one is
+tested for every way that ten tanks can share sizes, and for every piping.
 
 **Only tested:**
-- How much each bank floats and a froth can carry, against hand-worked cases and a plain model.
+- How much each bank floats and a froth can carry, against hand-worked cases and a plain model, and
+  how much each card says that its tank lifts.
 - Which of two equally good suggestions is offered, the chart's line of best trades, and its count of
   the arrangements that the piping allows, that didn't settle and that were overloaded.
 - That the page asks the rules about the plant, ore and target that it shows, and doesn't apply a
   suggestion once another tab has changed the plant, its limits or the ore.
-- All that the page draws, including the flag, the sentence above the suggestions, and the outage
-  table's differences. The page tests read figures back, and compare them with those of the separate
-  model in reference/. They also make the listed moves by hand, from the suggestions and from the
-  outage table, and see that the promised figures appear.
+- All that the page draws, including the headline figures, the flag and its chart, the overload
+  warning and marks, and the sentence above the suggestions. The page tests read figures back, and
+  compare them with those of the separate model in reference/. They also make the listed moves by
+  hand, from the suggestions and from the outage table, and see that the promised figures appear.
 - That no suggestion is cut off, that the chart's letters are clear of its axes' labels and of each
   other, and that a long name leaves the moves a quarter of the outage table in a window of 1,024
   pixels or more.
