@@ -10,8 +10,13 @@ import ./sample { sample_ore }
 // Gives the surveys time to finish.
 pub fn settle() { wait(1s) }
 
-pub fn open_with_target(target: Str) -> BrowserTab {
+pub fn open_with_target(target: Str, is_touch: Bool = false) -> BrowserTab {
   tab = open_blank_tab()
+  if is_touch {
+    tab.add_touch_screen()
+    tab.resize(390, 800)
+  }
+
   tab.store(:local, "target", "{target}")
   tab.visit("/")
   settle()

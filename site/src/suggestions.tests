@@ -3,7 +3,7 @@ import test_tabs { BrowserTab, css, open_tab, role }
 import ./helpers { piped, plant_of, ten_sizes }
 import ./pages {
   board_of, choose, headline, open_north_line, open_piped_sample, open_plant, open_with_target,
-  overload_the_cleaner, set_limits, settle,
+  overload_the_cleaner, set_limits, settle, target_field,
 }
 import ./sample { sample_ore, sample_plant }
 
@@ -40,6 +40,24 @@ test "a double click applies one suggestion" {
   tab.double_click("Apply suggestion A")
   settle()
   expect board_of(tab) == "129|456|78|3" and not offered(tab).is_empty()
+}
+
+test "with a target typed but not yet taken, Apply makes the moves that stood beside it" {
+  set_time_limit(120s)
+  is_touch = each(false, true)
+  (typed, letter, board, result) = each(
+    ("25", "A", "129|456|78|3", "28.2 | 89.0 |"),
+    ("27.5", "A", "129|456|78|3", "28.2 | 89.0 |"),
+    ("29", "A", "129|456|78|3", "28.2 | 89.0 |"),
+    ("30", "A", "129|456|78|3", "28.2 | 89.0 |"),
+    ("29", "B", "125|469|78|3", "27.8 | 89.2 |"),
+  )
+  tab = open_with_target("27.0", is_touch: is_touch)
+  tab.type(target_field, typed)
+  button = "Apply suggestion {letter}"
+  if is_touch { tab.tap(button) } else { tab.click(button) }
+  expect board_of(tab) == board and headline(tab).starts_with(result)
+  expect tab.stored(:local, "target")?.to_float() == typed.to_float()
 }
 
 test "a board that doesn't settle is explained, and offered a way out" {
