@@ -26,10 +26,12 @@ pub fn open_with_target(target: Str, is_touch: Bool = false) -> BrowserTab {
 data Saved { plant: Plant, ore: Ore }
 Saved is Json
 
+pub fn as_saved(plant: Plant, ore: Ore) -> Text { json.encode(Saved { plant, ore }) }
+
 // The window is a small laptop's.
 pub fn open_plant(plant: Plant, ore: Ore, target: Str) -> BrowserTab {
   tab = open_blank_tab()
-  tab.store(:local, "setup", json.encode(Saved { plant, ore }))
+  tab.store(:local, "setup", as_saved(plant, ore))
   tab.store(:local, "target", "{target}")
   tab.resize(1280, 800)
   tab.visit("/")
