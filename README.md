@@ -78,6 +78,8 @@ The brief leaves these open.
   the higher sum of five times its purity plus its recovery, and on equal sums it recovers more. So a
   suggestion may be less pure than the board.
 - A typed target is in tenths from 0 to 100. It's taken at Enter, or on leaving the field.
+- Apply makes just the moves that stood beside it when it was pressed, and then takes a typed target.
+  If those moves leave the list during the press, as when another tab sets a target, it makes none.
 - Volumes are whole cubic metres, and copper lost is shown to 0.1 t/day.
 - Names that differ only in case, spacing or invisible characters count as the same name.
 - The board holds ten tanks, so that every arrangement can be tried. There are at most 59,049.
@@ -177,6 +179,7 @@ tested for every way that ten tanks can share sizes, and for every piping.
   the arrangements that the piping allows, that didn't settle and that were overloaded.
 - That the page asks the rules about the plant, ore and target that it shows, and doesn't apply a
   suggestion once another tab has changed the plant, its limits or the ore.
+- That Apply makes only the moves that stood beside it, by mouse, finger or space bar.
 - All that the page draws, including the headline figures, the flag and its chart, the overload
   warning and marks, and the sentence above the suggestions. The page tests read figures back, and
   compare them with those of the separate model in reference/. They also make the listed moves by

@@ -25,7 +25,8 @@ pub view Suggestions() {
     if study.current is some(done) {
       <p class="caption" role="status">{summary(done)}</p>
       <ol>
-        for index, suggestion in study.suggestions key index {
+        // A card lasts only as long as its moves, so a press on it can't end on other moves.
+        for index, suggestion in study.suggestions key suggestion.moves() {
           <SuggestionCard suggestion={suggestion} letter={figures.letter(index)}/>
         }
       </ol>
@@ -120,7 +121,14 @@ action apply(suggestion: Suggestion) {
 view SuggestionCard(suggestion: Suggestion, letter: Str) {
   live score = suggestion.score
 
-  <li>
+  // A finger's click goes to whatever is under it as it lifts, which may not be where it landed.
+  var was_pressed = false
+
+  <li
+    on.pointerdown={@was_pressed = true}
+    on.pointercancel={@was_pressed = false}
+    on.click={@was_pressed = false}
+  >
     <span class="letter" aria-hidden="true">{letter}</span>
     <div class="body">
       <ul class="moves">
@@ -140,7 +148,14 @@ view SuggestionCard(suggestion: Suggestion, letter: Str) {
         <span>{loss(suggestion, session.outcome)}</span>
       </p>
     </div>
-    <button class="small" aria-label="Apply suggestion {letter}" on.click={apply(suggestion)}>
+    // The press leaves the focus where it is. Taking it would take a typed target too, and change
+    // the list before the click. That waits until the moves are made.
+    <button
+      class="small"
+      aria-label="Apply suggestion {letter}"
+      on.mousedown={event.prevent_default()}
+      on.click={if @was_pressed or not event.touch { apply(suggestion) }}
+    >
       "Apply"
     </button>
   </li>

@@ -114,7 +114,7 @@ test "whatever target is typed, a press on Apply takes it, and makes just the mo
   hold(tab, means, css("#advice ol > li:nth-child({place}) button"))
   let_go(tab, means)
   expect not listed.is_empty() and moves_since(tab, before) == listed
-  expect tab.value(target_field) == "{typed}.0"
+  expect tab.stored(:local, "target") == "{typed}.0"
 }
 
 test "if the suggestions change while Apply is held, it makes the moves that it had, or none" {
