@@ -213,6 +213,60 @@ test "if nothing can run, it says so" {
   expect summary_of(no_rougher).starts_with("Nothing can run. The piping ruled arrangements out")
 }
 
+fn open_sample_piped_as(pipings: Str, target: Str) -> BrowserTab {
+  open_plant(piped(sample_plant, pipings), sample_ore, target)
+}
+
+const own_duties = "r r r s s s c c c"
+
+test "a target that's out of reach names the best tank to idle for it, if there is one" {
+  tab = open_sample_piped_as(own_duties, "27.0")
+  out_of_reach = "with all these tanks working, and none is a better trade of purity and recovery "
+    + "than this one. The piping ruled some arrangements out."
+  expect offered(tab) == []
+  expect summary_of(tab)
+    == "No arrangement that can run reaches 27.0% {out_of_reach} Idling Tank 8 gives 28.3% pure "
+      + "and 87.5% recovered, which meets the target. See its row in the outage table."
+
+  tab.type("Purity target", "29.0")
+  expect summary_of(tab).contains("Idling Tank 7 gives 29.3% pure and 86.6% recovered, which meets")
+  tab.type("Purity target", "30.0")
+  expect summary_of(tab) == "No arrangement that can run reaches 30.0% {out_of_reach}"
+  tab.type("Purity target", "26.0")
+  expect summary_of(tab)
+    == "Leave it as it is. Nothing that can run and meets the 26.0% target recovers more. "
+      + "The piping ruled some arrangements out."
+
+  choose(tab, "Tank 8", "Take out of service")
+  expect headline(tab) == "28.3 | 87.5 | 16.3 | Settled"
+}
+
+test "if nothing can run, it names the best tank to idle, and says if that misses the target" {
+  tab = open_sample_piped_as(own_duties, "27.0")
+  stuck = "Nothing can run with all these tanks working. The piping and the pumps' limits ruled "
+    + "arrangements out, and none is left that settles and makes a concentrate."
+  set_limits(tab, "45.0", "")
+  expect summary_of(tab)
+    == "{stuck} Idling Tank 6 gives 26.0% pure and 85.1% recovered, which misses the target. "
+      + "See its row in the outage table."
+  set_limits(tab, "5.0", "")
+  expect summary_of(tab) == stuck
+}
+
+test "if idling a tank isn't enough by itself, it says so, and points to the row with the moves" {
+  tab = open_sample_piped_as("r r r rs rs rs c sc sc", "27.0")
+  set_limits(tab, "45.0", "15.0")
+  expect summary_of(tab).ends_with(
+    " Idling Tank 1 and making 2 more moves gives 28.2% pure and 79.6% recovered, which meets the "
+      + "target. See its row in the outage table."
+  )
+
+  tab.click("See its row in the outage table.")
+  row = tab.texts(css("#outlook tr:focus-within td"))
+  expect row[0] == "Tank 1" and row[2].split_text(", ").list().size == 2
+  expect row[3] == "28.2% pure, 79.6% recovered"
+}
+
 test "a board that has paid too much for its purity is offered a less pure one" {
   tab = open_with_target("34.0")
   choose(tab, "Tank 7", "Move to scavenger")
