@@ -74,6 +74,9 @@ pub fn board_of(tab: BrowserTab) -> Text {
 // The purity, the recovery, the copper lost and the verdict.
 pub fn headline(tab: BrowserTab) -> Text { tab.texts(css(".scoreboard b")).join(" | ") }
 
+// The sentence above the suggestions.
+pub fn summary_of(tab: BrowserTab) -> Text { tab.texts(css("#advice [role=status]")).join("") }
+
 pub const target_field = "Purity target, in tenths from 0 to 100"
 
 pub fn choose(tab: BrowserTab, tank: Str, option: Str) {

@@ -1,9 +1,9 @@
 // The figures here come from the Python reference.
 import test_tabs { BrowserTab, css, open_tab, role }
-import ./helpers { piped, plant_of, ten_sizes }
+import ./helpers { own_duties, piped, plant_of, ten_sizes }
 import ./pages {
   as_saved, board_of, choose, headline, open_north_line, open_piped_sample, open_plant,
-  open_with_target, overload_the_cleaner, set_limits, settle, target_field,
+  open_with_target, overload_the_cleaner, set_limits, settle, summary_of, target_field,
 }
 import ./plant { Duty, Plant }
 import ./sample { sample_ore, sample_plant }
@@ -11,7 +11,6 @@ import ./sample { sample_ore, sample_plant }
 with test_tabs
 
 fn offered(tab: BrowserTab) -> List<Text> { tab.texts(css("#advice .moves")) }
-fn summary_of(tab: BrowserTab) -> Text { tab.texts(css("#advice [role=status]")).join("") }
 
 test "with a tank out, each suggestion says what to move and what comes of it" {
   tab = open_tab("/")
@@ -216,8 +215,6 @@ test "if nothing can run, it says so" {
 fn open_sample_piped_as(pipings: Str, target: Str) -> BrowserTab {
   open_plant(piped(sample_plant, pipings), sample_ore, target)
 }
-
-const own_duties = "r r r s s s c c c"
 
 test "a target that's out of reach names the best tank to idle for it, if there is one" {
   tab = open_sample_piped_as(own_duties, "27.0")
