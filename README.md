@@ -40,6 +40,17 @@ It's written in Stet, whose pages are experimental, and has only been tried in C
   "Back in service (not piped)" and can't be chosen until the piping is restored.
 - The item goes by the newest saved plant. It does nothing if another tab has put the tank to work.
 
+## Idling a tank
+
+- The suggestions keep every working tank at work. So when the sentence above them says that the target
+  is out of reach, or that nothing can run, it says that it means with all these tanks working.
+- Once the whole outage table is worked out, that sentence also names a tank to idle. If the target is
+  out of reach, it's the best row that meets it. If nothing can run, it's the best row that can, and
+  the sentence says whether that meets the target. With no such row, no tank is named.
+- It gives the row's figures after reassignment, says how many more moves those take, and has a link
+  to the row. "Best" is as for suggestions, and any of a tie may be named.
+- **Idling two tanks isn't tried,** so it might do where no tank is named.
+
 ## Piping and pumps
 
 - A tank is piped for at least one of the three duties, and is never on one that it isn't piped for.
@@ -162,6 +173,13 @@ one that ties with a suggestion may lose a little less copper.
   (prospect.stet). Putting those in the right row of the outage table, and working out its "Extra
   copper lost", are only tested.
 
+**A tank is named to idle only if the plant can run without it, at the figures given.**
+It's proved that with that tank out, the number of moves that's given leads to a plant that can run,
+at that purity and recovery. It's also proved that a tank is named just when one of the outages is a
+way out, as "Idling a tank" has it, and that none of them is better (idling.stet). That the outages
+are those of all the working tanks at the target shown, and the sentence's words and link, are only
+tested, against a plain search.
+
 **Your plant is never replaced by the sample unless you've confirmed it.**
 That's proved of "Go back to the sample plant" (app.stet), though Stet's proofs about a page's controls
 are experimental. What its question says is only tested. There are two exceptions, which don't ask.
@@ -203,7 +221,7 @@ It's all in site/src/. The top folder's proofs/found/ is kept by `stet prove`.
 
 | Part | Files |
 |-|-|
-| The rules, with no page in them | plant, ore, stream, bank, arrangement, layout, circuit, pipe, pumps, score, survey, surveyed, advice, prospect |
+| The rules, with no page in them | plant, ore, stream, bank, arrangement, layout, circuit, pipe, pumps, score, survey, surveyed, advice, prospect, idling |
 | The lemmas behind their claims | proofs/ |
 | The state | session (what's saved, and Undo), preview (a drag), study (the surveys) |
 | The views | app, and a file for each panel and dialog |

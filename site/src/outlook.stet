@@ -27,10 +27,10 @@ Row is fields.Fields
 
 // An outage is compared with the best that today's tanks can do. Against a board that's poorly
 // arranged, losing a tank would seem to save copper.
-live today = study.prospect_of(session.plant)
+live today = study.prospect
 
 fn row_for(tank: Tank) -> Row {
-  outage = study.prospect_of(session.plant.with_out(tank.name))
+  outage = study.outages.first_where(it => it.name == tank.name)?.prospect
     else return Row { name: tank.name, untouched: "…", moves: "…", result: "…" }
 
   is_overloaded = not outage.limits.overloads(outage.untouched).is_empty()
@@ -91,7 +91,11 @@ pub view Outlook() {
     <data_table.Table table={@table} label="Outages" empty="No tank is in service.">
       view cell(row, field) {
         match field {
-          "name" => <b>{row.name}</b>
+          "name" => if study.tank_to_idle?.name == row.name {
+            <b id="tank-to-idle" tabindex="-1">{row.name}</b>
+          } else {
+            <b>{row.name}</b>
+          }
           "extra_loss" => {
             <Loss extra={row.extra_loss} worst={@worst}/>
             if row.purity_change is some(change) { <div class="purity-change">{change}</div> }

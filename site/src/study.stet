@@ -1,6 +1,6 @@
 // Surveys the plant in the background, and derives the advice from what it finds.
 import ./advice { Suggestion, advise }
-import ./plant { Plant }
+import ./idling { Idling, Outage, best_to_idle }
 import ./prospect { Prospect }
 import ./session
 import ./survey { Subject, Survey }
@@ -49,6 +49,16 @@ pub live suggestions: List<Suggestion> = if @known is some(found) {
   []
 }
 
-pub fn prospect_of(plant: Plant) -> Prospect? {
-  Prospect.of(try Surveyed.find(@surveys, session.ore, plant), session.target)
+pub live prospect = @known.map(found => Prospect.of(found, session.target))
+
+// Those of the working tanks' outages that have been worked out so far.
+pub live outages: List<Outage> = @in_service.filter_map(tank => {
+  Outage.find(@surveys, session.ore, session.plant, tank.name, session.target)
+})
+
+// The best isn't known until every outage is.
+pub live tank_to_idle: Idling? = if @current is some(done) and @outages.size == @in_service.size {
+  best_to_idle(done.value, @outages, session.target)
+} else {
+  none
 }

@@ -20,7 +20,7 @@ ol > li:last-child { padding-bottom: 0 }
 }
 
 .body { flex: 1; min-width: 0 }
-h2, .moves { overflow-wrap: anywhere }
+h2, .caption, .moves { overflow-wrap: anywhere }
 .moves span { color: var(--duty); font-weight: 600 }
 .result { display: flex; flex-wrap: wrap; gap: 0 10px; margin: 2px 0 0; color: var(--muted-foreground); font-size: 0.8rem }
 .result b { color: var(--foreground) }

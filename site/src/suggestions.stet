@@ -2,6 +2,7 @@
 import ./advice { Suggestion }
 import ./circuit { Balance }
 import ./figures
+import ./idling { Idling }
 import ./session
 import ./study
 import ./survey { Survey }
@@ -23,7 +24,15 @@ pub view Suggestions() {
       </p>
     }
     if study.current is some(done) {
-      <p class="caption" role="status">{summary(done)}</p>
+      <p class="caption" role="status">
+        {summary(done)}
+        if study.tank_to_idle is some(idling) {
+          " {way_out(idling)} "
+          <button class="link" on.click={show_row_to_idle()}>
+            "See its row in the outage table."
+          </button>
+        }
+      </p>
       <ol>
         // A card lasts only as long as its moves, so a press on it can't end on other moves.
         for index, suggestion in study.suggestions key suggestion.moves() {
@@ -61,6 +70,9 @@ fn why_unsettled(outcome: Balance) -> Str {
   }
 }
 
+// Only the working tanks' duties are surveyed, so a sentence that gives up has to say so.
+const all_working = "with all these tanks working"
+
 fn summary(done: Survey) -> Text {
   if done.subject.kinds.is_empty() {
     return "No tank is in service, so there's nothing to arrange."
@@ -71,15 +83,15 @@ fn summary(done: Survey) -> Text {
   }
 
   if done.trials.is_empty() {
-    return "Nothing can run. No arrangement of these tanks settles and makes a concentrate."
+    return "Nothing can run {all_working}. No arrangement of them settles and makes a concentrate."
   }
 
   (target, has_better) = (session.target, not study.suggestions.is_empty())
   match (done.reaches(target), has_better) {
     (true, true) => "Each meets {target}%, and is the best for its number of moves."
     (true, false) => "Leave it as it is. Nothing that meets the {target}% target recovers more."
-    (false, true) => "No arrangement that settles reaches {target}%. Each is the best trade of purity and recovery for its moves."
-    (false, false) => "No arrangement that settles reaches {target}%, and none is a better trade of purity and recovery than this one."
+    (false, true) => "No arrangement that settles reaches {target}% {all_working}. Each is the best trade of purity and recovery for its moves."
+    (false, false) => "No arrangement that settles reaches {target}% {all_working}, and none is a better trade of purity and recovery than this one."
   }
 }
 
@@ -93,7 +105,7 @@ table what_ruled_out(piping: Bool, pumps: Bool) -> Str? {
 // With other pipes or pumps these tanks might do better, so no sentence may say that they couldn't.
 fn summary_within(done: Survey, cause: Str) -> Text {
   if done.trials.is_empty() {
-    return "Nothing can run. {cause} ruled arrangements out, and none is left that settles and makes a concentrate."
+    return "Nothing can run {all_working}. {cause} ruled arrangements out, and none is left that settles and makes a concentrate."
   }
 
   (target, has_better) = (session.target, not study.suggestions.is_empty())
@@ -101,11 +113,23 @@ fn summary_within(done: Survey, cause: Str) -> Text {
     (true, true) => "Each meets {target}%, and is the best that can run for its number of moves."
     (true, false) =>
       "Leave it as it is. Nothing that can run and meets the {target}% target recovers more."
-    (false, true) => "No arrangement that can run reaches {target}%. Each is the best trade of purity and recovery for its moves."
-    (false, false) => "No arrangement that can run reaches {target}%, and none is a better trade of purity and recovery than this one."
+    (false, true) => "No arrangement that can run reaches {target}% {all_working}. Each is the best trade of purity and recovery for its moves."
+    (false, false) => "No arrangement that can run reaches {target}% {all_working}, and none is a better trade of purity and recovery than this one."
   }
 
   "{verdict} {cause} ruled some arrangements out."
+}
+
+fn way_out(idling: Idling) -> Text {
+  Idling { name, moves, score } = idling
+  also = if moves == 0 { "" } else { " and making {moves.with_noun("more move", "more moves")}" }
+  verdict = if score.meets(session.target) { "meets" } else { "misses" }
+  "Idling {name}{also} gives {score.purity}% pure and {score.recovery}% recovered, which {verdict} the target."
+}
+
+fn show_row_to_idle() {
+  Window.focus("tank-to-idle")
+  Window.scroll_to("tank-to-idle")
 }
 
 // The list changes as soon as one is applied, so the second half of a double click would apply

@@ -153,7 +153,7 @@ test "a board that doesn't settle is explained, and offered a way out" {
 test "a target that can't be reached says so" {
   tab = open_with_target("34.0")
   expect summary_of(tab)
-    == "No arrangement that settles reaches 34.0%. "
+    == "No arrangement that settles reaches 34.0% with all these tanks working. "
       + "Each is the best trade of purity and recovery for its moves."
   expect offered(tab)[0] == "Tank 7 from cleaner to scavenger"
   expect offered(tab)[1] == "Tank 8 from cleaner to scavenger Tank 9 from cleaner to scavenger"
@@ -164,23 +164,26 @@ test "a target that can't be reached says so" {
   tab.click("Apply suggestion D")
   expect headline(tab) == "32.4 | 80.6 | 25.2 | Settled" and offered(tab) == []
   expect summary_of(tab)
-    == "No arrangement that settles reaches 34.0%, "
+    == "No arrangement that settles reaches 34.0% with all these tanks working, "
       + "and none is a better trade of purity and recovery than this one."
 }
 
 test "a target that's out of reach says what ruled arrangements out, and only if anything did" {
   tab = open_piped_sample()
   tab.type("Purity target", "33.0")
-  out_of_reach = "No arrangement that can run reaches 33.0%. "
+  out_of_reach = "No arrangement that can run reaches 33.0% with all these tanks working. "
     + "Each is the best trade of purity and recovery for its moves."
-  expect summary_of(tab) == "{out_of_reach} The piping ruled some arrangements out."
+  expect summary_of(tab)
+    == "{out_of_reach} The piping ruled some arrangements out. Idling Tank 7 and making 1 more move "
+      + "gives 33.4% pure and 63.7% recovered, which meets the target. See its row in the outage table."
   expect tab.texts(css("#advice .result b")).join(" ") == "28.4% 88.9% 32.2% 80.5%"
   set_limits(tab, "", "20.0")
   expect summary_of(tab)
     == "{out_of_reach} The piping and the pumps' limits ruled some arrangements out."
   tab.click("Apply suggestion A")
-  expect summary_of(tab).starts_with("No arrangement that can run reaches 33.0%, and none is")
-    and summary_of(tab).ends_with("ruled some arrangements out.")
+  expect summary_of(tab).starts_with(
+    "No arrangement that can run reaches 33.0% with all these tanks working, and none is"
+  ) and summary_of(tab).ends_with("ruled some arrangements out.")
 }
 
 test "limits that rule nothing out aren't blamed, nor is the piping of a tank that's out" {
@@ -188,7 +191,8 @@ test "limits that rule nothing out aren't blamed, nor is the piping of a tank th
   set_limits(tab, "100000", "100000")
   expect summary_of(tab) == "Each meets 33.5%, and is the best for its number of moves."
   set_limits(tab, "45.0", "")
-  expect summary_of(tab).starts_with("No arrangement that can run reaches 33.5%.")
+  expect summary_of(tab)
+      .starts_with("No arrangement that can run reaches 33.5% with all these tanks working.")
     and summary_of(tab).ends_with(" The pumps' limits ruled some arrangements out.")
 }
 
@@ -205,11 +209,14 @@ test "if nothing can run, it says so" {
   set_limits(tab, "", "10.0")
   expect offered(tab) == []
   expect summary_of(tab)
-    == "Nothing can run. The piping and the pumps' limits ruled arrangements out, "
-      + "and none is left that settles and makes a concentrate."
+    == "Nothing can run with all these tanks working. The piping and the pumps' limits ruled "
+      + "arrangements out, and none is left that settles and makes a concentrate. Idling Tank 1 and "
+      + "making 1 more move gives 29.2% pure and 75.6% recovered, which meets the target. "
+      + "See its row in the outage table."
 
   no_rougher = open_plant(piped(plant_of([(50, :cleaner)]), "sc"), sample_ore, "27.0")
-  expect summary_of(no_rougher).starts_with("Nothing can run. The piping ruled arrangements out")
+  expect summary_of(no_rougher)
+    .starts_with("Nothing can run with all these tanks working. The piping ruled arrangements out")
 }
 
 fn open_sample_piped_as(pipings: Str, target: Str) -> BrowserTab {
