@@ -182,6 +182,33 @@ test "a finger still sets the target, by a tap or by sliding sideways" {
   expect tab.value(target_field) == "30.0"
 }
 
+const slider = "Purity target"
+const heading = css("#advice h2")
+
+test "a typed target outlasts a scroll that starts on the chart or the slider" {
+  tab = open_with_target("27.0", is_touch: true)
+  tab.type(target_field, "30")
+  start = each(css("#tradeoff svg"), slider)
+  tab.finger_down(start, 60.0, 10.0)
+  tab.finger_move(start, 60.0, -90.0)
+  tab.finger_up()
+  expect tab.value(target_field) == "30"
+  tab.tap(heading)
+  expect tab.stored(:local, "target") == "30.0"
+  expect tab.texts(css("#advice .result b")).join(" ") == "30.4% 86.8% 30.0% 87.9%"
+}
+
+test "a finger on the slider overrules a target that was typed before it" {
+  tab = open_with_target("27.0", is_touch: true)
+  tab.type(target_field, "30")
+  tab.tap(slider)
+  expect tab.value(target_field) == "17.5"
+  tab.tap(heading)
+  expect tab.value(target_field) == "17.5" and tab.stored(:local, "target") == "17.5"
+  tab.reload()
+  expect tab.value(target_field) == "17.5"
+}
+
 test "a tank that's held by the keys marks where it would put the board" {
   tab = open_with_target("27.0")
   tab.press_in("Move Tank 4", "space")
