@@ -1,4 +1,5 @@
 // The figures here come from the Python reference.
+import random
 import test_tabs { BrowserTab, css }
 import ./helpers { piped_sample, ten_sizes }
 import ./pages {
@@ -207,6 +208,85 @@ test "a finger on the slider overrules a target that was typed before it" {
   expect tab.value(target_field) == "17.5" and tab.stored(:local, "target") == "17.5"
   tab.reload()
   expect tab.value(target_field) == "17.5"
+}
+
+type Step =
+  | enter
+  | leave
+  | tap_chart
+  | slide_on_chart
+  | slide_slider
+  | scroll_from_chart
+  | scroll_from_slider
+  | scroll_from_caption
+
+fn swipe(tab: BrowserTab, part: Str, from: (F64, F64), to: (F64, F64)) {
+  tab.finger_down(part, from.0, from.1)
+  tab.finger_move(part, to.0, to.1)
+  tab.finger_up()
+}
+
+// Returns the target that the step chooses, if it does. A scroll leans this far to one side.
+fn Step.carry_out(self, tab: BrowserTab, lean: F64) -> F64? {
+  chart = css("#tradeoff svg")
+  match self {
+    :enter => tab.press_in(target_field, "enter")
+    :leave => tab.tap(heading)
+    :tap_chart => {
+      tab.finger_down(chart, spot(15.0, 0.0).0, 100.0)
+      tab.finger_up()
+      return 15.0
+    }
+    :slide_on_chart => {
+      swipe(tab, chart, spot(20.0, 80.0), spot(27.0, 79.0))
+      return 27.0
+    }
+    :slide_slider => {
+      swipe(tab, slider, (10.0, 10.0), (tab.bounding_box(slider).width / 2.0, 12.0))
+      return 17.5
+    }
+    :scroll_from_chart => swipe(tab, chart, (200.0, 150.0), (200.0 + lean, 50.0))
+    :scroll_from_slider => swipe(tab, slider, (60.0, 10.0), (60.0 + lean, -90.0))
+    :scroll_from_caption => swipe(tab, css(".census"), (100.0, 5.0), (100.0 + lean, -95.0))
+  }
+
+  none
+}
+
+// Most steps come just after something is typed, which may not be a target.
+test "the target is the last valid one that was chosen, and scrolling changes nothing" {
+  set_time_limit(120s)
+  var draws = random.new(each(1, 2, 3))
+  tab = open_with_target("27.0", is_touch: true)
+  tab.resize(390, 2400)
+  var taken = 27.0, in_field = 27.0
+  for _ in 0..24 {
+    if draws.below(3) > 0 {
+      in_field = [30.0, 22.5, 101.0][draws.below(3)]
+      tab.type(target_field, "{in_field}")
+    }
+
+    step = Step.all[draws.below(Step.all.size)]
+    if step.carry_out(tab, [0.0, 70.0, -40.0][draws.below(3)]) is some(chosen) {
+      (taken, in_field) = (chosen, chosen)
+    }
+
+    if step is :enter | :leave and in_field <= 100.0 { taken = in_field }
+    if step == :leave { in_field = taken }
+    expect tab.value(target_field).to_float() == in_field
+    expect tab.value(slider).to_float() == taken
+      and tab.stored(:local, "target")?.to_float() == taken
+  }
+}
+
+test "a slide that's interrupted leaves the target as it was" {
+  tab = open_with_target("27.0", is_touch: true)
+  part = each(css("#tradeoff svg"), slider)
+  tab.finger_down(part, 20.0, 10.0)
+  tab.finger_move(part, 100.0, 10.0)
+  expect tab.value(target_field) != "27.0"
+  tab.cancel_touch()
+  expect tab.value(target_field) == "27.0" and tab.value(slider) == "27"
 }
 
 test "a tank that's held by the keys marks where it would put the board" {
