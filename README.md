@@ -88,7 +88,9 @@ The brief leaves these open.
   recovers more, so purity beyond the target isn't worth a move. Of two that miss it, the better has
   the higher sum of five times its purity plus its recovery, and on equal sums it recovers more. So a
   suggestion may be less pure than the board.
-- A typed target is in tenths from 0 to 100. It's taken at Enter, or on leaving the field.
+- A typed target is in tenths from 0 to 100. It's taken at Enter, or on leaving the field. A choice on
+  the chart or the slider replaces whatever is typed. A finger there chooses once it slides sideways
+  or lifts, so one that scrolls leaves both the target and the typing as they were.
 - Apply makes just the moves that stood beside it when it was pressed, and then takes a typed target.
   If those moves leave the list during the press, as when another tab sets a target, it makes none.
 - Volumes are whole cubic metres, and copper lost is shown to 0.1 t/day.
@@ -197,6 +199,7 @@ tested for every way that ten tanks can share sizes, and for every piping.
   the arrangements that the piping allows, that didn't settle and that were overloaded.
 - That the page asks the rules about the plant, ore and target that it shows, and doesn't apply a
   suggestion once another tab has changed the plant, its limits or the ore.
+- That the target is the last valid one chosen, through drawn runs of typing, taps, slides and scrolls.
 - That Apply makes only the moves that stood beside it, by mouse, finger or space bar.
 - All that the page draws, including the headline figures, the flag and its chart, the overload
   warning and marks, and the sentence above the suggestions. The page tests read figures back, and

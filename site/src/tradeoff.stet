@@ -44,46 +44,87 @@ fn axis_for(percentages: [F64], from: F64, to: F64) -> Axis {
 fn x_of(score: Score) -> F64 { @across.place(exact(score.purity)).clamp(left, right) }
 fn y_of(score: Score) -> F64 { @up.place(exact(score.recovery)).clamp(top, bottom) }
 
+// A finger is sliding once it has gone this many pixels to one side, and less far up or down. By
+// then the browser has decided not to scroll.
+const least_slide = 16.0
+
+// A finger points at a target as it lands, before anyone knows that it isn't scrolling. So that
+// target waits until the finger lifts or slides. If it scrolls, the browser cancels it instead.
+type Finger = away | landed(at: PointerEvent, aim: Target?) | sliding(from: Target)
+
 pub view Tradeoff() {
-  // A finger on the chart or the slider moves the target before the browser knows that it's
-  // scrolling. The browser then cancels the pointer, and the target has to go back.
-  var target_at_press = session.target
+  var finger = Finger.away
+
+  // A field holds on to what's typed in it, and would later take that as the target. So each choice
+  // on the chart or the slider gives the field a new key.
+  var choices = 0
+
+  fn choose(purity: Target) {
+    if @finger is :landed(at, _) {
+      @finger = :landed(at, purity)
+    } else {
+      session.set_target(purity)
+      @choices += 1
+    }
+  }
+
+  // The finger isn't scrolling, so the target that was waiting is chosen.
+  fn go_on(next: Finger) {
+    if replace(edit @finger, next) is :landed(_, some(purity)) { choose(purity) }
+  }
 
   <section
     id="tradeoff"
     class="panel"
-    on.pointerdown={@target_at_press = session.target}
-    on.pointercancel={session.set_target(@target_at_press)}
+    on.pointerdown={@finger = if event.touch or event.pen { :landed(event, none) } else { :away }}
+    on.pointerup={go_on(:away)}
+    on.pointercancel={
+      if @finger is :sliding(from) { session.set_target(from) }
+      @finger = :away
+    }
   >
     <h2>"Purity against copper lost"</h2>
     <p class="caption">"Each dot is an arrangement that can run. The line is the best trade."</p>
-    <Chart/>
-    <div class="target">
-      <label for="typed-target">"Purity target"</label>
-      <input
-        type="range"
-        min="0"
-        max={@across.high}
-        step="0.1"
-        aria-label="Purity target"
-        value={session.target}
-        on.input={session.set_target(value)}
-      />
-      // It waits for Enter or for the focus to leave, or 101 would set 1 and 10 on its way.
-      <input
-        id="typed-target"
-        inputmode="decimal"
-        autocomplete="off"
-        aria-label="Purity target, in tenths from 0 to 100"
-        value={session.target}
-        on.change={session.set_target(value)}
-      />
-      <b>"%"</b>
+    // If the section heard moves as well as presses, it would take the pointer from the chart.
+    <div
+      on.pointermove={
+        if @finger is :landed(at, _) and is_slide(at, event) { go_on(:sliding(session.target)) }
+      }
+    >
+      <Chart on.aim={choose(value)}/>
+      <div class="target">
+        <label for="typed-target">"Purity target"</label>
+        <input
+          type="range"
+          min="0"
+          max={@across.high}
+          step="0.1"
+          aria-label="Purity target"
+          value={session.target}
+          on.input={choose(value)}
+        />
+        // It waits for Enter or for the focus to leave, or 101 would set 1 and 10 on its way.
+        <input
+          key={@choices}
+          id="typed-target"
+          inputmode="decimal"
+          autocomplete="off"
+          aria-label="Purity target, in tenths from 0 to 100"
+          value={session.target}
+          on.change={session.set_target(value)}
+        />
+        <b>"%"</b>
+      </div>
     </div>
     <p class="caption census">
       if study.current is some(done) { {census(done)} } else { "Trying…" }
     </p>
   </section>
+}
+
+fn is_slide(from: PointerEvent, to: PointerEvent) -> Bool {
+  (sideways, upright) = ((to.client_x - from.client_x).abs(), (to.client_y - from.client_y).abs())
+  to.id == from.id and sideways > max(upright, least_slide)
 }
 
 fn census(done: Survey) -> Text {
@@ -103,11 +144,11 @@ fn census(done: Survey) -> Text {
   if left_out.is_empty() { "{tried}." } else { "{tried}, and left out {left_out.join(" and ")}." }
 }
 
-view Chart() {
+view Chart(on.aim: Target) {
   var is_dragging = false
 
   fn aim(x: F64) {
-    if Target.of(percent(@across.figure_at(x))) is some(purity) { session.set_target(purity) }
+    if Target.of(percent(@across.figure_at(x))) is some(purity) { on.aim(purity) }
   }
 
   <svg
