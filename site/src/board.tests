@@ -108,6 +108,25 @@ test "a move is refused by piping that this tab hasn't yet heard of" {
   expect tab.is_disabled("Undo")
 }
 
+// A name of one word is one line high unless it's broken.
+const one_line = 27.0
+
+// "Tank 4" may fairly take two lines, so each name's room is compared with that of a plain "Tank".
+test "Tank and commissioning are whole on a phone and a tablet, with touch or without" {
+  set_time_limit(120s)
+  var plant = copy sample_plant
+  plant.replace("Tank 3", Tank { ..plant.tanks[2], name: "Tank" })
+  plant.add(Tank { name: "commissioning", volume: 20, duty: :out })
+  tab = open_plant(plant, sample_ore, "27.0", is_touch: each(true, false))
+  for width in [320, 344, 360, 390, 768] {
+    tab.resize(width, 800)
+    boxes = tab.bounding_boxes(css(".tank strong"))
+    expect boxes[8].height <= one_line and boxes[9].height <= one_line
+    expect boxes[..8].all(box => box.width >= boxes[8].width - 0.1)
+    expect not tab.overflows_horizontally(css("html"))
+  }
+}
+
 const names: List<Name> = [
   "North line first rougher, rebuilt in the 2024 shutdown",
   "shutdown",

@@ -29,8 +29,9 @@ Saved is Json
 pub fn as_saved(plant: Plant, ore: Ore) -> Text { json.encode(Saved { plant, ore }) }
 
 // The window is a small laptop's.
-pub fn open_plant(plant: Plant, ore: Ore, target: Str) -> BrowserTab {
+pub fn open_plant(plant: Plant, ore: Ore, target: Str, is_touch: Bool = false) -> BrowserTab {
   tab = open_blank_tab()
+  if is_touch { tab.add_touch_screen() }
   tab.store(:local, "setup", as_saved(plant, ore))
   tab.store(:local, "target", "{target}")
   tab.resize(1280, 800)
