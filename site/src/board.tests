@@ -136,24 +136,36 @@ const names: List<Name> = [
   "Concentrator",
   "Mount",
   "Main",
+  "MOWN",
+  "decommissioning",
 ]
 
-// A name of one word is one line high unless it's broken. The long name has as much room as they
-// do.
-test "no ordinary word on a card is broken, whatever the width" {
+// These are close together where cards are narrow, and include each side of a change in the layout.
+const widths: List<Int> = [
+  320, 332, 344, 359, 360, 375, 390, 405, 420, 421, 760, 761, 768, 800, 900, 901, 1024, 1260, 1261,
+  1280, 1331, 1440,
+]
+
+// The long name has as much room as the single words do.
+test "no ordinary word on a card is broken or spills out, whatever the width and the pointer" {
   set_time_limit(120s)
   var plant = copy sample_plant
+  plant.add(Tank { name: "Tank 10", volume: 20, duty: :out })
   for i, name in names {
     plant.replace("Tank {i + 1}", Tank { ..plant.tanks[i], name })
   }
 
-  tab = open_plant(plant, sample_ore, "27.0")
+  tab = open_plant(plant, sample_ore, "27.0", is_touch: each(true, false))
   var broken = List<Text>()
-  for width in [360, 390, 761, 1024, 1261, 1280, 1440] {
+  for width in widths {
     tab.resize(width, 800)
     (shown, boxes) = (tab.texts(css(".tank strong")), tab.bounding_boxes(css(".tank strong")))
     for i, box in boxes {
-      if not shown[i].has(' ') and box.height > 27.0 { broken.push("{shown[i]} at {width}") }
+      if not shown[i].has(' ') and box.height > one_line { broken.push("{shown[i]} at {width}") }
+    }
+
+    for part in [".tank strong", ".sortable-row", "html"] {
+      if tab.overflows_horizontally(css(part)) { broken.push("{part} at {width}") }
     }
 
     expect shown[0] == names[0] and shown[1] == "shutdown" and boxes[0].width == boxes[1].width
