@@ -208,8 +208,9 @@ tested for every way that ten tanks can share sizes, and for every piping.
 - That no suggestion is cut off, that the chart's letters are clear of its axes' labels and of each
   other, and that a long name leaves the moves a quarter of the outage table in a window of 1,024
   pixels or more.
-- That a phone shows the whole flowsheet, that its overload marks cover no other label, and that
-  ordinary words, such as "commissioning", aren't broken on a card.
+- That a phone shows the whole flowsheet, and that its overload marks cover no other label.
+- That ordinary words, up to the length of "decommissioning", aren't broken on a card at widths from
+  320 pixels up, with touch or without. Below 360, the duties are stacked to make room.
 - Dragging, the forms, typing the target, Undo and saving. A form outlasts a click outside it, and a
   reload asks first. A finger that scrolls the page changes nothing.
 - That nothing but going back to the sample erases another tab's work, even if this tab hasn't heard

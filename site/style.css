@@ -63,3 +63,4 @@ main { display: grid; grid-template-columns: minmax(0, 1fr); gap: 14px; max-widt
 
 /* These are the parts that extra/sortable draws round a tank's card. */
 .tanks .sortable-row { gap: 0; padding: 6px 0; border-radius: 9px }
+.tanks .sortable-row:has(.long-name) .sortable-handle { align-self: end }

@@ -44,3 +44,8 @@ header .bar-notice { color: var(--destructive); font-weight: 700 }
   .board { grid-template-columns: repeat(2, minmax(0, 1fr)); gap: 6px }
   .tanks { padding: 4px }
 }
+
+/* Two cards side by side would be too narrow for their words. */
+@media (width < 360px) {
+  .board { grid-template-columns: minmax(0, 1fr) }
+}

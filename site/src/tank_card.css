@@ -1,7 +1,11 @@
+/* A short name always has room for its longest word. If need be, the picture moves over. */
 .tank {
   display: grid;
   flex: 1;
-  grid-template: "picture name options" auto "volume work work" auto / 42px minmax(0, 1fr) auto;
+  grid-template:
+    "picture name options" auto
+    "volume work work" auto
+    / minmax(0, 42px) minmax(min-content, 1fr) auto;
   align-items: center;
   column-gap: 6px;
   min-width: 0;
@@ -9,13 +13,14 @@
 }
 
 .long-name { grid-template-areas: "name name name" "picture . options" "volume work work" }
-.long-name strong { margin: 2px 4px 4px 0; font-size: 0.92rem }
+.long-name strong { margin: 2px 4px 4px 0; font-size: 0.92rem; overflow-wrap: anywhere }
 
-strong { grid-area: name; overflow-wrap: anywhere }
+strong { grid-area: name }
 small { color: var(--muted-foreground); font-size: 0.78rem; white-space: nowrap }
 .options { grid-area: options; margin-inline-end: 2px }
-.volume { grid-area: volume; justify-self: center }
-.work { display: grid; grid-area: work; padding-inline-end: 10px }
+.picture, .volume { justify-self: end; width: 42px }
+.volume { display: flex; grid-area: volume; justify-content: center }
+.work { display: grid; grid-area: work; min-width: 0; padding-inline-end: 10px }
 .last-duty, .piping { grid-column: 1 / -1; margin-top: 5px; padding-inline-end: 6px; white-space: normal }
 .bar { height: 3px; margin-top: 2px; border-radius: 2px; background: var(--secondary) }
 .bar span { display: block; height: 100%; border-radius: inherit; background: var(--duty); transition: width 0.3s }
@@ -27,6 +32,9 @@ small { color: var(--muted-foreground); font-size: 0.78rem; white-space: nowrap 
 
 @media (max-width: 420px), (760px < width <= 900px) {
   .tank { column-gap: 2px }
+  .options { margin-inline-start: -6px }
+  /* A long name starts above the handle, to have the whole width of the card. */
+  .long-name strong { margin-inline-start: -24px; font-size: 0.88rem }
 }
 
 @media (max-width: 420px) {
