@@ -5,6 +5,7 @@ import ./pages {
   as_saved, board_of, choose, headline, open_north_line, open_piped_sample, open_plant,
   open_with_target, overload_the_cleaner, set_limits, settle, summary_of, target_field,
 }
+import ./ore { Ore }
 import ./plant { Duty, Plant }
 import ./sample { sample_ore, sample_plant }
 
@@ -33,6 +34,24 @@ test "applying the best suggestion gives what it promised, and leaves nothing to
   expect board_of(tab) == "125|469|78|3" and headline(tab) == "27.8 | 89.2 | 14.0 | Settled"
   expect offered(tab) == []
   expect summary_of(tab) == "Leave it as it is. Nothing that meets the 27.0% target recovers more."
+}
+
+fn results(tab: BrowserTab) -> Text { tab.texts(css("#advice .result > span")).join(", ") }
+
+test "a loss that's too small to show still says that it's more" {
+  pilot = plant_of([(1, :rougher), (1, :rougher), (1, :scavenger), (1, :cleaner)])
+  tab = open_plant(pilot, Ore { ..sample_ore, feed_rate: 3.0 }, "20.0")
+  expect headline(tab).starts_with("19.9 | 91.0 |")
+  expect results(tab) == "23.5% pure, 88.3% recovered, loses under 0.1 t/day more"
+}
+
+test "a saving that's too small to show still says that it's a saving" {
+  tab = open_with_target("27.0")
+  tab.click("Apply suggestion A")
+  expect headline(tab).starts_with("28.2 | 89.0 |")
+  expect results(tab)
+    == "27.8% pure, 89.1% recovered, saves under 0.1 t/day, "
+      + "27.8% pure, 89.2% recovered, saves 0.2 t/day"
 }
 
 test "a double click applies one suggestion" {
