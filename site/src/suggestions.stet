@@ -3,6 +3,7 @@ import ./advice { Suggestion }
 import ./circuit { Balance }
 import ./figures
 import ./idling { Idling }
+import ./score { percent }
 import ./session
 import ./study
 import ./survey { Survey }
@@ -186,6 +187,13 @@ view SuggestionCard(suggestion: Suggestion, letter: Str) {
 }
 
 fn loss(suggestion: Suggestion, present: Balance) -> Text {
+  // Nobody is told that the loss is the same, unless both it and the recovery are shown as the
+  // same.
+  claim (result == "loses the same")
+    == (present.is_settled
+      and figures.tenths(suggestion.copper_lost) - figures.tenths(present.copper_lost()) == 0.0
+      and suggestion.score.recovery == percent(present.recovery()))
+
   lost = figures.tenths(suggestion.copper_lost)
   if not present.is_settled { return "loses {lost.to_fixed(1)} t/day" }
   more = lost - figures.tenths(present.copper_lost())

@@ -1,6 +1,9 @@
 // The figures here come from the Python reference.
 import test_tabs { BrowserTab, css, open_tab, role }
-import ./helpers { own_duties, piped, plant_of, ten_sizes }
+import ./advice { advise }
+import ./arrangement { Arrangement }
+import ./circuit { balance }
+import ./helpers { FewTanks, own_duties, piped, plant_of, small_plant, ten_sizes, with_survey }
 import ./pages {
   as_saved, board_of, choose, headline, open_north_line, open_piped_sample, open_plant,
   open_with_target, overload_the_cleaner, set_limits, settle, summary_of, target_field,
@@ -8,6 +11,7 @@ import ./pages {
 import ./ore { Ore }
 import ./plant { Duty, Plant }
 import ./sample { sample_ore, sample_plant }
+import ./score { Target }
 
 with test_tabs
 
@@ -52,6 +56,28 @@ test "a saving that's too small to show still says that it's a saving" {
   expect results(tab)
     == "27.8% pure, 89.1% recovered, saves under 0.1 t/day, "
       + "27.8% pure, 89.2% recovered, saves 0.2 t/day"
+}
+
+// The feeds go from a pilot plant's, where every loss shows as 0.0 or 0.1, to a large plant's.
+test "the words on a suggestion's loss agree with the figures that it and the board show" (
+  tanks: FewTanks,
+  target: Target,
+) {
+  ore = Ore { ..sample_ore, feed_rate: each(3.0, 60.0, 600.0) }
+  plant = small_plant(tanks)
+  present = balance(ore, Arrangement.of(plant))
+  if not present.is_settled { return }
+  for suggestion in advise(with_survey(ore, plant), target) {
+    more = percent(suggestion.copper_lost) - percent(present.copper_lost())
+    gain = suggestion.score.recovery - percent(present.recovery())
+    expect loss(suggestion, present) == match (more.units.clamp(-1, 1), gain.units.clamp(-1, 1)) {
+      (1, _) => "loses {more} t/day more"
+      (-1, _) => "saves {-more} t/day"
+      (_, -1) => "loses under 0.1 t/day more"
+      (_, 1) => "saves under 0.1 t/day"
+      else => "loses the same"
+    }
+  }
 }
 
 test "a double click applies one suggestion" {
