@@ -93,7 +93,9 @@ The brief leaves these open.
   or lifts, so one that scrolls leaves both the target and the typing as they were.
 - Apply makes just the moves that stood beside it when it was pressed, and then takes a typed target.
   If those moves leave the list during the press, as when another tab sets a target, it makes none.
-- Volumes are whole cubic metres, and copper lost is shown to 0.1 t/day.
+- Volumes are whole cubic metres, and copper lost is shown to 0.1 t/day. If a suggestion's loss shows
+  as the same tenth as the board's, it "loses under 0.1 t/day more" or "saves under 0.1 t/day", as the
+  recovery shown falls or rises. It "loses the same" only if that's the same too.
 - Names that differ only in case, spacing or invisible characters count as the same name.
 - The board holds ten tanks, so that every arrangement can be tried. There are at most 59,049.
 
@@ -168,6 +170,8 @@ one that ties with a suggestion may lose a little less copper.
 - If the target can be met, every suggestion meets it.
 - If some moves would beat the board, a suggestion does at least as well in no more moves. The
   exception is where they miss a target that can be met.
+- It's said to lose the same just when its loss and its recovery both show as the board's do
+  (suggestions.stet). The other words on its loss are only tested.
 - Advice is only given once every arrangement has been tried, for the same ore, tanks, piping and
   limits (surveyed.stet).
 - With a tank out, the best reassignment, its figures and its copper lost are right, and there are no

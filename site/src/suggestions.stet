@@ -3,7 +3,7 @@ import ./advice { Suggestion }
 import ./circuit { Balance }
 import ./figures
 import ./idling { Idling }
-import ./score { percent }
+import ./score { Percent, percent }
 import ./session
 import ./study
 import ./survey { Survey }
@@ -187,8 +187,7 @@ view SuggestionCard(suggestion: Suggestion, letter: Str) {
 }
 
 fn loss(suggestion: Suggestion, present: Balance) -> Text {
-  // Nobody is told that the loss is the same, unless both it and the recovery are shown as the
-  // same.
+  // The loss is called the same just when both it and the recovery are shown as the same.
   claim (result == "loses the same")
     == (present.is_settled
       and figures.tenths(suggestion.copper_lost) - figures.tenths(present.copper_lost()) == 0.0
@@ -197,10 +196,19 @@ fn loss(suggestion: Suggestion, present: Balance) -> Text {
   lost = figures.tenths(suggestion.copper_lost)
   if not present.is_settled { return "loses {lost.to_fixed(1)} t/day" }
   more = lost - figures.tenths(present.copper_lost())
-  if more == 0.0 { return "loses the same" }
+  if more == 0.0 {
+    return slight_change(suggestion.score.recovery - percent(present.recovery()))
+  }
+
   if more > 0.0 {
     "loses {more.to_fixed(1)} t/day more"
   } else {
     "saves {(-more).to_fixed(1)} t/day"
   }
+}
+
+// Two losses that show as the same tenth may still be told apart by their recoveries.
+fn slight_change(recovery_gained: Percent) -> Str {
+  if recovery_gained < 0.0 { return "loses under 0.1 t/day more" }
+  if recovery_gained > 0.0 { "saves under 0.1 t/day" } else { "loses the same" }
 }
