@@ -59,6 +59,7 @@ It's written in Stet, whose pages are experimental, and has only been tried in C
   is **overloaded** if the scavenger's froth or the cleaner's tail, to the nearest tenth, is more than
   its limit. Limits never change a balance, so an overloaded board keeps its figures, with a warning.
   The flowsheet marks the stream with its solids and its limit, whether copper or rock is drawn.
+  The streams' CSV doesn't mark an overload.
 - An arrangement **can run** if the piping allows it, it settles, it makes a concentrate, and it isn't
   overloaded. The suggestions, the outages and the chart's dots and line are only of those. Any that
   can run is better than a board that can't.
@@ -78,6 +79,8 @@ The brief leaves these open.
 - There's one mineral and one rock, each with a first-order rate for each duty. A tank is well mixed
   and 85% pulp, and its time goes by the pulp that its bank is fed. A cleaner's froth can only carry
   so much. The sample's figures are made up, and the model hasn't been checked against a real plant.
+- The cleaners share one froth limit, which is the sum of what each one's froth can carry. So a card
+  may say that its tank lifts more than its own froth could.
 - The plant starts empty and is run a pass at a time. **Settled** means that within 100 passes, the
   returning streams came to change by no more than 0.01% of the feed in a pass. That's the limit,
   even for an arrangement that would settle later. A settled one's figures could still drift: in
