@@ -91,13 +91,21 @@ test "the advice is what a plain search gives" (tanks: FewTanks, target: UsualTa
 
 type AnySizes = List<(Volume, Duty)> where it.size <= 6
 
-test "it is for any ore, sizes and target too" (ore: Ore, tanks: AnySizes, target: Target) {
+test "the advice is a plain search's for any ore, sizes and target" (
+  ore: Ore,
+  tanks: AnySizes,
+  target: Target,
+) {
   plant = plant_of(tanks)
   expect advice_in_short(ore, plant, target) == plain_advice(ore, plant, target)
 }
 
 // Generated ores are mostly extreme, and then few arrangements differ. These plants have choices.
-test "and for working plants of seven tanks" (seed: Int, example: Example, target: UsualTarget) {
+test "the advice is a plain search's for working plants of seven tanks" (
+  seed: Int,
+  example: Example,
+  target: UsualTarget,
+) {
   var rng = random.new(seed)
   plant = plant_of(List.filled_by(7, _ => (10 + 10 * rng.below(20), Duty.all[rng.below(4)])))
   ore = example.ore()
@@ -115,13 +123,19 @@ fn randomly_piped(edit rng: random.Rng) -> Plant {
   )
 }
 
-test "and for working plants whose tanks are piped at random" (seed: Int, target: UsualTarget) {
+test "the advice is a plain search's when the tanks are piped at random" (
+  seed: Int,
+  target: UsualTarget,
+) {
   var rng = random.new(seed)
   plant = randomly_piped(edit rng)
   expect advice_in_short(light_ore, plant, target) == plain_advice(light_ore, plant, target)
 }
 
-test "and whose pumps have limits that matter" (seed: Int, target: UsualTarget) {
+test "the advice is a plain search's when the pumps have limits that matter" (
+  seed: Int,
+  target: UsualTarget,
+) {
   var rng = random.new(seed)
   plant = with_limits(randomly_piped(edit rng), Limits {
     scavenger_froth: Limit.of(Load.units(rng.below(800))),
@@ -208,7 +222,7 @@ test "for ten tanks of different sizes, the suggestions are those of the Python 
 
 // These come from `reference/advise.py 27.0 50rs,50rc,130r,130 130rs,50sc,50 20sc,20rc,20c`, with
 // `--scavenger-froth 45 --cleaner-tail 25`.
-test "so they are for ten tanks of three sizes, with mixed piping and both limits" {
+test "for ten tanks with mixed piping and both limits, the suggestions are the Python search's" {
   tanks = plant_of([
     (50, :rougher), (50, :rougher), (130, :rougher), (130, :rougher), (130, :scavenger),
     (50, :scavenger), (50, :scavenger), (20, :cleaner), (20, :cleaner), (20, :cleaner),

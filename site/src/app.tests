@@ -1,6 +1,6 @@
 import test_tabs { BrowserTab, css, open_tab, role }
 import ./pages {
-  board_of, choose, open_with_target, overload_the_cleaner, set_limits, settle, target_field,
+  board_of, choose, open_with_target, unsettle_the_board, set_limits, settle, target_field,
 }
 
 with test_tabs
@@ -97,7 +97,7 @@ test "no headline is cut off at any width, and no name makes the page spill over
   set_time_limit(120s)
   tab = open_tab("/")
   if each(false, true) {
-    overload_the_cleaner(tab)
+    unsettle_the_board(tab)
   } else {
     if each(false, true) { set_limits(tab, "0.1", "0.1") }
     choose(tab, "Tank 3", "Edit…")

@@ -71,7 +71,7 @@ test "a tank that's dragged to a duty that it isn't piped for goes back, and say
   expect_untouched(tab)
 }
 
-test "so does one that's taken there by the keys" {
+test "a tank that the keys take to a duty that it isn't piped for goes back, and says why" {
   tab = open_piped_sample()
   tab.press_in("Move Tank 9", "space")
   expect barred(tab) == ["Rougher"]

@@ -3,7 +3,8 @@ import ./plant { Volume }
 import ./sample { sample_ore }
 import ./stream { tonnes }
 
-const usual = Arrangement {
+// The sample's tanks, with Tank 3 at work in the rougher.
+const all_nine = Arrangement {
   rougher: [130, 130, 130],
   scavenger: [50, 70, 70],
   cleaner: [20, 20, 30],
@@ -14,25 +15,25 @@ fn figures(result: Balance) -> Text {
 }
 
 // These figures come from a separate program, which was written in Python with floats.
-test "the sample plant settles where the reference does" {
-  result = balance(sample_ore, usual)
+test "the sample with Tank 3 as a third rougher settles where the reference does" {
+  result = balance(sample_ore, all_nine)
   expect result.is_settled and figures(result) == "25.668% Cu, 94.169% in 8 passes"
   expect (tonnes(result.last.returning().solids()) / 600.0).to_fixed(3) == "0.118"
 }
 
 test "less cleaning gives a purer concentrate, and loses more copper" {
-  expect figures(balance(sample_ore, Arrangement { ..usual, cleaner: [20, 20] }))
+  expect figures(balance(sample_ore, Arrangement { ..all_nine, cleaner: [20, 20] }))
     == "28.944% Cu, 92.587% in 12 passes"
 }
 
 test "with no cleaner, the rougher's froth is the concentrate" {
-  result = balance(sample_ore, Arrangement { ..usual, cleaner: [] })
+  result = balance(sample_ore, Arrangement { ..all_nine, cleaner: [] })
   expect figures(result) == "12.744% Cu, 95.268% in 5 passes"
   expect result.last.concentrate() == result.last.rougher.froth
 }
 
 test "copper piles up behind a cleaner that's too small, and the balance doesn't settle" {
-  result = balance(sample_ore, Arrangement { ..usual, cleaner: [20] })
+  result = balance(sample_ore, Arrangement { ..all_nine, cleaner: [20] })
   expect not result.is_settled and result.banks.cleaner.is_froth_full(result.last.rougher.froth)
   expect result.returns[99].mineral > result.returns[98].mineral
 }

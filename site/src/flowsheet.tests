@@ -3,7 +3,7 @@ import test_tabs { BrowserTab, css, open_tab }
 import ./helpers { plant_of, with_limits }
 import ./ore { Conditions, Ore }
 import ./pages {
-  choose, headline, open_piped_north_line, open_plant, overload_the_cleaner, set_limits,
+  choose, headline, open_piped_north_line, open_plant, unsettle_the_board, set_limits,
 }
 import ./pumps { Limits }
 import ./sample { sample_ore }
@@ -40,9 +40,9 @@ test "each bank gives its volume and how long it holds the pulp" {
     == ["260 m³ · 9.0 min", "190 m³ · 6.4 min", "70 m³ · 26 min"]
 }
 
-test "the drawing shows a cleaner that's overloaded, and one that's bypassed" {
+test "the drawing shows a cleaner whose froth is full, and one that's bypassed" {
   tab = open_tab("/")
-  overload_the_cleaner(tab)
+  unsettle_the_board(tab)
   expect tab.texts(css(".vessel.duty-cleaner .full")) == ["Froth is full"]
   expect tab.is_visible("Not a result: this is pass 100, and the red streams are still changing.")
   choose(tab, "Tank 9", "Take out of service")

@@ -84,7 +84,7 @@ fn only_for(duty: Duty) -> Piping {
   }
 }
 
-test "so it does for the sample's tanks, whatever their piping and pumps" {
+test "the sample's tank to idle is a plain search's, whatever its piping and pumps" {
   set_time_limit(120s)
   plant = piped(sample_plant, each(own_duties, "r r r rs rs rs c sc sc"))
   limits = Limits { scavenger_froth: each(Pump.all).limit, cleaner_tail: each(Pump.all).limit }

@@ -39,7 +39,7 @@ test "an outage that misses the target says how much less pure it is than today'
   ]
 }
 
-test "so does one that misses a target which can be met today, but not one that meets it" {
+test "at a target that can be met today, just the outages that miss it say how much less pure" {
   found = costs(open_with_target("33.5"))
   expect [found[2], found[5]] == [
     "Tank 4 | 31.5% pure, 78.4% recovered, below target | −18.1 2.3 points less pure",

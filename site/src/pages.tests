@@ -86,7 +86,7 @@ pub fn choose(tab: BrowserTab, tank: Str, option: Str) {
 }
 
 // Leaves one small cleaner behind three roughers, which doesn't settle.
-pub fn overload_the_cleaner(tab: BrowserTab) {
+pub fn unsettle_the_board(tab: BrowserTab) {
   choose(tab, "Tank 3", "Move to rougher")
   choose(tab, "Tank 7", "Take out of service")
   choose(tab, "Tank 8", "Take out of service")

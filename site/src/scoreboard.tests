@@ -1,6 +1,6 @@
 // The figures here come from the Python reference.
 import test_tabs { BrowserTab, css, open_tab, wait }
-import ./pages { board_of, choose, headline, open_piped_sample, overload_the_cleaner, set_limits }
+import ./pages { board_of, choose, headline, open_piped_sample, unsettle_the_board, set_limits }
 
 with test_tabs
 
@@ -26,7 +26,7 @@ test "the tolerance can be read on a small phone" {
 
 test "an arrangement that doesn't settle is flagged, and has no figures" {
   tab = open_tab("/")
-  overload_the_cleaner(tab)
+  unsettle_the_board(tab)
   expect headline(tab) == "– | – | – | Doesn't settle"
 }
 
@@ -99,7 +99,7 @@ test "the warning goes once the suggestion is applied, though that loses more co
 test "a board that doesn't settle is only flagged, whatever the limits" {
   tab = open_tab("/")
   set_limits(tab, "0.1", "0.1")
-  overload_the_cleaner(tab)
+  unsettle_the_board(tab)
   expect headline(tab) == "– | – | – | Doesn't settle"
   expect warnings(tab) == [] and tab.count(css(".pipe.overloaded")) == 0
 }

@@ -51,7 +51,7 @@ test "choosing the sample by a slip, and then reloading, doesn't lose the plant"
   expect first_volume(tab) == "140 m³"
 }
 
-test "it asks first, and Cancel, Escape or a second Enter changes nothing" {
+test "going back to the sample asks first, and Cancel, Escape or a second Enter changes nothing" {
   set_time_limit(120s)
   tab = open_with_own_plant()
   own = tab.stored(:local, "setup")
@@ -71,7 +71,7 @@ test "it asks first, and Cancel, Escape or a second Enter changes nothing" {
   expect first_volume(tab) == "140 m³"
 }
 
-test "going on after a Cancel replaces the tanks and the ore, and one Undo brings both back" {
+test "the sample replaces the tanks and the ore, even after a Cancel, and one Undo restores both" {
   tab = open_with_own_plant()
   set_rock_rates(tab, "0.004", "0.012", "0.012")
   own = tab.stored(:local, "setup")
@@ -103,7 +103,7 @@ test "a suggestion isn't applied over a change that this tab hasn't yet heard of
   expect board_of(tab) == "12|456|78|39"
 }
 
-test "nor is one applied to an ore that it wasn't worked out for" {
+test "a suggestion isn't applied to an ore that it wasn't worked out for" {
   tab = open_with_target("27.0")
   elsewhere = Setup { ..first_setup, ore: Ore { ..sample_ore, feed_grade: 3.0 } }
   tab.store(:local, "setup", json.encode(elsewhere), is_heard: false)
@@ -111,7 +111,7 @@ test "nor is one applied to an ore that it wasn't worked out for" {
   expect board_of(tab) == at_first
 }
 
-test "nor to piping or pumps that it wasn't worked out for" {
+test "a suggestion isn't applied to piping or pumps that it wasn't worked out for" {
   tab = open_with_target("27.0")
   changed = each(piped_sample(), with_limits(sample_plant, Limits { scavenger_froth: 45.0 }))
   tab.store(:local, "setup", json.encode(Setup { ..first_setup, plant: changed }), is_heard: false)
@@ -155,19 +155,21 @@ test "a tank isn't taken from a duty that another tab has just given it, to go b
   expect board_of(bring_back_unaware_of(elsewhere)) == "12|45|6789|3"
 }
 
-test "it goes back to a later duty that it has had in another tab, and not the one on its card" {
+test "a tank goes back to a later duty that it has had in another tab, and not the one on its card" {
   var elsewhere = copy sample_plant
   elsewhere.assign("Tank 6", :cleaner)
   expect board_of(bring_back_unaware_of(elsewhere.with_out("Tank 6"))) == "12|45|7896|3"
 }
 
-test "it's refused, with the reason, if another tab has just taken away its pipe" {
+test "Back in service is refused, with the reason, if another tab has just taken away the pipe" {
   tab = bring_back_unaware_of(piped(sample_plant.with_out("Tank 6"), "r r r s s r c c c"))
   expect tab.is_visible("Tank 6 can't go to the scavenger. It's piped for rougher only.")
   expect board_of(tab) == "12|45|789|36"
 }
 
-test "with no other tab, the first press saves any ore and changes just what's typed" (feed: Ore) {
+test "with no other tab, one press on Save keeps any ore and changes just what's typed" (
+  feed: Ore,
+) {
   set_time_limit(120s)
   tab = open_blank_tab()
   tab.store(:local, "setup", json.encode(Setup { plant: Plant(), ore: feed }))

@@ -1,7 +1,7 @@
 // The figures here come from the Python reference.
 import test_tabs { BrowserTab, css, open_tab }
 import ./ore { FeedGrade, FeedRate }
-import ./pages { choose, overload_the_cleaner, set_rock_rates }
+import ./pages { choose, unsettle_the_board, set_rock_rates }
 
 with test_tabs
 
@@ -63,7 +63,7 @@ test "for any feed, the figures give the gap that's beside them" (
   }
 }
 
-test "the line rises from an empty plant to the 2.07 t/h that's sent back" {
+test "the line of what's sent back rises from an empty plant to 2.07 t/h" {
   tab = open_tab("/")
   expect tab.texts(css("#settling .up")) == ["0", "1", "2", "3"]
   points = tab.attribute(css("#settling polyline"), "points") else ""
@@ -74,7 +74,7 @@ test "the line rises from an empty plant to the 2.07 t/h that's sent back" {
 
 test "a balance that doesn't settle shows the copper that's missing" {
   tab = open_tab("/")
-  overload_the_cleaner(tab)
+  unsettle_the_board(tab)
   expect tab.has_text(css("#settling .caption"), "Not settled after 100 passes.")
   expect tab.texts(css("#settling div:first-child > .badge.danger")) == ["0.0345% apart"]
 }
@@ -94,7 +94,7 @@ test "when only the rock is still changing, the flag names it and the chart draw
   expect tab.attribute(css("#settling polyline"), "points")?.ends_with(" 392,55.1") == true
 }
 
-test "when only the copper is, the flag names it and the chart draws it" {
+test "when only the copper is still changing, the flag names it and the chart draws it" {
   tab = open_tab("/")
   choose(tab, "Tank 3", "Move to rougher")
   choose(tab, "Tank 7", "Move to scavenger")
@@ -109,7 +109,7 @@ test "when only the copper is, the flag names it and the chart draws it" {
   expect tab.attribute(css("#settling polyline"), "points")?.ends_with(" 392,60.6") == true
 }
 
-test "when both are, the flag names both and the chart draws the copper" {
+test "when copper and rock are still changing, the flag names both and the chart draws the copper" {
   tab = open_tab("/")
   set_rock_rates(tab, "20", "20", "0.1")
   expect explanation(tab).contains("The copper and the rock that are sent back")

@@ -1,10 +1,10 @@
 // The figures here come from the Python reference.
 import test_tabs { css, open_tab }
-import ./pages { overload_the_cleaner }
+import ./pages { unsettle_the_board }
 
 with test_tabs
 
-test "the table has every stream" {
+test "the table of streams has every stream's figures" {
   tab = open_tab("/")
   expect tab.texts(css("#streams tbody td")).chunks(7).map(row => row.join(" | ")) == [
     "Feed | Rougher | 600.0 | 584.4 | 5.40 | 0.900 | 100.00",
@@ -24,6 +24,6 @@ test "the streams can be downloaded, but only once they've settled" {
   expect lines.size == 8 and lines[0].contains(`"Stream","Goes to","Solids, t/h","Rock, t/h"`)
   expect lines[6].starts_with("Concentrate,Smelter,18.15956")
 
-  overload_the_cleaner(tab)
+  unsettle_the_board(tab)
   expect tab.is_disabled("Download CSV") and tab.has_text(css("#streams .caption"), "Not a result")
 }

@@ -6,7 +6,7 @@ import ./circuit { balance }
 import ./helpers { FewTanks, own_duties, piped, plant_of, small_plant, ten_sizes, with_survey }
 import ./pages {
   as_saved, board_of, choose, headline, open_north_line, open_piped_sample, open_plant,
-  open_with_target, overload_the_cleaner, set_limits, settle, summary_of, target_field,
+  open_with_target, unsettle_the_board, set_limits, settle, summary_of, target_field,
 }
 import ./ore { Ore }
 import ./plant { Duty, Plant }
@@ -187,7 +187,7 @@ fn rearranged_sample() -> Plant {
 
 test "a board that doesn't settle is explained, and offered a way out" {
   tab = open_with_target("27.0")
-  overload_the_cleaner(tab)
+  unsettle_the_board(tab)
   settle()
   expect tab.has_text(role(:alert), "The cleaner's froth is full")
   expect offered(tab) == ["Tank 6 from scavenger to cleaner Tank 9 from cleaner to scavenger"]
@@ -249,7 +249,7 @@ test "a board that's the best within its piping isn't called the best there coul
       + "The piping ruled some arrangements out."
 }
 
-test "if nothing can run, it says so" {
+test "if nothing can run, the sentence above the suggestions says so" {
   tab = open_piped_sample()
   set_limits(tab, "", "10.0")
   expect offered(tab) == []
@@ -290,7 +290,7 @@ test "a target that's out of reach names the best tank to idle for it, if there 
   expect headline(tab) == "28.3 | 87.5 | 16.3 | Settled"
 }
 
-test "if nothing can run, it names the best tank to idle, and says if that misses the target" {
+test "if nothing can run, the sentence names a tank to idle, and says if that misses the target" {
   tab = open_sample_piped_as(own_duties, "27.0")
   stuck = "Nothing can run with all these tanks working. The piping and the pumps' limits ruled "
     + "arrangements out, and none is left that settles and makes a concentrate."
@@ -302,7 +302,7 @@ test "if nothing can run, it names the best tank to idle, and says if that misse
   expect summary_of(tab) == stuck
 }
 
-test "if idling a tank isn't enough by itself, it says so, and points to the row with the moves" {
+test "if idling a tank takes more moves, the sentence says so, and points to the row with them" {
   tab = open_sample_piped_as("r r r rs rs rs c sc sc", "27.0")
   set_limits(tab, "45.0", "15.0")
   expect summary_of(tab).ends_with(

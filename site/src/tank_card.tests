@@ -1,6 +1,6 @@
-// A tank's last duty, on its card and in its menu. The figures are the ticket's.
+// A tank's last duty, on its card and in its menu. reference/balance.py gives the same figures.
 import test_tabs { BrowserTab, css, open_tab, role }
-import ./pages { board_of, choose, headline, open_with_target, overload_the_cleaner, settle }
+import ./pages { board_of, choose, headline, open_with_target, unsettle_the_board, settle }
 
 with test_tabs
 
@@ -118,7 +118,7 @@ test "the sample's Tank 3 has no last duty, nor has a new tank that takes a remo
 
 test "one tank comes back to a board that doesn't settle, and the other stays out" {
   tab = open_tab("/")
-  overload_the_cleaner(tab)
+  unsettle_the_board(tab)
   expect headline(tab).ends_with("Doesn't settle")
   choose(tab, "Tank 7", back)
   expect board_of(tab) == "123|456|97|8" and headline(tab).starts_with("27.8 | 93.2 |")

@@ -4,7 +4,7 @@ import test_tabs { BrowserTab, css }
 import ./helpers { piped_sample, ten_sizes }
 import ./pages {
   open_north_line, open_piped_north_line, open_piped_sample, open_plant, open_with_target,
-  overload_the_cleaner, set_limits, settle, target_field,
+  unsettle_the_board, set_limits, settle, target_field,
 }
 import ./sample { sample_ore, sample_plant }
 
@@ -52,12 +52,12 @@ test "the board, the suggestions and the best trades are drawn where their figur
 test "a board that doesn't settle isn't on the chart" {
   tab = open_with_target("27.0")
   expect tab.count(css(".now")) == 1
-  overload_the_cleaner(tab)
+  unsettle_the_board(tab)
   settle()
   expect tab.count(css(".now")) == 0 and tab.count(css(".flag")) == 1
 }
 
-test "the count is of what the piping allows, and adds what was overloaded" {
+test "the chart's count is of what the piping allows, and adds what was overloaded" {
   set_time_limit(120s)
   tab = open_with_target("27.0")
   set_limits(tab, "45.0", "")
@@ -120,7 +120,7 @@ test "a typed target can be beyond the chart" {
   }
 }
 
-test "anything but tenths from 0 to 100 is refused, and the target stays" {
+test "a typed target that isn't in tenths from 0 to 100 is refused, and the old one stays" {
   set_time_limit(120s)
   tab = open_plant(piped_sample(), sample_ore, "33.0")
   for entry in ["101", "abc", "100.1", "-1", "27.25"] {
@@ -164,7 +164,7 @@ test "a finger that scrolls the page from the chart leaves the target alone" {
   expect tab.value(target_field) == "27.0"
 }
 
-test "a finger still sets the target, by a tap or by sliding sideways" {
+test "a finger on the chart sets the target, by a tap or by sliding sideways" {
   tab = open_with_target("27.0")
   tab.resize(1440, 1000)
   chart = css("#tradeoff svg")
