@@ -1,6 +1,6 @@
 import test_tabs { BrowserTab, css, open_tab, role }
 import ./pages {
-  board_of, choose, open_with_target, unsettle_the_board, set_limits, settle, target_field,
+  board_of, choose, open_sample, unsettle_the_board, set_limits, settle, target_field,
 }
 
 with test_tabs
@@ -128,7 +128,7 @@ const controls: List<Text> = [
 
 test "a finger that scrolls the page changes nothing, wherever it lands and however it slants" {
   set_time_limit(120s)
-  tab = open_with_target("27.0")
+  tab = open_sample("27.0")
 
   // This is tall enough for the finger to stay on the screen, and shorter than the page.
   tab.resize(390, 2400)

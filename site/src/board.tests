@@ -1,5 +1,5 @@
 import test_tabs { BrowserTab, css, open_tab, wait }
-import ./pages { board_of, choose, headline, open_piped_sample, open_plant }
+import ./pages { Device, board_of, choose, headline, open_piped_sample, open_plant }
 import ./plant { Name, Tank }
 import ./sample { sample_ore, sample_plant }
 
@@ -117,7 +117,7 @@ test "Tank and commissioning are whole on a phone and a tablet, with touch or wi
   var plant = copy sample_plant
   plant.replace("Tank 3", Tank { ..plant.tanks[2], name: "Tank" })
   plant.add(Tank { name: "commissioning", volume: 20, duty: :out })
-  tab = open_plant(plant, sample_ore, "27.0", is_touch: each(true, false))
+  tab = open_plant(plant, sample_ore, "27.0", device: each(Device.all))
   for width in [320, 344, 360, 390, 768] {
     tab.resize(width, 800)
     boxes = tab.bounding_boxes(css(".tank strong"))
@@ -155,7 +155,7 @@ test "no ordinary word on a card is broken or spills out, whatever the width and
     plant.replace("Tank {i + 1}", Tank { ..plant.tanks[i], name })
   }
 
-  tab = open_plant(plant, sample_ore, "27.0", is_touch: each(true, false))
+  tab = open_plant(plant, sample_ore, "27.0", device: each(Device.all))
   var broken = List<Text>()
   for width in widths {
     tab.resize(width, 800)

@@ -61,7 +61,7 @@ pub fn piped(plant: Plant, words: Str) -> Plant {
 }
 
 // Each of the sample's tanks, piped for its own duty alone.
-pub const own_duties = "r r r s s s c c c"
+pub fn rigid_sample() -> Plant { piped(sample_plant, "r r r s s s c c c") }
 
 pub fn piped_sample() -> Plant { piped(sample_plant, "r r r rs rs rs c sc sc") }
 

@@ -1,14 +1,15 @@
 // The tank that the page says to idle, against a plain search.
-import test_tabs { css, open_blank_tab }
+import test_tabs { css }
 import ./arrangement { Arrangement }
 import ./circuit { balance }
 import ./helpers {
-  FewTanks, every_reassignment, is_over, own_duties, piped, small_plant, with_limits, with_pipings,
+  FewTanks, every_reassignment, is_over, piped_sample, rigid_sample, small_plant, with_limits,
+  with_pipings,
 }
-import ./pages { as_saved, open_plant, settle, summary_of }
+import ./pages { as_saved, load_page, open_plant, settle, summary_of }
 import ./plant { Duty, Piping, Plant }
 import ./pumps { Limit, Limits }
-import ./sample { sample_ore, sample_plant }
+import ./sample { sample_ore }
 import ./score { Score, Target }
 
 with test_tabs
@@ -86,15 +87,13 @@ fn only_for(duty: Duty) -> Piping {
 
 test "the sample's tank to idle is a plain search's, whatever its piping and pumps" {
   set_time_limit(120s)
-  plant = piped(sample_plant, each(own_duties, "r r r rs rs rs c sc sc"))
+  plant = each(rigid_sample(), piped_sample())
   limits = Limits { scavenger_froth: each(Pump.all).limit, cleaner_tail: each(Pump.all).limit }
   expect_idling_is_right(with_limits(plant, limits), each(Aim.usual, Aim.high).target)
 }
 
 test "no tank is named until the whole outage table is worked out" {
-  tab = open_blank_tab()
-  tab.store(:local, "setup", as_saved(piped(sample_plant, own_duties), sample_ore))
-  tab.visit("/")
+  tab = load_page(as_saved(rigid_sample(), sample_ore))
   always(
     () => not (summary_of(tab).contains("Idling") and tab.has_text(css("#outlook"), "…")),
     () => settle(),

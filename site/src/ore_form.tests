@@ -1,6 +1,6 @@
 // The figures here come from the Python reference.
 import test_tabs { css, open_tab, role }
-import ./pages { headline, open_with_target, settle }
+import ./pages { headline, open_sample, settle }
 
 with test_tabs
 
@@ -68,7 +68,7 @@ test "a click that just misses the form doesn't throw away what's typed" {
 }
 
 test "suggestions for the old ore go at once, and new ones follow" {
-  tab = open_with_target("27.0")
+  tab = open_sample("27.0")
   before = tab.texts(css("#advice .result"))
   tab.click("Ore and rates")
   tab.click("Weathered")

@@ -2,8 +2,7 @@
 import test_tabs { BrowserTab, css }
 import ./helpers { plant_of }
 import ./pages {
-  choose, headline, open_north_line, open_piped_sample, open_plant, open_with_target, set_limits,
-  settle,
+  choose, headline, open_north_line, open_piped_sample, open_plant, open_sample, set_limits, settle,
 }
 import ./plant { Name, Tank }
 import ./sample { sample_ore, sample_plant }
@@ -15,7 +14,7 @@ fn rows(tab: BrowserTab) -> List<Text> {
 }
 
 test "each working tank's outage is costed, with the best way to cover it" {
-  found = rows(open_with_target("27.0"))
+  found = rows(open_sample("27.0"))
   expect found.size == 8
   expect found[0]
     == "Tank 1 | 27.4% pure, 74.4% recovered | Tank 4 to rougher, Tank 5 to rougher, "
@@ -31,7 +30,7 @@ fn costs(tab: BrowserTab) -> List<Text> {
 }
 
 test "an outage that misses the target says how much less pure it is than today's best" {
-  found = costs(open_with_target("34.0"))
+  found = costs(open_sample("34.0"))
   expect [found[0], found[2], found[5]] == [
     "Tank 1 | 31.2% pure, 74.7% recovered, below target | +7.6 1.2 points less pure",
     "Tank 4 | 31.5% pure, 78.4% recovered, below target | +2.7 0.9 points less pure",
@@ -40,7 +39,7 @@ test "an outage that misses the target says how much less pure it is than today'
 }
 
 test "at a target that can be met today, just the outages that miss it say how much less pure" {
-  found = costs(open_with_target("33.5"))
+  found = costs(open_sample("33.5"))
   expect [found[2], found[5]] == [
     "Tank 4 | 31.5% pure, 78.4% recovered, below target | −18.1 2.3 points less pure",
     "Tank 7 | 33.5% pure, 64.1% recovered | +0.6",
@@ -48,7 +47,7 @@ test "at a target that can be met today, just the outages that miss it say how m
 }
 
 test "an outage can be purer than today's best" {
-  tab = open_with_target("34.0")
+  tab = open_sample("34.0")
   choose(tab, "Tank 1", "Take out of service")
   settle()
   expect costs(tab)[1]
@@ -56,14 +55,14 @@ test "an outage can be purer than today's best" {
 }
 
 test "a board that's already the best is what the outages are compared with" {
-  tab = open_with_target("34.0")
+  tab = open_sample("34.0")
   before = costs(tab)
   tab.click("Apply suggestion D")
   expect costs(tab) == before
 }
 
 test "taking the tank out gives what was foreseen, with its suggestions ready" {
-  tab = open_with_target("27.0")
+  tab = open_sample("27.0")
   choose(tab, "Tank 1", "Take out of service")
   expect headline(tab).starts_with("27.4 | 74.4 |")
   tab.click("Apply suggestion C")
@@ -71,7 +70,7 @@ test "taking the tank out gives what was foreseen, with its suggestions ready" {
 }
 
 test "an outage that wouldn't settle is flagged, and one that needs no move says so" {
-  tab = open_with_target("25.0")
+  tab = open_sample("25.0")
   choose(tab, "Tank 3", "Move to rougher")
   settle()
   expect rows(tab)[3].starts_with(
@@ -119,14 +118,14 @@ test "nothing can run after the last working tank goes out" {
 }
 
 test "the bars compare each outage with the worst" {
-  tab = open_with_target("27.0")
+  tab = open_sample("27.0")
   widths = tab.bounding_boxes(css("#outlook .bar")).map(box => box.width)
   expect widths[0] == 80.0 and widths[4] == 33.0
 }
 
 test "making a row's listed moves by hand gives the figures that it promised" {
   set_time_limit(120s)
-  tab = open_with_target("27.0")
+  tab = open_sample("27.0")
   row = tab.texts(css("#outlook tbody td")).chunks(5).list()[each(0..8)]
   choose(tab, row[0], "Take out of service")
   for move in row[2].split_text(", ") {

@@ -7,40 +7,48 @@ import ./plant { Plant, Tank }
 import ./pumps { Limits }
 import ./sample { sample_ore }
 
-// Gives the surveys time to finish.
+// Gives the surveys of a plant like the sample time to finish.
 pub fn settle() { wait(1s) }
 
-pub fn open_with_target(target: Str, is_touch: Bool = false) -> BrowserTab {
-  tab = open_blank_tab()
-  if is_touch {
-    tab.add_touch_screen()
-    tab.resize(390, 800)
-  }
+pub table Device | width: Int | has_touch: Bool {
+  laptop         | 1280       | false
+  phone          | 390        | true
+}
 
-  tab.store(:local, "target", "{target}")
+// Loads the page in a browser that has saved this setup and this target. It doesn't wait, so the
+// surveys have only just begun.
+pub fn load_page(setup: Text?, target: Text? = none, device: Device = :laptop) -> BrowserTab {
+  tab = open_blank_tab()
+  if device.has_touch { tab.add_touch_screen() }
+  tab.resize(device.width, 800)
+  if setup is some(text) { tab.store(:local, "setup", text) }
+  if target is some(text) { tab.store(:local, "target", text) }
   tab.visit("/")
-  settle()
   tab
 }
+
+// Loads the page, and waits long enough for the surveys of any plant.
+pub fn open_saved(setup: Text?, target: Text? = none, device: Device = :laptop) -> BrowserTab {
+  tab = load_page(setup, target, device)
+  wait(5s)
+  tab
+}
+
+// No plant has been saved, as on a first visit.
+pub fn open_sample(target: Text, device: Device = :laptop) -> BrowserTab {
+  open_saved(none, target, device)
+}
+
+pub fn open_plant(plant: Plant, ore: Ore, target: Text, device: Device = :laptop) -> BrowserTab {
+  open_saved(as_saved(plant, ore), target, device)
+}
+
+pub fn open_piped_sample() -> BrowserTab { open_plant(piped_sample(), sample_ore, "27.0") }
 
 data Saved { plant: Plant, ore: Ore }
 Saved is Json
 
 pub fn as_saved(plant: Plant, ore: Ore) -> Text { json.encode(Saved { plant, ore }) }
-
-// The window is a small laptop's.
-pub fn open_plant(plant: Plant, ore: Ore, target: Str, is_touch: Bool = false) -> BrowserTab {
-  tab = open_blank_tab()
-  if is_touch { tab.add_touch_screen() }
-  tab.store(:local, "setup", as_saved(plant, ore))
-  tab.store(:local, "target", "{target}")
-  tab.resize(1280, 800)
-  tab.visit("/")
-  wait(5s)
-  tab
-}
-
-pub fn open_piped_sample() -> BrowserTab { open_plant(piped_sample(), sample_ore, "27.0") }
 
 // Ten tanks, of which the first has a long name.
 fn north_line() -> Plant {

@@ -1,5 +1,5 @@
 import test_tabs { BrowserTab, css, open_tab, role }
-import ./pages { choose, open_with_target, set_limits }
+import ./pages { choose, open_sample, set_limits }
 
 with test_tabs
 
@@ -40,7 +40,7 @@ test "a limit is in tenths from 0.1 to 100,000, and anything else is refused" {
 }
 
 test "an example ore, a move and a suggestion leave the limits alone, and the sample has none" {
-  tab = open_with_target("27.0")
+  tab = open_sample("27.0")
   set_limits(tab, "45", "")
   tab.click("Apply suggestion A")
   choose(tab, "Tank 1", "Take out of service")
@@ -55,7 +55,7 @@ test "an example ore, a move and a suggestion leave the limits alone, and the sa
 }
 
 test "a limit changes the suggestions, and clearing it brings the old ones back" {
-  tab = open_with_target("27.0")
+  tab = open_sample("27.0")
   set_limits(tab, "45.0", "")
   expect tab.texts(css("#advice .result b")) == ["27.8%", "89.2%"]
   expect tab.count(css("#advice .moves li")) == 2

@@ -1,13 +1,15 @@
-import test_tabs { BrowserTab, css, open_blank_tab, open_tab, role, wait }
+import test_tabs { BrowserTab, css, open_tab, role }
 import ./helpers { FewTanks, is_over, piped_sample, small_plant, piped, ten_sizes, with_limits }
-import ./pages { board_of, choose, headline, open_with_target, set_rock_rates, settle }
+import ./pages {
+  board_of, choose, headline, load_page, open_sample, open_saved, set_rock_rates, settle,
+}
 
 with test_tabs
 
 const at_first = "12|456|789|3"
 
 test "a suggestion of several moves is undone and redone as one step" {
-  tab = open_with_target("27.0")
+  tab = open_sample("27.0")
   expect tab.is_disabled("Undo") and tab.is_disabled("Redo")
   tab.click("Apply suggestion B")
   tab.click("Undo")
@@ -95,7 +97,7 @@ test "two tabs keep each other's moves, and neither can undo the other's" {
 }
 
 test "a suggestion isn't applied over a change that this tab hasn't yet heard of" {
-  tab = open_with_target("27.0")
+  tab = open_sample("27.0")
   var elsewhere = copy first_setup
   elsewhere.plant.assign("Tank 9", :out)
   tab.store(:local, "setup", json.encode(elsewhere), is_heard: false)
@@ -104,7 +106,7 @@ test "a suggestion isn't applied over a change that this tab hasn't yet heard of
 }
 
 test "a suggestion isn't applied to an ore that it wasn't worked out for" {
-  tab = open_with_target("27.0")
+  tab = open_sample("27.0")
   elsewhere = Setup { ..first_setup, ore: Ore { ..sample_ore, feed_grade: 3.0 } }
   tab.store(:local, "setup", json.encode(elsewhere), is_heard: false)
   tab.click("Apply suggestion A")
@@ -112,7 +114,7 @@ test "a suggestion isn't applied to an ore that it wasn't worked out for" {
 }
 
 test "a suggestion isn't applied to piping or pumps that it wasn't worked out for" {
-  tab = open_with_target("27.0")
+  tab = open_sample("27.0")
   changed = each(piped_sample(), with_limits(sample_plant, Limits { scavenger_froth: 45.0 }))
   tab.store(:local, "setup", json.encode(Setup { ..first_setup, plant: changed }), is_heard: false)
   tab.click("Apply suggestion A")
@@ -171,9 +173,7 @@ test "with no other tab, one press on Save keeps any ore and changes just what's
   feed: Ore,
 ) {
   set_time_limit(120s)
-  tab = open_blank_tab()
-  tab.store(:local, "setup", json.encode(Setup { plant: Plant(), ore: feed }))
-  tab.visit("/")
+  tab = load_page(json.encode(Setup { plant: Plant(), ore: feed }))
   tab.click("Ore and rates")
   tab.type("Dry tonnes an hour", "450")
   tab.click("Save")
@@ -287,31 +287,20 @@ const saved_before_piping = `{"plant":{"tanks":[`
   + `"cleaner":{"mineral_rate":0.16,"rock_rate":0.012,"solids":20},"froth_load":1.4}}`
 
 test "a plant that was saved before there were piping and pumps gives the answers that it did" {
-  tab = open_blank_tab()
-  tab.store(:local, "setup", saved_before_piping)
-  tab.visit("/")
-  settle()
+  tab = open_saved(saved_before_piping)
   expect board_of(tab) == "12|456|78Z|3" and headline(tab) == "26.4 | 88.7 | 14.6 | Settled"
   expect tab.texts(css("#advice .result b")) == ["28.2%", "89.0%", "27.8%", "89.2%"]
 }
 
 test "a tank that's out in a plant that was saved earlier has no last duty" {
-  tab = open_blank_tab()
-  tab.store(
-    :local,
-    "setup",
-    saved_before_piping.replace(`50,"duty":"scavenger"`, `50,"duty":"out"`),
-  )
-  tab.visit("/")
+  tab = load_page(saved_before_piping.replace(`50,"duty":"scavenger"`, `50,"duty":"out"`))
   expect board_of(tab) == "12|45|78Z|36" and headline(tab).starts_with("26.0 | 85.1 |")
   tab.click("Options for Tank 6")
   expect tab.texts(role(:menuitem))[0] == "Move to rougher" and tab.count(css(".last-duty")) == 0
 }
 
 test "a saved plant that can't be read gives way to the sample" {
-  tab = open_blank_tab()
-  tab.store(:local, "setup", json.encode(first_setup).replace("Tank 2", "Tank 1"))
-  tab.visit("/")
+  tab = load_page(json.encode(first_setup).replace("Tank 2", "Tank 1"))
   expect board_of(tab) == at_first
   expect tab.is_visible("Your saved plant couldn't be read, so this is the sample.")
 }
@@ -323,10 +312,7 @@ test "the whole page is drawn for any ore and any tanks" (
 ) {
   set_time_limit(120s)
   setup = Setup { plant: with_limits(small_plant(tanks), pumps), ore: feed }
-  tab = open_blank_tab()
-  tab.store(:local, "setup", json.encode(setup))
-  tab.visit("/")
-  settle()
+  tab = open_saved(json.encode(setup))
   balanced = balance(feed, Arrangement.of(setup.plant))
   verdict = if balanced.is_settled { "Settled" } else { "Doesn't settle" }
   expect headline(tab).ends_with(if is_over(balanced, pumps) { "Overloaded" } else { verdict })
@@ -336,10 +322,7 @@ test "the whole page is drawn for any ore and any tanks" (
 // The figures come from reference/advise.py.
 test "a full board of different sizes is advised, and each of its outages is costed" {
   set_time_limit(120s)
-  tab = open_blank_tab()
-  tab.store(:local, "setup", json.encode(Setup { ..first_setup, plant: ten_sizes() }))
-  tab.visit("/")
-  wait(5s)
+  tab = open_saved(json.encode(Setup { ..first_setup, plant: ten_sizes() }))
   expect tab.texts(css("#advice .result b")).join(" ")
     == "29.2% 70.4% 27.4% 93.9% 27.1% 94.1% 27.1% 94.2% 27.1% 94.3% 27.0% 94.5%"
   outages = tab.texts(css("#outlook tbody td")).chunks(5).map(row => "{row[0]}: {row[3]}")

@@ -3,10 +3,10 @@ import test_tabs { BrowserTab, css, open_tab, role }
 import ./advice { advise }
 import ./arrangement { Arrangement }
 import ./circuit { balance }
-import ./helpers { FewTanks, own_duties, piped, plant_of, small_plant, ten_sizes, with_survey }
+import ./helpers { FewTanks, piped, plant_of, rigid_sample, small_plant, ten_sizes, with_survey }
 import ./pages {
-  as_saved, board_of, choose, headline, open_north_line, open_piped_sample, open_plant,
-  open_with_target, unsettle_the_board, set_limits, settle, summary_of, target_field,
+  Device, as_saved, board_of, choose, headline, open_north_line, open_piped_sample, open_plant,
+  open_sample, set_limits, settle, summary_of, target_field, unsettle_the_board,
 }
 import ./ore { Ore }
 import ./plant { Duty, Plant }
@@ -33,7 +33,7 @@ test "with a tank out, each suggestion says what to move and what comes of it" {
 }
 
 test "applying the best suggestion gives what it promised, and leaves nothing to suggest" {
-  tab = open_with_target("27.0")
+  tab = open_sample("27.0")
   tab.click("Apply suggestion B")
   expect board_of(tab) == "125|469|78|3" and headline(tab) == "27.8 | 89.2 | 14.0 | Settled"
   expect offered(tab) == []
@@ -50,7 +50,7 @@ test "a loss that's too small to show still says that it's more" {
 }
 
 test "a saving that's too small to show still says that it's a saving" {
-  tab = open_with_target("27.0")
+  tab = open_sample("27.0")
   tab.click("Apply suggestion A")
   expect headline(tab).starts_with("28.2 | 89.0 |")
   expect results(tab)
@@ -81,7 +81,7 @@ test "the words on a suggestion's loss agree with the figures that it and the bo
 }
 
 test "a double click applies one suggestion" {
-  tab = open_with_target("27.0")
+  tab = open_sample("27.0")
   tab.double_click("Apply suggestion A")
   settle()
   expect board_of(tab) == "129|456|78|3" and not offered(tab).is_empty()
@@ -89,7 +89,7 @@ test "a double click applies one suggestion" {
 
 test "with a target typed but not yet taken, Apply makes the moves that stood beside it" {
   set_time_limit(120s)
-  is_touch = each(false, true)
+  device = each(Device.all)
   (typed, letter, board, result) = each(
     ("25", "A", "129|456|78|3", "28.2 | 89.0 |"),
     ("27.5", "A", "129|456|78|3", "28.2 | 89.0 |"),
@@ -97,15 +97,19 @@ test "with a target typed but not yet taken, Apply makes the moves that stood be
     ("30", "A", "129|456|78|3", "28.2 | 89.0 |"),
     ("29", "B", "125|469|78|3", "27.8 | 89.2 |"),
   )
-  tab = open_with_target("27.0", is_touch: is_touch)
+  tab = open_sample("27.0", device: device)
   tab.type(target_field, typed)
   button = "Apply suggestion {letter}"
-  if is_touch { tab.tap(button) } else { tab.click(button) }
+  if device.has_touch { tab.tap(button) } else { tab.click(button) }
   expect board_of(tab) == board and headline(tab).starts_with(result)
   expect tab.stored(:local, "target")?.to_float() == typed.to_float()
 }
 
-type Means = mouse | finger | space_bar
+table Means | device: Device {
+  mouse     | :laptop
+  finger    | :phone
+  space_bar | :laptop
+}
 
 fn hold(tab: BrowserTab, means: Means, button: Str) {
   match means {
@@ -152,7 +156,7 @@ test "whatever target is typed, a press on Apply takes it, and makes just the mo
   set_time_limit(120s)
   (shown, typed) = each(("27.0", "0"), ("27.0", "34"), ("34.0", "20"), ("34.0", "29"))
   (means, place) = (each(Means.mouse, Means.finger), each(1, 2))
-  tab = open_with_target(shown, is_touch: means == :finger)
+  tab = open_sample(shown, device: means.device)
   tab.type(target_field, typed)
   (before, listed) = (duties(tab), listed_moves(tab, place))
   hold(tab, means, css("#advice ol > li:nth-child({place}) button"))
@@ -164,7 +168,7 @@ test "whatever target is typed, a press on Apply takes it, and makes just the mo
 test "if the suggestions change while Apply is held, it makes the moves that it had, or none" {
   set_time_limit(120s)
   (means, place) = (each(Means.all), each(1, 2))
-  tab = open_with_target("27.0", is_touch: means == :finger)
+  tab = open_sample("27.0", device: means.device)
   listed = listed_moves(tab, place)
   hold(tab, means, css("#advice ol > li:nth-child({place}) button"))
   match each(0..3) {
@@ -186,7 +190,7 @@ fn rearranged_sample() -> Plant {
 }
 
 test "a board that doesn't settle is explained, and offered a way out" {
-  tab = open_with_target("27.0")
+  tab = open_sample("27.0")
   unsettle_the_board(tab)
   settle()
   expect tab.has_text(role(:alert), "The cleaner's froth is full")
@@ -196,7 +200,7 @@ test "a board that doesn't settle is explained, and offered a way out" {
 }
 
 test "a target that can't be reached says so" {
-  tab = open_with_target("34.0")
+  tab = open_sample("34.0")
   expect summary_of(tab)
     == "No arrangement that settles reaches 34.0% with all these tanks working. "
       + "Each is the best trade of purity and recovery for its moves."
@@ -264,12 +268,8 @@ test "if nothing can run, the sentence above the suggestions says so" {
     .starts_with("Nothing can run with all these tanks working. The piping ruled arrangements out")
 }
 
-fn open_sample_piped_as(pipings: Str, target: Str) -> BrowserTab {
-  open_plant(piped(sample_plant, pipings), sample_ore, target)
-}
-
 test "a target that's out of reach names the best tank to idle for it, if there is one" {
-  tab = open_sample_piped_as(own_duties, "27.0")
+  tab = open_plant(rigid_sample(), sample_ore, "27.0")
   out_of_reach = "with all these tanks working, and none is a better trade of purity and recovery "
     + "than this one. The piping ruled some arrangements out."
   expect offered(tab) == []
@@ -291,7 +291,7 @@ test "a target that's out of reach names the best tank to idle for it, if there 
 }
 
 test "if nothing can run, the sentence names a tank to idle, and says if that misses the target" {
-  tab = open_sample_piped_as(own_duties, "27.0")
+  tab = open_plant(rigid_sample(), sample_ore, "27.0")
   stuck = "Nothing can run with all these tanks working. The piping and the pumps' limits ruled "
     + "arrangements out, and none is left that settles and makes a concentrate."
   set_limits(tab, "45.0", "")
@@ -303,7 +303,7 @@ test "if nothing can run, the sentence names a tank to idle, and says if that mi
 }
 
 test "if idling a tank takes more moves, the sentence says so, and points to the row with them" {
-  tab = open_sample_piped_as("r r r rs rs rs c sc sc", "27.0")
+  tab = open_piped_sample()
   set_limits(tab, "45.0", "15.0")
   expect summary_of(tab).ends_with(
     " Idling Tank 1 and making 2 more moves gives 28.2% pure and 79.6% recovered, which meets the "
@@ -317,7 +317,7 @@ test "if idling a tank takes more moves, the sentence says so, and points to the
 }
 
 test "a board that has paid too much for its purity is offered a less pure one" {
-  tab = open_with_target("34.0")
+  tab = open_sample("34.0")
   choose(tab, "Tank 7", "Move to scavenger")
   choose(tab, "Tank 8", "Move to scavenger")
   expect headline(tab).starts_with("33.6 | 64.2 |")
@@ -335,7 +335,7 @@ test "with every tank out there's nothing to arrange" {
 }
 
 test "making a suggestion's listed moves by hand gives the figures that it promised" {
-  tab = open_with_target(each("27.0", "32.0"))
+  tab = open_sample(each("27.0", "32.0"))
   card = "#advice ol > li:nth-child({each(1, 2)})"
   promised = tab.texts(css("{card} .result b")).map(figure => figure.replace("%", ""))
   names = tab.texts(css("{card} .moves b"))
@@ -356,7 +356,7 @@ fn is_whole(tab: BrowserTab, part: Str) -> Bool {
 test "the last of four suggestions can be seen, with its figures and its Apply" {
   set_time_limit(120s)
   is_sample = each(true, false)
-  tab = if is_sample { open_with_target("34.0") } else { open_north_line() }
+  tab = if is_sample { open_sample("34.0") } else { open_north_line() }
   tab.resize(1280, 800)
   last = "#advice ol > li:nth-child(4)"
   expect tab.texts(css("{last} .result b")).join(" ")

@@ -1,6 +1,6 @@
 // A tank's last duty, on its card and in its menu. reference/balance.py gives the same figures.
 import test_tabs { BrowserTab, css, open_tab, role }
-import ./pages { board_of, choose, headline, open_with_target, unsettle_the_board, settle }
+import ./pages { board_of, choose, headline, open_sample, unsettle_the_board, settle }
 
 with test_tabs
 
@@ -46,7 +46,7 @@ test "a tank that's put to work by its form forgets its last duty, and one left 
 }
 
 test "a tank that's taken out by its menu goes back in one step, which can be undone and redone" {
-  tab = open_with_target("27.0")
+  tab = open_sample("27.0")
   advice = tab.texts(css("#advice li"))
   choose(tab, "Tank 6", "Take out of service")
   settle()
@@ -66,7 +66,7 @@ test "a tank that's taken out by its menu goes back in one step, which can be un
 }
 
 test "a dragged tank's last duty outlasts a suggestion and a reload" {
-  tab = open_with_target("27.0")
+  tab = open_sample("27.0")
   tab.resize(1440, 1000)
   tab.drag(css(".tank strong", text: "Tank 4"), css(".duty-out .tanks"))
   settle()

@@ -3,7 +3,7 @@ import random
 import test_tabs { BrowserTab, css }
 import ./helpers { piped_sample, ten_sizes }
 import ./pages {
-  open_north_line, open_piped_north_line, open_piped_sample, open_plant, open_with_target,
+  open_north_line, open_piped_north_line, open_piped_sample, open_plant, open_sample,
   unsettle_the_board, set_limits, settle, target_field,
 }
 import ./sample { sample_ore, sample_plant }
@@ -25,7 +25,7 @@ fn centre(tab: BrowserTab, selector: Str) -> (F64, F64) {
 }
 
 test "the axes give recovery, the copper that's lost at that recovery, and purity" {
-  tab = open_with_target("27.0")
+  tab = open_sample("27.0")
   expect tab.texts(css("#tradeoff .recovery")).join(" ") == "60 65 70 75 80 85 90 95"
   expect tab.texts(css("#tradeoff .lost")).join(" ") == "51.8 45.4 38.9 32.4 25.9 19.4 13.0 6.48"
   expect tab.texts(css("#tradeoff .purity")).join(" ") == "10 15 20 25 30 35"
@@ -34,7 +34,7 @@ test "the axes give recovery, the copper that's lost at that recovery, and purit
 }
 
 test "the board, the suggestions and the best trades are drawn where their figures say" {
-  tab = open_with_target("27.0")
+  tab = open_sample("27.0")
   expect centre(tab, ".now") == spot(26.4, 88.7)
   expect centre(tab, ".flag:nth-of-type(1) .spot") == spot(28.2, 89.0)
   expect centre(tab, ".flag:nth-of-type(2) .spot") == spot(27.8, 89.2)
@@ -50,7 +50,7 @@ test "the board, the suggestions and the best trades are drawn where their figur
 }
 
 test "a board that doesn't settle isn't on the chart" {
-  tab = open_with_target("27.0")
+  tab = open_sample("27.0")
   expect tab.count(css(".now")) == 1
   unsettle_the_board(tab)
   settle()
@@ -59,7 +59,7 @@ test "a board that doesn't settle isn't on the chart" {
 
 test "the chart's count is of what the piping allows, and adds what was overloaded" {
   set_time_limit(120s)
-  tab = open_with_target("27.0")
+  tab = open_sample("27.0")
   set_limits(tab, "45.0", "")
   expect tab.texts(css(".census"))
     == ["Tried 1,944 arrangements, and left out 8 that didn't settle and 986 that were overloaded."]
@@ -90,7 +90,7 @@ test "what's overloaded has no dot and isn't on the line, and such a board is dr
 }
 
 test "the slider sets the target, which changes the suggestions and is remembered" {
-  tab = open_with_target("27.0")
+  tab = open_sample("27.0")
   tab.type("Purity target", "20")
   expect tab.texts(css("#advice .result b")) == ["25.7%", "89.2%", "20.0%", "91.6%"]
   tab.reload()
@@ -142,7 +142,7 @@ test "a typed target that isn't in tenths from 0 to 100 is refused, and the old 
 }
 
 test "dragging on the chart sets the target, until the button is let go" {
-  tab = open_with_target("27.0")
+  tab = open_sample("27.0")
   tab.resize(1440, 1000)
   chart = css("#tradeoff svg")
   tab.point_at(chart, spot(15.0, 0.0).0, 100.0)
@@ -155,7 +155,7 @@ test "dragging on the chart sets the target, until the button is let go" {
 }
 
 test "a finger that scrolls the page from the chart leaves the target alone" {
-  tab = open_with_target("27.0")
+  tab = open_sample("27.0")
   tab.resize(390, 800)
   chart = css("#tradeoff svg")
   tab.finger_down(chart, 80.0, 200.0)
@@ -165,7 +165,7 @@ test "a finger that scrolls the page from the chart leaves the target alone" {
 }
 
 test "a finger on the chart sets the target, by a tap or by sliding sideways" {
-  tab = open_with_target("27.0")
+  tab = open_sample("27.0")
   tab.resize(1440, 1000)
   chart = css("#tradeoff svg")
   tab.finger_down(chart, spot(15.0, 0.0).0, 100.0)
@@ -187,7 +187,7 @@ const slider = "Purity target"
 const heading = css("#advice h2")
 
 test "a typed target outlasts a scroll that starts on the chart or the slider" {
-  tab = open_with_target("27.0", is_touch: true)
+  tab = open_sample("27.0", device: :phone)
   tab.type(target_field, "30")
   start = each(css("#tradeoff svg"), slider)
   tab.finger_down(start, 60.0, 10.0)
@@ -200,7 +200,7 @@ test "a typed target outlasts a scroll that starts on the chart or the slider" {
 }
 
 test "a finger on the slider overrules a target that was typed before it" {
-  tab = open_with_target("27.0", is_touch: true)
+  tab = open_sample("27.0", device: :phone)
   tab.type(target_field, "30")
   tab.tap(slider)
   expect tab.value(target_field) == "17.5"
@@ -257,7 +257,7 @@ fn Step.carry_out(self, tab: BrowserTab, lean: F64) -> F64? {
 test "the target is the last valid one that was chosen, and scrolling changes nothing" {
   set_time_limit(120s)
   var draws = random.new(each(1, 2, 3))
-  tab = open_with_target("27.0", is_touch: true)
+  tab = open_sample("27.0", device: :phone)
   tab.resize(390, 2400)
   var taken = 27.0, in_field = 27.0
   for _ in 0..24 {
@@ -280,7 +280,7 @@ test "the target is the last valid one that was chosen, and scrolling changes no
 }
 
 test "a slide that's interrupted leaves the target as it was" {
-  tab = open_with_target("27.0", is_touch: true)
+  tab = open_sample("27.0", device: :phone)
   part = each(css("#tradeoff svg"), slider)
   tab.finger_down(part, 20.0, 10.0)
   tab.finger_move(part, 100.0, 10.0)
@@ -290,7 +290,7 @@ test "a slide that's interrupted leaves the target as it was" {
 }
 
 test "a tank that's held by the keys marks where it would put the board" {
-  tab = open_with_target("27.0")
+  tab = open_sample("27.0")
   tab.press_in("Move Tank 4", "space")
   tab.press("left")
   expect centre(tab, "#tradeoff .ghost") == spot(25.7, 89.2)
