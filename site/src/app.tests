@@ -1,6 +1,6 @@
 import test_tabs { BrowserTab, css, open_tab, role }
 import ./pages {
-  board_of, choose, open_sample, unsettle_the_board, set_limits, settle, target_field,
+  board_of, choose, open_sample, sample_board, set_limits, settle, target_field, unsettle_the_board,
 }
 
 with test_tabs
@@ -137,7 +137,7 @@ test "a finger that scrolls the page changes nothing, wherever it lands and howe
   (across, down) = each((0.0, -40.0), (60.0, -100.0), (-10.0, 100.0))
   tab.finger_move(control, 20.0 + across, 8.0 + down)
   tab.finger_up()
-  expect tab.value(target_field) == "27.0" and board_of(tab) == "12|456|789|3"
+  expect tab.value(target_field) == "27.0" and board_of(tab) == sample_board
 }
 
 test "clicking and typing at random never breaks the page" {

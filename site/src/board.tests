@@ -1,5 +1,7 @@
 import test_tabs { BrowserTab, css, open_tab, wait }
-import ./pages { Device, board_of, choose, headline, open_piped_sample, open_plant }
+import ./pages {
+  Device, board_of, choose, headline, open_piped_sample, open_plant, sample_board, sample_headline,
+}
 import ./plant { Name, Tank }
 import ./sample { sample_ore, sample_plant }
 
@@ -8,7 +10,7 @@ with test_tabs
 test "a tank is dragged to another duty, and is still there after a reload" {
   tab = open_tab("/")
   tab.resize(1440, 1000)
-  expect board_of(tab) == "12|456|789|3"
+  expect board_of(tab) == sample_board
   tab.drag(css(".tank strong", text: "Tank 6"), css(".duty-out .tanks"))
   expect board_of(tab) == "12|45|789|36"
   tab.reload()
@@ -32,7 +34,7 @@ test "each card says what its tank lifts, which depends on its place in the colu
   tab.press_in("Move Tank 8", "space")
   tab.press("up")
   tab.press("space")
-  expect board_of(tab) == "12|456|879|3" and headline(tab) == "26.4 | 88.7 | 14.6 | Settled"
+  expect board_of(tab) == "12|456|879|3" and headline(tab) == sample_headline
   expect tab.texts(css(".duty-cleaner .lift"))
     == ["Lifts 2.80 t/h Cu", "Lifts 1.52 t/h Cu", "Lifts 0.469 t/h Cu"]
 }
@@ -47,7 +49,7 @@ const refusal = "Tank 9 can't go to the rougher. It's piped for scavenger and cl
 fn barred(tab: BrowserTab) -> List<Text> { tab.texts(css(".duty:has(.bar-notice) h3")) }
 
 fn expect_untouched(tab: BrowserTab) {
-  expect board_of(tab) == "12|456|789|3" and headline(tab) == "26.4 | 88.7 | 14.6 | Settled"
+  expect board_of(tab) == sample_board and headline(tab) == sample_headline
   expect tab.is_disabled("Undo") and barred(tab) == []
 }
 

@@ -1,6 +1,6 @@
 // The figures here come from the Python reference.
 import test_tabs { css, open_tab, role }
-import ./pages { headline, open_sample, settle }
+import ./pages { headline, open_sample, results, settle }
 
 with test_tabs
 
@@ -69,12 +69,12 @@ test "a click that just misses the form doesn't throw away what's typed" {
 
 test "suggestions for the old ore go at once, and new ones follow" {
   tab = open_sample("27.0")
-  before = tab.texts(css("#advice .result"))
+  before = results(tab)
   tab.click("Ore and rates")
   tab.click("Weathered")
   tab.click("Save")
-  expect tab.texts(css("#advice .result")) == []
+  expect results(tab) == []
   settle()
-  after = tab.texts(css("#advice .result"))
+  after = results(tab)
   expect not after.is_empty() and after != before
 }

@@ -2,7 +2,8 @@
 import test_tabs { BrowserTab, css }
 import ./helpers { plant_of }
 import ./pages {
-  choose, headline, open_north_line, open_piped_sample, open_plant, open_sample, set_limits, settle,
+  choose, headline, open_north_line, open_piped_sample, open_plant, open_sample, outage_rows,
+  set_limits, settle,
 }
 import ./plant { Name, Tank }
 import ./sample { sample_ore, sample_plant }
@@ -10,7 +11,7 @@ import ./sample { sample_ore, sample_plant }
 with test_tabs
 
 fn rows(tab: BrowserTab) -> List<Text> {
-  tab.texts(css("#outlook tbody td")).chunks(5).map(row => row.join(" | "))
+  outage_rows(tab).map(it => [it.name, it.untouched, it.moves, it.result, it.cost].join(" | "))
 }
 
 test "each working tank's outage is costed, with the best way to cover it" {
@@ -26,7 +27,7 @@ test "each working tank's outage is costed, with the best way to cover it" {
 
 // Each row's name, what comes of its reassignment, and its cost.
 fn costs(tab: BrowserTab) -> List<Text> {
-  tab.texts(css("#outlook tbody td")).chunks(5).map(row => "{row[0]} | {row[3]} | {row[4]}")
+  outage_rows(tab).map(row => "{row.name} | {row.result} | {row.cost}")
 }
 
 test "an outage that misses the target says how much less pure it is than today's best" {
@@ -126,14 +127,14 @@ test "the bars compare each outage with the worst" {
 test "making a row's listed moves by hand gives the figures that it promised" {
   set_time_limit(120s)
   tab = open_sample("27.0")
-  row = tab.texts(css("#outlook tbody td")).chunks(5).list()[each(0..8)]
-  choose(tab, row[0], "Take out of service")
-  for move in row[2].split_text(", ") {
+  row = outage_rows(tab)[each(0..8)]
+  choose(tab, row.name, "Take out of service")
+  for move in row.moves.split_text(", ") {
     if move.cut_text(" to ") is (name, some(duty)) { choose(tab, name, "Move to {duty}") }
   }
 
   shown = tab.texts(css(".scoreboard b"))
-  expect row[3] == "{shown[0]}% pure, {shown[1]}% recovered" and shown[3] == "Settled"
+  expect row.result == "{shown[0]}% pure, {shown[1]}% recovered" and shown[3] == "Settled"
 }
 
 fn share_for_moves(tab: BrowserTab) -> F64 {

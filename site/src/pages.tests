@@ -80,11 +80,35 @@ pub fn board_of(tab: BrowserTab) -> Text {
     .join("|")
 }
 
+pub const sample_board = "12|456|789|3"
+
 // The purity, the recovery, the copper lost and the verdict.
 pub fn headline(tab: BrowserTab) -> Text { tab.texts(css(".scoreboard b")).join(" | ") }
 
+pub const sample_headline = "26.4 | 88.7 | 14.6 | Settled"
+
 // The sentence above the suggestions.
 pub fn summary_of(tab: BrowserTab) -> Text { tab.texts(css("#advice [role=status]")).join("") }
+
+// Each suggestion's moves.
+pub fn offered(tab: BrowserTab) -> List<Text> { tab.texts(css("#advice .moves")) }
+
+// Each suggestion's purity and recovery, as in "28.2% 89.0% 27.8% 89.2%".
+pub fn promised(tab: BrowserTab) -> Text { tab.texts(css("#advice .result b")).join(" ") }
+
+// What each suggestion comes to, as in "28.2% pure, 89.0% recovered, saves 0.4 t/day".
+pub fn results(tab: BrowserTab) -> List<Text> {
+  tab.texts(css("#advice .result > span")).chunks(3).map(parts => parts.join(", "))
+}
+
+pub data OutageRow { name: Text, untouched: Text, moves: Text, result: Text, cost: Text }
+
+pub fn outage_rows(tab: BrowserTab) -> List<OutageRow> {
+  tab.texts(css("#outlook tbody td")).chunks(5).map(cells => {
+    [name, untouched, moves, result, cost] = cells else panic("a row has five cells")
+    OutageRow { name, untouched, moves, result, cost }
+  })
+}
 
 pub const target_field = "Purity target, in tenths from 0 to 100"
 

@@ -1,5 +1,5 @@
 import test_tabs { BrowserTab, css, open_tab, role }
-import ./pages { choose, open_sample, set_limits }
+import ./pages { choose, open_sample, promised, set_limits }
 
 with test_tabs
 
@@ -57,8 +57,8 @@ test "an example ore, a move and a suggestion leave the limits alone, and the sa
 test "a limit changes the suggestions, and clearing it brings the old ones back" {
   tab = open_sample("27.0")
   set_limits(tab, "45.0", "")
-  expect tab.texts(css("#advice .result b")) == ["27.8%", "89.2%"]
+  expect promised(tab) == "27.8% 89.2%"
   expect tab.count(css("#advice .moves li")) == 2
   set_limits(tab, "", "")
-  expect tab.texts(css("#advice .result b")) == ["28.2%", "89.0%", "27.8%", "89.2%"]
+  expect promised(tab) == "28.2% 89.0% 27.8% 89.2%"
 }

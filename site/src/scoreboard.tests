@@ -1,14 +1,15 @@
 // The figures here come from the Python reference.
 import test_tabs { BrowserTab, css, open_tab, wait }
-import ./pages { board_of, choose, headline, open_piped_sample, unsettle_the_board, set_limits }
+import ./pages {
+  board_of, choose, headline, offered, open_piped_sample, results, sample_board, sample_headline,
+  set_limits, unsettle_the_board,
+}
 
 with test_tabs
 
-const at_first = "26.4 | 88.7 | 14.6 | Settled"
-
 test "the headline follows the board" {
   tab = open_tab("/")
-  expect headline(tab) == at_first
+  expect headline(tab) == sample_headline
   expect tab.texts(css("#purity .note")) == ["0.6 short of the 27.0% target"]
   expect tab.texts(css("#verdict .note")) == ["In matches out, within 0.01%"]
   choose(tab, "Tank 3", "Move to rougher")
@@ -62,7 +63,7 @@ test "a drag that's given up changes nothing" {
   tab = hold_tank_3_over_the_rougher()
   tab.press("escape")
   tab.pointer_up()
-  expect board_of(tab) == "12|456|789|3" and headline(tab) == at_first
+  expect board_of(tab) == sample_board and headline(tab) == sample_headline
 }
 
 fn warnings(tab: BrowserTab) -> List<Text> { tab.texts(css("#overloads li")) }
@@ -70,7 +71,7 @@ fn warnings(tab: BrowserTab) -> List<Text> { tab.texts(css("#overloads li")) }
 test "a board that's over a limit keeps its figures, and names each stream that's over" {
   tab = open_tab("/")
   set_limits(tab, "50.6", "13.9")
-  expect headline(tab) == at_first and warnings(tab) == []
+  expect headline(tab) == sample_headline and warnings(tab) == []
   set_limits(tab, "50.5", "13.9")
   expect headline(tab) == "26.4 | 88.7 | 14.6 | Overloaded"
   expect warnings(tab)
@@ -88,9 +89,8 @@ test "the warning goes once the suggestion is applied, though that loses more co
   set_limits(tab, "", "20.0")
   expect warnings(tab)
     == ["Cleaner tail is overloaded: 21.8 t/h of solids, against a limit of 20.0."]
-  expect tab.texts(css("#advice .moves")) == ["Tank 5 from rougher to scavenger"]
-  expect tab.texts(css("#advice .result > span"))
-    == ["28.4% pure", "88.9% recovered", "loses 0.4 t/day more"]
+  expect offered(tab) == ["Tank 5 from rougher to scavenger"]
+  expect results(tab) == ["28.4% pure, 88.9% recovered, loses 0.4 t/day more"]
   tab.click("Apply suggestion A")
   expect headline(tab) == "28.4 | 88.9 | 14.4 | Settled"
   expect warnings(tab) == [] and tab.count(css("#advice .moves")) == 0

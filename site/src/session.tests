@@ -1,24 +1,23 @@
 import test_tabs { BrowserTab, css, open_tab, role }
 import ./helpers { FewTanks, is_over, piped_sample, small_plant, piped, ten_sizes, with_limits }
 import ./pages {
-  board_of, choose, headline, load_page, open_sample, open_saved, set_rock_rates, settle,
+  board_of, choose, headline, load_page, open_sample, open_saved, outage_rows, promised,
+  sample_board, sample_headline, set_rock_rates, settle,
 }
 
 with test_tabs
-
-const at_first = "12|456|789|3"
 
 test "a suggestion of several moves is undone and redone as one step" {
   tab = open_sample("27.0")
   expect tab.is_disabled("Undo") and tab.is_disabled("Redo")
   tab.click("Apply suggestion B")
   tab.click("Undo")
-  expect board_of(tab) == at_first and tab.is_disabled("Undo")
+  expect board_of(tab) == sample_board and tab.is_disabled("Undo")
   tab.press("ctrl+shift+z")
   expect board_of(tab) == "125|469|78|3"
   tab.press("ctrl+z")
   tab.reload()
-  expect board_of(tab) == at_first
+  expect board_of(tab) == sample_board
 }
 
 test "going back to the sample can be undone" {
@@ -26,7 +25,7 @@ test "going back to the sample can be undone" {
   choose(tab, "Tank 3", "Move to cleaner")
   choose_the_sample(tab)
   tab.click("Replace them")
-  expect board_of(tab) == at_first
+  expect board_of(tab) == sample_board
   tab.click("Undo")
   expect board_of(tab) == "12|456|7893|"
 }
@@ -110,7 +109,7 @@ test "a suggestion isn't applied to an ore that it wasn't worked out for" {
   elsewhere = Setup { ..first_setup, ore: Ore { ..sample_ore, feed_grade: 3.0 } }
   tab.store(:local, "setup", json.encode(elsewhere), is_heard: false)
   tab.click("Apply suggestion A")
-  expect board_of(tab) == at_first
+  expect board_of(tab) == sample_board
 }
 
 test "a suggestion isn't applied to piping or pumps that it wasn't worked out for" {
@@ -118,7 +117,7 @@ test "a suggestion isn't applied to piping or pumps that it wasn't worked out fo
   changed = each(piped_sample(), with_limits(sample_plant, Limits { scavenger_froth: 45.0 }))
   tab.store(:local, "setup", json.encode(Setup { ..first_setup, plant: changed }), is_heard: false)
   tab.click("Apply suggestion A")
-  expect board_of(tab) == at_first
+  expect board_of(tab) == sample_board
 }
 
 test "Undo doesn't erase a change that this tab hasn't yet heard of" {
@@ -288,8 +287,8 @@ const saved_before_piping = `{"plant":{"tanks":[`
 
 test "a plant that was saved before there were piping and pumps gives the answers that it did" {
   tab = open_saved(saved_before_piping)
-  expect board_of(tab) == "12|456|78Z|3" and headline(tab) == "26.4 | 88.7 | 14.6 | Settled"
-  expect tab.texts(css("#advice .result b")) == ["28.2%", "89.0%", "27.8%", "89.2%"]
+  expect board_of(tab) == "12|456|78Z|3" and headline(tab) == sample_headline
+  expect promised(tab) == "28.2% 89.0% 27.8% 89.2%"
 }
 
 test "a tank that's out in a plant that was saved earlier has no last duty" {
@@ -301,7 +300,7 @@ test "a tank that's out in a plant that was saved earlier has no last duty" {
 
 test "a saved plant that can't be read gives way to the sample" {
   tab = load_page(json.encode(first_setup).replace("Tank 2", "Tank 1"))
-  expect board_of(tab) == at_first
+  expect board_of(tab) == sample_board
   expect tab.is_visible("Your saved plant couldn't be read, so this is the sample.")
 }
 
@@ -323,9 +322,8 @@ test "the whole page is drawn for any ore and any tanks" (
 test "a full board of different sizes is advised, and each of its outages is costed" {
   set_time_limit(120s)
   tab = open_saved(json.encode(Setup { ..first_setup, plant: ten_sizes() }))
-  expect tab.texts(css("#advice .result b")).join(" ")
-    == "29.2% 70.4% 27.4% 93.9% 27.1% 94.1% 27.1% 94.2% 27.1% 94.3% 27.0% 94.5%"
-  outages = tab.texts(css("#outlook tbody td")).chunks(5).map(row => "{row[0]}: {row[3]}")
+  expect promised(tab) == "29.2% 70.4% 27.4% 93.9% 27.1% 94.1% 27.1% 94.2% 27.1% 94.3% 27.0% 94.5%"
+  outages = outage_rows(tab).map(row => "{row.name}: {row.result}")
   expect outages.size == 10 and not tab.screen().contains("…")
   expect outages[0] == "T1: 27.3% pure, 93.8% recovered"
   expect outages[6] == "T7: 27.0% pure, 88.9% recovered"

@@ -5,8 +5,9 @@ import ./arrangement { Arrangement }
 import ./circuit { balance }
 import ./helpers { FewTanks, piped, plant_of, rigid_sample, small_plant, ten_sizes, with_survey }
 import ./pages {
-  Device, as_saved, board_of, choose, headline, open_north_line, open_piped_sample, open_plant,
-  open_sample, set_limits, settle, summary_of, target_field, unsettle_the_board,
+  Device, as_saved, board_of, choose, headline, offered, open_north_line, open_piped_sample,
+  open_plant, open_sample, promised, results, set_limits, settle, summary_of, target_field,
+  unsettle_the_board,
 }
 import ./ore { Ore }
 import ./plant { Duty, Plant }
@@ -14,8 +15,6 @@ import ./sample { sample_ore, sample_plant }
 import ./score { Target }
 
 with test_tabs
-
-fn offered(tab: BrowserTab) -> List<Text> { tab.texts(css("#advice .moves")) }
 
 test "with a tank out, each suggestion says what to move and what comes of it" {
   tab = open_tab("/")
@@ -26,9 +25,9 @@ test "with a tank out, each suggestion says what to move and what comes of it" {
     "Tank 9 from cleaner to rougher",
     "Tank 5 from scavenger to rougher Tank 9 from cleaner to scavenger",
   ]
-  expect tab.texts(css("#advice .result > span")) == [
-    "28.2% pure", "89.0% recovered", "saves 0.4 t/day",
-    "27.8% pure", "89.2% recovered", "saves 0.6 t/day",
+  expect results(tab) == [
+    "28.2% pure, 89.0% recovered, saves 0.4 t/day",
+    "27.8% pure, 89.2% recovered, saves 0.6 t/day",
   ]
 }
 
@@ -40,22 +39,21 @@ test "applying the best suggestion gives what it promised, and leaves nothing to
   expect summary_of(tab) == "Leave it as it is. Nothing that meets the 27.0% target recovers more."
 }
 
-fn results(tab: BrowserTab) -> Text { tab.texts(css("#advice .result > span")).join(", ") }
-
 test "a loss that's too small to show still says that it's more" {
   pilot = plant_of([(1, :rougher), (1, :rougher), (1, :scavenger), (1, :cleaner)])
   tab = open_plant(pilot, Ore { ..sample_ore, feed_rate: 3.0 }, "20.0")
   expect headline(tab).starts_with("19.9 | 91.0 |")
-  expect results(tab) == "23.5% pure, 88.3% recovered, loses under 0.1 t/day more"
+  expect results(tab) == ["23.5% pure, 88.3% recovered, loses under 0.1 t/day more"]
 }
 
 test "a saving that's too small to show still says that it's a saving" {
   tab = open_sample("27.0")
   tab.click("Apply suggestion A")
   expect headline(tab).starts_with("28.2 | 89.0 |")
-  expect results(tab)
-    == "27.8% pure, 89.1% recovered, saves under 0.1 t/day, "
-      + "27.8% pure, 89.2% recovered, saves 0.2 t/day"
+  expect results(tab) == [
+    "27.8% pure, 89.1% recovered, saves under 0.1 t/day",
+    "27.8% pure, 89.2% recovered, saves 0.2 t/day",
+  ]
 }
 
 // The feeds go from a pilot plant's, where every loss shows as 0.0 or 0.1, to a large plant's.
@@ -206,8 +204,7 @@ test "a target that can't be reached says so" {
       + "Each is the best trade of purity and recovery for its moves."
   expect offered(tab)[0] == "Tank 7 from cleaner to scavenger"
   expect offered(tab)[1] == "Tank 8 from cleaner to scavenger Tank 9 from cleaner to scavenger"
-  expect tab.texts(css("#advice .result b")).join(" ")
-    == "29.5% 88.8% 32.2% 80.5% 32.3% 80.8% 32.4% 80.6%"
+  expect promised(tab) == "29.5% 88.8% 32.2% 80.5% 32.3% 80.8% 32.4% 80.6%"
   expect tab.has_text(css("#advice li:last-child .result"), "loses 10.6 t/day more")
 
   tab.click("Apply suggestion D")
@@ -225,7 +222,7 @@ test "a target that's out of reach says what ruled arrangements out, and only if
   expect summary_of(tab)
     == "{out_of_reach} The piping ruled some arrangements out. Idling Tank 7 and making 1 more move "
       + "gives 33.4% pure and 63.7% recovered, which meets the target. See its row in the outage table."
-  expect tab.texts(css("#advice .result b")).join(" ") == "28.4% 88.9% 32.2% 80.5%"
+  expect promised(tab) == "28.4% 88.9% 32.2% 80.5%"
   set_limits(tab, "", "20.0")
   expect summary_of(tab)
     == "{out_of_reach} The piping and the pumps' limits ruled some arrangements out."
@@ -322,8 +319,7 @@ test "a board that has paid too much for its purity is offered a less pure one" 
   choose(tab, "Tank 8", "Move to scavenger")
   expect headline(tab).starts_with("33.6 | 64.2 |")
   expect offered(tab)[0] == "Tank 8 from scavenger to cleaner"
-  expect tab.texts(css("#advice li:first-child .result > span"))
-    == ["29.5% pure", "88.8% recovered", "saves 31.9 t/day"]
+  expect results(tab)[0] == "29.5% pure, 88.8% recovered, saves 31.9 t/day"
 }
 
 test "with every tank out there's nothing to arrange" {
@@ -337,11 +333,11 @@ test "with every tank out there's nothing to arrange" {
 test "making a suggestion's listed moves by hand gives the figures that it promised" {
   tab = open_sample(each("27.0", "32.0"))
   card = "#advice ol > li:nth-child({each(1, 2)})"
-  promised = tab.texts(css("{card} .result b")).map(figure => figure.replace("%", ""))
+  given = tab.texts(css("{card} .result b")).map(figure => figure.replace("%", ""))
   names = tab.texts(css("{card} .moves b"))
   duties = tab.texts(css("{card} .moves span:last-child"))
   for i, name in names { choose(tab, name, "Move to {duties[i]}") }
-  expect headline(tab).starts_with("{promised[0]} | {promised[1]} |")
+  expect headline(tab).starts_with("{given[0]} | {given[1]} |")
   expect headline(tab).ends_with("Settled")
 }
 

@@ -1,6 +1,6 @@
 // A tank's last duty, on its card and in its menu. reference/balance.py gives the same figures.
 import test_tabs { BrowserTab, css, open_tab, role }
-import ./pages { board_of, choose, headline, open_sample, unsettle_the_board, settle }
+import ./pages { board_of, choose, headline, open_sample, sample_board, settle, unsettle_the_board }
 
 with test_tabs
 
@@ -62,7 +62,7 @@ test "a tank that's taken out by its menu goes back in one step, which can be un
   tab.click("Undo")
   expect board_of(tab) == "12|45|789|36" and remembered(tab) == ["Tank 6: Was a scavenger"]
   tab.click("Redo")
-  expect board_of(tab) == "12|456|789|3" and remembered(tab) == []
+  expect board_of(tab) == sample_board and remembered(tab) == []
 }
 
 test "a dragged tank's last duty outlasts a suggestion and a reload" {
@@ -138,5 +138,5 @@ test "a tank that has lost the pipe to its last duty can't go back until it has 
   tab.click("Piped for scavenger")
   tab.click("Save")
   choose(tab, "Tank 6", back)
-  expect board_of(tab) == "12|456|789|3"
+  expect board_of(tab) == sample_board
 }

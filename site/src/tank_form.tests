@@ -1,9 +1,7 @@
 import test_tabs { BrowserTab, css, open_tab, role }
-import ./pages { board_of, choose, headline, open_piped_sample, settle }
+import ./pages { board_of, choose, headline, open_piped_sample, sample_board, settle }
 
 with test_tabs
-
-const at_first = "12|456|789|3"
 
 test "a tank is added on the duty that's chosen, until the board is full" {
   tab = open_tab("/")
@@ -41,7 +39,7 @@ test "a name that's taken or blank is refused, and so is a volume that's out of 
   tab.click("Save")
   expect tab.is_visible("Enter from 1 to 1,000.")
   tab.click("Cancel")
-  expect board_of(tab) == at_first and tab.is_disabled("Undo")
+  expect board_of(tab) == sample_board and tab.is_disabled("Undo")
 }
 
 test "a name can't be made to look like another, or like nothing, by what doesn't show" {
@@ -71,7 +69,7 @@ test "a removed tank comes back with Undo" {
   choose(tab, "Tank 5", "Remove")
   expect board_of(tab) == "12|46|789|3"
   tab.click("Undo")
-  expect board_of(tab) == at_first
+  expect board_of(tab) == sample_board
 }
 
 test "a tank that another tab has removed isn't brought back by saving its form" {
@@ -130,7 +128,7 @@ test "the form refuses a tank that's piped for nothing, or not for the duty that
   tab.type("Duty", "out")
   tab.click("Save")
   expect tab.has_text(role(:dialog), "Choose at least one duty that it's piped for.")
-  expect board_of(tab) == at_first and tab.is_disabled("Undo")
+  expect board_of(tab) == sample_board and tab.is_disabled("Undo")
 
   tab.click("Piped for scavenger")
   tab.type("Duty", "scavenger")

@@ -3,8 +3,8 @@ import random
 import test_tabs { BrowserTab, css }
 import ./helpers { piped_sample, ten_sizes }
 import ./pages {
-  open_north_line, open_piped_north_line, open_piped_sample, open_plant, open_sample,
-  unsettle_the_board, set_limits, settle, target_field,
+  open_north_line, open_piped_north_line, open_piped_sample, open_plant, open_sample, promised,
+  set_limits, settle, target_field, unsettle_the_board,
 }
 import ./sample { sample_ore, sample_plant }
 
@@ -73,7 +73,7 @@ test "ten tanks with piping and a limit are counted and advised" {
     "Tried 1,024 arrangements that the piping allows, "
       + "and left out 381 that didn't settle and 354 that were overloaded.",
   ]
-  expect tab.texts(css("#advice .result b")).join(" ") == "30.6% 92.1% 30.6% 92.3%"
+  expect promised(tab) == "30.6% 92.1% 30.6% 92.3%"
   expect [1, 2].map(at => tab.count(css("#advice ol > li:nth-child({at}) .moves li"))) == [2, 4]
 }
 
@@ -92,7 +92,7 @@ test "what's overloaded has no dot and isn't on the line, and such a board is dr
 test "the slider sets the target, which changes the suggestions and is remembered" {
   tab = open_sample("27.0")
   tab.type("Purity target", "20")
-  expect tab.texts(css("#advice .result b")) == ["25.7%", "89.2%", "20.0%", "91.6%"]
+  expect promised(tab) == "25.7% 89.2% 20.0% 91.6%"
   tab.reload()
   expect tab.value(target_field) == "20.0"
 }
@@ -103,7 +103,7 @@ test "a typed target is taken at Enter or on leaving the field, and is remembere
   expect tab.texts(css("#purity .note")) == ["0.6 short of the 27.0% target"]
   tab.press(each("enter", "tab"))
   expect tab.value("Purity target") == "33"
-  expect tab.texts(css("#advice .result b")).join(" ") == "28.4% 88.9% 32.2% 80.5%"
+  expect promised(tab) == "28.4% 88.9% 32.2% 80.5%"
   tab.reload()
   expect tab.value(target_field) == "33.0"
 }
@@ -196,7 +196,7 @@ test "a typed target outlasts a scroll that starts on the chart or the slider" {
   expect tab.value(target_field) == "30"
   tab.tap(heading)
   expect tab.stored(:local, "target") == "30.0"
-  expect tab.texts(css("#advice .result b")).join(" ") == "30.4% 86.8% 30.0% 87.9%"
+  expect promised(tab) == "30.4% 86.8% 30.0% 87.9%"
 }
 
 test "a finger on the slider overrules a target that was typed before it" {
