@@ -3,7 +3,7 @@ import test_tabs { BrowserTab, css }
 import ./helpers { plant_of }
 import ./pages {
   choose, headline, open_north_line, open_piped_sample, open_plant, open_sample, outage_rows,
-  set_limits, settle,
+  set_limits, settle, stop_the_rougher,
 }
 import ./plant { Name, Tank }
 import ./sample { sample_ore, sample_plant }
@@ -116,6 +116,48 @@ test "nothing can run after the last working tank goes out" {
   tab = open_plant(plant_of([(130, :rougher)]), sample_ore, "27.0")
   expect rows(tab) == ["T1 | No concentrate | None does better | Nothing can run | –"]
   expect not tab.has_text(css("#outlook .caption"), "Nothing can run today")
+}
+
+fn red_cells(tab: BrowserTab) -> List<Text> { tab.texts(css("#outlook td .danger")) }
+
+// The tanks whose cell in this column is red. The first column is 1.
+fn red_in_column(tab: BrowserTab, column: Int) -> Text {
+  tab.texts(css("#outlook tr:has(td:nth-child({column}) .danger) td:first-child")).join(", ")
+}
+
+test "Nothing can run is red, and No concentrate isn't" {
+  tab = open_sample("27.0")
+  stop_the_rougher(tab)
+  expect outage_rows(tab).map(row => "{row.untouched} | {row.result}")
+    == List.filled(8, "No concentrate | Nothing can run")
+  expect red_cells(tab) == List.filled(8, "Nothing can run")
+}
+
+test "an overload is red, as is an outage after which nothing can run, and no other cell is" {
+  tab = open_piped_sample()
+  set_limits(tab, "45.0", "15.0")
+  expect red_in_column(tab, 2) == "Tank 1, Tank 2, Tank 7, Tank 8, Tank 9"
+  expect red_in_column(tab, 4) == "Tank 8, Tank 9"
+  expect red_cells(tab).size == 7
+}
+
+test "an outage that doesn't settle is red" {
+  tab = open_sample("27.0")
+  choose(tab, "Tank 3", "Move to rougher")
+  choose(tab, "Tank 7", "Take out of service")
+  settle()
+  expect red_cells(tab) == ["Doesn't settle", "Doesn't settle"]
+  expect red_in_column(tab, 2) == "Tank 8, Tank 9"
+}
+
+test "the heading of the costs sorts the rows by them, and a second click puts the largest first" {
+  tab = open_sample("27.0")
+  rising: List<Text> = ["+2.0", "+2.0", "+3.1", "+4.6", "+6.3", "+6.3", "+11.2", "+11.2"]
+  tab.click("Extra copper lost, t/day")
+  expect outage_rows(tab).map(row => row.cost) == rising
+  expect outage_rows(tab).map(row => row.name.replace("Tank ", "")).join("") == "89764512"
+  tab.click("Extra copper lost, t/day")
+  expect outage_rows(tab).map(row => row.cost) == rising.reversed()
 }
 
 test "the bars compare each outage with the worst" {

@@ -132,6 +132,15 @@ pub fn set_rock_rates(tab: BrowserTab, rougher: Str, scavenger: Str, cleaner: St
   tab.click("Save")
 }
 
+// Nothing floats in the rougher, so no arrangement makes a concentrate.
+pub fn stop_the_rougher(tab: BrowserTab) {
+  tab.click("Ore and rates")
+  tab.type(css("dialog .duty-rougher .mineral"), "0")
+  tab.type(css("dialog .duty-rougher .rock"), "0")
+  tab.click("Save")
+  settle()
+}
+
 // Either may be blank.
 pub fn set_limits(tab: BrowserTab, scavenger_froth: Str, cleaner_tail: Str) {
   tab.click("Pumps")

@@ -115,3 +115,20 @@ test "a held tank shows the overload that it would cause, and the board stays st
   tab.press("space")
   expect board_of(tab) == "12|4596|78|3" and warnings(tab).size == 1
 }
+
+test "a held tank that would end an overload clears its mark, and fades its warning until Escape" {
+  tab = open_tab("/")
+  set_limits(tab, "45.0", "")
+  warning = "Scavenger froth is overloaded: 50.6 t/h of solids, against a limit of 45.0."
+  tab.press_in("Move Tank 6", "space")
+  for key in ["right", "right"] { tab.press(key) }
+  expect headline(tab) == "26.0 | 85.1 | 19.3 | Settled"
+  expect tab.texts(css(".scoreboard .badge")) == ["−0.4", "−3.6", "+4.7"]
+  expect tab.count(css(".flowsheet .overload")) == 0
+  expect warnings(tab) == [warning] and tab.count(css("#overloads.faded")) == 1
+
+  tab.press("escape")
+  expect headline(tab) == "26.4 | 88.7 | 14.6 | Overloaded"
+  expect tab.count(css(".flowsheet .overload")) == 1
+  expect warnings(tab) == [warning] and tab.count(css("#overloads.faded")) == 0
+}

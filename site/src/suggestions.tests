@@ -6,8 +6,8 @@ import ./circuit { balance }
 import ./helpers { FewTanks, piped, plant_of, rigid_sample, small_plant, ten_sizes, with_survey }
 import ./pages {
   Device, as_saved, board_of, choose, headline, offered, open_north_line, open_piped_sample,
-  open_plant, open_sample, promised, results, set_limits, settle, summary_of, target_field,
-  unsettle_the_board,
+  open_plant, open_sample, promised, results, set_limits, settle, stop_the_rougher, summary_of,
+  target_field, unsettle_the_board,
 }
 import ./ore { Ore }
 import ./plant { Duty, Plant }
@@ -53,6 +53,18 @@ test "a saving that's too small to show still says that it's a saving" {
   expect results(tab) == [
     "27.8% pure, 89.1% recovered, saves under 0.1 t/day",
     "27.8% pure, 89.2% recovered, saves 0.2 t/day",
+  ]
+}
+
+test "a suggestion loses more than the board, loses the same, or saves" {
+  tab = open_sample("27.0")
+  choose(tab, "Tank 9", "Move to scavenger")
+  expect headline(tab) == "28.4 | 88.9 | 14.4 | Settled"
+  tab.type("Purity target", "29.0")
+  expect results(tab) == [
+    "30.0% pure, 85.0% recovered, loses 5.0 t/day more",
+    "29.2% pure, 88.9% recovered, loses the same",
+    "29.0% pure, 89.0% recovered, saves 0.1 t/day",
   ]
 }
 
@@ -197,6 +209,20 @@ test "a board that doesn't settle is explained, and offered a way out" {
   expect headline(tab).starts_with("28.1 | 91.0 |") and tab.count(css("#advice .alert")) == 0
 }
 
+test "copper that hardly floats in the cleaner is flagged, and the way out gives its whole loss" {
+  tab = open_sample("27.0")
+  choose(tab, "Tank 3", "Move to rougher")
+  tab.click("Ore and rates")
+  tab.type(css("dialog .duty-cleaner .mineral"), "0.001")
+  tab.click("Save")
+  settle()
+  expect tab.texts(css("#advice .alert")) == [
+    "This arrangement doesn't settle. The copper that's sent back is still changing. "
+      + "So little of what floats can leave as concentrate that it keeps going round.",
+  ]
+  expect results(tab) == ["28.1% pure, 88.4% recovered, loses 15.1 t/day"]
+}
+
 test "a target that can't be reached says so" {
   tab = open_sample("34.0")
   expect summary_of(tab)
@@ -242,6 +268,14 @@ test "limits that rule nothing out aren't blamed, nor is the piping of a tank th
     and summary_of(tab).ends_with(" The pumps' limits ruled some arrangements out.")
 }
 
+test "a target that's met says whether the piping or the pumps ruled arrangements out" {
+  met = "Each meets 27.0%, and is the best that can run for its number of moves."
+  expect summary_of(open_piped_sample()) == "{met} The piping ruled some arrangements out."
+  tab = open_tab("/", browser: "another")
+  set_limits(tab, "45.0", "")
+  expect summary_of(tab) == "{met} The pumps' limits ruled some arrangements out."
+}
+
 test "a board that's the best within its piping isn't called the best there could be" {
   tab = open_piped_sample()
   tab.click("Apply suggestion B")
@@ -263,6 +297,14 @@ test "if nothing can run, the sentence above the suggestions says so" {
   no_rougher = open_plant(piped(plant_of([(50, :cleaner)]), "sc"), sample_ore, "27.0")
   expect summary_of(no_rougher)
     .starts_with("Nothing can run with all these tanks working. The piping ruled arrangements out")
+}
+
+test "if nothing floats in the rougher, nothing can run, and no tank or pipe is named" {
+  tab = open_sample("27.0")
+  stop_the_rougher(tab)
+  expect summary_of(tab)
+    == "Nothing can run with all these tanks working. "
+      + "No arrangement of them settles and makes a concentrate."
 }
 
 test "a target that's out of reach names the best tank to idle for it, if there is one" {

@@ -210,6 +210,27 @@ test "a finger on the slider overrules a target that was typed before it" {
   expect tab.value(target_field) == "17.5"
 }
 
+test "an arrow key on the slider steps from a target that was typed before it" {
+  tab = open_sample("27.0")
+  tab.type(target_field, "30")
+  tab.press_in(slider, "right")
+  expect tab.value(target_field) == "30.1"
+  expect promised(tab) == "30.4% 86.8% 30.2% 87.4% 30.1% 87.8%"
+}
+
+test "a click on the chart overrules a target that was typed before it" {
+  tab = open_sample("27.0")
+  tab.type(target_field, "30")
+  tab.point_at(css("#tradeoff svg"), spot(20.0, 0.0).0, 100.0)
+  tab.pointer_down()
+  tab.pointer_up()
+  expect tab.value(target_field) == "20.0"
+  tab.click(heading)
+  expect tab.value(target_field) == "20.0"
+  tab.reload()
+  expect tab.value(target_field) == "20.0"
+}
+
 type Step =
   | enter
   | leave
