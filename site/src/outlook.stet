@@ -2,7 +2,7 @@
 import fields
 import extra/data_table
 import ./circuit { Balance }
-import ./figures
+import ./figures { Tenths, exact, tenths }
 import ./plant { Tank }
 import ./prospect { Prospect }
 import ./score { Score }
@@ -18,8 +18,9 @@ data Row {
   untouched: Text,
   moves: Text,
   result: Text,
-  // In tonnes a day.
-  extra_loss: F64? = none,
+  // These two are in tonnes a day.
+  loss: Tenths? = none,
+  extra_loss: Tenths? = none,
   purity_change: Text? = none,
 }
 
@@ -28,19 +29,22 @@ Row is fields.Fields
 // An outage is compared with the best that today's tanks can do. Against a board that's poorly
 // arranged, losing a tank would seem to save copper.
 live today = study.prospect
+live loss_today = @today?.copper_lost().map(tenths)
 
 fn row_for(tank: Tank) -> Row {
   outage = study.outages.first_where(it => it.name == tank.name)?.prospect
     else return Row { name: tank.name, untouched: "…", moves: "…", result: "…" }
 
   is_overloaded = not outage.limits.overloads(outage.untouched).is_empty()
+  loss = outage.copper_lost().map(tenths)
   Row {
     name: tank.name,
     untouched: describe(outage.untouched) + if is_overloaded { overloaded } else { "" },
     moves: outage.best?.moves().map(move => "{move.tank.name} to {move.to.name}").join(", ")
       else "None does better",
     result: outage.score().map(describe_score) else nothing_runs,
-    extra_loss: extra_loss(outage),
+    loss,
+    extra_loss: extra_loss(loss),
     purity_change: purity_change(outage),
   }
 }
@@ -55,9 +59,7 @@ fn describe_score(score: Score) -> Text {
   "{score.purity}% pure, {score.recovery}% recovered{shortfall}"
 }
 
-fn extra_loss(outage: Prospect) -> F64? {
-  figures.tenths(try outage.copper_lost()) - figures.tenths(try @today?.copper_lost())
-}
+fn extra_loss(loss: Tenths?) -> Tenths? { (try loss) - (try @loss_today) }
 
 fn purity_change(outage: Prospect) -> Text? {
   points = try outage.purity_change(try @today, session.target)
@@ -66,7 +68,7 @@ fn purity_change(outage: Prospect) -> Text? {
 
 pub view Outlook() {
   live rows = study.in_service.map(row_for)
-  live worst = @rows.filter_map(row => row.extra_loss).max() else 0.0
+  live worst = @rows.filter_map(row => row.loss).max() else 0.0
   live columns = [
     data_table.column("name", "If this is out", cell_class: "wrap"),
     data_table.column("untouched", "With no other move", sortable: false, cell_class: "wrap"),
@@ -97,7 +99,7 @@ pub view Outlook() {
             <b>{row.name}</b>
           }
           "extra_loss" => {
-            <Loss extra={row.extra_loss} worst={@worst}/>
+            <Loss row={row} worst={@worst}/>
             if row.purity_change is some(change) { <div class="purity-change">{change}</div> }
           }
           else => {
@@ -112,12 +114,13 @@ pub view Outlook() {
   </section>
 }
 
-// The bars compare the outages with the worst of them.
-view Loss(extra: F64?, worst: F64) {
+// A bar starts from today's loss, and is longest for the worst outage's.
+view Loss(row: Row, worst: Tenths) {
   <span class="loss">
-    if extra is some(tonnes) and tonnes > 0.0 {
-      <span class="bar" style.width="{(80.0 * tonnes / worst).round()}px"></span>
+    if (@loss_today, row.loss) is (some(least), some(loss)) and loss > least {
+      length = 80.0 * (exact(loss) - exact(least)) / (exact(worst) - exact(least))
+      <span class="bar" style.width="{length.round()}px"></span>
     }
-    <b>{extra.map(figures.change) else figures.blank}</b>
+    <b>{row.extra_loss.map(figures.change) else figures.blank}</b>
   </span>
 }

@@ -1,25 +1,14 @@
 // How good an arrangement is. Scores are rounded as the page shows them, so that it never calls one
 // figure better than another that looks the same.
 import ./circuit { Balance }
+import ./figures { Tenths, tenths }
 
 part proofs/score
 
-pub type Percent = Decimal(1)
+pub type Percent = Tenths
 
 // The least purity that the concentrate should have.
 pub type Target = Percent where 0.0 <= it <= 100.0
-
-pub fn percent(exact: F64) -> Percent {
-  claim if 0.0 <= exact <= 101.0 {
-    0.0 <= result <= 101.0 and (F64(result.units) / 10.0 - exact).abs() <= 0.050_000_1
-  }
-
-  claim if 0.0 <= exact <= 100.04 { result <= 100.0 }
-
-  Percent.units((exact * 10.0).round().to_int_clamped())
-}
-
-pub fn exact(rounded: Percent) -> F64 { F64(rounded.units) / 10.0 }
 
 type Share = Percent where 0.0 <= it <= 100.0
 
@@ -65,7 +54,7 @@ pub fn Score.of(balance: Balance) -> Score? {
   prove 0.0 <= purity <= 100.04
   prove (purity - purity_figure).abs() <= 1e-9
   prove (recovery - recovery_figure).abs() <= 1e-9
-  score = Score { purity: percent(purity), recovery: percent(recovery) }
+  score = Score { purity: tenths(purity), recovery: tenths(recovery) }
   proof rounds_alike(score.purity, purity, purity_figure)
   proof rounds_alike(score.recovery, recovery, recovery_figure)
   proof rounds_below(score.purity, purity, balance.ore.mineral_grade)

@@ -2,12 +2,6 @@ import ./arrangement { Arrangement }
 import ./circuit { balance }
 import ./sample { sample_ore }
 
-test percent {
-  26.94  => 26.9
-  26.96  => 27.0
-  100.01 => 100.0
-}
-
 // The Python reference gives 25.668% and 94.169%.
 test "a score is the balance's purity and recovery, to the nearest tenth" {
   tanks = Arrangement { rougher: [130, 130, 130], scavenger: [50, 70, 70], cleaner: [20, 20, 30] }

@@ -1,20 +1,21 @@
 // The headline figures. Their tiles keep their size, so that the board stays still under a drag.
 import icons { Icon }
 import ./circuit { Balance, max_passes }
-import ./figures
+import ./figures { Tenths, tenths }
 import ./preview
-import ./score { percent }
+import ./score { Score }
 import ./session
 
-// A balance that hasn't settled has no figures, since they'd depend on when it was stopped.
-data Headline { purity: F64? = none, recovery: F64? = none, copper_lost: F64? = none }
+// A balance that hasn't settled has no figures, since they'd depend on when it was stopped. One
+// that makes no concentrate has no score, but still has a recovery and a loss.
+data Headline { score: Score? = none, recovery: Tenths? = none, copper_lost: Tenths? = none }
 
 fn Headline.of(outcome: Balance) -> Headline {
   if not outcome.is_settled { return Headline {} }
   Headline {
-    purity: outcome.purity().map(figures.tenths),
-    recovery: figures.tenths(outcome.recovery()),
-    copper_lost: figures.tenths(outcome.copper_lost()),
+    score: Score.of(outcome),
+    recovery: tenths(outcome.recovery()),
+    copper_lost: tenths(outcome.copper_lost()),
   }
 }
 
@@ -23,8 +24,14 @@ pub view Scoreboard() {
   live before = if preview.is_active { Headline.of(session.outcome) } else { Headline {} }
 
   <dl class="scoreboard" class.previewing={preview.is_active}>
-    <Tile id="purity" title="Purity" figure={@shown.purity} before={@before.purity} unit="% Cu">
-      <PurityNote purity={@shown.purity}/>
+    <Tile
+      id="purity"
+      title="Purity"
+      figure={@shown.score?.purity}
+      before={@before.score?.purity}
+      unit="% Cu"
+    >
+      <PurityNote score={@shown.score}/>
     </Tile>
     <Tile
       id="recovery"
@@ -71,8 +78,8 @@ view OverloadWarning() {
 view Tile(
   id: HtmlName,
   title: Str,
-  figure: F64?,
-  before: F64?,
+  figure: Tenths?,
+  before: Tenths?,
   unit: Str,
   is_cost: Bool = false,
   children: view(),
@@ -81,7 +88,7 @@ view Tile(
     <dt>{title}</dt>
     <dd class="figure">
       if figure is some(now) {
-        <b>{now.to_fixed(1)}</b>
+        <b>"{now}"</b>
         <small>{unit}</small>
         if before is some(was) and was != now {
           <span
@@ -100,13 +107,13 @@ view Tile(
   </div>
 }
 
-view PurityNote(purity: F64?) {
-  if purity is some(known) {
-    if percent(known) >= session.target {
+view PurityNote(score: Score?) {
+  if score is some(known) {
+    if known.meets(session.target) {
       <span class="success">"Meets the {session.target}% target"</span>
     } else {
       <span class="warning">
-        "{session.target - percent(known)} short of the {session.target}% target"
+        "{session.target - known.purity} short of the {session.target}% target"
       </span>
     }
   } else if preview.outcome.is_settled {

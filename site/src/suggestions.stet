@@ -1,9 +1,9 @@
 // The reassignments that would do better than the board as it stands.
 import ./advice { Suggestion }
 import ./circuit { Balance }
-import ./figures
+import ./figures { tenths }
 import ./idling { Idling }
-import ./score { Percent, percent }
+import ./score { Percent }
 import ./session
 import ./study
 import ./survey { Survey }
@@ -190,21 +190,17 @@ fn loss(suggestion: Suggestion, present: Balance) -> Text {
   // The loss is called the same just when both it and the recovery are shown as the same.
   claim (result == "loses the same")
     == (present.is_settled
-      and figures.tenths(suggestion.copper_lost) - figures.tenths(present.copper_lost()) == 0.0
-      and suggestion.score.recovery == percent(present.recovery()))
+      and tenths(suggestion.copper_lost) == tenths(present.copper_lost())
+      and suggestion.score.recovery == tenths(present.recovery()))
 
-  lost = figures.tenths(suggestion.copper_lost)
-  if not present.is_settled { return "loses {lost.to_fixed(1)} t/day" }
-  more = lost - figures.tenths(present.copper_lost())
+  lost = tenths(suggestion.copper_lost)
+  if not present.is_settled { return "loses {lost} t/day" }
+  more = lost - tenths(present.copper_lost())
   if more == 0.0 {
-    return slight_change(suggestion.score.recovery - percent(present.recovery()))
+    return slight_change(suggestion.score.recovery - tenths(present.recovery()))
   }
 
-  if more > 0.0 {
-    "loses {more.to_fixed(1)} t/day more"
-  } else {
-    "saves {(-more).to_fixed(1)} t/day"
-  }
+  if more > 0.0 { "loses {more} t/day more" } else { "saves {-more} t/day" }
 }
 
 // Two losses that show as the same tenth may still be told apart by their recoveries.

@@ -78,8 +78,8 @@ test "the words on a suggestion's loss agree with the figures that it and the bo
   present = balance(ore, Arrangement.of(plant))
   if not present.is_settled { return }
   for suggestion in advise(with_survey(ore, plant), target) {
-    more = percent(suggestion.copper_lost) - percent(present.copper_lost())
-    gain = suggestion.score.recovery - percent(present.recovery())
+    more = tenths(suggestion.copper_lost) - tenths(present.copper_lost())
+    gain = suggestion.score.recovery - tenths(present.recovery())
     expect loss(suggestion, present) == match (more.units.clamp(-1, 1), gain.units.clamp(-1, 1)) {
       (1, _) => "loses {more} t/day more"
       (-1, _) => "saves {-more} t/day"

@@ -1,8 +1,8 @@
 // A map of every arrangement that can run: purity across, and recovery up.
 import ./axis { Axis }
-import ./figures
+import ./figures { exact, tenths }
 import ./preview
-import ./score { Score, Target, exact, percent }
+import ./score { Score, Target }
 import ./session
 import ./study
 import ./survey { Survey, Trial }
@@ -148,7 +148,7 @@ view Chart(on.aim: Target) {
   var is_dragging = false
 
   fn aim(x: F64) {
-    if Target.of(percent(@across.figure_at(x))) is some(purity) { on.aim(purity) }
+    if Target.of(tenths(@across.figure_at(x))) is some(purity) { on.aim(purity) }
   }
 
   <svg
