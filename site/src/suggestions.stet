@@ -1,10 +1,9 @@
-// The reassignments that would do better than the board as it stands.
-import ./advice { Suggestion }
+// The panel of reassignments that would do better than the board as it stands.
 import ./figures
 import ./flag { what_is_changing, why_unsettled }
-import ./loss { describe_loss }
 import ./session
 import ./study
+import ./suggestion_card { SuggestionCard }
 import ./summary { summary, way_out }
 
 pub view Suggestions() {
@@ -48,57 +47,4 @@ pub view Suggestions() {
 fn show_row_to_idle() {
   Window.focus("tank-to-idle")
   Window.scroll_to("tank-to-idle")
-}
-
-// The list changes as soon as one is applied, so the second half of a double click would apply
-// whichever had taken its place.
-action apply(suggestion: Suggestion) {
-  skip if running
-
-  session.follow(suggestion)
-  Window.focus("advice")
-  await sleep(400ms)
-}
-
-view SuggestionCard(suggestion: Suggestion, letter: Str) {
-  live score = suggestion.score
-
-  // A finger's click goes to whatever is under it as it lifts, which may not be where it landed.
-  var was_pressed = false
-
-  <li
-    on.pointerdown={@was_pressed = true}
-    on.pointercancel={@was_pressed = false}
-    on.click={@was_pressed = false}
-  >
-    <span class="letter" aria-hidden="true">{letter}</span>
-    <div class="body">
-      <ul class="moves">
-        for move in suggestion.moves() key move.tank.name {
-          <li>
-            <b>{move.tank.name}</b>
-            " from "
-            <span class="duty-{move.tank.duty.name}">{move.tank.duty.name}</span>
-            " to "
-            <span class="duty-{move.to.name}">{move.to.name}</span>
-          </li>
-        }
-      </ul>
-      <p class="result">
-        <span><b>"{@score.purity}%"</b> " pure"</span>
-        <span><b>"{@score.recovery}%"</b> " recovered"</span>
-        <span>{describe_loss(suggestion, session.outcome)}</span>
-      </p>
-    </div>
-    // The press leaves the focus where it is. Taking it would take a typed target too, and change
-    // the list before the click. That waits until the moves are made.
-    <button
-      class="small"
-      aria-label="Apply suggestion {letter}"
-      on.mousedown={event.prevent_default()}
-      on.click={if @was_pressed or not event.touch { apply(suggestion) }}
-    >
-      "Apply"
-    </button>
-  </li>
 }
