@@ -110,6 +110,14 @@ pub fn outage_rows(tab: BrowserTab) -> List<OutageRow> {
   })
 }
 
+// The sample's chart spans purities of 10 to 35 and recoveries of 60 to 95.
+pub fn spot(purity: F64, recovery: F64) -> (F64, F64) {
+  (
+    (34.0 + (purity - 10.0) / 25.0 * 328.0).round_to(1),
+    (254.0 - (recovery - 60.0) / 35.0 * 230.0).round_to(1),
+  )
+}
+
 pub const target_field = "Purity target, in tenths from 0 to 100"
 
 pub fn choose(tab: BrowserTab, tank: Str, option: Str) {
