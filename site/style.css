@@ -44,10 +44,10 @@ main { display: grid; grid-template-columns: minmax(0, 1fr); gap: 14px; max-widt
 .caption:not(.danger) { color: var(--muted-foreground) }
 
 /* The outage table's moves keep their share of it, and the names and the figures wrap instead. */
-#outlook td { overflow-wrap: anywhere }
-#outlook th:nth-child(3) { width: 30% }
+#outages td { overflow-wrap: anywhere }
+#outages th:nth-child(3) { width: 30% }
 #tank-to-idle { scroll-margin-top: 30vh }
-#outlook tr:has(#tank-to-idle:focus) { --row-background: var(--success-soft) }
+#outages tr:has(#tank-to-idle:focus) { --row-background: var(--success-soft) }
 
 @media (max-width: 1260px) {
   .workbench { grid-template-columns: minmax(0, 1fr) }

@@ -5,7 +5,7 @@ import widgets/toasts
 import widgets/tooltips
 import ./board { Board }
 import ./flowsheet { Flowsheet }
-import ./outlook { Outlook }
+import ./outage_table { OutageTable }
 import ./scoreboard { Scoreboard }
 import ./session
 import ./settling { Settling }
@@ -53,7 +53,7 @@ view Page() {
       </div>
       <div class="pile aside"><Tradeoff/><Suggestions/></div>
     </div>
-    <Outlook/>
+    <OutageTable/>
     <div class="workbench"><StreamsTable/><Settling/></div>
     <TankDialog/>
     <dialog.ConfirmDialog/>

@@ -1,9 +1,9 @@
 // The suggestions keep every working tank at work. Where that can't do, idling one of them may.
 import ./arrangement { Arrangement }
+import ./best_case { BestCase }
 import ./circuit { balance }
 import ./ore { Ore }
 import ./plant { Name, Plant, moves_between }
-import ./prospect { Prospect }
 import ./pumps { running_score }
 import ./score { Percent, Score, is_better }
 import ./survey { Survey }
@@ -14,18 +14,18 @@ pub type Outage {
   pub readonly ore: Ore,
   pub readonly plant: Plant,
   pub readonly name: Name,
-  pub readonly prospect: Prospect,
+  pub readonly best_case: BestCase,
 }
-  // The prospect is of this ore, these pumps, and these tanks less that one.
-  claim @prospect.limits == @plant.limits
-  claim identical(@prospect.untouched, balance(@ore, Arrangement.of(@plant.with_out(@name))))
-  claim if @prospect.best is some(best) {
+  // The best case is of this ore, these pumps, and these tanks less that one.
+  claim @best_case.limits == @plant.limits
+  claim identical(@best_case.untouched, balance(@ore, Arrangement.of(@plant.with_out(@name))))
+  claim if @best_case.best is some(best) {
     best.from == @plant.with_out(@name) and identical(best.ore, @ore)
   }
 
 // The plant once the tank is out and the best reassignment is made.
 spec fn Outage.covered(self) -> Plant {
-  if @prospect.best is some(best) { best.to } else { @plant.with_out(@name) }
+  if @best_case.best is some(best) { best.to } else { @plant.with_out(@name) }
 }
 
 // This is none until the other tanks have been surveyed.
@@ -39,7 +39,7 @@ pub fn Outage.find(
   claim if result is some(it) { it.ore == ore and it.plant == plant and it.name == name }
 
   known = try Surveyed.find(surveys, ore, plant.with_out(name))
-  Outage { ore: known.ore(), plant, name, prospect: Prospect.of(known, target) }
+  Outage { ore: known.ore(), plant, name, best_case: BestCase.of(known, target) }
 }
 
 // Advice to idle a tank, and then to make this many moves among the others.
@@ -70,7 +70,7 @@ pub fn best_to_idle(today: Survey, outages: [Outage], target: Percent) -> Idling
 
   // No way out is overlooked, and none is better.
   claim every it in outages {
-    if it.prospect.score() is some(score) and is_way_out(score, today, target) {
+    if it.best_case.score() is some(score) and is_way_out(score, today, target) {
       result is some(idling) and not is_better(score, idling.score, target)
     }
   }
@@ -82,9 +82,9 @@ pub fn best_to_idle(today: Survey, outages: [Outage], target: Percent) -> Idling
       any i in 0..done { is_true_of(idling, outages[i]) }
     }
 
-    score = outage.prospect.score() else continue
+    score = outage.best_case.score() else continue
     if (today.trials.is_empty() or score.meets(target)) and score.beats(best?.score, target) {
-      best = Idling { name: outage.name, moves: outage.prospect.best?.moves().size else 0, score }
+      best = Idling { name: outage.name, moves: outage.best_case.best?.moves().size else 0, score }
     }
   }
 

@@ -95,7 +95,7 @@ test "the sample's tank to idle is a plain search's, whatever its piping and pum
 test "no tank is named until the whole outage table is worked out" {
   tab = load_page(as_saved(rigid_sample(), sample_ore))
   always(
-    () => not (summary_of(tab).contains("Idling") and tab.has_text(css("#outlook"), "…")),
+    () => not (summary_of(tab).contains("Idling") and tab.has_text(css("#outages"), "…")),
     () => settle(),
   )
   expect summary_of(tab).contains("Idling")

@@ -104,7 +104,7 @@ pub fn results(tab: BrowserTab) -> List<Text> {
 pub data OutageRow { name: Text, untouched: Text, moves: Text, result: Text, cost: Text }
 
 pub fn outage_rows(tab: BrowserTab) -> List<OutageRow> {
-  tab.texts(css("#outlook tbody td")).chunks(5).map(cells => {
+  tab.texts(css("#outages tbody td")).chunks(5).map(cells => {
     [name, untouched, moves, result, cost] = cells else panic("a row has five cells")
     OutageRow { name, untouched, moves, result, cost }
   })

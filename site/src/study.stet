@@ -1,7 +1,7 @@
 // Surveys the plant in the background, and derives the advice from what it finds.
 import ./advice { Suggestion, advise }
+import ./best_case { BestCase }
 import ./idling { Idling, Outage, best_to_idle }
-import ./prospect { Prospect }
 import ./session
 import ./survey { Subject, Survey }
 import ./surveyed { Surveyed }
@@ -49,7 +49,7 @@ pub live suggestions: List<Suggestion> = if @known is some(found) {
   []
 }
 
-pub live prospect = @known.map(found => Prospect.of(found, session.target))
+pub live best_case = @known.map(found => BestCase.of(found, session.target))
 
 // Those of the working tanks' outages that have been worked out so far.
 pub live outages: List<Outage> = @in_service.filter_map(tank => {

@@ -136,7 +136,7 @@ test "if idling a tank takes more moves, the sentence says so, and points to the
   )
 
   tab.click("See its row in the outage table.")
-  row = tab.texts(css("#outlook tr:focus-within td"))
+  row = tab.texts(css("#outages tr:focus-within td"))
   expect row[0] == "Tank 1" and row[2].split_text(", ").list().size == 2
   expect row[3] == "28.2% pure, 79.6% recovered"
 }

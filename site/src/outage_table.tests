@@ -109,20 +109,20 @@ test "no outage has a cost if nothing can run today, even one after which someth
   set_limits(tab, "", "10.0")
   expect costs(tab).size == 8 and costs(tab).all(row => row.ends_with(" | –"))
   expect costs(tab)[5] == "Tank 7 | 15.8% pure, 92.3% recovered, below target | –"
-  expect tab.has_text(css("#outlook .caption"), "Nothing can run today")
+  expect tab.has_text(css("#outages .caption"), "Nothing can run today")
 }
 
 test "nothing can run after the last working tank goes out" {
   tab = open_plant(plant_of([(130, :rougher)]), sample_ore, "27.0")
   expect rows(tab) == ["T1 | No concentrate | None does better | Nothing can run | –"]
-  expect not tab.has_text(css("#outlook .caption"), "Nothing can run today")
+  expect not tab.has_text(css("#outages .caption"), "Nothing can run today")
 }
 
-fn red_cells(tab: BrowserTab) -> List<Text> { tab.texts(css("#outlook td .danger")) }
+fn red_cells(tab: BrowserTab) -> List<Text> { tab.texts(css("#outages td .danger")) }
 
 // The tanks whose cell in this column is red. The first column is 1.
 fn red_in_column(tab: BrowserTab, column: Int) -> Text {
-  tab.texts(css("#outlook tr:has(td:nth-child({column}) .danger) td:first-child")).join(", ")
+  tab.texts(css("#outages tr:has(td:nth-child({column}) .danger) td:first-child")).join(", ")
 }
 
 test "Nothing can run is red, and No concentrate isn't" {
@@ -162,7 +162,7 @@ test "the heading of the costs sorts the rows by them, and a second click puts t
 
 test "the bars compare each outage with the worst" {
   tab = open_sample("27.0")
-  widths = tab.bounding_boxes(css("#outlook .bar")).map(box => box.width)
+  widths = tab.bounding_boxes(css("#outages .bar")).map(box => box.width)
   expect widths[0] == 80.0 and widths[4] == 33.0
 }
 
@@ -180,8 +180,8 @@ test "making a row's listed moves by hand gives the figures that it promised" {
 }
 
 fn share_for_moves(tab: BrowserTab) -> F64 {
-  tab.bounding_box(css("#outlook tbody tr:first-child td:nth-child(3)")).width
-    / tab.bounding_box(css("#outlook table")).width
+  tab.bounding_box(css("#outages tbody tr:first-child td:nth-child(3)")).width
+    / tab.bounding_box(css("#outages table")).width
 }
 
 test "one long name leaves the moves a quarter of the table" {
@@ -203,13 +203,13 @@ test "whatever a tank is called, the moves have room and no column is cut off" {
     tab.type("Purity target", target)
     for width in [1024, 1280, 1920] {
       tab.resize(width, 800)
-      if share_for_moves(tab) < 0.25 or tab.overflows_horizontally(css("#outlook :has(> table)")) {
+      if share_for_moves(tab) < 0.25 or tab.overflows_horizontally(css("#outages :has(> table)")) {
         cramped.push("{target}% at {width}")
       }
     }
 
     tab.resize(360, 800)
-    if tab.overflows_horizontally(css("#outlook td")) { cramped.push("{target}% on a phone") }
+    if tab.overflows_horizontally(css("#outages td")) { cramped.push("{target}% on a phone") }
   }
 
   expect cramped == []

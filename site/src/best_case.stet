@@ -1,4 +1,5 @@
-// What a set of tanks can do: as they stand, and after the best reassignment.
+// The best that a set of tanks can do, beside what they do as they stand. There's one for today's
+// plant, and one for each outage.
 import ./advice { Suggestion, advise, score_as }
 import ./arrangement { Arrangement }
 import ./circuit { Balance, balance, is_loss_of }
@@ -8,9 +9,9 @@ import ./score { Percent, Score, is_better }
 import ./surveyed { Surveyed }
 
 // `best` is none if no reassignment does better than leaving the tanks where they are.
-pub data Prospect { untouched: Balance, limits: Limits, best: Suggestion? }
+pub data BestCase { untouched: Balance, limits: Limits, best: Suggestion? }
 
-pub fn Prospect.of(known: Surveyed, target: Percent) -> Prospect {
+pub fn BestCase.of(known: Surveyed, target: Percent) -> BestCase {
   spec now = running_score(result.untouched, known.plant.limits)
   claim result.limits == known.plant.limits
   claim identical(result.untouched, balance(known.ore(), Arrangement.of(known.plant)))
@@ -31,7 +32,7 @@ pub fn Prospect.of(known: Surveyed, target: Percent) -> Prospect {
   claim (result.score() is none) == every other: Plant { score_as(known, other) is none }
   claim never panics
 
-  Prospect {
+  BestCase {
     untouched: balance(known.ore(), Arrangement.of(known.plant)),
     limits: known.plant.limits,
     best: advise(known, target).last(),
@@ -39,12 +40,12 @@ pub fn Prospect.of(known: Surveyed, target: Percent) -> Prospect {
 }
 
 // The balance that the tanks have once the best reassignment is made, if there is one.
-spec fn Prospect.after(self) -> Balance {
+spec fn BestCase.after(self) -> Balance {
   if @best is some(best) { balance(best.ore, Arrangement.of(best.to)) } else { @untouched }
 }
 
 // In tonnes a day, after the best reassignment. It's none if nothing can run.
-pub fn Prospect.copper_lost(self) -> F64? {
+pub fn BestCase.copper_lost(self) -> F64? {
   claim (result is not none) == (@score() is not none)
   claim if result is some(lost) { is_loss_of(lost, @after()) }
 
@@ -53,7 +54,7 @@ pub fn Prospect.copper_lost(self) -> F64? {
 }
 
 // The score after the best reassignment. It's none if nothing can run.
-pub fn Prospect.score(self) -> Score? {
+pub fn BestCase.score(self) -> Score? {
   spec is_stuck = @best is none and is_overloaded(@untouched, @limits)
   claim result == if is_stuck { none } else { Score.of(@after()) }
 
@@ -62,7 +63,7 @@ pub fn Prospect.score(self) -> Score? {
 
 // How many points purer an outage is than today's best, if it misses the target and they differ.
 // Such an outage may lose less copper than today's best does, and yet be no saving.
-pub fn Prospect.purity_change(self, today: Prospect, target: Percent) -> Percent? {
+pub fn BestCase.purity_change(self, today: BestCase, target: Percent) -> Percent? {
   claim match (@score(), today.score()) {
     (some(outage), some(best)) if outage.purity < target and outage.purity != best.purity =>
       result is some(points) and best.purity + points == outage.purity

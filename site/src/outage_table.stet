@@ -1,10 +1,10 @@
 // A table for planning maintenance: what each tank's absence would cost, and how best to cover it.
 import fields
 import extra/data_table
+import ./best_case { BestCase }
 import ./circuit { Balance }
 import ./figures { Tenths, exact, tenths }
 import ./plant { Tank }
-import ./prospect { Prospect }
 import ./score { Score }
 import ./session
 import ./study
@@ -28,24 +28,24 @@ Row is fields.Fields
 
 // An outage is compared with the best that today's tanks can do. Against a board that's poorly
 // arranged, losing a tank would seem to save copper.
-live today = study.prospect
+live today = study.best_case
 live loss_today = @today?.copper_lost().map(tenths)
 
 fn row_for(tank: Tank) -> Row {
-  outage = study.outages.first_where(it => it.name == tank.name)?.prospect
+  without = study.outages.first_where(it => it.name == tank.name)?.best_case
     else return Row { name: tank.name, untouched: "…", moves: "…", result: "…" }
 
-  is_overloaded = not outage.limits.overloads(outage.untouched).is_empty()
-  loss = outage.copper_lost().map(tenths)
+  is_overloaded = not without.limits.overloads(without.untouched).is_empty()
+  loss = without.copper_lost().map(tenths)
   Row {
     name: tank.name,
-    untouched: describe(outage.untouched) + if is_overloaded { overloaded } else { "" },
-    moves: outage.best?.moves().map(move => "{move.tank.name} to {move.to.name}").join(", ")
+    untouched: describe(without.untouched) + if is_overloaded { overloaded } else { "" },
+    moves: without.best?.moves().map(move => "{move.tank.name} to {move.to.name}").join(", ")
       else "None does better",
-    result: outage.score().map(describe_score) else nothing_runs,
+    result: without.score().map(describe_score) else nothing_runs,
     loss,
     extra_loss: extra_loss(loss),
-    purity_change: purity_change(outage),
+    purity_change: purity_change(without),
   }
 }
 
@@ -61,12 +61,12 @@ fn describe_score(score: Score) -> Text {
 
 fn extra_loss(loss: Tenths?) -> Tenths? { (try loss) - (try @loss_today) }
 
-fn purity_change(outage: Prospect) -> Text? {
-  points = try outage.purity_change(try @today, session.target)
+fn purity_change(without: BestCase) -> Text? {
+  points = try without.purity_change(try @today, session.target)
   if points > 0.0 { "{points} points purer" } else { "{-points} points less pure" }
 }
 
-pub view Outlook() {
+pub view OutageTable() {
   live rows = study.in_service.map(row_for)
   live worst = @rows.filter_map(row => row.loss).max() else 0.0
   live columns = [
@@ -78,7 +78,7 @@ pub view Outlook() {
   ]
   live table = data_table.table(@rows, row => row.name, @columns, default_sort: "name")
 
-  <section id="outlook" class="panel">
+  <section id="outages" class="panel">
     <header class="panel-head">
       <hgroup>
         <h2>"Planning the next outage"</h2>
