@@ -43,12 +43,6 @@ main { display: grid; grid-template-columns: minmax(0, 1fr); gap: 14px; max-widt
 .caption { margin: 0; font-size: 0.85rem }
 .caption:not(.danger) { color: var(--muted-foreground) }
 
-/* The outage table's moves keep their share of it, and the names and the figures wrap instead. */
-#outages td { overflow-wrap: anywhere }
-#outages th:nth-child(3) { width: 30% }
-#tank-to-idle { scroll-margin-top: 30vh }
-#outages tr:has(#tank-to-idle:focus) { --row-background: var(--success-soft) }
-
 @media (max-width: 1260px) {
   .workbench { grid-template-columns: minmax(0, 1fr) }
   .aside { display: grid; grid-template-columns: repeat(auto-fit, minmax(min(22rem, 100%), 1fr)) }

@@ -2,22 +2,22 @@
 import fields
 import extra/data_table
 import ./best_case { BestCase }
-import ./circuit { Balance }
 import ./figures { Tenths, exact, tenths }
 import ./plant { Tank }
 import ./score { Score }
 import ./session
 import ./study
 
-const unsettled = "Doesn't settle"
-const overloaded = ", overloaded"
-const nothing_runs = "Nothing can run"
+// What comes of an outage. It's shown in red if it's a fault.
+data Verdict { text: Text, is_fault: Bool = false }
+
+const pending = Verdict { text: "…" }
 
 data Row {
   name: Text,
-  untouched: Text,
+  untouched: Verdict,
   moves: Text,
-  result: Text,
+  result: Verdict,
   // These two are in tonnes a day.
   loss: Tenths? = none,
   extra_loss: Tenths? = none,
@@ -31,27 +31,35 @@ Row is fields.Fields
 live today = study.best_case
 live loss_today = @today?.copper_lost().map(tenths)
 
+// `without` is the best case for the plant without this tank.
 fn row_for(tank: Tank) -> Row {
   without = study.outages.first_where(it => it.name == tank.name)?.best_case
-    else return Row { name: tank.name, untouched: "…", moves: "…", result: "…" }
+    else return Row { name: tank.name, untouched: pending, moves: pending.text, result: pending }
 
-  is_overloaded = not without.limits.overloads(without.untouched).is_empty()
   loss = without.copper_lost().map(tenths)
   Row {
     name: tank.name,
-    untouched: describe(without.untouched) + if is_overloaded { overloaded } else { "" },
+    untouched: with_no_move(without),
     moves: without.best?.moves().map(move => "{move.tank.name} to {move.to.name}").join(", ")
       else "None does better",
-    result: without.score().map(describe_score) else nothing_runs,
+    result: after_the_moves(without),
     loss,
     extra_loss: extra_loss(loss),
     purity_change: purity_change(without),
   }
 }
 
-fn describe(outcome: Balance) -> Text {
-  if not outcome.is_settled { return unsettled }
-  describe_score(Score.of(outcome) else return "No concentrate")
+fn with_no_move(without: BestCase) -> Verdict {
+  outcome = without.untouched
+  if not outcome.is_settled { return Verdict { text: "Doesn't settle", is_fault: true } }
+  text = Score.of(outcome).map(describe_score) else "No concentrate"
+  if without.limits.overloads(outcome).is_empty() { return Verdict { text } }
+  Verdict { text: "{text}, overloaded", is_fault: true }
+}
+
+fn after_the_moves(without: BestCase) -> Verdict {
+  score = without.score() else return Verdict { text: "Nothing can run", is_fault: true }
+  Verdict { text: describe_score(score) }
 }
 
 fn describe_score(score: Score) -> Text {
@@ -71,9 +79,9 @@ pub view OutageTable() {
   live worst = @rows.filter_map(row => row.loss).max() else 0.0
   live columns = [
     data_table.column("name", "If this is out", cell_class: "wrap"),
-    data_table.column("untouched", "With no other move", sortable: false, cell_class: "wrap"),
+    data_table.column("untouched.text", "With no other move", sortable: false, cell_class: "wrap"),
     data_table.column("moves", "Best reassignment", sortable: false, cell_class: "wrap"),
-    data_table.column("result", "After that", sortable: false, cell_class: "wrap"),
+    data_table.column("result.text", "After that", sortable: false, cell_class: "wrap"),
     data_table.column("extra_loss", "Extra copper lost, t/day"),
   ]
   live table = data_table.table(@rows, row => row.name, @columns, default_sort: "name")
@@ -98,24 +106,22 @@ pub view OutageTable() {
           } else {
             <b>{row.name}</b>
           }
-          "extra_loss" => {
-            <Loss row={row} worst={@worst}/>
-            if row.purity_change is some(change) { <div class="purity-change">{change}</div> }
-          }
-          else => {
-            text = @table.cell_text(row, field)
-            is_flagged = field != "moves"
-              and (text == unsettled or text == nothing_runs or text.ends_with(overloaded))
-            <span class.danger={is_flagged}>{text}</span>
-          }
+          "untouched.text" => <VerdictCell verdict={row.untouched}/>
+          "moves" => <span>{row.moves}</span>
+          "result.text" => <VerdictCell verdict={row.result}/>
+          else => <CostCell row={row} worst={@worst}/>
         }
       }
     </data_table.Table>
   </section>
 }
 
+view VerdictCell(verdict: Verdict) {
+  <span class.danger={verdict.is_fault}>{verdict.text}</span>
+}
+
 // A bar starts from today's loss, and is longest for the worst outage's.
-view Loss(row: Row, worst: Tenths) {
+view CostCell(row: Row, worst: Tenths) {
   <span class="loss">
     if (@loss_today, row.loss) is (some(least), some(loss)) and loss > least {
       length = 80.0 * (exact(loss) - exact(least)) / (exact(worst) - exact(least))
@@ -123,4 +129,5 @@ view Loss(row: Row, worst: Tenths) {
     }
     <b>{row.extra_loss.map(figures.change) else figures.blank}</b>
   </span>
+  if row.purity_change is some(change) { <div class="purity-change">{change}</div> }
 }
