@@ -1,5 +1,6 @@
 // The four columns, among which tanks are dragged.
 import extra/sortable
+import ./moving
 import ./plant { Duty }
 import ./preview
 import ./tank_card { TankCard }
@@ -13,7 +14,7 @@ pub view Board() {
           <p class="job">{duty.job}</p>
           if preview.is_barred(duty) { <p class="bar-notice">"Not piped for this"</p> }
         </header>
-        <sortable.Column board={preview.board} index={index} label={duty.label} class="tanks">
+        <sortable.Column board={moving.board} index={index} label={duty.label} class="tanks">
           view row(tank) { <TankCard tank={tank}/> }
         </sortable.Column>
       </section>

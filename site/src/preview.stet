@@ -1,39 +1,14 @@
-// While a tank is held over a column, the figures show what dropping it there would do.
-import extra/sortable
-import widgets/toasts
+// While a tank is held over a column, the figures show what dropping it there would do. Nothing
+// here changes the plant.
 import ./arrangement { Arrangement }
 import ./circuit { balance }
+import ./moving
 import ./plant { Duty, NotPiped }
 import ./session
 
-live columns = Duty.all.map(duty => session.plant.column(duty))
-
-pub live board = sortable.board(
-  @columns,
-  tank => "{tank.name}",
-  tank => "{tank.name}",
-  on.move: move_or_explain(value.id, Duty.all[value.to.list], next: value.before),
-)
-
-pub fn move_or_explain(name: Str, duty: Duty, next: Text? = none) {
-  session.move_tank(name, duty, next) catch NotPiped(refused) { explain(refused) }
-}
-
-pub fn bring_back_or_explain(name: Str) {
-  session.bring_back(name) catch NotPiped(refused) { explain(refused) }
-}
-
-fn explain(refused: NotPiped) {
-  NotPiped { tank, duty } = refused
-  toasts.show(
-    "{tank.name} can't go to the {duty.name}. It's piped for {tank.piping.describe()}.",
-    kind: :warning,
-  )
-}
-
 // Whether a tank is being held that isn't piped for this duty.
 pub fn is_barred(duty: Duty) -> Bool {
-  move = @board.planned else return false
+  move = moving.board.planned else return false
   session.plant.tanks.any(tank => tank.name == move.id and not tank.piping.allows(duty))
 }
 
@@ -41,7 +16,7 @@ pub fn is_barred(duty: Duty) -> Bool {
 // refused.
 pub live plant = {
   var moved = copy session.plant
-  if @board.planned is some(move) {
+  if moving.board.planned is some(move) {
     moved.move(move.id, Duty.all[move.to.list], move.before) catch NotPiped(_) {}
   }
 

@@ -3,6 +3,7 @@ import icons { Icon }
 import widgets/menus
 import widgets/toasts
 import ./figures
+import ./moving
 import ./plant { Duty, Tank }
 import ./preview
 import ./session
@@ -21,13 +22,13 @@ pub view TankCard(tank: Tank) {
     <menus.Menu aria-label="Options for {tank.name}" class="ghost icon small options">
       view label() { <Icon name={icons.ellipsis_vertical}/> }
       if tank.last_duty is some(duty) {
-        <MoveItem tank={tank} to={duty} on.click={preview.bring_back_or_explain(tank.name)}>
+        <MoveItem tank={tank} to={duty} on.click={moving.bring_back_or_explain(tank.name)}>
           "Back in service"
         </MoveItem>
       }
       for duty in Duty.all {
         if duty == tank.duty { continue }
-        <MoveItem tank={tank} to={duty} on.click={preview.move_or_explain(tank.name, duty)}>
+        <MoveItem tank={tank} to={duty} on.click={moving.move_or_explain(tank.name, duty)}>
           if duty == :out { "Take out of service" } else { "Move to {duty.name}" }
         </MoveItem>
       }
