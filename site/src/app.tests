@@ -1,9 +1,29 @@
 import test_tabs { BrowserTab, css, open_tab, role }
 import ./pages {
-  board_of, choose, open_sample, sample_board, set_limits, settle, target_field, unsettle_the_board,
+  board_of, choose, headline, offered, open_sample, outage_rows, sample_board, sample_headline,
+  set_limits, settle, summary_of, target_field, unsettle_the_board,
 }
 
 with test_tabs
+
+test "the README's example runs as it's shown" {
+  tab = open_tab("/")
+  settle()
+  expect headline(tab) == sample_headline and tab.value(target_field) == "27.0"
+  choose(tab, "Tank 9", "Move to scavenger")
+  expect headline(tab) == "28.4 | 88.9 | 14.4 | Settled"
+  tab.click("Undo")
+
+  expect offered(tab)[1] == "Tank 5 from scavenger to rougher Tank 9 from cleaner to scavenger"
+  tab.click("Apply suggestion B")
+  expect headline(tab) == "27.8 | 89.2 | 14.0 | Settled"
+  expect summary_of(tab).starts_with("Leave it as it is.")
+
+  row = outage_rows(tab)[4]
+  expect row.name == "Tank 6" and row.moves == "None does better" and row.cost == "+4.6"
+  choose(tab, "Tank 6", "Take out of service")
+  expect headline(tab) == "27.5 | 85.7 | 18.6 | Settled"
+}
 
 test "the help gives the tolerance, the limit on passes and the price of purity" {
   tab = open_tab("/")
